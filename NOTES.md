@@ -1,0 +1,37 @@
+# Notes
+
+## Open questions about the brief
+Each has the answer that the app gives today.
+
+- **Is a sale in the official moment's own minute before it or after it?** After. "18:00" is the stock as the clock turns 18:00.
+- **How close is "too close to be trusted"?** The same minute forces a recount. Within a margin that the supervisor sets (5 minutes at first), the count is marked as a close call, and the supervisor decides.
+- **Does a forced recount still stand if the movement was logged by mistake?** No. Striking out the movement lifts it, and the history shows who did that.
+- **May a supervisor accept their own count?** Yes, since a small shop may have nobody else. The history names both.
+- **What about an entry that comes after the stock count is closed?** It's refused. A supervisor can reopen the stock count to take it.
+
+## Rules that always hold
+Who may do what:
+
+- Nobody sees anything without signing in, and nobody gets an account without an invitation.
+- Staff count items, log movements, and see every count with its arithmetic. They can strike out their own entries.
+- Only a supervisor opens, changes, closes or reopens a stock count, lists its items, accepts a result, asks for a recount, or strikes out someone else's entry. Supervisors also invite and disable staff.
+- An admin is a supervisor who also gives out roles.
+- Staff never see what the books say there should be, so it can't sway their count.
+
+The count:
+
+- Each movement between a count and the official moment is applied exactly once, and no other is applied.
+- A count with a movement of that item in the same minute has no result. The item has to be counted again.
+- An accepted result is always the one that the entries give now. Anything that alters it sends it back to the supervisor, and it stays there until they decide again.
+- A supervisor only ever accepts the result that they were looking at.
+- A result below zero is never accepted.
+- Once a recount is asked for, there's no result until someone has counted again.
+- No entry is erased or rewritten, and none is made in someone else's name. A mistake is struck out, and stays in the history.
+- Nothing is counted, sold or delivered in the future.
+- A closed stock count doesn't change.
+- At most one stock count is open.
+
+## Other rules that you'd notice
+- Times are whole minutes on the shop's clock, whose time zone is chosen when the stock count is opened. A phone that's set to another zone makes no difference.
+- "Just now" is the minute in which the server gets the entry.
+- A time that the clocks skip is refused. For one that they show twice, the app asks which was meant.
