@@ -1,0 +1,76 @@
+// The form in which a supervisor names a stock count and its official moment.
+import editing { Draft }
+import locale
+import text_search
+import widgets/combobox
+import ../../src/stocktakes { Plan }
+import ./layout { Field }
+import ./times
+
+pub view OpeningForm(on.open: Int) {
+  var today = times.today("")
+  var draft = Draft<Plan>.blank().preset((edit plan) => {
+    plan.zone.set(locale.zone_name() else "UTC")
+    plan.moment.date.set(@today)
+  })
+
+  <form
+    class="card short-form"
+    edits={edit @draft}
+    key={1}
+    on.submit={
+      id = await Server.stocktakes.open(form)
+      await on.open(id)
+    }
+  >
+    <h2>"Open a stock count"</h2>
+    <PlanFields plan={edit @draft}/>
+    <footer><button class="primary">"Open the count"</button></footer>
+  </form>
+}
+
+view PlanFields(edit plan: Draft<Plan>) {
+  live zones = Server.stocktakes.zones()
+  live zone = @plan.zone.text()
+  live matches =
+    (@zones else []).filter(name => text_search.contains(name, @zone.replace(" ", "_")))
+
+  <Field label="Name" value={edit @plan.name} placeholder="Spring count" required/>
+  <fieldset>
+    <legend>"Official moment"</legend>
+    <div class="field-row">
+      <Field label="Day" type="date" value={edit @plan.moment.date} required/>
+      <Field label="Time" type="time" value={edit @plan.moment.time} required/>
+    </div>
+    if times.clocks_go_back(@plan.moment.date.value(), @zone) {
+      <label>
+        "The clocks go back that day"
+        <select value={edit @plan.moment.showing}><times.ShowingOptions/></select>
+      </label>
+    }
+    <small class="muted">"Every count is rolled backward or forward to this moment."</small>
+  </fieldset>
+  <div class="field-row">
+    <div>
+      <label for="zone">"The shop's time zone"</label>
+      <combobox.Combobox
+        id="zone"
+        text={@zone}
+        options={@matches[..min(@matches.size, 50)]}
+        on.input={@plan.zone.set(value)}
+        on.pick={@plan.zone.set(value)}
+      >
+        view row(name) { {name} }
+      </combobox.Combobox>
+    </div>
+    <Field
+      label="Close-call margin, in minutes"
+      inputmode="numeric"
+      value={edit @plan.margin}
+      required
+    />
+  </div>
+  <small class="muted">
+    "A count within the margin of a sale or delivery is flagged for you. One in the same minute always has to be made again."
+  </small>
+}

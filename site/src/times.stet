@@ -1,0 +1,42 @@
+// Every time is shown on the shop's clock, whatever zone the reader's device is in.
+import locale
+import time
+import ../../share/minutes
+import ../../share/minutes { Minute }
+import ../../src/stocktakes { Heading }
+
+pub fn clock(minute: Minute, zone: Str) -> Text {
+  locale.moment_time(minutes.start_of(minute), zone: zone)
+}
+
+pub fn official_moment(heading: Heading) -> Text {
+  day = locale.moment_date(minutes.start_of(heading.moment), zone: heading.zone)
+  "{clock(heading.moment, heading.zone)} on {day}"
+}
+
+pub fn today(zone: Str) -> time.Date {
+  now = Clock.now()
+  locale.local_date(now, zone) else time.date(now)
+}
+
+pub fn clocks_go_back(day: time.Date?, zone: Str) -> Bool {
+  if day is some(first)
+      and first.plus_days(1) is some(next)
+      and start_of(first, zone) is some(start)
+      and start_of(next, zone) is some(end) {
+    return end - start > 24h
+  }
+
+  false
+}
+
+fn start_of(day: time.Date, zone: Str) -> Moment? {
+  locale.moment_at(day, time.TimeOfDay.from_ms_since_midnight(0), zone)
+}
+
+// The choices for a time on the day when the clocks go back.
+pub view ShowingOptions() {
+  <option value="">"It isn't in the repeated hour"</option>
+  <option value="first">"Before they went back"</option>
+  <option value="second">"After they went back"</option>
+}
