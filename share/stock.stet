@@ -1,0 +1,27 @@
+// The two things that staff record: what's on the shelf, and what comes and goes.
+import ./minutes { Minute }
+
+// The upper limits stop a barcode that's scanned into the wrong field.
+pub type Counted = Int where 0 <= it <= 999_999, "Enter a whole number from 0 to 999,999."
+pub type Moved = Int where 1 <= it <= 999_999, "Enter a whole number from 1 to 999,999."
+
+// The number on a receipt or a delivery note. It may be empty.
+pub type Reference = Text where it.char_count() <= 60, "Keep the reference to 60 characters."
+
+pub data Count { quantity: Counted, minute: Minute }
+
+pub table Kind | label: Str | adds_stock: Bool {
+  sale | "Sale" | false
+  delivery | "Delivery" | true
+  refund | "Return" | true
+  waste | "Waste" | false
+}
+
+pub data Movement { kind: Kind, quantity: Moved, minute: Minute, reference: Reference = "" }
+
+// What the movement did to the stock.
+pub fn Movement.change(self) -> Int {
+  claim if @kind is :sale | :waste { result == -@quantity } else { result == @quantity }
+
+  if @kind.adds_stock { @quantity } else { -@quantity }
+}
