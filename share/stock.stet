@@ -11,10 +11,10 @@ pub type Reference = Text where it.char_count() <= 60, "Keep the reference to 60
 pub data Count { quantity: Counted, minute: Minute }
 
 pub table Kind | label: Str | adds_stock: Bool {
-  sale | "Sale" | false
-  delivery | "Delivery" | true
-  refund | "Return" | true
-  waste | "Waste" | false
+  sale         | "Sale"     | false
+  delivery     | "Delivery" | true
+  refund       | "Return"   | true
+  waste        | "Waste"    | false
 }
 
 pub data Movement { kind: Kind, quantity: Moved, minute: Minute, reference: Reference = "" }

@@ -22,3 +22,4 @@ fieldset[name=code] { display: contents }
 .short-form { max-width: 36rem }
 .field-row { display: grid; grid-template-columns: repeat(auto-fit, minmax(9rem, 1fr)); gap: 0.75rem; align-items: start }
 label[for] { margin-block-end: 0.375rem }
+footer > .aside { margin-inline-end: auto }

@@ -2,13 +2,41 @@
 // a supervisor may do takes a `Supervisor`, and so never runs for anyone else.
 import calls
 import server/backend { User }
-import ./state { State, Stocktake, open_key }
+import server/private_rows
+import ./roles
+import ./state { Book, Item, ItemKey, State, Stocktake, open_key }
 
 // Everyone who has been invited works in the one shop, and may see all of its stocktakes.
-pub fn stocktakes(db: State, _user: User) -> List<(Int, Stocktake)> {
-  db.stocktakes.all().reversed().to_list()
-}
+pub fn stocktakes(db: State) -> List<(Int, Stocktake)> { db.stocktakes.all().reversed().to_list() }
 
 pub fn open_stocktake(db: State) -> (Int, Stocktake)? {
   db.stocktakes.find(it => it.open, open_key)
+}
+
+pub fn stocktake(db: State, id: Int) -> Stocktake {
+  db.stocktakes.get(id) else fail calls.not_found("There's no such stock count.")
+}
+
+pub fn stocktake_to_change(db: State, id: Int) -> Stocktake {
+  found = stocktake(db, id)
+  if not found.is_open {
+    fail calls.invalid("“{found.name}” has been closed. A supervisor can reopen it.")
+  }
+
+  found
+}
+
+pub fn items(db: State, id: Int) -> List<(ItemKey, Item)> { db.items.all().under(id).to_list() }
+
+pub fn item(db: State, key: ItemKey) -> Item {
+  db.items.get(key) else fail calls.not_found("That item isn't in this stock count.")
+}
+
+// Staff count blind, so to them no item has a book figure.
+pub fn book(db: State, user: User, key: ItemKey) -> Book? {
+  claim if user.role <= roles.Role.staff.rank() { result is none }
+
+  if not roles.supervises(user.role) { return none }
+  stored = try db.books.get(key)
+  try stored.read(private_rows.read_as(stored.owner))
 }

@@ -29,7 +29,7 @@ test "only supervisors can tell what a member's email address is" with scenarios
 // List what a lower role may use after `except`, so that a route that's added later is refused too.
 const only_for_supervisors = """
   /_calls/* except /_calls/account/* /_calls/reset/* /_calls/session /_calls/sign_out
-  /_calls/stocktakes/list /_calls/stocktakes/zones
+  /_calls/stocktakes/list /_calls/stocktakes/one /_calls/stocktakes/zones
   """
 
 const only_for_admins = """

@@ -3,10 +3,11 @@ import server/backend
 import server/http
 import ./account
 import ./account_mail
-import ./stocktakes
+import ./items
 import ./people
 import ./reset
 import ./state { database }
+import ./stocktakes
 
 pub fn config() -> http.Config {
   http.Config {
@@ -17,6 +18,7 @@ pub fn config() -> http.Config {
 // A file's add_routes serves its queries and mutations.
 pub fn add(edit router: backend.Router) {
   account.add_routes(edit router)
+  items.add_routes(edit router)
   people.add_routes(edit router)
   reset.add_routes(edit router)
   stocktakes.add_routes(edit router)

@@ -2,7 +2,9 @@
 // and each change is synced to a log on disk before the reply is sent.
 //
 // The code says "stocktake" for what people call a stock count, and keeps "count" for one item's.
+import unicode
 import server/members
+import server/private_rows { Private }
 import server/saved_state
 import server/store
 import ../share/minutes { Minute }
@@ -29,12 +31,34 @@ pub StocktakeIndexes is store.Indexes<Int, Stocktake> {
   }
 }
 
+pub type Label = Text where it.char_count() <= 60, "Keep this to 60 characters."
+
+// The stocktake's id, and then the item's.
+pub type ItemKey = (Int, Text)
+
+pub data Item { name: Name, code: Label, area: Label }
+
+pub data ItemIndexes { name: store.Index<(Int, Text)>, code: store.Index<(Int, Text)> }
+
+pub ItemIndexes is store.Indexes<ItemKey, Item> {
+  fn add_keys(edit self, key: ItemKey, item: Item) {
+    @name.add_unique((key.0, unicode.name_key(item.name)))
+    code_key = unicode.name_key(item.code)
+    if not code_key.is_empty() { @code.add_unique((key.0, code_key)) }
+  }
+}
+
+// What the books say there should be. Books that have missed a delivery can be below zero.
+pub type Book = Int where -999_999 <= it <= 999_999, "Enter a whole number of up to six digits."
+
 pub type State {
   // By user id. These are shown to others, and email addresses aren't.
   pub names: store.Table<Text, Name> = store.Table(),
 
   // Numbered from 1.
   pub stocktakes: store.Table<Int, Stocktake, store.InMemory, StocktakeIndexes> = store.Table(),
+  pub items: store.Table<ItemKey, Item, store.InMemory, ItemIndexes> = store.Table(),
+  pub books: store.Table<ItemKey, Private<Book>> = store.Table(),
 }
 
 pub State is store.Tables
@@ -58,7 +82,7 @@ pub State is saved_state.Stored {
   // This runs after every change, whichever mutation made it. If a rule is broken, nothing is
   // saved.
   fn rules(before: State, after: State, edit tx: saved_state.Tx) {
-    State { names, stocktakes } = after
+    State { names, stocktakes, items, books } = after
     is_supervisor = roles.supervises(tx.role)
 
     only_own_name = names.all_changes(before.names, (member_id, _, _) => member_id == tx.user_id)
@@ -69,5 +93,12 @@ pub State is saved_state.Stored {
       stocktakes.all_changes(before.stocktakes, (_, _, _) => is_supervisor),
     )
     proved require kept_running
+
+    kept_listing = tx.keeps_rule(
+      "only a supervisor lists the items and what the books say",
+      items.all_changes(before.items, (_, _, _) => is_supervisor)
+        and books.all_changes(before.books, (_, _, _) => is_supervisor),
+    )
+    proved require kept_listing
   }
 }

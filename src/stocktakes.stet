@@ -29,8 +29,12 @@ pub fn Heading.new(id: Int, stocktake: Stocktake) -> Heading {
 }
 
 // The newest comes first.
-export query list(user: User, db: State) -> List<Heading> {
-  access.stocktakes(db, user).map(((id, stocktake)) => Heading(id, stocktake))
+export query list(_user: User, db: State) -> List<Heading> {
+  access.stocktakes(db).map(((id, stocktake)) => Heading(id, stocktake))
+}
+
+export query one(_user: User, db: State, id: Int) -> Heading {
+  Heading(id, access.stocktake(db, id))
 }
 
 export query zones(_user: User) -> List<Text> { tzdata.names() }

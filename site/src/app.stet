@@ -3,10 +3,11 @@ import calls { CallError }
 import site
 import ./layout { Doorway }
 import ./account_screen
-import ./stocktakes_screen
 import ./people_screen
 import ./reset_screens
+import ./setup_screen
 import ./sign_in { SignInForm }
+import ./stocktakes_screen
 
 const config = site.Config {}
 

@@ -1,4 +1,5 @@
 // Every stock count that the shop has made, and the form that opens the next.
+import router
 import ../../src/account
 import ../../src/stocktakes
 import ./layout { Shell }
@@ -12,7 +13,7 @@ view StocktakesScreen() at "/" in Shell {
   <title>"Stock counts"</title>
   <h1>"Stock counts"</h1>
   if @is_supervisor and not @headings.any(heading => heading.is_open) {
-    <OpeningForm on.open={}/>
+    <OpeningForm on.open={router.push("/counts/{value}/setup")}/>
   } else if @headings.is_empty() {
     <p class="empty">"There hasn't been a stock count yet."</p>
   }

@@ -1,0 +1,61 @@
+// Where a supervisor lists the items to count.
+import extra/data_table { DataTable, column }
+import ../../src/items
+import ../../src/stocktakes
+import ./item_dialogs { EditItemDialog, NewItemDialog }
+import ./layout { Shell }
+import ./times
+
+view SetupScreen(id: Int) at "/counts/{id}/setup" in Shell {
+  live heading = await Server.stocktakes.one(id)
+  live listed = await Server.items.list(id)
+  live columns = [
+    column("details.name", "Item"),
+    column("details.code", "Code"),
+    column("details.area", "Area", filter: true),
+    column("details.book", "Books"),
+    data_table.actions_column("Edit", 80),
+  ]
+  live table =
+    data_table.table(@listed, item => item.id, @columns, default_sort: "details.area,details.name")
+  var is_adding = false
+  var edited_id: Text? = none
+
+  <title>"Set up {@heading.name}"</title>
+  <header>
+    <hgroup>
+      <h1>"Set up {@heading.name}"</h1>
+      <p>"Stock as at {times.official_moment(@heading)}"</p>
+    </hgroup>
+  </header>
+  <section>
+    <header>
+      <hgroup>
+        <h2>"Items to count"</h2>
+        <p>"Staff never see what the books say, so it can't sway their count."</p>
+      </hgroup>
+      if @heading.is_open {
+        <button class="primary" on.click={@is_adding = true}>"Add an item"</button>
+      }
+    </header>
+    <DataTable table={@table} label="Items" empty="There are no items yet.">
+      view cell(item, field) {
+        if field != "actions" {
+          {@table.cell_text(item, field)}
+        } else if @heading.is_open {
+          <button
+            class="ghost small"
+            aria-label="Edit {item.details.name}"
+            on.click={@edited_id = item.id}
+          >
+            "Edit"
+          </button>
+        }
+      }
+    </DataTable>
+  </section>
+  if @is_adding { <NewItemDialog id={id} on.close={@is_adding = false}/> }
+  if @listed.first_where(item => item.id == @edited_id) is some(item) {
+    <EditItemDialog id={id} item={item} on.close={@edited_id = none}/>
+  }
+}
