@@ -5,11 +5,16 @@
 import ../share/minutes { Minute }
 import ../share/stock { Count, Movement }
 
+// No server could hold this many for one item. It shows the prover that their sum can't overflow.
+pub const most_movements = 1_000_000_000
+
 // `effect` is what the movement adds to the count on the way to the official moment.
 pub data Step { movement: Movement, effect: Int }
 
 // The steps from the count to the official moment, in the order that they're met.
 pub fn steps(count: Count, movements: [Movement], moment: Minute) -> List<Step> {
+  require movements.size <= most_movements
+
   // Each movement that's on one side of the count and the other side of the moment is there once,
   // and nothing else is.
   claim if not has_clash(count, movements) {
@@ -30,6 +35,8 @@ pub fn steps(count: Count, movements: [Movement], moment: Minute) -> List<Step> 
 
 // The stock at the official moment.
 pub fn figure(count: Count, movements: [Movement], moment: Minute) -> Int {
+  require movements.size <= most_movements
+
   count.quantity
     + movements.filter(it => is_between(it, count, moment)).sum(it => effect(it, moment))
 }
@@ -74,7 +81,7 @@ pub proof fn a_true_count_gives_the_true_stock(
   movements: [Movement],
   moment: Minute,
 ) {
-  require not has_clash(count, movements)
+  require movements.size <= most_movements and not has_clash(count, movements)
   require count.quantity == shelf(opening, movements, count.minute)
   claim figure(count, movements, moment) == shelf(opening, movements, moment)
 }

@@ -1,0 +1,170 @@
+// All that has been recorded about one item in one stocktake, and what it comes to.
+import calls
+import server/store
+import ../share/minutes { Minute }
+import ../share/stock { Count, Movement }
+import ./rolling
+
+// Who did something in the app, and when. That can be long after the count or the sale itself.
+pub data Stamp { user_id: Text, minute: Minute }
+
+pub type Reason = Text where it.char_count() <= 200, "Keep this to 200 characters."
+
+pub type Fact =
+  | counted(Count)
+  | moved(Movement)
+  | recount_asked(Reason)
+  | accepted(Int)
+  | sent_back(Int)
+
+pub data Entry { fact: Fact, made: Stamp, struck: Stamp? = none }
+pub type Entries = List<Entry> where it.size <= rolling.most_movements
+
+pub type Outcome = uncounted | recount_asked | clash | figure(Int)
+
+// A result that's sent back remembers the figure that had been accepted.
+pub type Review = undecided | accepted(Int) | sent_back(Int)
+
+// Only this module can change a Ledger. It has its own copy of the official moment, so that the
+// rule below is about one row, and no Ledger that breaks it can be made or saved.
+pub type Ledger {
+  pub readonly moment: Minute,
+  pub readonly entries: Entries = [],
+  pub readonly review: Review = :undecided,
+}
+  // An accepted result is the one that the entries give now, and is never below zero.
+  claim if @review is :accepted(figure) {
+    outcome_of(@entries, @moment) == :figure(figure) and figure >= 0
+  }
+
+pub Ledger is store.Row
+
+pub fn Ledger.new(moment: Minute) -> Ledger { Ledger { moment } }
+
+// ## What the entries come to
+
+pub fn Ledger.outcome(self) -> Outcome { outcome_of(@entries, @moment) }
+
+pub fn Ledger.movements(self) -> List<Movement> { movements_of(@entries) }
+
+// The newest count that hasn't been struck out, even if a recount has been asked for since.
+pub fn Ledger.last_count(self) -> (Count, Stamp)? {
+  entry = try @entries.last_where(it => it.struck is none and it.fact is :counted(_))
+  :counted(count) = entry.fact else return none
+  (count, entry.made)
+}
+
+// The request for a recount that no count has answered yet.
+pub fn Ledger.open_request(self) -> (Text, Stamp)? {
+  entry = try @entries.last_where(is_count_or_request)
+  :recount_asked(reason) = entry.fact else return none
+  (reason, entry.made)
+}
+
+fn is_count_or_request(entry: Entry) -> Bool {
+  entry.struck is none and entry.fact is :counted(_) | :recount_asked(_)
+}
+
+fn outcome_of(entries: Entries, moment: Minute) -> Outcome {
+  newest = entries.last_where(is_count_or_request) else return :uncounted
+  :counted(count) = newest.fact else return :recount_asked
+  movements = movements_of(entries)
+  if rolling.has_clash(count, movements) { return :clash }
+  :figure(rolling.figure(count, movements, moment))
+}
+
+fn movements_of(entries: [Entry]) -> List<Movement> { entries.filter_map(standing_movement) }
+
+fn standing_movement(entry: Entry) -> Movement? {
+  if entry.struck is none and entry.fact is :moved(movement) { movement } else { none }
+}
+
+// It makes no difference whether the movement or the count was entered first.
+pub proof fn the_same_minute_forces_a_recount(ledger: Ledger, count: Count, position: Int) {
+  require ledger.last_count() is some((last, _)) and last == count
+  require 0 <= position < ledger.entries.size and ledger.entries[position].struck is none
+  require ledger.entries[position].fact is :moved(movement) and movement.minute == count.minute
+  claim ledger.outcome() is :clash | :recount_asked
+  claim ledger.review is not :accepted(_)
+}
+
+// ## What staff do
+
+pub fn Ledger.add_count(edit self, count: Count, stamp: Stamp) {
+  if @last_count() is some((last, _)) and count.minute < last.minute {
+    fail calls.invalid("This item has a later count. If that one is wrong, strike it out first.")
+  }
+
+  if @open_request() is some((_, asked)) and count.minute < asked.minute {
+    fail calls.invalid("A recount was asked for after that time. Please count it again now.")
+  }
+
+  @revise(@entries + [Entry { fact: :counted(count), made: stamp }], @moment, stamp)
+}
+
+pub fn Ledger.add_movement(edit self, movement: Movement, stamp: Stamp) {
+  @revise(@entries + [Entry { fact: :moved(movement), made: stamp }], @moment, stamp)
+}
+
+pub fn Entry.can_be_struck(self) -> Bool { @struck is none and @fact is :counted(_) | :moved(_) }
+
+pub fn Ledger.strike(edit self, position: Int, stamp: Stamp) {
+  if not (0 <= position < @entries.size and @entries[position].can_be_struck()) {
+    fail calls.invalid("That has already been struck out, or isn't a count or a movement.")
+  }
+
+  var entries = copy @entries
+  entries[position].struck = stamp
+  @revise(entries, @moment, stamp)
+}
+
+// Everything that can alter a result comes through here.
+fn Ledger.revise(edit self, take entries: Entries, moment: Minute, stamp: Stamp) {
+  // An accepted result goes back to the supervisor exactly when it's altered, and then stays there.
+  claim if old @review is :accepted(was) and outcome_of(entries, moment) != :figure(was) {
+    @review == :sent_back(was)
+  } else {
+    @review == old @review
+  }
+
+  if @review is :accepted(was) and outcome_of(entries, moment) != :figure(was) {
+    notice = Entry { fact: :sent_back(was), made: stamp }
+    self = Ledger { moment, entries: entries + [notice], review: :sent_back(was) }
+  } else {
+    self = Ledger { moment, entries, review: @review }
+  }
+}
+
+// ## What a supervisor does
+
+pub fn Ledger.move_moment(edit self, moment: Minute, stamp: Stamp) {
+  @revise(@entries, moment, stamp)
+}
+
+pub fn Ledger.accept(edit self, stamp: Stamp) {
+  claim succeeds
+    == (old @outcome() is :figure(figure) and figure >= 0 and old @review is not :accepted(_))
+  claim if succeeds {
+    @review is :accepted(figure) and old @outcome() == :figure(figure)
+  }
+
+  if @review is :accepted(_) { fail calls.invalid("That result has already been accepted.") }
+  :figure(figure) = @outcome() else fail calls.invalid("This item has to be counted first.")
+  if figure < 0 {
+    fail calls.invalid("Stock can't be below zero, so an entry is wrong or missing.")
+  }
+
+  entries = @entries + [Entry { fact: :accepted(figure), made: stamp }]
+  self = Ledger { moment: @moment, entries, review: :accepted(figure) }
+}
+
+pub fn Ledger.ask_for_recount(edit self, reason: Reason, stamp: Stamp) {
+  claim if succeeds { @outcome() is :recount_asked }
+
+  if @outcome() is not :figure(_) {
+    fail calls.invalid("This item is already waiting to be counted.")
+  }
+
+  entries = @entries + [Entry { fact: :recount_asked(reason), made: stamp }]
+  self = Ledger { moment: @moment, entries, review: :undecided }
+}
