@@ -1,4 +1,5 @@
 // The two things that staff record: what's on the shelf, and what comes and goes.
+import text_search
 import ./minutes { Minute }
 
 // The upper limits stop a barcode that's scanned into the wrong field.
@@ -24,4 +25,17 @@ pub fn Movement.change(self) -> Int {
   claim if @kind is :sale | :waste { result == -@quantity } else { result == @quantity }
 
   if @kind.adds_stock { @quantity } else { -@quantity }
+}
+
+// The code of the refusal that a movement gets if it `looks_like` one that's been logged.
+pub const looks_logged = "looks_logged"
+
+// References settle it if both have one, since two people seldom note just the same time.
+pub fn Movement.looks_like(self, other: Movement) -> Bool {
+  if @kind != other.kind { return false }
+  if @reference.is_blank() or other.reference.is_blank() {
+    @quantity == other.quantity and @minute == other.minute
+  } else {
+    text_search.equals_no_case(@reference.trim(), other.reference.trim())
+  }
 }

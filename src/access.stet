@@ -3,6 +3,7 @@
 import calls
 import server/backend { User }
 import server/private_rows
+import ./ledger { Entry, Ledger }
 import ./roles
 import ./state { Book, Item, ItemKey, State, Stocktake, open_key }
 
@@ -39,4 +40,13 @@ pub fn book(db: State, user: User, key: ItemKey) -> Book? {
   if not roles.supervises(user.role) { return none }
   stored = try db.books.get(key)
   try stored.read(private_rows.read_as(stored.owner))
+}
+
+pub fn ledger_of(db: State, key: ItemKey) -> Ledger {
+  _ = item(db, key)
+  db.ledgers.get(key) else Ledger(stocktake(db, key.0).moment)
+}
+
+pub fn may_strike(user: User, entry: Entry) -> Bool {
+  roles.supervises(user.role) or entry.made.user_id == user.id
 }

@@ -41,6 +41,10 @@ export mutation remove(supervisor: Supervisor, edit db: State, id: Int, seen: Se
   _ = access.stocktake_to_change(db, id)
   key: ItemKey = (id, seen.value.id)
   seen.check_unchanged(listed(db, supervisor, key))
+  if db.ledgers.has(key) {
+    fail calls.invalid("This item has entries, so it has to stay listed.")
+  }
+
   db.items.remove(key)
   db.books.remove(key)
 }

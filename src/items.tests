@@ -1,7 +1,7 @@
 import test_tabs
 import server/scenarios
 import ./main { play }
-import ./shop { open_shop, says, shown }
+import ./shop { counting, open_shop, shown }
 
 with scenarios
 
@@ -45,5 +45,15 @@ test "an edit from an old screen doesn't undo a newer one" {
     _ = shop.sue.send(Server.items.update(1, shop.milk, Edit.of(was, Details { ..was, book: 1 })))
     late = Server.items.update(1, shop.milk, Edit.of(was, Details { ..was, book: 2 }))
     expect shop.sue.send(late) fails e and e.code == "changed_elsewhere"
+  })
+}
+
+test "an item that has been counted can't be removed" {
+  play(() => {
+    shop = open_shop()
+    milk = copy shop.sue.send(Server.items.list(1))[0]
+    _ = shop.ann.send(counting(milk.id, 40, "08:30"))
+    expect shop.sue.send(Server.items.remove(1, Seen.of(milk))) fails e
+      and e.message == "This item has entries, so it has to stay listed."
   })
 }

@@ -1,8 +1,12 @@
 // What the scenes share. A scene starts just after 09:00 UTC on Monday, March 1, 2027.
+import calls { ExportCall }
 import test_tabs { BrowserTab, css }
 import server/scenarios { TestClient }
+import ../share/stock { Counted, Kind, Moved }
+import ./entries
 import ./items { Details }
 import ./people { invited }
+import ./results { Line }
 import ./shop_clock { at }
 import ./stocktakes { Plan }
 
@@ -23,6 +27,19 @@ pub fn open_shop(moment: Str = "08:00") -> Shop {
     sue.send(Server.items.add(id, Details { name: "Milk", code: "M1", area: "Chiller", book: 40 }))
   tea = sue.send(Server.items.add(id, Details { name: "Tea", area: "Aisle 1", book: 10 }))
   Shop { sue, ann: invited("ann").0, milk, tea }
+}
+
+pub fn counting(item_id: Str, quantity: Counted, clock: Str) -> ExportCall<Line> {
+  Server.entries.count(1, item_id, quantity, at(clock))
+}
+
+pub fn moving(item_id: Str, kind: Kind, quantity: Moved, clock: Str) -> ExportCall<Line> {
+  Server.entries.log(1, item_id, kind, quantity, at(clock))
+}
+
+pub fn line_of(viewer: TestClient, item_id: Str) -> Line {
+  lines = viewer.send(Server.results.sheet(1)).lines
+  lines.first_where(line => line.id == item_id) else panic("not listed")
 }
 
 // The text of each element that matches, with ordinary spaces in its times.

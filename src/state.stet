@@ -8,6 +8,8 @@ import server/private_rows { Private }
 import server/saved_state
 import server/store
 import ../share/minutes { Minute }
+import ./history_rules
+import ./ledger { Ledger, Stamp }
 import ./roles
 import ./roles { Role }
 
@@ -59,6 +61,8 @@ pub type State {
   pub stocktakes: store.Table<Int, Stocktake, store.InMemory, StocktakeIndexes> = store.Table(),
   pub items: store.Table<ItemKey, Item, store.InMemory, ItemIndexes> = store.Table(),
   pub books: store.Table<ItemKey, Private<Book>> = store.Table(),
+  // An item gets one at its first entry.
+  pub ledgers: store.Table<ItemKey, Ledger> = store.Table(),
 }
 
 pub State is store.Tables
@@ -82,7 +86,7 @@ pub State is saved_state.Stored {
   // This runs after every change, whichever mutation made it. If a rule is broken, nothing is
   // saved.
   fn rules(before: State, after: State, edit tx: saved_state.Tx) {
-    State { names, stocktakes, items, books } = after
+    State { names, stocktakes, items, books, ledgers } = after
     is_supervisor = roles.supervises(tx.role)
 
     only_own_name = names.all_changes(before.names, (member_id, _, _) => member_id == tx.user_id)
@@ -100,5 +104,45 @@ pub State is saved_state.Stored {
         and books.all_changes(before.books, (_, _, _) => is_supervisor),
     )
     proved require kept_listing
+
+    kept_accepting = tx.keeps_rule(
+      "only a supervisor accepts a result",
+      ledgers.all_new_values(
+        before.ledgers,
+        it => it.review,
+        review => is_supervisor or review is not :accepted(_),
+      ),
+    )
+    proved require kept_accepting
+
+    is_honest = ledgers.all_changes(before.ledgers, (_, old_ledger, new_ledger) => {
+      changed = new_ledger else return false
+      earlier = old_ledger else Ledger(changed.moment)
+      history_rules.is_honest(earlier.entries, changed.entries, stamp_of(tx), is_supervisor)
+    })
+
+    tx.guard_rule("no entry is erased, rewritten, forged or dated in the future", is_honest)
   }
+
+  // These are also tested on the rows that a new release starts with.
+  fn invariants(before: State, after: State, edit checks: saved_state.Checks) {
+    State { stocktakes, items, ledgers, .. } = after
+
+    has_one_moment = ledgers.all_changes(before.ledgers, (key, _, kept) => {
+      kept is none or kept?.moment == stocktakes.get(key.0)?.moment
+    })
+      and stocktakes.all_changes(before.stocktakes, (id, _, stocktake) => {
+        ledgers.all().under(id).values().all(kept => kept.moment == stocktake?.moment)
+      })
+
+    checks.guard_rule("every item is rolled to the same official moment", has_one_moment)
+
+    has_items = ledgers.all_changes(before.ledgers, (key, _, _) => items.has(key))
+      and items.all_changes(before.items, (key, _, _) => items.has(key) or not ledgers.has(key))
+    checks.guard_rule("an item that has entries stays on the list", has_items)
+  }
+}
+
+pub fn stamp_of(tx: saved_state.Tx) -> Stamp {
+  Stamp { user_id: tx.user_id, minute: minutes.containing(tx.now) }
 }

@@ -1,5 +1,10 @@
 // These tests break each rule in `State.rules` on purpose. The mutations never do, so nothing else
 // would notice if a rule were weakened or removed.
+import calls
+import ../share/stock { Count }
+import ./rolling { sale }
+
+const milk: ItemKey = (1, "milk")
 
 fn spring_count() -> Stocktake {
   Stocktake { name: "Spring", zone: "UTC", moment: 100, margin: 5, is_open: true }
@@ -8,11 +13,25 @@ fn spring_count() -> Stocktake {
 fn open_shop() -> State {
   var shop = State {}
   shop.stocktakes.insert(1, spring_count())
+  shop.items.insert(milk, Item { name: "Milk", code: "", area: "" })
+  shop.ledgers.insert(milk, counted_by("ann", 40))
   shop
 }
 
+fn now_by(user_id: Str) -> Stamp { Stamp { user_id, minute: 200 } }
+
+fn counted_by(user_id: Str, quantity: Int) -> Ledger {
+  var kept = Ledger(100)
+  kept.add_count(Count { quantity, minute: 150 }, now_by(user_id))
+  kept
+}
+
 // Returns the rule that the edit breaks, if any. Sue is the only supervisor, and it's minute 200.
-fn broken_by(user_id: Str, before: State, make_edit: fn(edit State)) -> Text? {
+fn broken_by(
+  user_id: Str,
+  before: State,
+  make_edit: fn(edit State) fails calls.CallError,
+) -> Text? {
   rank = if user_id == "sue" { Role.supervisor.rank() } else { Role.staff.rank() }
   var after = copy before, tx = saved_state.fake_tx(user_id, Moment.epoch() + 200m, rank)
   make_edit(edit after)
@@ -29,4 +48,47 @@ test "only a supervisor changes a stock count" {
   closed = Stocktake { ..spring_count(), is_open: false }
   expect broken_by("sue", open_shop(), db => db.stocktakes.put(1, closed)) is none
   expect broken_by("ann", open_shop(), db => db.stocktakes.put(1, closed)) is not none
+}
+
+fn may_edit_milk(user_id: Str, make_edit: fn(edit Ledger) fails calls.CallError) -> Bool {
+  broken_by(user_id, open_shop(), db => { _ = db.ledgers.update(milk, make_edit) }) is none
+}
+
+test "only a supervisor lists items and book figures" {
+  oats = Item { name: "Oats", code: "", area: "" }
+  expect broken_by("sue", open_shop(), db => db.items.put(milk, oats)) is none
+  expect broken_by("ann", open_shop(), db => db.items.put(milk, oats)) is not none
+  expect broken_by("ann", open_shop(), db => db.books.put(milk, Private("ann", 1))) is not none
+}
+
+test "only a supervisor decides" {
+  user_id = each("sue", "ann")
+  expect may_edit_milk(user_id, it => it.accept(now_by(user_id))) == (user_id == "sue")
+  expect may_edit_milk(user_id, it => it.ask_for_recount("", now_by(user_id))) == (user_id == "sue")
+}
+
+test "an entry isn't forged or dated in the future" {
+  expect may_edit_milk("bo", it => it.add_movement(sale(1, 200), now_by("bo")))
+  expect not may_edit_milk("bo", it => it.add_movement(sale(1, 200), now_by("ann")))
+  expect not may_edit_milk("bo", it => it.add_movement(sale(1, 201), now_by("bo")))
+  expect not may_edit_milk(
+    "bo",
+    it => it.add_count(Count { quantity: 1, minute: 201 }, now_by("bo")),
+  )
+}
+
+test "an entry isn't erased or rewritten, or struck out by other staff" {
+  expect broken_by("sue", open_shop(), db => db.ledgers.remove(milk)) is not none
+  expect broken_by("sue", open_shop(), db => db.ledgers.put(milk, Ledger(100))) is not none
+  expect broken_by("ann", open_shop(), db => db.ledgers.put(milk, counted_by("ann", 41)))
+    is not none
+  user_id = each("ann", "sue", "bo")
+  expect may_edit_milk(user_id, it => it.strike(0, now_by(user_id))) == (user_id != "bo")
+}
+
+test "a ledger keeps its item, and its stock count's moment" {
+  later = Stocktake { ..spring_count(), moment: 101 }
+  expect broken_by("sue", open_shop(), db => db.stocktakes.put(1, later)) is not none
+  expect not may_edit_milk("sue", it => it.move_moment(101, now_by("sue")))
+  expect broken_by("sue", open_shop(), db => db.items.remove(milk)) is not none
 }

@@ -1,0 +1,95 @@
+// Recording counts and movements. Each mutation answers with where its item now stands.
+import calls
+import server/backend { Tx, User }
+import ../share/minutes
+import ../share/minutes { Minute }
+import ../share/stock
+import ../share/stock { Count, Counted, Kind, Moved, Movement, Reference }
+import ./access
+import ./ledger { Stamp }
+import ./results
+import ./results { Line }
+import ./shop_clock
+import ./shop_clock { ClockTime }
+import ./state { State, Stocktake, stamp_of }
+import ./stocktakes { is_within_reach, reach_in_days }
+
+// With no `at`, it was counted just now.
+export mutation count(
+  user: User,
+  edit db: State,
+  edit tx: Tx,
+  id: Int,
+  item_id: Text,
+  quantity: Counted,
+  at: ClockTime?,
+) -> Line {
+  stamp = stamp_of(tx)
+  minute = minute_of(at, access.stocktake_to_change(db, id), now: stamp.minute)
+  var kept = access.ledger_of(db, (id, item_id))
+  kept.add_count(Count { quantity, minute }, stamp)
+  db.ledgers.put((id, item_id), kept)
+  results.line(db, user, (id, item_id))
+}
+
+// Two people can easily log the same delivery. So a movement that looks like another is refused
+// until its sender says that it `is_separate`.
+export mutation log(
+  user: User,
+  edit db: State,
+  edit tx: Tx,
+  id: Int,
+  item_id: Text,
+  kind: Kind,
+  quantity: Moved,
+  at: ClockTime?,
+  reference: Reference = "",
+  is_separate: Bool = false,
+) -> Line {
+  stamp = stamp_of(tx)
+  minute = minute_of(at, access.stocktake_to_change(db, id), now: stamp.minute)
+  movement = Movement { kind, quantity, minute, reference }
+  var kept = access.ledger_of(db, (id, item_id))
+  if not is_separate and kept.movements().any(other => other.looks_like(movement)) {
+    fail calls.invalid("That looks like one that's already logged, so it hasn't been saved.")
+      .with_code(stock.looks_logged)
+  }
+
+  kept.add_movement(movement, stamp)
+  db.ledgers.put((id, item_id), kept)
+  results.line(db, user, (id, item_id))
+}
+
+// An entry never moves or changes, so its position says all that its sender saw.
+export mutation strike(
+  user: User,
+  edit db: State,
+  edit tx: Tx,
+  id: Int,
+  item_id: Text,
+  position: Int,
+) -> Line {
+  _ = access.stocktake_to_change(db, id)
+  var kept = access.ledger_of(db, (id, item_id))
+  if kept.entries.get(position) is some(entry) and not access.may_strike(user, entry) {
+    fail calls.forbidden("Only a supervisor can strike out someone else's entry.")
+  }
+
+  kept.strike(position, stamp_of(tx))
+  db.ledgers.put((id, item_id), kept)
+  results.line(db, user, (id, item_id))
+}
+
+fn minute_of(at: ClockTime?, stocktake: Stocktake, now: Minute) -> Minute {
+  typed = at else return now
+  minute = typed.minute_in(shop_clock.load(stocktake.zone))
+  if minute > now {
+    fail calls.invalid("That time hasn't come yet. Check the day and the time.")
+  }
+
+  if not is_within_reach(minute, stocktake.moment) {
+    fail calls.invalid("That's over {reach_in_days} days from the official moment. Check the day.")
+  }
+
+  minute
+}
