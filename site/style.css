@@ -23,3 +23,9 @@ fieldset[name=code] { display: contents }
 .field-row { display: grid; grid-template-columns: repeat(auto-fit, minmax(9rem, 1fr)); gap: 0.75rem; align-items: start }
 label[for] { margin-block-end: 0.375rem }
 footer > .aside { margin-inline-end: auto }
+input.big { height: 3.5rem; font-size: 1.75rem; font-weight: 600; text-align: center }
+form .segmented { display: flex; width: 100% }
+form .segmented > button { flex: 1 }
+.choices { display: grid; grid-template-columns: 1fr 1fr; gap: 0.5rem }
+.choices label { padding: 0.6rem 0.75rem; border: 1px solid var(--border); border-radius: var(--radius) }
+.choices label:has(:checked) { border-color: var(--primary); background: var(--selected) }

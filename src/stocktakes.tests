@@ -10,7 +10,7 @@ with scenarios
 test "a supervisor opens a count, and a phone in another zone shows the shop's time"
     with test_tabs {
   play(() => {
-    tab = supervisor().open_tab("/")
+    tab = supervisor().open_tab("/counts")
     tab.type("Name", "Spring count")
     tab.type("Time", "18:00")
     tab.type("The shop's time zone", "Europe/Berlin")
@@ -18,7 +18,7 @@ test "a supervisor opens a count, and a phone in another zone shows the shop's t
 
     phone = test_tabs.open_blank_tab("phone")
     phone.set_time_zone("Asia/Tokyo")
-    phone.visit("/")
+    phone.visit("/counts")
     join_by_form(phone, "ann")
     expect shown(phone, ".list small") == ["Stock as at 6:00 PM on Mar 1, 2027"]
   })
@@ -27,7 +27,7 @@ test "a supervisor opens a count, and a phone in another zone shows the shop's t
 test "staff aren't offered the form, and can't open a count without it" with test_tabs {
   play(() => {
     ann = joined("ann")
-    expect says(ann.open_tab("/"), "There hasn't been a stock count yet.")
+    expect says(ann.open_tab("/counts"), "There hasn't been a stock count yet.")
     expect ann.send(Server.stocktakes.open(plan_for("08:00"))) fails e and e.kind is :forbidden
   })
 }

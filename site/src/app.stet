@@ -3,6 +3,7 @@ import calls { CallError }
 import site
 import ./layout { Doorway }
 import ./account_screen
+import ./floor_screen
 import ./people_screen
 import ./reset_screens
 import ./setup_screen

@@ -42,6 +42,9 @@ pub view Shell(children: view()) in Layout {
       <a class="brand" href="/"><Icon name={icons.clipboard_clock}/>"Counting While Open"</a>
       <nav>
         <a href="/" aria-current={if @section == "" { "page" }}>
+          <Icon name={icons.clipboard_list}/>"Count"
+        </a>
+        <a href="/counts" aria-current={if @section == "counts" { "page" }}>
           <Icon name={icons.archive}/>"All counts"
         </a>
         if @is_supervisor {

@@ -6,7 +6,7 @@ import ./layout { Shell }
 import ./plan_form { OpeningForm }
 import ./times
 
-view StocktakesScreen() at "/" in Shell {
+view StocktakesScreen() at "/counts" in Shell {
   live headings = await Server.stocktakes.list()
   live is_supervisor = await Server.account.is_supervisor()
 

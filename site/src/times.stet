@@ -14,6 +14,16 @@ pub fn official_moment(heading: Heading) -> Text {
   "{clock(heading.moment, heading.zone)} on {day}"
 }
 
+// The day is left out if it's the official moment's.
+pub fn in_count(minute: Minute, heading: Heading) -> Text {
+  (day, shown) = (day_of(minute, heading.zone), clock(minute, heading.zone))
+  if day == day_of(heading.moment, heading.zone) { shown } else { "{shown}, {day}" }
+}
+
+fn day_of(minute: Minute, zone: Str) -> Text {
+  locale.moment_date(minutes.start_of(minute), :month_and_day, zone)
+}
+
 pub fn today(zone: Str) -> time.Date {
   now = Clock.now()
   locale.local_date(now, zone) else time.date(now)

@@ -1,0 +1,157 @@
+// The forms for a count and for a movement.
+import time
+import widgets/dialog { Dialog }
+import widgets/toasts
+import ../../share/stock
+import ../../share/stock { Kind }
+import ../../src/entries
+import ../../src/results { Line }
+import ../../src/stocktakes { Heading }
+import ./layout { Field }
+import ./parts { amount }
+import ./times
+
+pub view CountDialog(heading: Heading, line: Line, on.save, on.close) {
+  <Dialog aria-label="Count" on.close={on.close()}>
+    <form
+      key={line.id}
+      on.submit={
+        saved = await Server.entries.count(heading.id, line.id, form)
+        announce("Count saved.", saved)
+        on.save()
+      }
+    >
+      <hgroup>
+        <h2>"Count {line.name}"</h2>
+        <p>"Count all that the shop has, on the shelves and in the back."</p>
+      </hgroup>
+      if not line.recount_reason.is_blank() { <p class="alert warning">{line.recount_reason}</p> }
+      <Field
+        label="How many are there?"
+        name="quantity"
+        class="big"
+        inputmode="numeric"
+        autocomplete="off"
+        required
+        autofocus
+      />
+      <WhenFields question="When did you count them?" zone={heading.zone}/>
+      <footer>
+        <button type="button" on.click={on.close()}>"Cancel"</button>
+        <button class="primary">"Save the count"</button>
+      </footer>
+    </form>
+  </Dialog>
+}
+
+pub view MovementDialog(heading: Heading, line: Line, on.close) {
+  <Dialog aria-label="Log a movement" on.close={on.close()}>
+    <MovementForm key={line.id} heading={heading} on.save={on.close()}>
+      view item() {
+        <h2>{line.name}</h2>
+        <input type="hidden" name="item_id" value={line.id}/>
+      }
+      view buttons() {
+        <button type="button" on.click={on.close()}>"Cancel"</button>
+      }
+    </MovementForm>
+  </Dialog>
+}
+
+// `item` has to draw a field that's named item_id.
+pub view MovementForm(heading: Heading, item: view(), buttons: view(), on.save) {
+  var looks_logged = false
+
+  <form
+    on.submit={
+      saved = await Server.entries.log(heading.id, form) catch refusal {
+        @looks_logged = refusal.code == stock.looks_logged
+        fail refusal
+      }
+      @looks_logged = false
+      form.reset()
+      announce("Logged.", saved)
+      on.save()
+    }
+  >
+    item()
+    <fieldset class="choices">
+      <legend>"What happened?"</legend>
+      for kind in Kind.all {
+        <label>
+          <input type="radio" name="kind" value={kind.name} checked={kind is :sale}/>{kind.label}
+        </label>
+      }
+    </fieldset>
+    <div class="field-row">
+      <Field label="How many?" name="quantity" inputmode="numeric" autocomplete="off" required/>
+      <Field
+        label="Receipt or note no."
+        name="reference"
+        autocomplete="off"
+        placeholder="Optional"
+      />
+    </div>
+    <WhenFields question="When did it happen?" zone={heading.zone}/>
+    if @looks_logged {
+      <label><input type="checkbox" name="is_separate"/>"It's a separate one, so log it too"</label>
+    }
+    <footer>
+      buttons()
+      <button class="primary">"Log it"</button>
+    </footer>
+  </form>
+}
+
+// The choice outlasts a reset of its form, for someone who is typing up a page of notes.
+view WhenFields(question: Str, zone: Str) {
+  var earlier_day: time.Date? = none
+
+  <fieldset>
+    <legend>{question}</legend>
+    <div class="segmented">
+      <button type="button" aria-pressed={@earlier_day is none} on.click={@earlier_day = none}>
+        "Just now"
+      </button>
+      <button
+        type="button"
+        aria-pressed={@earlier_day is not none}
+        on.click={@earlier_day = times.today(zone)}
+      >
+        "Earlier"
+      </button>
+    </div>
+    if @earlier_day is some(day) { <EarlierFields today={day} zone={zone}/> }
+  </fieldset>
+}
+
+view EarlierFields(today: time.Date, zone: Str) {
+  var day = today
+
+  <div class="field-row">
+    <Field label="Time" name="at.time" type="time" required/>
+    <Field label="Day" name="at.date" type="date" value={@day} on.change={@day = value} required/>
+  </div>
+  if times.clocks_go_back(@day, zone) {
+    <label>
+      "The clocks go back that day" <select name="at.showing"><times.ShowingOptions/></select>
+    </label>
+  }
+}
+
+// Tells whoever made an entry what has come of it.
+pub fn announce(done: Str, line: Line) {
+  match (line.status, line.figure) {
+    (:clash, _) =>
+      warn("{done} {line.name} moved in the minute it was counted, so it needs a recount.")
+    (:below_zero, _) =>
+      warn("{done} {line.name} works out below zero, so an entry is wrong or missing.")
+    (:sent_back, _) =>
+      warn("{done} {line.name} is back with the supervisor, as its result has changed.")
+    (_, some(figure)) =>
+      toasts.show("{done} {line.name}: {amount(figure)} at the official moment.", kind: :success)
+    else => toasts.show("{done} {line.name} is waiting to be counted.", kind: :success)
+  }
+}
+
+fn warn(text: Str) { toasts.show(text, kind: :warning, duration: 12s) }

@@ -1,0 +1,41 @@
+// Small pieces that several screens draw.
+import icons { Icon }
+import text_search
+import ../../share/status { Status }
+import ../../share/stock { Movement }
+import ../../src/account
+import ../../src/results { Line }
+
+pub view StatusBadge(status: Status) { <span class="badge {status.tone}">{status.label}</span> }
+
+pub view NothingOpen() {
+  live is_supervisor = Server.account.is_supervisor()
+
+  <div class="empty">
+    <Icon name={icons.clipboard_clock}/>
+    <h1>"No stock count is open"</h1>
+    if @is_supervisor == true {
+      <p>"Name an official moment, list the items, and let people count when they can."</p>
+      <a class="button primary" href="/counts">"Open a stock count"</a>
+    } else {
+      <p>"It will appear here as soon as a supervisor opens one."</p>
+    }
+  </div>
+}
+
+// Numbers have a true minus sign, which is as wide as a plus.
+pub fn amount(quantity: Int) -> Text { quantity.with_commas().replace("-", "−") }
+
+pub fn signed(quantity: Int) -> Text {
+  if quantity > 0 { "+{amount(quantity)}" } else { amount(quantity) }
+}
+
+pub fn movement_name(movement: Movement) -> Text {
+  "{movement.kind.label} of {amount(movement.quantity)}"
+}
+
+pub fn matches(line: Line, search: Str) -> Bool {
+  search.split(' ')
+    .list()
+    .all(word => text_search.contains("{line.name} {line.code} {line.area}", word))
+}
