@@ -29,3 +29,8 @@ form .segmented > button { flex: 1 }
 .choices { display: grid; grid-template-columns: 1fr 1fr; gap: 0.5rem }
 .choices label { padding: 0.6rem 0.75rem; border: 1px solid var(--border); border-radius: var(--radius) }
 .choices label:has(:checked) { border-color: var(--primary); background: var(--selected) }
+
+/* Items and entries */
+.item-link { color: inherit; font-weight: 600; text-decoration: none }
+.item-link:hover { text-decoration: underline }
+.struck { color: var(--muted-foreground); text-decoration: line-through }

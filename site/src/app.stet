@@ -4,6 +4,7 @@ import site
 import ./layout { Doorway }
 import ./account_screen
 import ./floor_screen
+import ./item_screen
 import ./people_screen
 import ./reset_screens
 import ./setup_screen

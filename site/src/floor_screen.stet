@@ -116,7 +116,9 @@ view Shelves(heading: Heading, lines: List<Line>, children: view(), on.count: Te
         if i == 0 or group_of(lines[i - 1]) != group_of(line) { <h2>{group_of(line)}</h2> }
         <div class="shelf-item" class.urgent={line.status.needs_recount()}>
           <div>
-            <strong>{line.name}</strong>
+            <a class="item-link" href="/counts/{heading.id}/items/{line.id}">
+              <strong>{line.name}</strong>
+            </a>
             <small>{note_on(line, heading)}</small>
           </div>
           if not line.status.waits_for_staff() {

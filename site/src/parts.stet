@@ -5,6 +5,7 @@ import ../../share/status { Status }
 import ../../share/stock { Movement }
 import ../../src/account
 import ../../src/results { Line }
+import ./times
 
 pub view StatusBadge(status: Status) { <span class="badge {status.tone}">{status.label}</span> }
 
@@ -38,4 +39,16 @@ pub fn matches(line: Line, search: Str) -> Bool {
   search.split(' ')
     .list()
     .all(word => text_search.contains("{line.name} {line.code} {line.area}", word))
+}
+
+// Says how near the count came to a movement, if that's within the margin.
+pub fn closeness(line: Line) -> Text? {
+  (movement, count) = (try line.close_call, try line.count)
+  gap = movement.minute - count.minute
+  if gap == 0 {
+    return "{movement_name(movement)} in the same minute as the count"
+  }
+
+  side = if gap < 0 { "before" } else { "after" }
+  "{movement_name(movement)} just {times.span(gap.abs())} {side} the count"
 }

@@ -24,6 +24,14 @@ fn day_of(minute: Minute, zone: Str) -> Text {
   locale.moment_date(minutes.start_of(minute), :month_and_day, zone)
 }
 
+pub fn span(length_in_minutes: Int) -> Text {
+  match (length_in_minutes / 60, length_in_minutes % 60) {
+    (0, rest) => "{rest} min"
+    (hours, 0) => "{hours} h"
+    (hours, rest) => "{hours} h {rest} min"
+  }
+}
+
 pub fn today(zone: Str) -> time.Date {
   now = Clock.now()
   locale.local_date(now, zone) else time.date(now)

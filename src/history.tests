@@ -1,0 +1,65 @@
+import test_tabs { css }
+import server/scenarios
+import ./account { joined }
+import ./main { play }
+import ./shop { Shop, counting, moving, open_shop, says, shown }
+import ./shop_clock { at }
+import ./entries
+
+with scenarios, test_tabs
+
+// Only the two movements in the middle lie between 7:30 and 8:30.
+pub fn trade_milk(shop: Shop) {
+  _ = shop.ann.send(moving(shop.milk, :delivery, 12, "08:20"))
+  _ = shop.ann.send(moving(shop.milk, :sale, 1, "07:00"))
+  _ = shop.ann.send(moving(shop.milk, :sale, 3, "07:45"))
+  _ = shop.ann.send(moving(shop.milk, :sale, 20, "08:50"))
+}
+
+test "the arithmetic of a late count is shown step by step" {
+  play(() => {
+    shop = open_shop("07:30")
+    trade_milk(shop)
+    _ = shop.ann.send(counting(shop.milk, 47, "08:40"))
+    tab = shop.sue.open_tab("/counts/1/items/{shop.milk}")
+    expect tab.is_visible("Rolled back 1 h 10 min")
+    expect shown(tab, ".sum td:first-child") == ["8:40 AM", "8:20 AM", "7:45 AM", "7:30 AM"]
+    expect shown(tab, ".sum td:nth-child(2)")
+      == ["Counted by ann", "Delivery of 12, undone", "Sale of 3, undone", "At the official moment"]
+    expect shown(tab, ".sum td.number") == ["47", "−12", "35", "+3", "38", "38"]
+    expect shown(tab, ".stats dd") == ["47", "38", "40", "−2"]
+  })
+}
+
+test "a count from the day before is rolled forward, and staff see no book figure" {
+  play(() => {
+    shop = open_shop("08:30")
+    trade_milk(shop)
+    _ = shop.ann.send(Server.entries.count(1, shop.milk, 30, at("20:00", "2027-02-28")))
+    tab = shop.ann.open_tab("/counts/1/items/{shop.milk}")
+    expect tab.is_visible("Rolled forward 12 h 30 min")
+    expect shown(tab, ".sum td:first-child")[0] == "8:00 PM, Feb 28"
+    expect shown(tab, ".sum td.number") == ["30", "−1", "29", "−3", "26", "+12", "38", "38"]
+    expect shown(tab, ".stats dd") == ["30", "38"]
+  })
+}
+
+test "a clash shows no result, until the mistaken sale is struck out" {
+  play(() => {
+    shop = open_shop()
+    _ = shop.sue.send(counting(shop.milk, 40, "08:30"))
+    _ = shop.sue.send(moving(shop.milk, :sale, 1, "08:32"))
+    _ = shop.ann.send(moving(shop.milk, :sale, 2, "08:30"))
+    address = "/counts/1/items/{shop.milk}"
+    expect joined("bo").open_tab(address).count(css(".events button")) == 0
+
+    tab = shop.ann.open_tab(address)
+    expect says(tab, "Sale of 2 in the same minute as the count.") and shown(tab, ".sum").is_empty()
+    tab.click(css(".events button"))
+    tab.click("Strike it out")
+    expect says(tab, "Sale of 1 just 2 min after the count.")
+    expect shown(tab, ".struck") == ["Sale of 2 at 8:30 AM"]
+    expect shown(tab, ".events small")[0] == "ann, entered at 9:00 AM. Struck out by ann"
+    expect shown(tab, ".sum td.number") == ["40", "40"]
+  })
+}
