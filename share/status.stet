@@ -10,6 +10,7 @@ pub table Status | label: Str             | tone: Literal {
   accepted       | "Accepted"             | "success"
 }
 
+pub fn Status.can_be_accepted(self) -> Bool { self is :sent_back | :close_call | :ready }
 pub fn Status.needs_recount(self) -> Bool { self is :clash | :recount_asked }
 pub fn Status.waits_for_staff(self) -> Bool { self is :uncounted or @needs_recount() }
 

@@ -34,3 +34,6 @@ form .segmented > button { flex: 1 }
 .item-link { color: inherit; font-weight: 600; text-decoration: none }
 .item-link:hover { text-decoration: underline }
 .struck { color: var(--muted-foreground); text-decoration: line-through }
+
+/* This dialog can be drawn from a table's cell, whose styles it would inherit. */
+dialog.recount { text-align: start; white-space: normal }

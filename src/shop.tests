@@ -1,8 +1,9 @@
 // What the scenes share. A scene starts just after 09:00 UTC on Monday, March 1, 2027.
-import calls { ExportCall }
+import calls { ExportCall, Seen }
 import test_tabs { BrowserTab, css }
 import server/scenarios { TestClient }
 import ../share/stock { Counted, Kind, Moved }
+import ./decisions
 import ./entries
 import ./items { Details }
 import ./people { invited }
@@ -35,6 +36,10 @@ pub fn counting(item_id: Str, quantity: Counted, clock: Str) -> ExportCall<Line>
 
 pub fn moving(item_id: Str, kind: Kind, quantity: Moved, clock: Str) -> ExportCall<Line> {
   Server.entries.log(1, item_id, kind, quantity, at(clock))
+}
+
+pub fn accepting(line: Line) -> ExportCall<()> {
+  Server.decisions.accept(1, Seen.of(List.filled(1, line)))
 }
 
 pub fn line_of(viewer: TestClient, item_id: Str) -> Line {

@@ -16,6 +16,7 @@ pub view CountDialog(heading: Heading, line: Line, on.save, on.close) {
     <form
       key={line.id}
       on.submit={
+        // allow(unchecked-edit): This only adds an entry, and suggests today for its day.
         saved = await Server.entries.count(heading.id, line.id, form)
         announce("Count saved.", saved)
         on.save()
@@ -64,6 +65,7 @@ pub view MovementForm(heading: Heading, item: view(), buttons: view(), on.save) 
 
   <form
     on.submit={
+      // allow(unchecked-edit): This only adds an entry, and suggests today for its day.
       saved = await Server.entries.log(heading.id, form) catch refusal {
         @looks_logged = refusal.code == stock.looks_logged
         fail refusal

@@ -1,8 +1,10 @@
 // One item's result, how it was reached, and all that has been entered for it.
+import ../../src/account
 import ../../src/history
 import ../../src/results { Line }
 import ../../src/stocktakes { Heading }
 import ./arithmetic { Arithmetic }
+import ./decision_buttons { DecisionButtons }
 import ./entry_forms { CountDialog, MovementDialog }
 import ./event_list { EventList }
 import ./layout { Shell }
@@ -11,6 +13,7 @@ import ./times
 
 view ItemScreen(id: Int, item_id: Text) at "/counts/{id}/items/{item_id}" in Shell {
   live working = await Server.history.of_item(id, item_id)
+  live is_supervisor = await Server.account.is_supervisor()
   live heading = @working.heading
   live line = @working.line
 
@@ -22,7 +25,12 @@ view ItemScreen(id: Int, item_id: Text) at "/counts/{id}/items/{item_id}" in She
         {[@line.code, @line.area, @heading.name].filter(part => not part.is_blank()).join(" · ")}
       </p>
     </hgroup>
-    if @heading.is_open { <EntryButtons heading={@heading} line={@line}/> }
+    if @heading.is_open {
+      <div class="row">
+        <EntryButtons heading={@heading} line={@line}/>
+        if @is_supervisor { <DecisionButtons id={id} line={@line}/> }
+      </div>
+    }
   </header>
   <Warnings line={@line}/>
   <Figures heading={@heading} line={@line}/>

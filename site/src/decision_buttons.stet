@@ -1,0 +1,70 @@
+// A supervisor's two choices about a result.
+import calls
+import widgets/dialog
+import widgets/dialog { Dialog }
+import ../../src/decisions
+import ../../src/results { Line }
+import ./layout { Field }
+import ./parts { closeness }
+
+pub view DecisionButtons(id: Int, line: Line, is_small: Bool = false) {
+  live accepting = calls.deciding_on(List.filled(1, line))
+  live refusing = calls.deciding_on(line)
+  var is_asking = false
+
+  fn accept() {
+    if closeness(line) is some(nearest) {
+      detail = "{nearest}. If either time is a little out, so is the result."
+      if not await dialog.confirm("Accept a close call?", detail, accept: "Accept anyway") {
+        return
+      }
+    }
+
+    await Server.decisions.accept(id, @accepting.seen)
+  }
+
+  if not line.status.waits_for_staff() {
+    <button
+      class.small={is_small}
+      class.ghost={is_small}
+      aria-label="Ask for a recount of {line.name}"
+      on.click={@is_asking = true}
+    >
+      if is_small { "Recount" } else { "Ask for a recount" }
+    </button>
+  }
+  if line.status.can_be_accepted() {
+    <button
+      class={if is_small { "small" } else { "primary" }}
+      aria-label="Accept {line.name}"
+      on.click={await accept()}
+    >
+      "Accept"
+    </button>
+  }
+  if @is_asking {
+    <Dialog aria-label="Ask for a recount" class="recount" on.close={@is_asking = false}>
+      <form
+        on.submit={
+          await Server.decisions.ask_for_recount(id, @refusing.seen, form)
+          @is_asking = false
+        }
+      >
+        <hgroup>
+          <h2>"Have {line.name} counted again"</h2>
+          <p>"It goes to the top of everyone's list."</p>
+        </hgroup>
+        <Field
+          label="Note for staff"
+          name="reason"
+          placeholder="Optional, such as “Check the stockroom”"
+          autofocus
+        />
+        <footer>
+          <button type="button" on.click={@is_asking = false}>"Cancel"</button>
+          <button class="primary">"Ask for the recount"</button>
+        </footer>
+      </form>
+    </Dialog>
+  }
+}
