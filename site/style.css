@@ -37,3 +37,9 @@ form .segmented > button { flex: 1 }
 
 /* This dialog can be drawn from a table's cell, whose styles it would inherit. */
 dialog.recount { text-align: start; white-space: normal }
+
+/* Tables */
+.two-lines { display: grid; line-height: 1.35 }
+.two-lines small { color: var(--muted-foreground); font-weight: 400 }
+.status-cell { justify-items: start; gap: 0.125rem; max-width: 13rem }
+.decision-cell { display: flex; gap: 0.25rem }

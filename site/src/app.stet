@@ -7,6 +7,7 @@ import ./floor_screen
 import ./item_screen
 import ./people_screen
 import ./reset_screens
+import ./results_screen
 import ./setup_screen
 import ./sign_in { SignInForm }
 import ./stocktakes_screen

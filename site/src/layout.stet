@@ -44,6 +44,9 @@ pub view Shell(children: view()) in Layout {
         <a href="/" aria-current={if @section == "" { "page" }}>
           <Icon name={icons.clipboard_list}/>"Count"
         </a>
+        <a href="/results" aria-current={if @section == "results" { "page" }}>
+          <Icon name={icons.list_checks}/>"Results"
+        </a>
         <a href="/counts" aria-current={if @section == "counts" { "page" }}>
           <Icon name={icons.archive}/>"All counts"
         </a>

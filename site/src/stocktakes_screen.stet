@@ -21,7 +21,7 @@ view StocktakesScreen() at "/counts" in Shell {
     for heading in @headings {
       <li>
         <div>
-          <strong>{heading.name}</strong>
+          <a class="item-link" href="/counts/{heading.id}">{heading.name}</a>
           <small>"Stock as at {times.official_moment(heading)}"</small>
         </div>
         if heading.is_open {

@@ -1,0 +1,85 @@
+// Every item's result in one stock count. This is where a supervisor works.
+import ../../share/status { Status }
+import ../../src/account
+import ../../src/results { Line, Sheet }
+import ./layout { Shell }
+import ./parts { NothingOpen, amount }
+import ./results_table { ResultsTable }
+import ./times
+
+view OpenResultsScreen() at "/results" in Shell {
+  live sheet = await Server.results.open_sheet()
+  live is_supervisor = await Server.account.is_supervisor()
+
+  <title>"Results"</title>
+  if @sheet is some(sheet) {
+    <Results key={sheet.heading.id} sheet={sheet} is_supervisor={@is_supervisor}/>
+  } else {
+    <NothingOpen/>
+  }
+}
+
+view ResultsScreen(id: Int) at "/counts/{id}" in Shell {
+  live sheet = await Server.results.sheet(id)
+  live is_supervisor = await Server.account.is_supervisor()
+
+  <title>{@sheet.heading.name}</title>
+  <Results sheet={@sheet} is_supervisor={@is_supervisor}/>
+}
+
+view Results(sheet: Sheet, is_supervisor: Bool) {
+  live heading = sheet.heading
+
+  <header>
+    <hgroup>
+      <h1 class="row">
+        {@heading.name}
+        if not @heading.is_open { <span class="badge">"Closed"</span> }
+      </h1>
+      <p>"Stock as at {times.official_moment(@heading)}"</p>
+    </hgroup>
+    if is_supervisor {
+      <div class="row">
+        if @heading.is_open {
+          <a class="button" href="/counts/{@heading.id}/setup">"Set up"</a>
+        }
+      </div>
+    }
+  </header>
+  <Totals lines={sheet.lines}/>
+  <ResultsTable sheet={sheet} is_supervisor={is_supervisor}/>
+}
+
+view Totals(lines: List<Line>) {
+  live accepted = lines.filter(line => line.status is :accepted)
+  live differences = @accepted.filter_map(line => line.difference)
+
+  fn number_of(status: Status) -> Int { lines.count(line => line.status == status) }
+
+  <dl class="stats">
+    <div>
+      <dt>"Accepted"</dt>
+      <dd>"{@accepted.size}"</dd>
+      <dd>"of {lines.size.with_noun("item", "items")}"</dd>
+    </div>
+    <div>
+      <dt>"To decide"</dt>
+      <dd>"{lines.count(line => line.status.waits_for_supervisor())}"</dd>
+      <dd class.danger={number_of(:sent_back) > 0}>"{number_of(:sent_back)} sent back"</dd>
+    </div>
+    <div>
+      <dt>"To count"</dt>
+      <dd>"{lines.count(line => line.status.waits_for_staff())}"</dd>
+      <dd>{lines.count(line => line.status.needs_recount()).with_noun("recount", "recounts")}</dd>
+    </div>
+    if not @differences.is_empty() {
+      <div>
+        <dt>"Accepted with a difference"</dt>
+        <dd>"{@differences.count(it => it != 0)}"</dd>
+        <dd>
+          "{amount(@differences.sum(it => max(0, -it)))} short, {amount(@differences.sum(it => max(0, it)))} over"
+        </dd>
+      </div>
+    }
+  </dl>
+}

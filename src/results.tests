@@ -1,0 +1,104 @@
+import test_tabs
+import server/scenarios { anonymous }
+import server/two_worlds
+import ./items { Details }
+import ./main { play }
+import ./shop { Shop, accepting, counting, line_of, moving, open_shop, says, shown }
+
+with scenarios
+
+fn counted_at_830(shop: Shop, name: Str, quantity: Int, book: Int) -> Text {
+  item_id = shop.sue.send(Server.items.add(1, Details { name, book }))
+  _ = shop.ann.send(counting(item_id, quantity, "08:30"))
+  item_id
+}
+
+// Bread and eggs are ready, and flour is a close call. Rice and salt are accepted, and so were jam
+// and oil until late entries came. Milk and tea haven't been counted.
+fn busy_shop() -> Shop {
+  shop = open_shop()
+  _ = shop.ann.send(moving(counted_at_830(shop, "Bread", 10, 14), :sale, 4, "08:24"))
+  _ = shop.ann.send(moving(counted_at_830(shop, "Eggs", 30, 5), :delivery, 24, "08:10"))
+  _ = shop.ann.send(moving(counted_at_830(shop, "Flour", 8, 8), :sale, 1, "08:35"))
+  (jam, oil) = (counted_at_830(shop, "Jam", 5, 9), counted_at_830(shop, "Oil", 3, 3))
+  for item_id in [
+    jam,
+    oil,
+    counted_at_830(shop, "Rice", 2, 9),
+    counted_at_830(shop, "Salt", 6, 4),
+  ] {
+    shop.sue.send(accepting(line_of(shop.sue, item_id)))
+  }
+
+  _ = shop.ann.send(moving(jam, :waste, 2, "08:00"))
+  _ = shop.ann.send(moving(oil, :sale, 1, "08:30"))
+  shop
+}
+
+test "the supervisor sees the totals, and the most urgent results first" with test_tabs {
+  play(() => {
+    tab = busy_shop().sue.open_tab("/results")
+    expect shown(tab, ".stats dd")
+      == ["2", "of 9 items", "4", "1 sent back", "3", "1 recount", "2", "7 short, 2 over"]
+    expect shown(tab, "[role=tab]")
+      == ["To decide (4)", "Too close (2)", "To count (3)", "Accepted (2)", "All (9)"]
+    expect shown(tab, "td .item-link") == ["Jam", "Flour", "Bread", "Eggs"]
+    expect shown(tab, "td:nth-child(2)") == ["5 8:30 AM", "8 8:30 AM", "10 8:30 AM", "30 8:30 AM"]
+    expect shown(tab, "td:nth-child(3)") == ["+2 back", "0 back", "+4 back", "−24 back"]
+    expect shown(tab, "td:nth-child(4)") == ["7", "8", "14", "6"]
+    expect shown(tab, "td:nth-child(5)") == ["9", "8", "14", "5"]
+    expect shown(tab, "td:nth-child(6)") == ["−2", "0", "0", "+1"]
+    expect shown(tab, "td .badge") == ["Sent back", "Close call", "Ready", "Ready"]
+  })
+}
+
+test "the counts that were too close to a movement are listed, each with its reason"
+    with test_tabs {
+  play(() => {
+    tab = busy_shop().sue.open_tab("/results")
+    tab.click("Too close (2)")
+    expect shown(tab, "td .item-link") == ["Flour", "Oil"]
+    expect shown(tab, ".status-cell small") == [
+      "Sale of 1 just 5 min after the count",
+      "Was accepted as 3",
+      "Sale of 1 in the same minute as the count",
+    ]
+    expect tab.is_visible("Accept Flour") and not tab.is_visible("Accept Oil")
+  })
+}
+
+test "accepting those that are ready leaves close calls and sent-back results" with test_tabs {
+  play(() => {
+    tab = busy_shop().sue.open_tab("/results")
+    tab.click("Accept the 2 that are ready")
+    expect says(tab, "Differences from the books: 1.")
+    tab.click("Accept them")
+    expect shown(tab, "td .item-link") == ["Jam", "Flour"]
+  })
+}
+
+test "staff see the results without the books or the buttons" with test_tabs {
+  play(() => {
+    tab = busy_shop().ann.open_tab("/results")
+    expect shown(tab, "thead th") == ["Item", "Counted", "Rolled", "Result", "Status"]
+    expect shown(tab, "td button").is_empty() and not tab.is_visible("Set up")
+  })
+}
+
+test "nothing that staff read or do tells them what the books say" {
+  set_time_limit(5m)
+  two_worlds.run(play, worlds => {
+    shop = open_shop()
+    _ = worlds.secretly_either(
+      owner: shop.sue,
+      outsiders: [shop.ann, anonymous()],
+      () => shop.sue.post_call(Server.items.add(1, Details { name: "Oats", book: 12 })),
+      () => shop.sue.post_call(Server.items.add(1, Details { name: "Oats", book: 77 })),
+    )
+
+    oats = copy shop.ann.send(Server.results.sheet(1)).lines[0].id
+    _ = shop.ann.send(counting(oats, 11, "08:30"))
+    _ = shop.ann.send(moving(oats, :sale, 1, "08:10"))
+    shop.sue.send(accepting(line_of(shop.sue, oats)))
+  })
+}
