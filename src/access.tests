@@ -30,7 +30,7 @@ test "only supervisors can tell what a member's email address is" with scenarios
 const only_for_supervisors = """
   /_calls/* except /_calls/account/* /_calls/reset/* /_calls/session /_calls/sign_out
   /_calls/stocktakes/list /_calls/stocktakes/one /_calls/stocktakes/zones
-  /_calls/results/open_sheet /_calls/results/sheet /_calls/history/of_item
+  /_calls/results/open_sheet /_calls/results/sheet /_calls/history/of_item /_calls/movement_log/page
   /_calls/entries/count /_calls/entries/log /_calls/entries/strike
   """
 

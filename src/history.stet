@@ -48,7 +48,7 @@ export query of_item(user: User, db: State, id: Int, item_id: Text) -> Working {
   }
 }
 
-fn events(db: State, user: User, entries: [Entry], is_open: Bool) -> List<Event> {
+pub fn events(db: State, user: User, entries: [Entry], is_open: Bool) -> List<Event> {
   var shown = List<Event>()
   for position, entry in entries {
     shown.push(Event {

@@ -7,6 +7,7 @@ import ./decisions
 import ./entries
 import ./history
 import ./items
+import ./movement_log
 import ./people
 import ./reset
 import ./results
@@ -26,6 +27,7 @@ pub fn add(edit router: backend.Router) {
   entries.add_routes(edit router)
   history.add_routes(edit router)
   items.add_routes(edit router)
+  movement_log.add_routes(edit router)
   people.add_routes(edit router)
   reset.add_routes(edit router)
   results.add_routes(edit router)

@@ -5,6 +5,7 @@ import ./layout { Doorway }
 import ./account_screen
 import ./floor_screen
 import ./item_screen
+import ./movements_screen
 import ./people_screen
 import ./reset_screens
 import ./results_screen

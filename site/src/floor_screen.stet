@@ -1,12 +1,11 @@
 // The screen that staff carry round the shop, which has what's left to count.
 import icons { Icon }
-import text_search
 import widgets/tabs
 import ../../src/results { Line, Sheet }
 import ../../src/stocktakes { Heading }
 import ./entry_forms { CountDialog, MovementDialog }
 import ./layout { Shell }
-import ./parts { NothingOpen, StatusBadge, amount, matches }
+import ./parts { NothingOpen, StatusBadge, amount, found_by }
 import ./times
 
 view FloorScreen() at "/" in Shell {
@@ -27,12 +26,10 @@ view Floor(sheet: Sheet) {
     .filter(line => line.status.waits_for_staff())
     .sorted_by(line => not line.status.needs_recount())
   live counted = sheet.lines.filter(line => not line.status.waits_for_staff())
-  live found = sheet.lines.filter(line => matches(line, @search))
+  live found = found_by(@search, sheet.lines)
 
   // A barcode scanner types a code and presses Enter.
   fn count_what_was_found() {
-    scanned = @found.first_where(line => text_search.equals_no_case(line.code, @search.trim()))
-    if not @search.is_blank() { @counting_id = scanned?.id }
     if @found is [only] { @counting_id = only.id }
   }
 

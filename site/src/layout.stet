@@ -44,6 +44,9 @@ pub view Shell(children: view()) in Layout {
         <a href="/" aria-current={if @section == "" { "page" }}>
           <Icon name={icons.clipboard_list}/>"Count"
         </a>
+        <a href="/movements" aria-current={if @section == "movements" { "page" }}>
+          <Icon name={icons.arrow_left_right}/>"In and out"
+        </a>
         <a href="/results" aria-current={if @section == "results" { "page" }}>
           <Icon name={icons.list_checks}/>"Results"
         </a>

@@ -35,10 +35,15 @@ pub fn movement_name(movement: Movement) -> Text {
   "{movement.kind.label} of {amount(movement.quantity)}"
 }
 
-pub fn matches(line: Line, search: Str) -> Bool {
-  search.split(' ')
-    .list()
-    .all(word => text_search.contains("{line.name} {line.code} {line.area}", word))
+// A whole code, such as a scanner types, finds only its own item.
+pub fn found_by(search: Str, lines: [Line]) -> List<Line> {
+  if search.is_blank() { return lines }
+  scanned = lines.filter(line => text_search.equals_no_case(line.code.trim(), search.trim()))
+  if not scanned.is_empty() { return scanned }
+  words = search.split(' ').list()
+  lines.filter(
+    line => words.all(word => text_search.contains("{line.name} {line.code} {line.area}", word))
+  )
 }
 
 // Says how near the count came to a movement, if that's within the margin.

@@ -1,0 +1,58 @@
+import test_tabs { BrowserTab, css }
+import server/scenarios
+import ./items { Details }
+import ./main { play }
+import ./shop { counting, line_of, moving, open_shop, says, shown }
+
+with scenarios, test_tabs
+
+fn log_milk(tab: BrowserTab, quantity: Str, clock: Str) {
+  tab.type("Which item?", "M1")
+  tab.press_in("Which item?", "enter")
+  tab.type("How many?", quantity)
+  tab.type(css("[type=time]"), clock)
+  tab.click("Log it")
+}
+
+test "a page of notes is typed up, and listed in the order that things happened" {
+  play(() => {
+    shop = open_shop()
+    _ = shop.sue.send(Server.items.add(1, Details { name: "Mints", code: "M12" }))
+    _ = shop.sue.send(moving(shop.tea, :waste, 1, "08:15"))
+    tab = shop.ann.open_tab("/movements")
+    tab.click("Earlier")
+    tab.click("Delivery")
+    tab.type("Receipt or note no.", "DN-7")
+    log_milk(tab, "12", "08:20")
+    tab.type("Day", "2027-02-28")
+    log_milk(tab, "3", "17:00")
+    log_milk(tab, "2", "17:30")
+    expect shown(tab, "td .item-link") == ["Milk", "Tea", "Milk", "Milk"]
+    expect shown(tab, "td:nth-child(2)")
+      == ["8:20 AM", "8:15 AM", "5:30 PM, Feb 28", "5:00 PM, Feb 28"]
+    expect shown(tab, "td:nth-child(3)") == ["Delivery DN-7", "Waste", "Sale", "Sale"]
+    expect shown(tab, "td:nth-child(4)") == ["+12", "−1", "−2", "−3"]
+    expect shown(tab, "td:nth-child(5)") == ["Strike out", "", "Strike out", "Strike out"]
+
+    tab.visit("/movements?search=sue")
+    expect shown(tab, "td:nth-child(4)") == ["−1"]
+    tab.visit("/movements?filter=kind:sale")
+    expect shown(tab, "td:nth-child(4)") == ["−2", "−3"]
+  })
+}
+
+test "a sale that looks like a colleague's is only logged once it's said to be separate" {
+  play(() => {
+    shop = open_shop()
+    _ = shop.sue.send(counting(shop.milk, 40, "08:30"))
+    _ = shop.sue.send(moving(shop.milk, :sale, 3, "08:10"))
+    tab = shop.ann.open_tab("/movements")
+    tab.click("Earlier")
+    log_milk(tab, "3", "08:10")
+    expect says(tab, "looks like one that's already logged")
+      and line_of(shop.sue, shop.milk).figure == 43
+    tab.click("It's a separate one, so log it too")
+    tab.click("Log it")
+    expect line_of(shop.sue, shop.milk).figure == 46 and not says(tab, "a separate one")
+  })
+}
