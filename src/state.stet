@@ -115,6 +115,18 @@ pub State is saved_state.Stored {
     )
     proved require kept_accepting
 
+    kept_closed = tx.keeps_rule(
+      "a closed stock count doesn't change, except by being reopened",
+      items.all_changes(before.items, (key, _, _) => before.is_open(key.0))
+        and books.all_changes(before.books, (key, _, _) => before.is_open(key.0))
+        and ledgers.all_changes(before.ledgers, (key, _, _) => before.is_open(key.0))
+        and stocktakes.all_changes(before.stocktakes, (_, old_row, new_row) => {
+          was = old_row else return true
+          was.is_open or new_row == Stocktake { ..was, is_open: true }
+        }),
+    )
+    proved require kept_closed
+
     is_honest = ledgers.all_changes(before.ledgers, (_, old_ledger, new_ledger) => {
       changed = new_ledger else return false
       earlier = old_ledger else Ledger(changed.moment)
@@ -142,6 +154,8 @@ pub State is saved_state.Stored {
     checks.guard_rule("an item that has entries stays on the list", has_items)
   }
 }
+
+fn State.is_open(self, id: Int) -> Bool { @stocktakes.get(id)?.is_open == true }
 
 pub fn stamp_of(tx: saved_state.Tx) -> Stamp {
   Stamp { user_id: tx.user_id, minute: minutes.containing(tx.now) }

@@ -92,3 +92,21 @@ test "a ledger keeps its item, and its stock count's moment" {
   expect not may_edit_milk("sue", it => it.move_moment(101, now_by("sue")))
   expect broken_by("sue", open_shop(), db => db.items.remove(milk)) is not none
 }
+
+test "a closed stock count can only be reopened" {
+  var closed = open_shop()
+  closed.stocktakes.put(1, Stocktake { ..spring_count(), is_open: false })
+  expect broken_by("sue", closed, db => db.stocktakes.put(1, spring_count())) is none
+
+  which = each(0..4)
+  broken = broken_by("sue", closed, db => match which {
+    0 => db.stocktakes.put(1, Stocktake { ..spring_count(), margin: 9 })
+    1 => db.items.put(milk, Item { name: "Oats", code: "", area: "" })
+    2 => db.books.put(milk, Private("supervisors", 1))
+    else => {
+      _ = db.ledgers.update(milk, kept => kept.accept(now_by("sue")))
+    }
+  })
+
+  expect broken is some(rule) and rule.contains("a closed stock count doesn't change")
+}

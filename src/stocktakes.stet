@@ -1,14 +1,14 @@
-// Opening and listing stocktakes.
-import calls
+// Opening, changing and closing stocktakes.
+import calls { Edit, Seen }
 import tzdata
-import server/backend { Now, User }
+import server/backend { Now, Tx, User }
 import ../share/minutes
 import ../share/minutes { Minute }
 import ./access
 import ./roles { Supervisor }
 import ./shop_clock
 import ./shop_clock { ClockTime }
-import ./state { Margin, Name, State, Stocktake }
+import ./state { Margin, Name, State, Stocktake, stamp_of }
 
 // What a supervisor fills in.
 pub data Plan { name: Name, moment: ClockTime, zone: Text, margin: Margin = 5 }
@@ -46,6 +46,50 @@ export mutation open(_: Supervisor, now: Now, edit db: State, plan: Plan) -> Int
   id
 }
 
+export query current_plan(_: Supervisor, db: State, id: Int) -> Plan {
+  plan_of(access.stocktake(db, id))
+}
+
+// A new moment rolls every count again, and sends back each accepted result that it alters.
+export mutation replan(
+  _: Supervisor,
+  edit db: State,
+  edit tx: Tx,
+  id: Int,
+  change: Edit<Plan>,
+) -> Plan {
+  was = access.stocktake_to_change(db, id)
+  stocktake = planned(change.over(plan_of(was)), near: was.moment)
+  if stocktake.moment != was.moment {
+    for key in db.ledgers.all().under(id).keys() {
+      _ = db.ledgers.update(key, kept => kept.move_moment(stocktake.moment, stamp_of(tx)))
+    }
+  }
+
+  db.stocktakes.put(id, stocktake)
+  plan_of(stocktake)
+}
+
+// `unsettled` is how many items the supervisor knew to have no accepted result. So a late entry
+// that has just sent one back stops the closing.
+export mutation close(_: Supervisor, now: Now, edit db: State, id: Int, unsettled: Seen<Int>) {
+  stocktake = access.stocktake_to_change(db, id)
+  accepted = db.ledgers.all().under(id).values().count(kept => kept.review is :accepted(_))
+  unsettled.check_unchanged(db.items.count_under(id) - accepted)
+  if accepted > 0 and minutes.containing(now) < stocktake.moment {
+    fail calls.invalid("The official moment hasn't come yet, so a sale could still alter a result.")
+  }
+
+  db.stocktakes.put(id, Stocktake { ..stocktake, is_open: false })
+}
+
+export mutation reopen(_: Supervisor, edit db: State, id: Int) {
+  stocktake = access.stocktake(db, id)
+  if stocktake.is_open { return }
+  check_none_is_open(db)
+  db.stocktakes.put(id, Stocktake { ..stocktake, is_open: true })
+}
+
 fn check_none_is_open(db: State) {
   if access.open_stocktake(db) is some((_, other)) {
     fail calls.invalid("“{other.name}” is still open. Close that stock count first.")
@@ -67,4 +111,9 @@ fn planned(plan: Plan, near: Minute) -> Stocktake {
   }
 
   Stocktake { name: plan.name, zone: plan.zone, moment, margin: plan.margin, is_open: true }
+}
+
+fn plan_of(stocktake: Stocktake) -> Plan {
+  Stocktake { name, zone, moment, margin, .. } = stocktake
+  Plan { name, moment: shop_clock.time_at(moment, shop_clock.load(zone)), zone, margin }
 }

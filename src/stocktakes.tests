@@ -2,8 +2,11 @@ import tasks
 import test_tabs
 import server/scenarios
 import ./account { join_by_form, joined }
+import ./items { Details }
 import ./main { play }
-import ./shop { plan_for, says, shown, supervisor }
+import ./shop { accepting, counting, line_of, moving, open_shop, plan_for, says, shown, supervisor }
+import ./entries
+import ./decisions
 
 with scenarios
 
@@ -48,5 +51,82 @@ test "of two supervisors who open a count at once, one is told about the other's
     replies = tasks.map_index(2, i => both[i].post_call(Server.stocktakes.open(plan_for("08:00"))))
     expect replies.count(reply => reply.status() == 200) == 1
     expect replies.count(reply => reply.contains("is still open")) == 1
+  })
+}
+
+test "moving the moment sends back just the results that it alters" with test_tabs {
+  play(() => {
+    shop = open_shop()
+    _ = shop.ann.send(moving(shop.milk, :sale, 3, "08:45"))
+    for item_id in [shop.milk, shop.tea] {
+      _ = shop.ann.send(counting(item_id, 40, "08:30"))
+      shop.sue.send(accepting(line_of(shop.sue, item_id)))
+    }
+
+    tab = shop.sue.open_tab("/counts/1/setup")
+    tab.click("Change the details")
+    tab.type("Time", "08:50")
+    tab.click("Save")
+    milk = line_of(shop.sue, shop.milk)
+    expect milk.status is :sent_back and milk.figure == 37
+    expect line_of(shop.sue, shop.tea).status is :accepted
+  })
+}
+
+test "a closed count refuses every change until it's reopened" with test_tabs {
+  play(() => {
+    shop = open_shop()
+    _ = shop.ann.send(counting(shop.milk, 40, "08:30"))
+    tab = shop.sue.open_tab("/results")
+    tab.click("Close the count")
+    expect says(tab, "2 items will be left with no accepted result.")
+    tab.click("Close it")
+    expect tab.address() == "/counts/1" and shown(tab, "td button").is_empty()
+
+    (milk, plan) = (line_of(shop.sue, shop.milk), plan_for("08:00"))
+    tea = copy shop.sue.send(Server.items.list(1))[1]
+    replies = [
+      shop.sue.post_call(counting(shop.milk, 1, "08:40")),
+      shop.sue.post_call(moving(shop.milk, :sale, 1, "08:10")),
+      shop.sue.post_call(Server.entries.strike(1, shop.milk, 0)),
+      shop.sue.post_call(accepting(milk)),
+      shop.sue.post_call(Server.decisions.ask_for_recount(1, Seen.of(milk), "")),
+      shop.sue.post_call(Server.items.add(1, Details { name: "Oats" })),
+      shop.sue.post_call(Server.items.update(1, tea.id, Edit.of(tea.details, tea.details))),
+      shop.sue.post_call(Server.items.remove(1, Seen.of(tea))),
+      shop.sue.post_call(Server.stocktakes.replan(1, Edit.of(plan, plan))),
+    ]
+    for reply in replies {
+      expect reply.contains("has been closed. A supervisor can reopen it.")
+    }
+
+    tab.click("Reopen")
+    expect shop.ann.send(moving(shop.milk, :sale, 1, "08:10")).figure == 41
+  })
+}
+
+test "a count isn't closed before its moment, or over a result that was just sent back" {
+  play(() => {
+    shop = open_shop("10:00")
+    _ = shop.ann.send(counting(shop.milk, 40, "08:30"))
+    shop.sue.send(accepting(line_of(shop.sue, shop.milk)))
+    close = Server.stocktakes.close(1, Seen.of(1))
+    expect shop.sue.send(close) fails e and e.message.contains("hasn't come yet")
+    scenarios.wait(1h)
+    _ = shop.ann.send(moving(shop.milk, :sale, 1, "09:59"))
+    expect shop.sue.send(close) fails e and e.code == "changed_elsewhere"
+    shop.sue.send(Server.stocktakes.close(1, Seen.of(2)))
+  })
+}
+
+test "an old count can't be reopened, or its items used, while another is open" {
+  play(() => {
+    shop = open_shop()
+    shop.sue.send(Server.stocktakes.close(1, Seen.of(2)))
+    expect shop.sue.send(Server.stocktakes.open(plan_for("09:00"))) == 2
+    expect shop.sue.send(Server.stocktakes.reopen(1)) fails e
+      and e.message.contains("is still open")
+    expect shop.ann.send(Server.entries.count(2, shop.milk, 1, none)) fails e
+      and e.kind is :not_found
   })
 }

@@ -1,8 +1,9 @@
-// The form in which a supervisor names a stock count and its official moment.
+// The forms in which a supervisor names a stock count and its official moment.
 import editing { Draft }
 import locale
 import text_search
 import widgets/combobox
+import widgets/dialog { Dialog }
 import ../../src/stocktakes { Plan }
 import ./layout { Field }
 import ./times
@@ -27,6 +28,31 @@ pub view OpeningForm(on.open: Int) {
     <PlanFields plan={edit @draft}/>
     <footer><button class="primary">"Open the count"</button></footer>
   </form>
+}
+
+pub view ReplanDialog(id: Int, plan: Plan, on.close) {
+  var draft = Draft.of(plan)
+
+  <Dialog aria-label="Change the details" on.close={on.close()}>
+    <form
+      edits={edit @draft}
+      key={id}
+      on.submit={
+        await Server.stocktakes.replan(id, form)
+        on.close()
+      }
+    >
+      <hgroup>
+        <h2>"Change the details"</h2>
+        <p>"A new moment sends back any accepted result that it alters."</p>
+      </hgroup>
+      <PlanFields plan={edit @draft}/>
+      <footer>
+        <button type="button" on.click={on.close()}>"Cancel"</button>
+        <button class="primary">"Save"</button>
+      </footer>
+    </form>
+  </Dialog>
 }
 
 view PlanFields(edit plan: Draft<Plan>) {

@@ -2,6 +2,7 @@
 import ../../share/status { Status }
 import ../../src/account
 import ../../src/results { Line, Sheet }
+import ./closing_buttons { CloseButton, ReopenButton }
 import ./layout { Shell }
 import ./parts { NothingOpen, amount }
 import ./results_table { ResultsTable }
@@ -42,6 +43,9 @@ view Results(sheet: Sheet, is_supervisor: Bool) {
       <div class="row">
         if @heading.is_open {
           <a class="button" href="/counts/{@heading.id}/setup">"Set up"</a>
+          <CloseButton sheet={sheet}/>
+        } else {
+          <ReopenButton id={@heading.id}/>
         }
       </div>
     }

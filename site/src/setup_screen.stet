@@ -4,10 +4,12 @@ import ../../src/items
 import ../../src/stocktakes
 import ./item_dialogs { EditItemDialog, NewItemDialog }
 import ./layout { Shell }
+import ./plan_form { ReplanDialog }
 import ./times
 
 view SetupScreen(id: Int) at "/counts/{id}/setup" in Shell {
   live heading = await Server.stocktakes.one(id)
+  live plan = await Server.stocktakes.current_plan(id)
   live listed = await Server.items.list(id)
   live columns = [
     column("details.name", "Item"),
@@ -18,6 +20,7 @@ view SetupScreen(id: Int) at "/counts/{id}/setup" in Shell {
   ]
   live table =
     data_table.table(@listed, item => item.id, @columns, default_sort: "details.area,details.name")
+  var is_replanning = false
   var is_adding = false
   var edited_id: Text? = none
 
@@ -27,6 +30,9 @@ view SetupScreen(id: Int) at "/counts/{id}/setup" in Shell {
       <h1>"Set up {@heading.name}"</h1>
       <p>"Stock as at {times.official_moment(@heading)}"</p>
     </hgroup>
+    if @heading.is_open {
+      <button on.click={@is_replanning = true}>"Change the details"</button>
+    }
   </header>
   <section>
     <header>
@@ -54,6 +60,9 @@ view SetupScreen(id: Int) at "/counts/{id}/setup" in Shell {
       }
     </DataTable>
   </section>
+  if @is_replanning {
+    <ReplanDialog id={id} plan={@plan} on.close={@is_replanning = false}/>
+  }
   if @is_adding { <NewItemDialog id={id} on.close={@is_adding = false}/> }
   if @listed.first_where(item => item.id == @edited_id) is some(item) {
     <EditItemDialog id={id} item={item} on.close={@edited_id = none}/>
