@@ -23,6 +23,7 @@ fieldset[name=code] { display: contents }
 .field-row { display: grid; grid-template-columns: repeat(auto-fit, minmax(9rem, 1fr)); gap: 0.75rem; align-items: start }
 label[for] { margin-block-end: 0.375rem }
 footer > .aside { margin-inline-end: auto }
+.pasted { min-height: 10rem; max-height: 40vh; font-family: ui-monospace, monospace; white-space: pre }
 input.big { height: 3.5rem; font-size: 1.75rem; font-weight: 600; text-align: center }
 form .segmented { display: flex; width: 100% }
 form .segmented > button { flex: 1 }

@@ -6,6 +6,7 @@ import ./account_mail
 import ./decisions
 import ./entries
 import ./history
+import ./item_import
 import ./items
 import ./movement_log
 import ./people
@@ -26,6 +27,7 @@ pub fn add(edit router: backend.Router) {
   decisions.add_routes(edit router)
   entries.add_routes(edit router)
   history.add_routes(edit router)
+  item_import.add_routes(edit router)
   items.add_routes(edit router)
   movement_log.add_routes(edit router)
   people.add_routes(edit router)

@@ -3,6 +3,7 @@ import calls
 import editing { Draft }
 import widgets/dialog { Dialog }
 import widgets/toasts
+import ../../src/item_import
 import ../../src/items { Details, ListedItem }
 import ./layout { Field }
 
@@ -72,4 +73,36 @@ view ItemFields(edit details: Draft<Details>) {
     value={edit @details.book}
     placeholder="Optional"
   />
+}
+
+pub view PasteDialog(id: Int, on.close) {
+  <Dialog aria-label="Paste items" on.close={on.close()}>
+    <form
+      on.submit={
+        imported = await Server.item_import.paste(id, form)
+        toasts.show("{imported.added} added, {imported.updated} updated", kind: :success)
+        on.close()
+      }
+    >
+      <hgroup>
+        <h2>"Paste items"</h2>
+        <p>"Begin with a row of headings: Name, and any of Code, Area and Books."</p>
+      </hgroup>
+      <textarea
+        class="pasted"
+        name="text"
+        aria-label="Rows"
+        placeholder="Name,Code,Area,Books\nWhole milk 2 L,5000101,Chiller,48"
+        required
+        autofocus
+      ></textarea>
+      <small class="muted">
+        "An item that's already listed is updated, so you can paste the book figures later."
+      </small>
+      <footer>
+        <button type="button" on.click={on.close()}>"Cancel"</button>
+        <button class="primary">"Import"</button>
+      </footer>
+    </form>
+  </Dialog>
 }

@@ -1,8 +1,9 @@
 // Where a supervisor lists the items to count.
 import extra/data_table { DataTable, column }
+import ../../src/item_import
 import ../../src/items
 import ../../src/stocktakes
-import ./item_dialogs { EditItemDialog, NewItemDialog }
+import ./item_dialogs { EditItemDialog, NewItemDialog, PasteDialog }
 import ./layout { Shell }
 import ./plan_form { ReplanDialog }
 import ./times
@@ -22,6 +23,7 @@ view SetupScreen(id: Int) at "/counts/{id}/setup" in Shell {
     data_table.table(@listed, item => item.id, @columns, default_sort: "details.area,details.name")
   var is_replanning = false
   var is_adding = false
+  var is_pasting = false
   var edited_id: Text? = none
 
   <title>"Set up {@heading.name}"</title>
@@ -41,7 +43,15 @@ view SetupScreen(id: Int) at "/counts/{id}/setup" in Shell {
         <p>"Staff never see what the books say, so it can't sway their count."</p>
       </hgroup>
       if @heading.is_open {
-        <button class="primary" on.click={@is_adding = true}>"Add an item"</button>
+        <div class="row">
+          if id > 1 and @listed.is_empty() {
+            <button on.click={await Server.item_import.copy_previous(id)}>
+              "Copy the last count's items"
+            </button>
+          }
+          <button on.click={@is_pasting = true}>"Paste from a spreadsheet"</button>
+          <button class="primary" on.click={@is_adding = true}>"Add an item"</button>
+        </div>
       }
     </header>
     <DataTable table={@table} label="Items" empty="There are no items yet.">
@@ -63,6 +73,7 @@ view SetupScreen(id: Int) at "/counts/{id}/setup" in Shell {
   if @is_replanning {
     <ReplanDialog id={id} plan={@plan} on.close={@is_replanning = false}/>
   }
+  if @is_pasting { <PasteDialog id={id} on.close={@is_pasting = false}/> }
   if @is_adding { <NewItemDialog id={id} on.close={@is_adding = false}/> }
   if @listed.first_where(item => item.id == @edited_id) is some(item) {
     <EditItemDialog id={id} item={item} on.close={@edited_id = none}/>

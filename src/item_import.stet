@@ -1,0 +1,128 @@
+// Listing many items at once, from a spreadsheet or from the stocktake before.
+import calls
+import csv
+import unicode
+import server/backend { Tx }
+import ./access
+import ./items
+import ./items { Details }
+import ./roles { Supervisor }
+import ./state { Book, ItemKey, Label, Name, State }
+
+pub data Imported { added: Int = 0, updated: Int = 0 }
+
+// A row updates the item that has its code or its name, and otherwise adds one. That lets the book
+// figures be pasted once the official moment has passed. If any row is wrong, nothing is saved.
+export mutation paste(
+  supervisor: Supervisor,
+  edit db: State,
+  edit tx: Tx,
+  id: Int,
+  text: Text,
+) -> Imported {
+  _ = access.stocktake_to_change(db, id)
+  var imported = Imported {}, done = Set<ItemKey>()
+  for row in read_rows(text) {
+    known = matching_item(db, id, row)
+    key: ItemKey = known else (id, tx.new_id())
+    if done.has(key) {
+      fail calls.invalid("“{row.name}” or its code is in those rows twice.")
+    }
+
+    done.add(key)
+    if known is none {
+      items.save(edit db, key, row)
+      imported.added += 1
+    } else {
+      items.save(edit db, key, filled_in(row, from: items.listed(db, supervisor, key).details))
+      imported.updated += 1
+    }
+  }
+
+  imported
+}
+
+// The book figures are left behind, since they were for another moment.
+export mutation copy_previous(_: Supervisor, edit db: State, edit tx: Tx, id: Int) {
+  _ = access.stocktake_to_change(db, id)
+  if db.items.count_under(id) > 0 { fail calls.invalid("This stock count already has items.") }
+  for (_, item) in access.items(db, id - 1) {
+    items.save(edit db, (id, tx.new_id()), Details {
+      name: item.name,
+      code: item.code,
+      area: item.area,
+    })
+  }
+}
+
+// Two things with one name and different codes aren't the same item.
+fn matching_item(db: State, id: Int, row: Details) -> ItemKey? {
+  if items.with_code(db, id, row.code) is some(same_code) { return same_code }
+  key = try items.with_name(db, id, row.name)
+  if row.code.is_empty() or access.item(db, key).code.is_blank() { key } else { none }
+}
+
+// A blank cell leaves what the item has.
+fn filled_in(row: Details, from: Details) -> Details {
+  Details {
+    name: row.name,
+    code: if row.code.is_empty() { from.code } else { row.code },
+    area: if row.area.is_empty() { from.area } else { row.area },
+    book: if row.book is none { from.book } else { row.book },
+  }
+}
+
+const columns: [Str] = ["name", "code", "area", "books"]
+
+// Cells that are copied from a spreadsheet have tabs between them, and may hold a bare quotation
+// mark, as in 12" pizza. Anything else is taken for CSV.
+fn split_into_cells(text: Str) -> List<List<Text>> {
+  if text.has('\t') {
+    return text.lines().map(line => line.split('\t').list().map(cell => Text(cell)))
+  }
+
+  csv.rows(text, ',') catch problem {
+    fail calls.invalid("Line {problem.line} can't be read. Check its quotation marks.")
+  }
+}
+
+fn read_rows(text: Str) -> List<Details> {
+  table = split_into_cells(text)
+  headings = (table.first() else []).map(cell => unicode.name_key(cell))
+  if not headings.has("name")
+      or not headings.all(heading => heading.is_empty() or columns.has(heading)) {
+    fail calls.invalid("Begin with a row of headings: Name, and any of Code, Area and Books.")
+  }
+
+  table[1..]
+    .filter(cells => not cells.all(cell => cell.is_blank()))
+    .map(cells => read_row(headings, cells))
+}
+
+fn read_row(headings: [Text], cells: [Text]) -> Details {
+  [name, code, area, books] = columns.map(column => cell_under(column, headings, cells)) else never
+  if cells.size > headings.size {
+    fail bad_row(cells, "has more cells than there are headings")
+  }
+
+  book = if books.to_int() is some(number) { Book.of(number) } else { none }
+  if book is none and not books.is_empty() {
+    fail bad_row(cells, "needs a whole number under Books")
+  }
+
+  Details {
+    name: Name.of(name) else fail bad_row(cells, "needs a name of up to 100 characters"),
+    code: Label.of(code) else fail bad_row(cells, "has a code of over 60 characters"),
+    area: Label.of(area) else fail bad_row(cells, "has an area of over 60 characters"),
+    book,
+  }
+}
+
+fn cell_under(column: Str, headings: [Text], cells: [Text]) -> Text {
+  position = headings.find(column) else return ""
+  unicode.trim(cells.get(position) else "")
+}
+
+fn bad_row(cells: [Text], problem: Str) -> calls.CallError {
+  calls.invalid("The row “{cells.join(", ").first_bytes(80)}” {problem}. Nothing has been saved.")
+}

@@ -1,0 +1,62 @@
+import calls { Seen }
+import test_tabs
+import server/scenarios
+import ./main { play }
+import ./shop { open_shop, plan_for, says, shown }
+import ./stocktakes
+
+test "columns can come in any order, between tabs or commas" {
+  oats = Details { name: "Oats, 1 kg", book: -2 }
+  expect read_rows("Books\t name \n-2\tOats, 1 kg\n\t\n") == [oats]
+  expect read_rows("Name,Books,Area\r\n\"Oats, 1 kg\",-2\r\n") == [oats]
+  expect read_rows("Name\tBooks\nPizza 12\"\t4")[0].name == "Pizza 12\""
+}
+
+test "a mistake is refused, and its row is quoted" {
+  expect read_rows(each("", "Oats,3", "Name,Stock\nOats,3")) fails e
+    and e.message.contains("headings")
+  expect read_rows("Name,Books\nOats,{each("1.5", "1,200", "1000000")}") fails e
+    and e.message.contains("“Oats, 1")
+  expect read_rows("Name,Books\n,3") fails e and e.message.contains("needs a name")
+}
+
+test "pasted rows add new items, and fill in the ones that are listed" with scenarios, test_tabs {
+  play(() => {
+    tab = open_shop().sue.open_tab("/counts/1/setup")
+    tab.click("Paste from a spreadsheet")
+    tab.type("Rows", "Name,Code,Books\nWhole milk,M1,44\nTea,T1,\nOats,,6")
+    tab.click("Import")
+    expect says(tab, "1 added, 2 updated")
+    expect shown(tab, "td:nth-child(1)") == ["Tea", "Whole milk", "Oats"]
+    expect shown(tab, "td:nth-child(2)") == ["T1", "M1", ""]
+    expect shown(tab, "td:nth-child(4)") == ["10", "44", "6"]
+  })
+}
+
+test "a paste with a repeated or clashing item saves nothing" with scenarios {
+  play(() => {
+    sue = open_shop().sue
+    expect sue.send(Server.item_import.paste(1, "Name\nOats\noats")) fails e
+      and e.message.contains("twice")
+    expect sue.send(Server.item_import.paste(1, "Name,Code\nOats,O1\nMilk,M2")) fails e
+      and e.message == "Another item is called “Milk”."
+    expect sue.send(Server.items.list(1)).size == 2
+  })
+}
+
+test "the next count starts from the last one's items, without its books"
+    with scenarios, test_tabs {
+  play(() => {
+    sue = open_shop().sue
+    sue.send(Server.stocktakes.close(1, Seen.of(2)))
+    expect sue.send(Server.item_import.paste(1, "Name\nOats")) fails e
+      and e.message.contains("closed")
+    _ = sue.send(Server.stocktakes.open(plan_for("18:00")))
+    tab = sue.open_tab("/counts/2/setup")
+    tab.click("Copy the last count's items")
+    expect shown(tab, "td:nth-child(1)") == ["Tea", "Milk"]
+      and shown(tab, "td:nth-child(4)") == ["", ""]
+    expect sue.send(Server.item_import.copy_previous(2)) fails e
+      and e.message.contains("already has")
+  })
+}
