@@ -63,3 +63,27 @@ test "a clash shows no result, until the mistaken sale is struck out" {
     expect shown(tab, ".sum td.number") == ["40", "40"]
   })
 }
+
+test "the timeline puts each thing in its place, and fills in what's applied" {
+  play(() => {
+    shop = open_shop("07:20")
+    trade_milk(shop)
+    _ = shop.ann.send(counting(shop.milk, 47, "08:40"))
+    tab = shop.ann.open_tab("/counts/1/items/{shop.milk}")
+    expect shown(tab, ".mark") == ["−1", "−3", "+12", "−20"]
+    expect shown(tab, ".mark.applied") == ["−3", "+12"] and shown(tab, ".mark.up") == ["+12"]
+
+    // It runs for the 120 minutes from 7:00 to 9:00.
+    for (part, style) in [
+      (".pin.moment", "left: 16.6"),
+      (".rolled", "left: 16.6"),
+      (".rolled", "width: 66.6"),
+      (".mark.applied:not(.up)", "left: 37.5"),
+      (".margin", "left: 79.1"),
+      (".margin", "width: 8.3"),
+      (".pin.count", "left: 83.3"),
+    ] {
+      expect (tab.attribute(css(part), "style") else "").contains(style)
+    }
+  })
+}

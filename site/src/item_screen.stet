@@ -9,6 +9,7 @@ import ./entry_forms { CountDialog, MovementDialog }
 import ./event_list { EventList }
 import ./layout { Shell }
 import ./parts { StatusBadge, amount, closeness, signed }
+import ./timeline { Timeline }
 import ./times
 
 view ItemScreen(id: Int, item_id: Text) at "/counts/{id}/items/{item_id}" in Shell {
@@ -34,6 +35,7 @@ view ItemScreen(id: Int, item_id: Text) at "/counts/{id}/items/{item_id}" in She
   </header>
   <Warnings line={@line}/>
   <Figures heading={@heading} line={@line}/>
+  if @line.count is some(count) { <Timeline working={@working} count={count}/> }
   <div class="columns">
     if @line.count is some(count) and @line.figure is some(figure) {
       <div class="wide"><Arithmetic working={@working} count={count} figure={figure}/></div>
