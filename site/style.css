@@ -6,6 +6,9 @@
 
 /* The frame */
 .account { display: flex; align-items: center; gap: 0.5rem; color: inherit; text-decoration: none }
+main > :is(.stats, figure) { margin-block: 1.5rem }
+main > .alert { max-width: none }
+h1 .badge { letter-spacing: normal }
 .doorway > hgroup { margin-block: 8vh 1rem; text-align: center }
 .doorway-brand { display: flex; justify-content: center; align-items: center; gap: 0.5rem; font-size: 1.6rem; font-weight: 700; color: var(--primary-text) }
 
@@ -21,6 +24,7 @@ fieldset[name=code] { display: contents }
 /* Forms */
 .short-form { max-width: 36rem }
 .field-row { display: grid; grid-template-columns: repeat(auto-fit, minmax(9rem, 1fr)); gap: 0.75rem; align-items: start }
+input[role=combobox] { width: 100% }
 label[for] { margin-block-end: 0.375rem }
 footer > .aside { margin-inline-end: auto }
 .pasted { min-height: 10rem; max-height: 40vh; font-family: ui-monospace, monospace; white-space: pre }

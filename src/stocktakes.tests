@@ -18,6 +18,7 @@ test "a supervisor opens a count, and a phone in another zone shows the shop's t
     tab.type("Time", "18:00")
     tab.type("The shop's time zone", "Europe/Berlin")
     tab.click("Open the count")
+    expect tab.address() == "/counts/1/setup"
 
     phone = test_tabs.open_blank_tab("phone")
     phone.set_time_zone("Asia/Tokyo")

@@ -1,6 +1,6 @@
 .progress { min-width: 13rem; color: var(--muted-foreground) }
 .finder { min-height: 3rem }
-.shelves { margin: 0; padding: 0; list-style: none }
+.shelves { margin: -0.5rem 0 0; padding: 0; list-style: none }
 .shelves h2 { padding-block: 1.25rem 0.5rem; font-size: 0.8rem; letter-spacing: 0.06em; text-transform: uppercase; color: var(--muted-foreground) }
 .shelves li { margin: 0; padding-block-end: 0.375rem }
 

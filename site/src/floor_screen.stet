@@ -46,7 +46,8 @@ view Floor(sheet: Sheet) {
   <div class="input finder">
     <Icon name={icons.scan_barcode}/>
     <input
-      type="search"
+      autocomplete="off"
+      enterkeyhint="search"
       aria-label="Find an item"
       placeholder="Scan a barcode, or type an item or area"
       value={edit @search}

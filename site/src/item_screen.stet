@@ -23,7 +23,9 @@ view ItemScreen(id: Int, item_id: Text) at "/counts/{id}/items/{item_id}" in She
     <hgroup>
       <h1 class="row">{@line.name}<StatusBadge status={@line.status}/></h1>
       <p>
-        {[@line.code, @line.area, @heading.name].filter(part => not part.is_blank()).join(" · ")}
+        <a href="/counts/{id}">{@heading.name}</a>
+        if not @line.area.is_blank() { " · {@line.area}" }
+        if not @line.code.is_blank() { " · {@line.code}" }
       </p>
     </hgroup>
     if @heading.is_open {

@@ -33,7 +33,6 @@ pub view Doorway(children: view()) in Layout {
 pub view Shell(children: view()) in Layout {
   live name = await Server.account.my_name()
   live is_supervisor = await Server.account.is_supervisor()
-  live section = router.segments().first() else ""
 
   task live { await Server.follow_changes() }
 
@@ -41,22 +40,12 @@ pub view Shell(children: view()) in Layout {
     <header>
       <a class="brand" href="/"><Icon name={icons.clipboard_clock}/>"Counting While Open"</a>
       <nav>
-        <a href="/" aria-current={if @section == "" { "page" }}>
-          <Icon name={icons.clipboard_list}/>"Count"
-        </a>
-        <a href="/movements" aria-current={if @section == "movements" { "page" }}>
-          <Icon name={icons.arrow_left_right}/>"In and out"
-        </a>
-        <a href="/results" aria-current={if @section == "results" { "page" }}>
-          <Icon name={icons.list_checks}/>"Results"
-        </a>
-        <a href="/counts" aria-current={if @section == "counts" { "page" }}>
-          <Icon name={icons.archive}/>"All counts"
-        </a>
+        <NavLink to="/"><Icon name={icons.clipboard_list}/>"Count"</NavLink>
+        <NavLink to="/movements"><Icon name={icons.arrow_left_right}/>"In and out"</NavLink>
+        <NavLink to="/results"><Icon name={icons.list_checks}/>"Results"</NavLink>
+        <NavLink to="/counts"><Icon name={icons.archive}/>"All counts"</NavLink>
         if @is_supervisor {
-          <a href="/people" aria-current={if @section == "people" { "page" }}>
-            <Icon name={icons.users}/>"People"
-          </a>
+          <NavLink to="/people"><Icon name={icons.users}/>"People"</NavLink>
         }
       </nav>
       <div class="row">
@@ -72,6 +61,14 @@ pub view Shell(children: view()) in Layout {
   </div>
   <dialog.ConfirmDialog/>
   <toasts.ToastList/>
+}
+
+view NavLink(to: Href, children: view()) {
+  live here: Text = "/{router.segments().join("/")}"
+
+  <a href={to} aria-current={if @here == to { "page" }}>
+    children()
+  </a>
 }
 
 // An input and its label. If what's typed is refused, Stet puts the reason after the label, inside

@@ -46,12 +46,14 @@ view MovementsScreen(
 
   <title>"Sales and deliveries"</title>
   if @sheet is some(sheet) {
-    <hgroup>
-      <h1>"Sales and deliveries"</h1>
-      <p>
-        "Log all that comes or goes between an item's count and {times.official_moment(sheet.heading)}. If in doubt, log it."
-      </p>
-    </hgroup>
+    <header>
+      <hgroup>
+        <h1>"Sales and deliveries"</h1>
+        <p>
+          "Log all that comes or goes between an item's count and {times.official_moment(sheet.heading)}. If in doubt, log it."
+        </p>
+      </hgroup>
+    </header>
     <div class="till">
       <div class="card">
         <MovementForm key={sheet.heading.id} heading={sheet.heading} on.save={Window.focus("item")}>

@@ -46,7 +46,7 @@ pub view ResultsTable(sheet: Sheet, is_supervisor: Bool) {
       "{choice.label} ({sheet.lines.count(line => choice.has(line))})"
     }
   </tabs.Tabs>
-  <tabs.Panel id="groups" class="results">
+  <tabs.Panel id="groups">
     <DataTable table={@table} label="Results" empty={@group.when_empty}>
       view cell(line, field) {
         <Cell heading={sheet.heading} line={line} field={field}/>
@@ -68,13 +68,16 @@ fn columns_for(is_supervisor: Bool, may_decide: Bool) -> List<Column> {
   var columns: List<Column> = [
     column("name", "Item", cell_class: "wrap", also_shows: ["code", "area"]),
     column("area", "Area", filter: true, hidden: true),
-    column("counted", "Counted", numeric: true, has_data: false),
-    column("rolled", "Rolled", numeric: true, has_data: false),
+    column("counted", "Counted", numeric: true, cell_class: "wide-only", has_data: false),
+    column("rolled", "Rolled", numeric: true, cell_class: "wide-only", has_data: false),
     column("figure", "Result"),
   ]
 
   if is_supervisor {
-    columns.extend([column("book", "Books"), column("difference", "Diff.")])
+    columns.extend([
+      column("book", "Books", cell_class: "wide-only"),
+      column("difference", "Difference"),
+    ])
   }
 
   columns.push(column("status", "Status", cell_class: "wrap"))

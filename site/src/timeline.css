@@ -15,10 +15,10 @@ figure { margin-inline: 0 }
 
 .mark { position: absolute; z-index: 2; top: 50%; width: 2px; height: 1.25rem; translate: -50%; color: var(--input); background: currentColor }
 .mark::after { content: ""; position: absolute; left: 50%; top: 100%; width: 0.65rem; height: 0.65rem; translate: -50% -50%; border: 2px solid; border-radius: 50%; background: var(--card) }
-.mark span { top: 1.65rem; font-weight: 600; color: var(--muted-foreground) }
+.mark span { top: 1.7rem; padding-inline: 0.2rem; border-radius: 0.25rem; line-height: 1.3; background: var(--card); font-weight: 600; color: var(--muted-foreground) }
 .mark.up { top: auto; bottom: 50% }
 .mark.up::after { top: 0 }
-.mark.up span { top: auto; bottom: 1.65rem }
+.mark.up span { top: auto; bottom: 1.7rem }
 .mark.applied, .mark.applied span { color: var(--primary-text) }
 .mark.applied::after { background: currentColor }
 
