@@ -39,7 +39,7 @@ export query open_sheet(user: User, db: State) -> Sheet? {
 export query sheet(user: User, db: State, id: Int) -> Sheet { sheet_of(db, user, id) }
 
 // The lines are in the order of a walk round the shop, by area and then by name.
-fn sheet_of(db: State, user: User, id: Int) -> Sheet {
+pub fn sheet_of(db: State, user: User, id: Int) -> Sheet {
   heading = Heading(id, access.stocktake(db, id))
   lines = access.items(db, id).map(((key, _)) => line(db, user, key))
   Sheet {

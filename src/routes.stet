@@ -10,6 +10,7 @@ import ./item_import
 import ./items
 import ./movement_log
 import ./people
+import ./report
 import ./reset
 import ./results
 import ./state { database }
@@ -31,6 +32,7 @@ pub fn add(edit router: backend.Router) {
   items.add_routes(edit router)
   movement_log.add_routes(edit router)
   people.add_routes(edit router)
+  report.add_routes(edit router)
   reset.add_routes(edit router)
   results.add_routes(edit router)
   stocktakes.add_routes(edit router)

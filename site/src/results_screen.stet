@@ -1,6 +1,8 @@
 // Every item's result in one stock count. This is where a supervisor works.
+import browser
 import ../../share/status { Status }
 import ../../src/account
+import ../../src/report
 import ../../src/results { Line, Sheet }
 import ./closing_buttons { CloseButton, ReopenButton }
 import ./layout { Shell }
@@ -31,6 +33,11 @@ view ResultsScreen(id: Int) at "/counts/{id}" in Shell {
 view Results(sheet: Sheet, is_supervisor: Bool) {
   live heading = sheet.heading
 
+  fn download() {
+    text = await Server.report.as_csv(@heading.id)
+    Files.download(File([text], "stock-count-{@heading.id}.csv"))
+  }
+
   <header>
     <hgroup>
       <h1 class="row">
@@ -41,6 +48,7 @@ view Results(sheet: Sheet, is_supervisor: Bool) {
     </hgroup>
     if is_supervisor {
       <div class="row">
+        <button on.click={await download()}>"Download"</button>
         if @heading.is_open {
           <a class="button" href="/counts/{@heading.id}/setup">"Set up"</a>
           <CloseButton sheet={sheet}/>
