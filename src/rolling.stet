@@ -36,6 +36,10 @@ pub fn steps(count: Count, movements: [Movement], moment: Minute) -> List<Step> 
 // The stock at the official moment.
 pub fn figure(count: Count, movements: [Movement], moment: Minute) -> Int {
   require movements.size <= most_movements
+  claim if not has_clash(count, movements) {
+    result - count.quantity
+      == movements.sum(it => change_before(it, moment) - change_before(it, count.minute))
+  }
 
   count.quantity
     + movements.filter(it => is_between(it, count, moment)).sum(it => effect(it, moment))
@@ -70,7 +74,11 @@ pub fn close_calls(count: Count, movements: [Movement], margin: Int) -> List<Mov
 
 // What's really on the shelf as a minute begins, if the shop began with `opening`.
 spec fn shelf(opening: Int, movements: [Movement], minute: Minute) -> Int {
-  opening + movements.sum(it => if it.minute < minute { it.change() } else { 0 })
+  opening + movements.sum(it => change_before(it, minute))
+}
+
+pub spec fn change_before(movement: Movement, minute: Minute) -> Int {
+  if movement.minute < minute { movement.change() } else { 0 }
 }
 
 // Trading never shows up as lost or extra stock. Whenever a true count is made, it leads to what
