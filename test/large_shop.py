@@ -1,0 +1,84 @@
+#!/usr/bin/env python3
+"""Runs a large stock count through the built server, and checks every result after a crash."""
+import datetime
+import http.cookiejar
+import json
+import os
+import subprocess
+import time
+import urllib.request
+import uuid
+from concurrent.futures import ThreadPoolExecutor
+from contextlib import contextmanager
+
+ITEMS, COUNTED, BEST_SELLER_SALES = 5000, 1000, 500
+URL = os.environ["URL"]
+ADMIN = {"ADMIN_EMAIL": "admin@example.com", "ADMIN_PASSWORD": "a-long-password"}
+browser = urllib.request.build_opener(urllib.request.HTTPCookieProcessor(http.cookiejar.CookieJar()))
+started = datetime.datetime.now(datetime.timezone.utc)
+
+
+@contextmanager
+def server(settings):
+    with open("server.log", "a") as log:
+        process = subprocess.Popen([os.environ["PROGRAM"]], env=os.environ | settings, stderr=log)
+    try:
+        wait_until_up()
+        yield
+    finally:
+        process.kill()
+        process.wait()
+
+
+def wait_until_up():
+    for _ in range(300):
+        try:
+            return browser.open(f"{URL}/healthz")
+        except OSError:
+            time.sleep(0.1)
+    raise SystemExit("The server didn't start.")
+
+
+def call(export, **arguments):
+    headers = {"Content-Type": "application/json", "Idempotency-Key": str(uuid.uuid4()), "Origin": URL}
+    request = urllib.request.Request(f"{URL}/_calls/{export}", json.dumps(arguments).encode(), headers)
+    return json.loads(browser.open(request, timeout=60).read() or "null")
+
+
+def minutes_ago(minutes):
+    moment = started - datetime.timedelta(minutes=minutes)
+    return {"date": f"{moment:%F}", "time": f"{moment:%H:%M}"}
+
+
+def count_ten(line):
+    call("entries/count", id=1, item_id=line["id"], quantity=10, at=minutes_ago(5))
+
+
+def sell_two(line):
+    call("entries/log", id=1, item_id=line["id"], kind="sale", quantity=2, at=minutes_ago(30), is_separate=True)
+
+
+def timed(export, **arguments):
+    before = time.monotonic()
+    answer = call(export, **arguments)
+    print(f"{export} took {time.monotonic() - before:.2f} s")
+    return answer
+
+
+with server({}):
+    print("It starts with no settings and no data.")
+
+with server(ADMIN):
+    call("account/sign_in", email=ADMIN["ADMIN_EMAIL"], password=ADMIN["ADMIN_PASSWORD"])
+    call("stocktakes/open", plan={"name": "Year end", "moment": minutes_ago(60), "zone": "UTC"})
+    rows = "".join(f"Item number {n:04},{5010000000000 + n},Aisle {n // 100:02},12\n" for n in range(ITEMS))
+    timed("item_import/paste", id=1, text="Name,Code,Area,Books\n" + rows)
+    lines = call("results/sheet", id=1)["lines"]
+    with ThreadPoolExecutor(8) as staff:
+        list(staff.map(count_ten, lines[:COUNTED]))
+        list(staff.map(sell_two, lines[1:COUNTED] + [lines[0]] * BEST_SELLER_SALES))
+
+with server(ADMIN):
+    figures = [line.get("figure") for line in timed("results/sheet", id=1)["lines"]]
+    assert figures == [10 + 2 * BEST_SELLER_SALES] + [12] * (COUNTED - 1) + [None] * (ITEMS - COUNTED)
+    assert timed("movement_log/page", query={})["total"] == COUNTED - 1 + BEST_SELLER_SALES
