@@ -122,3 +122,27 @@ test "the server refuses each decision that the page doesn't offer" with test_ta
     }
   })
 }
+
+test "a request for a recount from an old screen doesn't throw away a newer count" {
+  play(() => {
+    shop = with_milk_counted()
+    request = Server.decisions.ask_for_recount(1, Seen.of(line_of(shop.sue, shop.milk)), "")
+    _ = shop.ann.send(counting(shop.milk, 40, "08:50"))
+    expect shop.sue.send(request) fails e and e.code == "changed_elsewhere"
+  })
+}
+
+test "a supervisor's own changes never stop their next decision" with test_tabs {
+  play(() => {
+    tab = with_milk_counted().sue.open_tab("/results")
+    tab.click("All (2)")
+    tab.click("Accept Milk")
+    wait(1s)
+    tab.click("Ask for a recount of Milk")
+    tab.click("Ask for the recount")
+    expect shown(tab, "td .badge") == ["Recount asked for", "Not counted"]
+    tab.click("Close the count")
+    tab.click("Close it")
+    expect tab.is_visible("Reopen")
+  })
+}

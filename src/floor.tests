@@ -2,8 +2,10 @@
 import test_tabs { wait }
 import server/scenarios
 import ./account { joined }
+import ./items { Details }
 import ./main { play }
-import ./shop { counting, line_of, moving, open_shop, says, shown }
+import ./shop { counting, line_of, moving, open_shop, plan_for, says, shown, supervisor }
+import ./stocktakes { Plan }
 
 with scenarios, test_tabs
 
@@ -79,5 +81,32 @@ test "a sale is logged once, whatever the network does" {
     wait(45s)
     expect not tab.is_visible("Log it")
     expect shop.ann.send(counting(shop.milk, 40, "08:00")).figure == 38
+  })
+}
+
+test "on the night when the clocks go back, the form asks which 2:30 is meant" {
+  set_time_limit(2m)
+  play(() => {
+    // Sydney's clocks go back from 3:00 to 2:00 on April 4.
+    scenarios.kill()
+    scenarios.wait(24h * 34)
+    scenarios.start([])
+    sue = supervisor()
+    _ = sue.send(Server.stocktakes.open(Plan {
+      ..plan_for("01:00", "2027-04-04"),
+      zone: "Australia/Sydney",
+    }))
+
+    milk = sue.send(Server.items.add(1, Details { name: "Milk" }))
+    tab = sue.open_tab("/counts/1/items/{milk}")
+    tab.click("Enter a count")
+    tab.type("How many are there?", "5")
+    tab.click("Earlier")
+    tab.type("Time", "02:30")
+    tab.click("Save the count")
+    expect says(tab, "Say which you mean.")
+    tab.type("The clocks go back that day", "second")
+    tab.click("Save the count")
+    expect tab.is_visible("Rolled back 2 h 30 min")
   })
 }

@@ -1,9 +1,13 @@
+import calls
 import test_tabs
 import server/scenarios { anonymous }
 import server/two_worlds
 import ./items { Details }
 import ./main { play }
 import ./shop { Shop, accepting, counting, line_of, moving, open_shop, says, shown }
+import ./decisions
+import ./history
+import ./item_import
 
 with scenarios
 
@@ -77,6 +81,46 @@ test "accepting those that are ready leaves close calls and sent-back results" w
   })
 }
 
+test "accepting several takes only those that are on the screen" with test_tabs {
+  play(() => {
+    shop = busy_shop()
+    for name in ["Bread rolls", "Bread sticks"] { _ = counted_at_830(shop, name, 1, 1) }
+    tab = shop.sue.open_tab("/results")
+    tab.type(test_tabs.css("[type=search]"), "bread")
+    test_tabs.wait(1s)
+    tab.click("Accept Bread sticks")
+    test_tabs.wait(1s)
+    tab.click("Accept the 2 that are ready")
+    tab.click("Accept them")
+    tab.reload()
+    expect shown(tab, "td .item-link") == ["Jam", "Flour", "Eggs"]
+  })
+}
+
+test "if one of several results has changed, none of them is accepted" {
+  play(() => {
+    shop = busy_shop()
+    ready = shop.sue.send(Server.results.sheet(1)).lines.filter(it => it.status is :ready)
+    _ = shop.ann.send(moving(ready[1].id, :sale, 1, "08:05"))
+    expect shop.sue.send(Server.decisions.accept(1, calls.Seen.of(ready))) fails e
+      and e.code == "changed_elsewhere"
+    expect line_of(shop.sue, ready[0].id).status is :ready
+  })
+}
+
+test "a stranger can't read or enter anything" {
+  play(() => {
+    milk = open_shop().milk
+    replies = [
+      anonymous().post_call(Server.results.open_sheet()),
+      anonymous().post_call(Server.history.of_item(1, milk)),
+      anonymous().post_call(counting(milk, 1, "08:30")),
+      anonymous().post_call(moving(milk, :sale, 1, "08:30")),
+    ]
+    expect replies.all(reply => reply.status() == 401)
+  })
+}
+
 test "staff see the results without the books or the buttons" with test_tabs {
   play(() => {
     tab = busy_shop().ann.open_tab("/results")
@@ -100,5 +144,9 @@ test "nothing that staff read or do tells them what the books say" {
     _ = shop.ann.send(counting(oats, 11, "08:30"))
     _ = shop.ann.send(moving(oats, :sale, 1, "08:10"))
     shop.sue.send(accepting(line_of(shop.sue, oats)))
+    for outsider in [copy shop.ann, anonymous()] {
+      _ = outsider.post_call(Server.item_import.paste(1, "Name,Books\nOats,12"))
+      _ = outsider.post_call(Server.item_import.copy_previous(1))
+    }
   })
 }

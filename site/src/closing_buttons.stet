@@ -7,9 +7,9 @@ import ../../src/stocktakes
 
 pub view CloseButton(sheet: Sheet) {
   live unsettled: Int = sheet.lines.count(line => line.status is not :accepted)
-  live decision = calls.deciding_on(@unsettled)
 
   fn close() {
+    seen = calls.Seen.of(@unsettled)
     state = if @unsettled == 0 {
       "Every result has been accepted."
     } else {
@@ -18,7 +18,7 @@ pub view CloseButton(sheet: Sheet) {
 
     detail = "{state} Nothing more can be entered unless you reopen it."
     if await dialog.confirm("Close this stock count?", detail, accept: "Close it") {
-      await Server.stocktakes.close(sheet.heading.id, @decision.seen)
+      await Server.stocktakes.close(sheet.heading.id, seen)
       router.push("/counts/{sheet.heading.id}")
     }
   }

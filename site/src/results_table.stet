@@ -129,13 +129,14 @@ view Cell(heading: Heading, line: Line, field: Text) {
 // Close calls and results that were sent back are left out, since each needs a look of its own.
 view AcceptReady(id: Int, shown: List<Line>) {
   live ready = shown.filter(line => line.status is :ready)
-  live decision = calls.deciding_on(@ready)
 
+  // The list changes all the time, so only a change after the question is asked stops the answer.
   fn accept() {
+    seen = calls.Seen.of(@ready)
     differing = @ready.count(line => line.difference is some(difference) and difference != 0)
     detail = "None is a close call or was sent back. Differences from the books: {differing}."
     if await dialog.confirm("Accept {@ready.size} results?", detail, accept: "Accept them") {
-      await Server.decisions.accept(id, @decision.seen)
+      await Server.decisions.accept(id, seen)
     }
   }
 
