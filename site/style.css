@@ -9,8 +9,21 @@
 main > :is(.stats, figure) { margin-block: 1.5rem }
 main > .alert { max-width: none }
 h1 .badge { letter-spacing: normal }
-.doorway > hgroup { margin-block: 8vh 1rem; text-align: center }
-.doorway-brand { display: flex; justify-content: center; align-items: center; gap: 0.5rem; font-size: 1.6rem; font-weight: 700; color: var(--primary-text) }
+.doorway > hgroup {
+  display: grid;
+  justify-items: center;
+  margin-block: 8vh 1rem;
+  text-align: center;
+}
+.doorway-brand {
+  display: flex;
+  justify-content: center;
+  align-items: center;
+  gap: 0.5rem;
+  font-size: 1.6rem;
+  font-weight: 700;
+  color: var(--primary-text);
+}
 
 /* Signing in */
 .sign-in { width: 100%; max-width: 24rem; margin-inline: auto }
@@ -23,16 +36,30 @@ fieldset[name=code] { display: contents }
 
 /* Forms */
 .short-form { max-width: 36rem }
-.field-row { display: grid; grid-template-columns: repeat(auto-fit, minmax(9rem, 1fr)); gap: 0.75rem; align-items: start }
+.field-row {
+  display: grid;
+  grid-template-columns: repeat(auto-fit, minmax(9rem, 1fr));
+  gap: 0.75rem;
+  align-items: start;
+}
 input[role=combobox] { width: 100% }
 label[for] { margin-block-end: 0.375rem }
 footer > .aside { margin-inline-end: auto }
-.pasted { min-height: 10rem; max-height: 40vh; font-family: ui-monospace, monospace; white-space: pre }
+.pasted {
+  min-height: 10rem;
+  max-height: 40vh;
+  font-family: ui-monospace, monospace;
+  white-space: pre;
+}
 input.big { height: 3.5rem; font-size: 1.75rem; font-weight: 600; text-align: center }
 form .segmented { display: flex; width: 100% }
 form .segmented > button { flex: 1 }
 .choices { display: grid; grid-template-columns: 1fr 1fr; gap: 0.5rem }
-.choices label { padding: 0.6rem 0.75rem; border: 1px solid var(--border); border-radius: var(--radius) }
+.choices label {
+  padding: 0.6rem 0.75rem;
+  border: 1px solid var(--border);
+  border-radius: var(--radius);
+}
 .choices label:has(:checked) { border-color: var(--primary); background: var(--selected) }
 
 /* Items and entries */
@@ -48,3 +75,7 @@ dialog.recount { text-align: start; white-space: normal }
 .two-lines small { color: var(--muted-foreground); font-weight: 400 }
 .status-cell { justify-items: start; gap: 0.125rem; max-width: 13rem }
 .decision-cell { display: flex; gap: 0.25rem }
+
+@media (48rem < width < 64rem) {
+  .decision-cell { flex-direction: column-reverse }
+}

@@ -1,6 +1,6 @@
 // Where each item stands. Results are worked out from the ledgers whenever they're asked for.
 import fields
-import text_search
+import extra/text_order
 import server/backend { User }
 import ../share/stock { Count, Movement }
 import ../share/status { Status }
@@ -44,7 +44,7 @@ pub fn sheet_of(db: State, user: User, id: Int) -> Sheet {
   lines = access.items(db, id).map(((key, _)) => line(db, user, key))
   Sheet {
     heading,
-    lines: lines.sorted_by(it => (text_search.fold(it.area), text_search.fold(it.name))),
+    lines: lines.sorted_by(it => (text_order.sort_key(it.area), text_order.sort_key(it.name))),
   }
 }
 

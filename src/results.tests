@@ -108,6 +108,15 @@ test "if one of several results has changed, none of them is accepted" {
   })
 }
 
+test "aisles are listed in the order of their numbers" {
+  play(() => {
+    shop = open_shop()
+    _ = shop.sue.send(Server.item_import.paste(1, "Name,Area\nOats,Aisle 10\nRice,aisle 2"))
+    expect shop.ann.send(Server.results.sheet(1)).lines.map(it => it.name)
+      == ["Tea", "Rice", "Oats", "Milk"]
+  })
+}
+
 test "a stranger can't read or enter anything" {
   play(() => {
     milk = open_shop().milk

@@ -9,6 +9,7 @@ pub view CloseButton(sheet: Sheet) {
   live unsettled: Int = sheet.lines.count(line => line.status is not :accepted)
 
   fn close() {
+    // allow(unchecked-edit): The question below states the number that they decide on.
     seen = calls.Seen.of(@unsettled)
     state = if @unsettled == 0 {
       "Every result has been accepted."

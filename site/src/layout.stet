@@ -4,10 +4,11 @@ import icons { Icon }
 import router
 import widgets/dialog
 import widgets/toasts
+import widgets/tooltips
 import ../../src/account
 import ./sign_in { SignInAgain }
 
-view Layout(children: view()) {
+pub view Layout(children: view()) {
   <title>"Counting While Open"</title>
   if Server.session_ended { <SignInAgain/> }
 
@@ -19,7 +20,9 @@ view Layout(children: view()) {
 }
 
 // Goes around the screens that a visitor can see.
-pub view Doorway(children: view()) in Layout {
+pub view Doorway(children: view()) in Layout { <Branded>children()</Branded> }
+
+pub view Branded(children: view()) {
   <main class="flow narrow doorway">
     <hgroup>
       <p class="doorway-brand"><Icon name={icons.clipboard_clock}/>"Counting While Open"</p>
@@ -61,6 +64,7 @@ pub view Shell(children: view()) in Layout {
   </div>
   <dialog.ConfirmDialog/>
   <toasts.ToastList/>
+  <tooltips.Tooltips/>
 }
 
 view NavLink(to: Href, children: view()) {

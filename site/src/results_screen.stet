@@ -71,23 +71,23 @@ view Totals(lines: List<Line>) {
   <dl class="stats">
     <div>
       <dt>"Accepted"</dt>
-      <dd>"{@accepted.size}"</dd>
+      <dd>{amount(@accepted.size)}</dd>
       <dd>"of {lines.size.with_noun("item", "items")}"</dd>
     </div>
     <div>
       <dt>"To decide"</dt>
-      <dd>"{lines.count(line => line.status.waits_for_supervisor())}"</dd>
+      <dd>{amount(lines.count(line => line.status.waits_for_supervisor()))}</dd>
       <dd class.danger={number_of(:sent_back) > 0}>"{number_of(:sent_back)} sent back"</dd>
     </div>
     <div>
       <dt>"To count"</dt>
-      <dd>"{lines.count(line => line.status.waits_for_staff())}"</dd>
+      <dd>{amount(lines.count(line => line.status.waits_for_staff()))}</dd>
       <dd>{lines.count(line => line.status.needs_recount()).with_noun("recount", "recounts")}</dd>
     </div>
     if not @differences.is_empty() {
       <div>
         <dt>"Accepted with a difference"</dt>
-        <dd>"{@differences.count(it => it != 0)}"</dd>
+        <dd>{amount(@differences.count(it => it != 0))}</dd>
         <dd>
           "{amount(@differences.sum(it => max(0, -it)))} short, {amount(@differences.sum(it => max(0, it)))} over"
         </dd>

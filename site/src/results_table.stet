@@ -130,8 +130,8 @@ view Cell(heading: Heading, line: Line, field: Text) {
 view AcceptReady(id: Int, shown: List<Line>) {
   live ready = shown.filter(line => line.status is :ready)
 
-  // The list changes all the time, so only a change after the question is asked stops the answer.
   fn accept() {
+    // allow(unchecked-edit): The list grows as they watch. A change after this still stops them.
     seen = calls.Seen.of(@ready)
     differing = @ready.count(line => line.difference is some(difference) and difference != 0)
     detail = "None is a close call or was sent back. Differences from the books: {differing}."

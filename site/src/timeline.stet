@@ -69,7 +69,7 @@ pub view Timeline(working: Working, count: Count) {
           class.up={mark.movement.kind.adds_stock}
           class.applied={mark.is_applied}
           style.left="{mark.place}%"
-          title="{movement_name(mark.movement)} at {in_count(mark.movement.minute, @heading)}"
+          data-tip="{movement_name(mark.movement)} at {in_count(mark.movement.minute, @heading)}"
         >
           if mark.has_label { <span>{signed(mark.movement.change())}</span> }
         </div>
