@@ -35,3 +35,16 @@ The count:
 - Times are whole minutes on the shop's clock, whose time zone is chosen when the stock count is opened. A phone that's set to another zone makes no difference.
 - "Just now" is the minute in which the server gets the entry.
 - A time that the clocks skip is refused. For one that they show twice, the app asks which was meant.
+- To catch a mistyped date, the official moment has to be within 21 days of now when it's set, and moves by at most 21 days at a time. A time that's typed has to be within 21 days of the official moment.
+- Each stock count has its own items and its own log. A movement that was logged in an earlier one isn't carried over.
+- A count is of all that the shop has of an item, in whole units. Stock that's counted in two places at different times has to be listed as two items.
+- Besides sales and deliveries, a customer's return adds stock, and waste takes it away.
+- The newest count of an item replaces the earlier ones. One that's timed before it is refused.
+- A recount can't be timed before the minute in which it was asked for. If it's struck out, the request stands again.
+- A movement that looks like one already logged is refused until its sender says that it's separate. It does if its item, kind and reference match, or, where either has no reference, its item, kind, quantity and minute.
+- A late entry that leaves an accepted figure as it was leaves it accepted. If it's within the margin, the item is still listed under "Too close".
+- A result can be accepted before the official moment, and a later sale then sends it back. A stock count that has an accepted result can't be closed until that moment.
+- The button that accepts several results takes only those on the table's page, and leaves out close calls and results that were sent back.
+- A stock count can be closed with items that aren't accepted. The download gives no stock figure for those.
+- No two items in a stock count share a name or a code. An item that has any entry can't be removed.
+- A pasted row updates the item that has its code, or else its name, and a blank cell changes nothing. If any row is wrong, none is saved.
