@@ -29,7 +29,7 @@ It's also proved that `Ledger.revise` marks an accepted result as sent back exac
 
 These are checked on every save, and aren't proved: no entry is erased, rewritten, forged or dated in the future, only a supervisor asks for a recount or strikes out another's entry, every item has the same official moment, and only one stock count is open.
 
-The rest is only tested. That includes everything on the screens and in the download, reading times on the shop's clock, marking close calls, noticing a repeated movement, refusing a decision from an old screen, and saving an entry just once through a lost reply or a crash. Nothing can tell that a sale was never logged.
+The rest is only tested. That includes everything on the screens and in the download, finding which count is the last, reading times on the shop's clock, marking close calls, noticing a repeated movement, refusing a decision from an old screen, and saving an entry just once through a lost reply or a crash. Nothing can tell that a sale was never logged.
 
     stet prove --thorough
     stet test --thorough --scripts    # also runs 5,000 items through the built server, with Python 3
