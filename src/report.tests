@@ -1,7 +1,9 @@
 import test_tabs
 import server/scenarios
+import ./items { Details }
 import ./main { play }
-import ./shop { accepting, counting, line_of, moving, open_shop }
+import ./shop { accepting, counting, line_of, moving, open_shop, plan_for, supervisor }
+import ./stocktakes { Plan }
 
 test "the download has a stock figure only where one was accepted" with scenarios, test_tabs {
   play(() => {
@@ -18,5 +20,14 @@ test "the download has a stock figure only where one was accepted" with scenario
       "Milk,M1,Chiller,Accepted,35,2027-03-01 08:30,ann,2027-03-01 08:00,38,40,-2",
     ]
     expect shop.ann.send(Server.report.as_csv(1)) fails e and e.kind is :forbidden
+  })
+}
+
+test "the download's times are on the shop's clock" with scenarios {
+  play(() => {
+    sue = supervisor()
+    _ = sue.send(Server.stocktakes.open(Plan { ..plan_for("06:00"), zone: "Asia/Tokyo" }))
+    _ = sue.send(Server.items.add(1, Details { name: "Milk" }))
+    expect sue.send(Server.report.as_csv(1)).contains("2027-03-01 06:00")
   })
 }

@@ -101,6 +101,8 @@ test "a closed count refuses every change until it's reopened" with test_tabs {
       expect reply.contains("has been closed. A supervisor can reopen it.")
     }
 
+    expect shown(shop.sue.open_tab("/counts/1/items/{shop.milk}"), "main button").is_empty()
+
     tab.click("Reopen")
     expect shop.ann.send(moving(shop.milk, :sale, 1, "08:10")).figure == 41
   })
@@ -129,5 +131,15 @@ test "an old count can't be reopened, or its items used, while another is open" 
       and e.message.contains("is still open")
     expect shop.ann.send(Server.entries.count(2, shop.milk, 1, none)) fails e
       and e.kind is :not_found
+  })
+}
+
+test "a wider margin makes more counts close calls" {
+  play(() => {
+    (shop, plan) = (open_shop(), plan_for("08:00"))
+    _ = shop.ann.send(counting(shop.milk, 40, "08:30"))
+    expect shop.ann.send(moving(shop.milk, :sale, 3, "08:45")).status is :ready
+    _ = shop.sue.send(Server.stocktakes.replan(1, Edit.of(plan, Plan { ..plan, margin: 15 })))
+    expect line_of(shop.sue, shop.milk).status is :close_call
   })
 }
