@@ -36,6 +36,16 @@ pub type Ledger {
   claim if @review is :accepted(figure) {
     outcome_of(@entries, @moment) == :figure(figure) and figure >= 0
   }
+  // Whatever alters an accepted result sends it back, be it a count, a movement, a strike or a
+  // moved moment. Nothing else but a decision changes a review, so one that's sent back stays so.
+  claim every method except [accept, ask_for_recount] {
+    if old @review is :accepted(was) and @outcome() != old @outcome() {
+      @review == :sent_back(was) and @entries.last()?.fact == :sent_back(was)
+    } else {
+      @review == old @review
+    }
+  }
+  claim every pub method except [move_moment] { @moment == old @moment }
 
 pub Ledger is store.Row
 
@@ -116,6 +126,12 @@ pub proof fn the_same_minute_forces_a_recount(ledger: Ledger, count: Count, posi
 // ## What staff do
 
 pub fn Ledger.add_count(edit self, count: Count, stamp: Stamp) {
+  claim if succeeds {
+    @records(old @entries + [Entry { fact: :counted(count), made: stamp }])
+  }
+
+  claim if fails { self == old self }
+
   if @last_count() is some((last, _)) and count.minute < last.minute {
     fail calls.invalid("This item has a later count. If that one is wrong, strike it out first.")
   }
@@ -129,6 +145,7 @@ pub fn Ledger.add_count(edit self, count: Count, stamp: Stamp) {
 
 pub fn Ledger.add_movement(edit self, movement: Movement, stamp: Stamp) {
   claim @movements() == (old @movements()) + [movement]
+  claim @records(old @entries + [Entry { fact: :moved(movement), made: stamp }])
 
   @revise(@entries + [Entry { fact: :moved(movement), made: stamp }], @moment, stamp)
 }
@@ -136,6 +153,17 @@ pub fn Ledger.add_movement(edit self, movement: Movement, stamp: Stamp) {
 pub fn Entry.can_be_struck(self) -> Bool { @struck is none and @fact is :counted(_) | :moved(_) }
 
 pub fn Ledger.strike(edit self, position: Int, stamp: Stamp) {
+  spec was = old @entries
+  claim succeeds
+    == (was.get(position) is some(entry)
+      and entry.struck is none
+      and entry.fact is :counted(_) | :moved(_))
+  claim if succeeds {
+    @records(was.with_item_at(position, Entry { ..was[position], struck: stamp }))
+  }
+
+  claim if fails { self == old self }
+
   if not (0 <= position < @entries.size and @entries[position].can_be_struck()) {
     fail calls.invalid("That has already been struck out, or isn't a count or a movement.")
   }
@@ -143,6 +171,14 @@ pub fn Ledger.strike(edit self, position: Int, stamp: Stamp) {
   var entries = copy @entries
   entries[position].struck = stamp
   @revise(entries, @moment, stamp)
+}
+
+// The ledger has just these entries, and perhaps a notice that they sent its result back.
+spec fn Ledger.records(self, entries: [Entry]) -> Bool {
+  @entries == entries
+    or (@entries.last() is some(notice)
+      and notice.fact is :sent_back(_)
+      and @entries == entries + [notice])
 }
 
 // Everything that can alter a result comes through here.
@@ -165,6 +201,8 @@ fn Ledger.revise(edit self, take entries: Entries, moment: Minute, stamp: Stamp)
 // ## What a supervisor does
 
 pub fn Ledger.move_moment(edit self, moment: Minute, stamp: Stamp) {
+  claim @moment == moment and @records(old @entries)
+
   @revise(@entries, moment, stamp)
 }
 
@@ -174,6 +212,8 @@ pub fn Ledger.accept(edit self, stamp: Stamp) {
   claim if succeeds {
     @review is :accepted(figure) and old @outcome() == :figure(figure)
   }
+
+  claim if fails { self == old self }
 
   if @review is :accepted(_) { fail calls.invalid("That result has already been accepted.") }
   :figure(figure) = @outcome() else fail calls.invalid("This item has to be counted first.")
@@ -186,7 +226,9 @@ pub fn Ledger.accept(edit self, stamp: Stamp) {
 }
 
 pub fn Ledger.ask_for_recount(edit self, reason: Reason, stamp: Stamp) {
-  claim if succeeds { @outcome() is :recount_asked }
+  claim succeeds == (old @outcome() is :figure(_))
+  claim if succeeds { @outcome() is :recount_asked and @review is :undecided }
+  claim if fails { self == old self }
 
   if @outcome() is not :figure(_) {
     fail calls.invalid("This item is already waiting to be counted.")

@@ -13,12 +13,19 @@ import server/http
 import server/private_rows
 import server/saved_state
 import ./access
+import ./decisions
+import ./ledger { Ledger }
 import ./people
 import ./routes
 import ./state { database }
 
 // Only `access.book` can look at a book figure.
 claim never uses private_rows.read_as except [access.book]
+
+// Only a supervisor's two decisions can settle a result. So nothing else that a supervisor does,
+// such as moving the moment or closing the count, clears one that was sent back.
+claim never uses Ledger.accept except [decisions.accept]
+claim never uses Ledger.ask_for_recount except [decisions.ask_for_recount]
 
 fn main() {
   system.private_file_modes()  // so that this machine's other users can't read what it saves
