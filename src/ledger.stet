@@ -48,10 +48,19 @@ pub type Ledger {
     }
   }
   claim every pub method except [move_moment] { @moment == old @moment }
+  // So the count that was entered last is also the one that was made last.
+  claim every pub method {
+    if old @has_counts_in_order() { @has_counts_in_order() }
+  }
 
 pub Ledger is store.Row
 
-pub fn Ledger.new(moment: Minute) -> Ledger { Ledger { moment } }
+pub fn Ledger.new(moment: Minute) -> Ledger {
+  claim result.moment == moment and result.entries.is_empty() and result.review is :undecided
+  claim result.has_counts_in_order()
+
+  Ledger { moment }
+}
 
 // ## What the entries come to
 
@@ -61,6 +70,13 @@ pub fn Ledger.movements(self) -> List<Movement> { movements_of(@entries) }
 
 // The newest count that hasn't been struck out, even if a recount has been asked for since.
 pub fn Ledger.last_count(self) -> (Count, Stamp)? {
+  claim match result {
+    none => not @entries.any(is_standing_count)
+    some((count, made)) => any position, entry in @entries {
+      entry == Entry { fact: :counted(count), made } and @has_no_count_after(position)
+    }
+  }
+
   entry = try @entries.last_where(it => it.struck is none and it.fact is :counted(_))
   :counted(count) = entry.fact else return none
   (count, entry.made)

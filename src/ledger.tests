@@ -63,6 +63,14 @@ test "an older count doesn't replace a newer one" {
   expect ledger.add_count(Count { quantity: 9, minute: 149 }, ann_at()) fails _
 }
 
+test "of two counts in one minute the second stands, and striking it out brings back the first" {
+  var ledger = accepted_as_43()
+  ledger.add_count(Count { quantity: 9, minute: 150 }, ann_at())
+  expect ledger.outcome() == :figure(12)
+  ledger.strike(3, ann_at())
+  expect ledger.outcome() == :figure(43) and ledger.review == :sent_back(43)
+}
+
 test "a result of zero can be accepted, and one below it can't" {
   var ledger = accepted_as_43()
   ledger.add_movement(delivery(44, 130), ann_at())

@@ -1,6 +1,60 @@
 // What a ledger's entries come to, worded from the entries themselves. Nothing calls this code.
 part of ledger
 
+spec fn is_standing_count(entry: Entry) -> Bool {
+  entry.struck is none and entry.fact is :counted(_)
+}
+
+spec fn Ledger.has_no_count_after(self, position: Int) -> Bool {
+  every later, entry in @entries {
+    if later > position { not is_standing_count(entry) }
+  }
+}
+
+spec fn Ledger.has_counts_in_order(self) -> Bool {
+  every later in 0..@entries.size {
+    every earlier in 0..later { are_in_order(@entries[earlier], @entries[later]) }
+  }
+}
+
+spec fn are_in_order(earlier: Entry, later: Entry) -> Bool {
+  (:counted(first), :counted(second)) = (earlier.fact, later.fact) else return true
+  earlier.struck is not none or later.struck is not none or first.minute <= second.minute
+}
+
+// No good count is left without a result. It's enough that it stands, that nobody has counted again
+// or asked for that, and that nothing moved in its minute.
+pub proof fn a_standing_count_has_a_result(
+  ledger: Ledger,
+  position: Int,
+  count: Count,
+  made: Stamp,
+) {
+  require ledger.entries.get(position) == Entry { fact: :counted(count), made }
+  require ledger.has_no_count_after(position)
+  require every later, entry in ledger.entries {
+    if later > position { entry.fact is not :recount_asked(_) }
+  }
+
+  require every entry in ledger.entries {
+    if entry.struck is none and entry.fact is :moved(movement) { movement.minute != count.minute }
+  }
+
+  claim ledger.last_count() == some((count, made))
+  claim ledger.outcome() is :figure(figure)
+    and figure - count.quantity == ledger.entries.sum(
+      entry => change_before(entry, ledger.moment) - change_before(entry, count.minute)
+    )
+
+  sums_agree(ledger.entries, count, ledger.moment)
+}
+
+// A count that has been struck out never gives a result.
+pub proof fn there_is_no_result_without_a_count(ledger: Ledger) {
+  require not ledger.entries.any(is_standing_count)
+  claim ledger.outcome() is :uncounted | :recount_asked
+}
+
 // An item's result is its last count, with each movement that's in between and hasn't been struck
 // out applied once. This is worded from the entries themselves, and shares no sum with the code.
 pub proof fn each_movement_is_applied_once(ledger: Ledger, count: Count, figure: Int) {
