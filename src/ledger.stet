@@ -52,12 +52,22 @@ pub type Ledger {
   claim every pub method {
     if old @has_counts_in_order() { @has_counts_in_order() }
   }
+  // A request for a recount outlasts everything but a new count.
+  claim every pub method except [add_count] {
+    if old @outcome() is :recount_asked {
+      @outcome() is :recount_asked and @open_request() == old @open_request()
+    }
+  }
+  // No series of counts and strikes gets round the rule that a recount is made after its request.
+  claim every pub method {
+    if old @has_fresh_recounts() { @has_fresh_recounts() }
+  }
 
 pub Ledger is store.Row
 
 pub fn Ledger.new(moment: Minute) -> Ledger {
   claim result.moment == moment and result.entries.is_empty() and result.review is :undecided
-  claim result.has_counts_in_order()
+  claim result.has_counts_in_order() and result.has_fresh_recounts()
 
   Ledger { moment }
 }
@@ -110,6 +120,13 @@ fn standing_movement(entry: Entry) -> Movement? {
 // ## What staff do
 
 pub fn Ledger.add_count(edit self, count: Count, stamp: Stamp) {
+  spec is_older = old @last_count() is some((last, _)) and count.minute < last.minute
+  spec is_stale = old @open_request() is some((_, asked)) and count.minute < asked.minute
+  claim fails == (is_older or is_stale)
+  claim if succeeds {
+    @last_count() == some((count, stamp)) and @outcome() is :figure(_) | :clash
+  }
+
   claim if succeeds {
     @records(old @entries + [Entry { fact: :counted(count), made: stamp }])
   }
@@ -212,6 +229,10 @@ pub fn Ledger.accept(edit self, stamp: Stamp) {
 pub fn Ledger.ask_for_recount(edit self, reason: Reason, stamp: Stamp) {
   claim succeeds == (old @outcome() is :figure(_))
   claim if succeeds { @outcome() is :recount_asked and @review is :undecided }
+  claim if succeeds {
+    @entries == old @entries + [Entry { fact: :recount_asked(reason), made: stamp }]
+  }
+
   claim if fails { self == old self }
 
   if @outcome() is not :figure(_) {

@@ -58,6 +58,16 @@ test "only a fresh count answers a request for a recount" {
   expect ledger.outcome() == :recount_asked
 }
 
+test "a request for a recount outlasts a movement, a moved moment and a strike of the old count" {
+  var ledger = accepted_as_43()
+  ledger.ask_for_recount("Check the stockroom", ann_at(200))
+  ledger.add_movement(sale(1, 150), ann_at())
+  ledger.move_moment(160, ann_at())
+  ledger.strike(0, ann_at())
+  expect ledger.outcome() == :recount_asked
+  expect ledger.add_count(Count { quantity: 40, minute: 199 }, ann_at()) fails _
+}
+
 test "an older count doesn't replace a newer one" {
   var ledger = accepted_as_43()
   expect ledger.add_count(Count { quantity: 9, minute: 149 }, ann_at()) fails _

@@ -11,6 +11,12 @@ spec fn Ledger.has_no_count_after(self, position: Int) -> Bool {
   }
 }
 
+spec fn Ledger.has_no_request_after(self, position: Int) -> Bool {
+  every later, entry in @entries {
+    if later > position { entry.fact is not :recount_asked(_) }
+  }
+}
+
 spec fn Ledger.has_counts_in_order(self) -> Bool {
   every later in 0..@entries.size {
     every earlier in 0..later { are_in_order(@entries[earlier], @entries[later]) }
@@ -31,11 +37,7 @@ pub proof fn a_standing_count_has_a_result(
   made: Stamp,
 ) {
   require ledger.entries.get(position) == Entry { fact: :counted(count), made }
-  require ledger.has_no_count_after(position)
-  require every later, entry in ledger.entries {
-    if later > position { entry.fact is not :recount_asked(_) }
-  }
-
+  require ledger.has_no_count_after(position) and ledger.has_no_request_after(position)
   require every entry in ledger.entries {
     if entry.struck is none and entry.fact is :moved(movement) { movement.minute != count.minute }
   }
@@ -87,4 +89,34 @@ pub proof fn the_same_minute_forces_a_recount(ledger: Ledger, count: Count, posi
   require ledger.entries[position].fact is :moved(movement) and movement.minute == count.minute
   claim ledger.outcome() is :clash | :recount_asked
   claim ledger.review is not :accepted(_)
+}
+
+// Every count since the last request for a recount is timed in that request's minute or later.
+spec fn Ledger.has_fresh_recounts(self) -> Bool {
+  every position, request in @entries {
+    if request.struck is none
+        and request.fact is :recount_asked(_)
+        and @has_no_request_after(position) {
+      every later, entry in @entries {
+        if later > position and entry.fact is :counted(count) {
+          count.minute >= request.made.minute
+        }
+      }
+    }
+  }
+}
+
+// There's no result while no count stands after a request, even if one did and was struck out.
+pub proof fn a_request_stands_until_it_is_answered(
+  ledger: Ledger,
+  position: Int,
+  reason: Reason,
+  made: Stamp,
+) {
+  require ledger.entries.get(position) == Entry { fact: :recount_asked(reason), made }
+  require ledger.has_no_count_after(position)
+  claim ledger.outcome() is :recount_asked and ledger.review is not :accepted(_)
+  claim if ledger.has_no_request_after(position) {
+    ledger.open_request() is some((note, asked)) and note == reason and asked == made
+  }
 }
