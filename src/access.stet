@@ -27,7 +27,18 @@ pub fn stocktake_to_change(db: State, id: Int) -> Stocktake {
   found
 }
 
-pub fn items(db: State, id: Int) -> List<(ItemKey, Item)> { db.items.all().under(id).to_list() }
+pub fn items(db: State, id: Int) -> List<(ItemKey, Item)> {
+  claim every (key, item) in result { key.0 == id and db.items.row(key) == item }
+  claim every key: ItemKey {
+    if key.0 == id and db.items.has(key) { result.any(row => row.0 == key) }
+  }
+
+  claim every later in 0..result.size {
+    every earlier in 0..later { result[earlier].0 != result[later].0 }
+  }
+
+  db.items.all().under(id).to_list()
+}
 
 pub fn item(db: State, key: ItemKey) -> Item {
   db.items.get(key) else fail calls.not_found("That item isn't in this stock count.")
@@ -43,6 +54,15 @@ pub fn book(db: State, user: User, key: ItemKey) -> Book? {
 }
 
 pub fn ledger_of(db: State, key: ItemKey) -> Ledger {
+  claim if succeeds {
+    match db.ledgers.row(key) {
+      some(saved) => result == saved
+      none => result.entries.is_empty()
+        and result.review is :undecided
+        and db.stocktakes.row(key.0)?.moment == result.moment
+    }
+  }
+
   _ = item(db, key)
   db.ledgers.get(key) else Ledger(stocktake(db, key.0).moment)
 }

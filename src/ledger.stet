@@ -76,7 +76,16 @@ pub fn Ledger.new(moment: Minute) -> Ledger {
 
 pub fn Ledger.outcome(self) -> Outcome { outcome_of(@entries, @moment) }
 
-pub fn Ledger.movements(self) -> List<Movement> { movements_of(@entries) }
+pub fn Ledger.movements(self) -> List<Movement> {
+  claim result
+    == @entries.flat_map(entry => if entry is Entry { fact: :moved(movement), struck: none, .. } {
+      [movement]
+    } else {
+      []
+    })
+
+  movements_of(@entries)
+}
 
 // The newest count that hasn't been struck out, even if a recount has been asked for since.
 pub fn Ledger.last_count(self) -> (Count, Stamp)? {

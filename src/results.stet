@@ -1,4 +1,6 @@
 // Where each item stands. Results are worked out from the ledgers whenever they're asked for.
+part results_spec
+
 import fields
 import extra/text_order
 import server/backend { User }
@@ -32,16 +34,26 @@ pub Line is fields.Fields
 pub data Sheet { heading: Heading, lines: List<Line> }
 
 export query open_sheet(user: User, db: State) -> Sheet? {
+  claim if succeeds and result is some(found) { found.is_true_to(db) and found.heading.is_open }
+
   (id, _) = try access.open_stocktake(db)
   sheet_of(db, user, id)
 }
 
-export query sheet(user: User, db: State, id: Int) -> Sheet { sheet_of(db, user, id) }
+export query sheet(user: User, db: State, id: Int) -> Sheet {
+  claim if succeeds { result.heading.id == id and result.is_true_to(db) }
+
+  sheet_of(db, user, id)
+}
 
 // The lines are in the order of a walk round the shop, by area and then by name.
 pub fn sheet_of(db: State, user: User, id: Int) -> Sheet {
+  claim if succeeds { result.heading.id == id and result.is_true_to(db) }
+
   heading = Heading(id, access.stocktake(db, id))
   lines = access.items(db, id).map(((key, _)) => line(db, user, key))
+  prove every it in lines { it.is_true_to(db, id) }
+  prove lines.map(it => it.id) == access.items(db, id).map(row => row.0.1)
   Sheet {
     heading,
     lines: lines.sorted_by(it => (text_order.sort_key(it.area), text_order.sort_key(it.name))),
@@ -49,6 +61,9 @@ pub fn sheet_of(db: State, user: User, id: Int) -> Sheet {
 }
 
 pub fn line(db: State, user: User, key: ItemKey) -> Line {
+  claim succeeds == (db.items.has(key) and db.stocktakes.has(key.0))
+  claim if succeeds { result.id == key.1 and result.is_true_to(db, key.0) }
+
   Item { name, code, area } = access.item(db, key)
   (kept, book) = (access.ledger_of(db, key), access.book(db, user, key))
   last = kept.last_count()
