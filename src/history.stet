@@ -31,6 +31,17 @@ pub data Working {
 }
 
 export query of_item(user: User, db: State, id: Int, item_id: Text) -> Working {
+  claim succeeds == (db.items.has((id, item_id)) and db.stocktakes.has(id))
+  claim if succeeds {
+    kept = access.ledger_of(db, (id, item_id))
+    result.line.id == item_id
+      and result.line.is_true_to(db, id)
+      and db.stocktakes.row(id)?.moment == result.heading.moment
+      and result.movements == kept.movements()
+      and result.shows_arithmetic_to(kept.moment)
+      and tell_of(result.events, kept.entries)
+  }
+
   heading = Heading(id, access.stocktake(db, id))
   (line, kept) = (results.line(db, user, (id, item_id)), access.ledger_of(db, (id, item_id)))
   movements = kept.movements()
@@ -48,7 +59,32 @@ export query of_item(user: User, db: State, id: Int, item_id: Text) -> Working {
   }
 }
 
+// The steps are the movements between the count and the moment, each once and in the order that
+// they're met. Going forward repeats them, going backward undoes them, and they end at the figure.
+spec fn Working.shows_arithmetic_to(self, moment: Minute) -> Bool {
+  figure = @line.figure else return @steps.is_empty()
+  count = @line.count else return false
+  direction = if count.minute < moment { 1 } else { -1 }
+  between = @movements.filter(it => (it.minute < count.minute) != (it.minute < moment))
+  is_permutation(@steps.map(step => step.movement), between)
+    and count.quantity + @steps.sum(step => step.effect) == figure
+    and (every step in @steps { step.effect == direction * step.movement.change() })
+    and every i in 1..@steps.size {
+      direction * @steps[i - 1].movement.minute <= direction * @steps[i].movement.minute
+    }
+}
+
+spec fn tell_of(shown: [Event], entries: [Entry]) -> Bool {
+  shown.size == entries.size and every position, event in shown {
+    event.position == position
+      and event.fact == entries[position].fact
+      and (event.struck_by is none) == (entries[position].struck is none)
+  }
+}
+
 pub fn events(db: State, user: User, entries: [Entry], is_open: Bool) -> List<Event> {
+  claim tell_of(result, entries)
+
   var shown = List<Event>()
   for position, entry in entries {
     shown.push(Event {

@@ -26,6 +26,10 @@ pub fn steps(count: Count, movements: [Movement], moment: Minute) -> List<Step> 
 
   claim every step in result { step.effect == effect(step.movement, moment) }
   claim count.quantity + result.sum(step => step.effect) == figure(count, movements, moment)
+  claim every step in result { is_between(step.movement, count, moment) }
+  claim every i in 1..result.size {
+    distance(result[i - 1].movement, count) <= distance(result[i].movement, count)
+  }
 
   movements
     .filter(it => is_between(it, count, moment))
