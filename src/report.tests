@@ -1,3 +1,4 @@
+import calls { Seen }
 import test_tabs
 import server/scenarios
 import ./items { Details }
@@ -29,5 +30,17 @@ test "the download's times are on the shop's clock" with scenarios {
     _ = sue.send(Server.stocktakes.open(Plan { ..plan_for("06:00"), zone: "Asia/Tokyo" }))
     _ = sue.send(Server.items.add(1, Details { name: "Milk" }))
     expect sue.send(Server.report.as_csv(1)).contains("2027-03-01 06:00")
+  })
+}
+
+test "a result that's sent back leaves the download, even once the count is closed" with scenarios {
+  play(() => {
+    shop = open_shop()
+    _ = shop.ann.send(counting(shop.milk, 35, "08:30"))
+    shop.sue.send(accepting(line_of(shop.sue, shop.milk)))
+    _ = shop.ann.send(moving(shop.milk, :sale, 3, "08:10"))
+    shop.sue.send(Server.stocktakes.close(1, Seen.of(2)))
+    expect csv.rows(shop.sue.send(Server.report.as_csv(1)), ',')[2].join(",")
+      == "Milk,M1,Chiller,Sent back,35,2027-03-01 08:30,ann,2027-03-01 08:00,,40,"
   })
 }
