@@ -75,6 +75,18 @@ test "sales that race an Accept are all applied, and leave nothing stale accepte
   })
 }
 
+test "a line that's made up, or sent twice in one call, accepts nothing" {
+  play(() => {
+    shop = with_milk_counted()
+    milk = line_of(shop.sue, shop.milk)
+    expect shop.sue.send(accepting(Line { ..milk, figure: 41 })) fails e
+      and e.code == "changed_elsewhere"
+    expect shop.sue.send(Server.decisions.accept(1, Seen.of(List.filled(2, milk)))) fails e
+      and e.message.contains("already been accepted")
+    expect line_of(shop.sue, shop.milk) == milk
+  })
+}
+
 test "a close call is only accepted after a warning" with test_tabs {
   play(() => {
     shop = with_milk_counted()
