@@ -47,6 +47,12 @@ pub fn item(db: State, key: ItemKey) -> Item {
 // Staff count blind, so to them no item has a book figure.
 pub fn book(db: State, user: User, key: ItemKey) -> Book? {
   claim if user.role <= roles.Role.staff.rank() { result is none }
+  claim if user.role >= roles.Role.supervisor.rank() {
+    match db.books.row(key) {
+      some(saved) => result is some(figure) and saved == private_rows.Private(saved.owner, figure)
+      none => result is none
+    }
+  }
 
   if not roles.supervises(user.role) { return none }
   stored = try db.books.get(key)

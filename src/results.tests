@@ -2,7 +2,7 @@ import calls
 import test_tabs
 import server/scenarios { anonymous }
 import server/two_worlds
-import ./items { Details }
+import ./items { Details, ListedItem }
 import ./main { play }
 import ./shop { Shop, accepting, counting, line_of, moving, open_shop, says, shown }
 import ./decisions
@@ -149,13 +149,23 @@ test "nothing that staff read or do tells them what the books say" {
       () => shop.sue.post_call(Server.items.add(1, Details { name: "Oats", book: 77 })),
     )
 
+    // Whether an item has a book figure at all is a secret too.
+    _ = worlds.secretly_either(
+      owner: shop.sue,
+      outsiders: [shop.ann, anonymous()],
+      () => shop.sue.post_call(Server.item_import.paste(1, "Name,Books\nRye,")),
+      () => shop.sue.post_call(Server.item_import.paste(1, "Name,Books\nRye,5")),
+    )
+
     oats = copy shop.ann.send(Server.results.sheet(1)).lines[0].id
     _ = shop.ann.send(counting(oats, 11, "08:30"))
     _ = shop.ann.send(moving(oats, :sale, 1, "08:10"))
     shop.sue.send(accepting(line_of(shop.sue, oats)))
+    guess = ListedItem { id: oats, details: Details { name: "Oats", book: 12 } }
     for outsider in [copy shop.ann, anonymous()] {
       _ = outsider.post_call(Server.item_import.paste(1, "Name,Books\nOats,12"))
       _ = outsider.post_call(Server.item_import.copy_previous(1))
+      _ = outsider.post_call(Server.items.remove(1, calls.Seen.of(guess)))
     }
   })
 }
