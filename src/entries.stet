@@ -11,7 +11,7 @@ import ./results
 import ./results { Line }
 import ./shop_clock
 import ./shop_clock { ClockTime }
-import ./state { State, Stocktake, stamp_of }
+import ./state { ItemKey, State, Stocktake, stamp_of }
 import ./stocktakes { is_within_reach, reach_in_days }
 
 // With no `at`, it was counted just now.
@@ -24,6 +24,15 @@ export mutation count(
   quantity: Counted,
   at: ClockTime?,
 ) -> Line {
+  claim if succeeds {
+    sender = stamp_of(old tx)
+    is_reply_for(result, old db, db, (id, item_id))
+      and db.ledgers.row((id, item_id))?.last_count() is some((saved, made))
+      and made == sender
+      and saved.quantity == quantity
+      and is_time_of(saved.minute, at, db, id, now: sender.minute)
+  }
+
   stamp = stamp_of(tx)
   minute = minute_of(at, access.stocktake_to_change(db, id), now: stamp.minute)
   var kept = access.ledger_of(db, (id, item_id))
@@ -46,6 +55,15 @@ export mutation log(
   reference: Reference = "",
   is_separate: Bool = false,
 ) -> Line {
+  claim if succeeds {
+    earlier = access.ledger_of(old db, (id, item_id)).movements()
+    logged = access.ledger_of(db, (id, item_id)).movements()
+    is_reply_for(result, old db, db, (id, item_id))
+      and logged.last() is some(saved)
+      and logged == earlier + [Movement { kind, quantity, minute: saved.minute, reference }]
+      and is_time_of(saved.minute, at, db, id, now: stamp_of(old tx).minute)
+  }
+
   stamp = stamp_of(tx)
   minute = minute_of(at, access.stocktake_to_change(db, id), now: stamp.minute)
   movement = Movement { kind, quantity, minute, reference }
@@ -69,6 +87,11 @@ export mutation strike(
   item_id: Text,
   position: Int,
 ) -> Line {
+  claim if succeeds {
+    is_reply_for(result, old db, db, (id, item_id))
+      and access.ledger_of(db, (id, item_id)).entries.get(position)?.struck == stamp_of(old tx)
+  }
+
   _ = access.stocktake_to_change(db, id)
   var kept = access.ledger_of(db, (id, item_id))
   if kept.entries.get(position) is some(entry) and not access.may_strike(user, entry) {
@@ -80,7 +103,24 @@ export mutation strike(
   results.line(db, user, (id, item_id))
 }
 
+// No other item's ledger has changed, and the line shows this one's as it now is.
+spec fn is_reply_for(line: Line, before: State, after: State, key: ItemKey) -> Bool {
+  after.ledgers.differs_only_at(before.ledgers, key)
+    and line.id == key.1
+    and line.is_true_to(after, key.0)
+}
+
+spec fn is_time_of(minute: Minute, at: ClockTime?, db: State, id: Int, now: Minute) -> Bool {
+  typed = at else return minute == now
+  stocktake = db.stocktakes.row(id) else return false
+  shop_clock.load(stocktake.zone) returns shop_zone
+    and typed.minute_in(shop_zone) returns meant
+    and minute == meant
+}
+
 fn minute_of(at: ClockTime?, stocktake: Stocktake, now: Minute) -> Minute {
+  claim if succeeds { result <= now }
+
   typed = at else return now
   minute = typed.minute_in(shop_clock.load(stocktake.zone))
   if minute > now {

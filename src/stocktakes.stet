@@ -73,6 +73,15 @@ export mutation replan(
 // `unsettled` is how many items the supervisor knew to have no accepted result. So a late entry
 // that has just sent one back stops the closing.
 export mutation close(_: Supervisor, now: Now, edit db: State, id: Int, unsettled: Seen<Int>) {
+  // No accepted result is made final while a sale that's yet to happen could still alter it.
+  claim if succeeds
+      and db.stocktakes.row(id) is some(closed)
+      and minutes.containing(now) < closed.moment {
+    every item_id: Text {
+      db.ledgers.row((id, item_id))?.review is not some(:accepted(_))
+    }
+  }
+
   stocktake = access.stocktake_to_change(db, id)
   accepted = db.ledgers.all().under(id).values().count(kept => kept.review is :accepted(_))
   unsettled.check_unchanged(db.items.count_under(id) - accepted)
