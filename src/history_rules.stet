@@ -3,6 +3,15 @@ import ./ledger { Entry, Stamp }
 
 // `stamp` says who is making the change, and when.
 pub fn is_honest(before: [Entry], after: [Entry], stamp: Stamp, is_supervisor: Bool) -> Bool {
+  claim result
+    == (after.size >= before.size and every position, entry in after {
+      if position < before.size {
+        may_become(before[position], entry, stamp, is_supervisor)
+      } else {
+        may_add(entry, stamp, is_supervisor)
+      }
+    })
+
   if after.size < before.size { return false }
   for position, entry in before {
     if not may_become(entry, after[position], stamp, is_supervisor) { return false }

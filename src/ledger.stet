@@ -137,7 +137,7 @@ pub fn Ledger.add_count(edit self, count: Count, stamp: Stamp) {
   }
 
   claim if succeeds {
-    @records(old @entries + [Entry { fact: :counted(count), made: stamp }])
+    @records(old @entries + [Entry { fact: :counted(count), made: stamp }], stamp)
   }
 
   claim if fails { self == old self }
@@ -155,7 +155,7 @@ pub fn Ledger.add_count(edit self, count: Count, stamp: Stamp) {
 
 pub fn Ledger.add_movement(edit self, movement: Movement, stamp: Stamp) {
   claim @movements() == (old @movements()) + [movement]
-  claim @records(old @entries + [Entry { fact: :moved(movement), made: stamp }])
+  claim @records(old @entries + [Entry { fact: :moved(movement), made: stamp }], stamp)
 
   @revise(@entries + [Entry { fact: :moved(movement), made: stamp }], @moment, stamp)
 }
@@ -169,7 +169,7 @@ pub fn Ledger.strike(edit self, position: Int, stamp: Stamp) {
       and entry.struck is none
       and entry.fact is :counted(_) | :moved(_))
   claim if succeeds {
-    @records(was.with_item_at(position, Entry { ..was[position], struck: stamp }))
+    @records(was.with_item_at(position, Entry { ..was[position], struck: stamp }), stamp)
   }
 
   claim if fails { self == old self }
@@ -184,11 +184,11 @@ pub fn Ledger.strike(edit self, position: Int, stamp: Stamp) {
 }
 
 // The ledger has just these entries, and perhaps a notice that they sent its result back.
-spec fn Ledger.records(self, entries: [Entry]) -> Bool {
+spec fn Ledger.records(self, entries: [Entry], stamp: Stamp) -> Bool {
   @entries == entries
     or (@entries.last() is some(notice)
-      and notice.fact is :sent_back(_)
-      and @entries == entries + [notice])
+      and notice.fact is :sent_back(was)
+      and @entries == entries + [Entry { fact: :sent_back(was), made: stamp }])
 }
 
 // Everything that can alter a result comes through here.
@@ -211,7 +211,7 @@ fn Ledger.revise(edit self, take entries: Entries, moment: Minute, stamp: Stamp)
 // ## What a supervisor does
 
 pub fn Ledger.move_moment(edit self, moment: Minute, stamp: Stamp) {
-  claim @moment == moment and @records(old @entries)
+  claim @moment == moment and @records(old @entries, stamp)
 
   @revise(@entries, moment, stamp)
 }

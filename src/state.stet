@@ -133,7 +133,9 @@ pub State is saved_state.Stored {
       history_rules.is_honest(earlier.entries, changed.entries, stamp_of(tx), is_supervisor)
     })
 
-    tx.guard_rule("no entry is erased, rewritten, forged or dated in the future", is_honest)
+    kept_honest =
+      tx.keeps_rule("no entry is erased, rewritten, forged or dated in the future", is_honest)
+    proved require kept_honest
   }
 
   // These are also tested on the rows that a new release starts with.

@@ -2,13 +2,15 @@
 import calls { Edit, Seen }
 import tzdata
 import server/backend { Now, Tx, User }
+import server/store
 import ../share/minutes
 import ../share/minutes { Minute }
 import ./access
+import ./ledger { Ledger, Stamp }
 import ./roles { Supervisor }
 import ./shop_clock
 import ./shop_clock { ClockTime }
-import ./state { Margin, Name, State, Stocktake, stamp_of }
+import ./state { ItemKey, Margin, Name, State, Stocktake, stamp_of }
 
 // What a supervisor fills in.
 pub data Plan { name: Name, moment: ClockTime, zone: Text, margin: Margin = 5 }
@@ -61,13 +63,30 @@ export mutation replan(
   was = access.stocktake_to_change(db, id)
   stocktake = planned(change.over(plan_of(was)), near: was.moment)
   if stocktake.moment != was.moment {
-    for key in db.ledgers.all().under(id).keys() {
-      _ = db.ledgers.update(key, kept => kept.move_moment(stocktake.moment, stamp_of(tx)))
-    }
+    move_moments(edit db.ledgers, id, stocktake.moment, stamp_of(tx))
   }
 
   db.stocktakes.put(id, stocktake)
   plan_of(stocktake)
+}
+
+fn move_moments(edit ledgers: store.Table<ItemKey, Ledger>, id: Int, moment: Minute, stamp: Stamp) {
+  claim every key: ItemKey {
+    if key.0 != id { ledgers.row(key) == (old ledgers).row(key) }
+  }
+
+  claim every key: ItemKey {
+    if key.0 == id and ledgers.row(key) is some(kept) { kept.moment == moment }
+  }
+
+  keys = ledgers.all().under(id).keys()
+  for done, key in keys {
+    invariant every i in 0..done {
+      if ledgers.row(keys[i]) is some(kept) { kept.moment == moment }
+    }
+
+    _ = ledgers.update(key, kept => kept.move_moment(moment, stamp))
+  }
 }
 
 // `unsettled` is how many items the supervisor knew to have no accepted result. So a late entry
