@@ -1,0 +1,203 @@
+// Plays generated days of work on the real server and on a plain model, which is written from
+// NOTES.md and calls none of the app's code. Times are in minutes after 09:00, when a scene starts.
+import calls { Edit, ExportCall, Seen }
+import csv
+import server/scenarios { TestClient, kill, start, wait }
+import ../share/status { Status }
+import ../share/stock { Kind }
+import ./main { play }
+import ./results { Line }
+import ./shop { Shop, accepting, counting, line_of, open_shop, plan_for }
+import ./shop_clock { at }
+
+// With so few values, times often tie, movements cancel out, and results go below zero.
+type Age = Int where 0 <= it <= 8
+type Units = Int where 1 <= it <= 3
+
+type Action =
+  | count(quantity: Units, age: Age)
+  | log(kind: Kind, quantity: Units, age: Age)
+  | strike(nth_newest: Units)
+  | move_moment(age: Age)
+  | accept
+  | accept_from_old_screen
+  | ask_for_recount
+  | let_a_minute_pass
+  | restart
+
+type Note =
+  | count(quantity: Int, minute: Int)
+  | change(amount: Int, minute: Int)
+  | request(minute: Int)
+  | other
+
+type Model {
+  notes: List<Note> = [],
+  now: Int = 0,
+  moment: Int = -8,
+  accepted: Int? = none,
+  sent_back: Int? = none,
+}
+
+// The count or the request that stands, whichever came last.
+fn Model.latest(self) -> Note? {
+  copy @notes.last_where(note => note is :count(_, _) | :request(_))
+}
+
+fn Model.changes_in(self, minute: Int) -> List<Int> {
+  @notes.filter_map(note => if note is :change(amount, at) and at == minute {
+    some(amount)
+  } else {
+    none
+  })
+}
+
+// This walks the clock from the count to the moment, a minute at a time.
+fn Model.figure(self) -> Int? {
+  some(:count(quantity, counted)) = @latest() else return none
+  if not @changes_in(counted).is_empty() { return none }
+  var stock = quantity
+  for minute in counted..@moment { stock += @changes_in(minute).sum() }
+  for minute in @moment..counted { stock -= @changes_in(minute).sum() }
+  stock
+}
+
+fn Model.status(self) -> Status {
+  :count(_, counted) = (@latest() else return :uncounted) else return :recount_asked
+  figure = @figure() else return :clash
+  if figure < 0 { return :below_zero }
+  if @accepted is not none { return :accepted }
+  if @sent_back is not none { return :sent_back }
+  is_close = @notes.any(note => note is :change(_, minute) and counted - 5 <= minute <= counted + 5)
+  if is_close { :close_call } else { :ready }
+}
+
+// The position of a count or a movement that stands.
+fn Model.position_of(self, nth_newest: Int) -> Int? {
+  var left = nth_newest
+  for position, note in reverse @notes {
+    if note is :count(_, _) | :change(_, _) { left -= 1 }
+    if left == 0 { return position }
+  }
+
+  none
+}
+
+// Returns false if the action is refused.
+fn Model.apply(edit self, action: Action, is_screen_current: Bool) -> Bool {
+  match action {
+    :count(quantity, age) => {
+      minute = @now - age
+      if @latest() is some(:count(_, earliest) | :request(earliest)) and minute < earliest {
+        return false
+      }
+
+      @notes.push(:count(quantity, minute))
+    }
+    :log(kind, quantity, age) => {
+      @notes.push(
+        :change(if kind is :delivery | :refund { quantity } else { -quantity }, @now - age)
+      )
+    }
+    :strike(nth_newest) => {
+      position = @position_of(nth_newest) else return false
+      @notes[position] = :other
+    }
+    :move_moment(age) => @moment = @now - age
+    :accept | :accept_from_old_screen => {
+      figure = @figure() else return false
+      if figure < 0 or @accepted is not none { return false }
+      if action is :accept_from_old_screen and not is_screen_current { return false }
+      (@accepted, @sent_back) = (some(figure), none)
+      @notes.push(:other)
+    }
+    :ask_for_recount => {
+      if @figure() is none { return false }
+      (@accepted, @sent_back) = (none, none)
+      @notes.push(:request(@now))
+    }
+    :let_a_minute_pass => @now += 1
+    :restart => {}
+  }
+
+  if @accepted is not none and @accepted != @figure() {
+    @sent_back = @accepted.take()
+    @notes.push(:other)
+  }
+
+  true
+}
+
+fn clock(minute: Int) -> Text {
+  "{(9 + minute.floor_div(60)).zero_pad(2)}:{minute.floor_mod(60).zero_pad(2)}"
+}
+
+// A 500 would mean that a mutation had left it to `State.rules` to refuse.
+fn is_taken<T: Owned>(sender: TestClient, call: ExportCall<T>) -> Bool {
+  status = sender.post_call(call).status()
+  expect status < 500
+  status == 200
+}
+
+fn perform(shop: Shop, action: Action, model: Model, old_screen: Line) -> Bool {
+  Shop { sue, ann, milk, .. } = shop
+  match action {
+    :count(quantity, age) => is_taken(ann, counting(milk, quantity, clock(model.now - age)))
+    :log(kind, quantity, age) => {
+      when = at(clock(model.now - age))
+      is_taken(ann, Server.entries.log(1, milk, kind, quantity, when, is_separate: true))
+    }
+    :strike(nth_newest) => {
+      position = model.position_of(nth_newest) else 1  // That's the first acceptance.
+      is_taken(ann, Server.entries.strike(1, milk, position))
+    }
+    :move_moment(age) => {
+      change = Edit.of(plan_for(clock(model.moment)), plan_for(clock(model.now - age)))
+      is_taken(sue, Server.stocktakes.replan(1, change))
+    }
+    :accept => is_taken(sue, accepting(line_of(sue, milk)))
+    :accept_from_old_screen => is_taken(sue, accepting(old_screen))
+    :ask_for_recount => {
+      is_taken(sue, Server.decisions.ask_for_recount(1, Seen.of(line_of(sue, milk)), ""))
+    }
+    :let_a_minute_pass => {
+      wait(1m)
+      true
+    }
+    :restart => {
+      kill()
+      start([])
+      true
+    }
+  }
+}
+
+fn expect_to_agree(shop: Shop, model: Model) {
+  working = shop.ann.send(Server.history.of_item(1, shop.milk))
+  expect working.line.status == model.status() and working.line.figure == model.figure()
+  expect working.line.was_accepted_as == model.sent_back
+  expect working.events.size == model.notes.size
+  rows = csv.rows(shop.sue.send(Server.report.as_csv(1)), ',')
+  expect rows[1..].map(row => row[8].to_int()) == [none, model.accepted]
+}
+
+// Each day begins with an accepted result, since chance would seldom get that far.
+const opening: List<Action> = [:count(2, 6), :accept]
+
+type Day = List<Action> where 12 <= it.size <= 24
+
+test "the server agrees with a plain model of the rules" (day: Day) with scenarios {
+  set_time_limit(5m)
+  play(() => {
+    var model = Model {}
+    shop = open_shop(clock(model.moment))
+    var old_screen = line_of(shop.sue, shop.milk)  // This is always one action behind.
+    for action in opening + day {
+      current = line_of(shop.sue, shop.milk)
+      was_taken = perform(shop, action, model, old_screen)
+      expect was_taken == model.apply(action, is_screen_current: old_screen == current)
+      expect_to_agree(shop, model)
+      old_screen = current
+    }
+  })
+}
