@@ -100,6 +100,19 @@ test "a close call is only accepted after a warning" with test_tabs {
   })
 }
 
+test "a result that changes behind the warning isn't accepted" with test_tabs {
+  play(() => {
+    shop = with_milk_counted()
+    _ = shop.ann.send(moving(shop.milk, :delivery, 6, "08:25"))
+    tab = shop.sue.open_tab("/counts/1/items/{shop.milk}")
+    tab.click("Accept Milk")
+    _ = shop.ann.send(moving(shop.milk, :sale, 3, "08:10"))
+    wait(10s)
+    tab.click("Accept anyway")
+    expect says(tab, "changed since") and line_of(shop.sue, shop.milk).status is :close_call
+  })
+}
+
 test "a request for a recount reaches the shop floor with its note" with test_tabs {
   play(() => {
     shop = with_milk_counted()

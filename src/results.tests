@@ -108,6 +108,27 @@ test "if one of several results has changed, none of them is accepted" {
   })
 }
 
+test "results that change or arrive behind the question aren't accepted with the rest"
+    with test_tabs {
+  play(() => {
+    shop = busy_shop()
+    bread = copy shop.sue.send(Server.results.sheet(1)).lines[0].id
+    tab = shop.sue.open_tab("/results")
+    tab.click("Accept the 2 that are ready")
+    _ = shop.ann.send(moving(bread, :sale, 1, "08:05"))
+    test_tabs.wait(10s)
+    tab.click("Accept them")
+    expect says(tab, "changed since") and line_of(shop.sue, bread).status is :ready
+
+    tab.click("Accept the 2 that are ready")
+    _ = shop.ann.send(counting(shop.milk, 40, "08:30"))
+    test_tabs.wait(10s)
+    tab.click("Accept them")
+    expect line_of(shop.sue, bread).status is :accepted
+    expect line_of(shop.sue, shop.milk).status is :ready
+  })
+}
+
 test "aisles are listed in the order of their numbers" {
   play(() => {
     shop = open_shop()
