@@ -2,8 +2,12 @@ import server/access_test { Customer }
 import server/scenarios { anonymous }
 import server/two_worlds
 import ./account { joined, signed_in }
+import ./items { Details }
 import ./main { play }
 import ./people { invited }
+import ./shop { counting, moving, plan_for }
+import ./stocktakes
+import ./item_import
 
 // Everyone works on the same stocktakes, so this is about roles. It finds each export by itself.
 test "each route refuses the roles that may not use it" with scenarios {
@@ -23,10 +27,27 @@ test "only supervisors can tell what a member's email address is" with scenarios
       () => admin.post_call(Server.people.invite("Ann", "ann@example.com", :staff)),
       () => admin.post_call(Server.people.invite("Ann", "amy@example.com", :staff)),
     )
+
+    plan = plan_for("08:00")
+    _ = admin.send(Server.stocktakes.open(plan))
+    milk = admin.send(Server.items.add(1, Details { name: "Milk" }))
+    for outsider in [copy bo, anonymous()] {
+      _ = outsider.post_call(counting(milk, 1, "08:30"))
+      _ = outsider.post_call(moving(milk, :sale, 1, "08:10"))
+      _ = outsider.post_call(Server.stocktakes.open(plan))
+      _ = outsider.post_call(Server.stocktakes.replan(1, calls.Edit.of(plan, plan)))
+      _ = outsider.post_call(Server.item_import.paste(1, "Name\nTea"))
+      _ = outsider.post_call(Server.item_import.copy_previous(1))
+    }
   })
 }
 
 // List what a lower role may use after `except`, so that a route that's added later is refused too.
+const only_for_members = """
+  /_calls/* except /_calls/account/sign_in /_calls/account/join /_calls/reset/* /_calls/session
+  /_calls/sign_out
+  """
+
 const only_for_supervisors = """
   /_calls/* except /_calls/account/* /_calls/reset/* /_calls/session /_calls/sign_out
   /_calls/stocktakes/list /_calls/stocktakes/one /_calls/stocktakes/zones
@@ -51,7 +72,7 @@ fn set_up_users(name: Str) -> Customer {
     staff: [copy admin, copy clerk],
     staff_only: ["/_calls/people/*"],
     refused: [
-      (signed_out, "/_calls/account/my_name"),
+      (signed_out, only_for_members),
       (user, only_for_supervisors),
       (clerk, only_for_admins),
     ],
