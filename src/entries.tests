@@ -47,6 +47,31 @@ test "a time in the future or in the wrong year is refused" {
   })
 }
 
+test "a typed time may be 21 days from the official moment, and not a minute more" {
+  play(() => {
+    shop = open_shop()
+    expect shop.ann.send(Server.entries.count(1, shop.milk, 1, at("07:59", "2027-02-08"))) fails e
+      and e.message.contains("over 21 days")
+    expect shop.ann.send(Server.entries.count(1, shop.milk, 1, at("08:00", "2027-02-08"))).figure
+      == 1
+  })
+}
+
+test "with no reference, only a sale of the same quantity and minute looks like a repeat" {
+  play(() => {
+    shop = open_shop()
+    _ = shop.ann.send(Server.entries.log(1, shop.milk, :sale, 3, at("08:10"), "R-1"))
+    again = moving(shop.milk, :sale, 3, "08:10")
+    expect shop.ann.send(again) fails e and e.code == "looks_logged"
+    _ = shop.ann.send(moving(shop.milk, :sale, 3, "08:11"))
+    _ = shop.ann.send(moving(shop.milk, :sale, 4, "08:10"))
+
+    // One that's struck out no longer stands in the way.
+    _ = shop.ann.send(Server.entries.strike(1, shop.milk, 0))
+    _ = shop.ann.send(again)
+  })
+}
+
 test "a delivery that two people log is caught by its reference" {
   play(() => {
     shop = open_shop()

@@ -44,3 +44,11 @@ test "a result that's sent back leaves the download, even once the count is clos
       == "Milk,M1,Chiller,Sent back,35,2027-03-01 08:30,ann,2027-03-01 08:00,,40,"
   })
 }
+
+test "a name that looks like a formula doesn't run in the spreadsheet" with scenarios {
+  play(() => {
+    sue = open_shop().sue
+    _ = sue.send(Server.items.add(1, Details { name: "=1+1" }))
+    expect csv.rows(sue.send(Server.report.as_csv(1)), ',')[1][0] == "'=1+1"
+  })
+}

@@ -71,6 +71,19 @@ test "the counts that were too close to a movement are listed, each with its rea
   })
 }
 
+test "a late entry that's close but alters nothing leaves a result accepted, and lists it"
+    with test_tabs {
+  play(() => {
+    shop = open_shop()
+    rice = counted_at_830(shop, "Rice", 2, 9)
+    shop.sue.send(accepting(line_of(shop.sue, rice)))
+    _ = shop.ann.send(moving(rice, :sale, 1, "08:31"))
+    tab = shop.sue.open_tab("/results")
+    tab.click("Too close (1)")
+    expect shown(tab, "td .badge") == ["Accepted"]
+  })
+}
+
 test "accepting those that are ready leaves close calls and sent-back results" with test_tabs {
   play(() => {
     tab = busy_shop().sue.open_tab("/results")

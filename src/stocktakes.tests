@@ -74,6 +74,16 @@ test "moving the moment sends back just the results that it alters" with test_ta
   })
 }
 
+test "the moment moves by at most 21 days at a time" {
+  play(() => {
+    (sue, plan) = (open_shop().sue, plan_for("08:00"))
+    expect sue.send(
+      Server.stocktakes.replan(1, Edit.of(plan, plan_for("08:01", "2027-03-22")))
+    ) fails e and e.message.contains("over 21 days")
+    _ = sue.send(Server.stocktakes.replan(1, Edit.of(plan, plan_for("08:00", "2027-03-22"))))
+  })
+}
+
 test "a closed count refuses every change until it's reopened" with test_tabs {
   play(() => {
     shop = open_shop()
