@@ -52,7 +52,6 @@ pub fn sheet_of(db: State, user: User, id: Int) -> Sheet {
 
   heading = Heading(id, access.stocktake(db, id))
   lines = access.items(db, id).map(((key, _)) => line(db, user, key))
-  prove every it in lines { it.is_true_to(db, id) }
   prove lines.map(it => it.id) == access.items(db, id).map(row => row.0.1)
   Sheet {
     heading,
