@@ -48,7 +48,7 @@ pub type Ledger {
     }
   }
   claim every pub method except [move_moment] { @moment == old @moment }
-  // So the count that was entered last is also the one that was made last.
+  // Counts stay in order, so the one that was entered last is also the one that was made last.
   claim every pub method {
     if old @has_counts_in_order() { @has_counts_in_order() }
   }
@@ -103,6 +103,8 @@ pub fn Ledger.last_count(self) -> (Count, Stamp)? {
 
 // The request for a recount that no count has answered yet.
 pub fn Ledger.open_request(self) -> (Text, Stamp)? {
+  claim (result is not none) == (@outcome() is :recount_asked)
+
   entry = try @entries.last_where(is_count_or_request)
   :recount_asked(reason) = entry.fact else return none
   (reason, entry.made)

@@ -62,6 +62,7 @@ pub fn sheet_of(db: State, user: User, id: Int) -> Sheet {
 pub fn line(db: State, user: User, key: ItemKey) -> Line {
   claim succeeds == (db.items.has(key) and db.stocktakes.has(key.0))
   claim if succeeds { result.id == key.1 and result.is_true_to(db, key.0) }
+  claim if succeeds { result.book == access.book(db, user, key).map(it => Int(it)) }
 
   Item { name, code, area } = access.item(db, key)
   (kept, book) = (access.ledger_of(db, key), access.book(db, user, key))
