@@ -39,12 +39,13 @@ The count:
 - Each stock count has its own items and its own log. A movement that was logged in an earlier one isn't carried over.
 - A count is of all that the shop has of an item, in whole units. Stock that's counted in two places at different times has to be listed as two items.
 - Besides sales and deliveries, a customer's return adds stock, and waste takes it away.
-- The newest count of an item replaces the earlier ones. One that's timed before it is refused.
+- The newest count of an item replaces the earlier ones. One that's timed before it is refused, and of two in the same minute, the one that's entered later stands. Striking out the newest brings back the one before.
 - A recount can't be timed before the minute in which it was asked for. If it's struck out, the request stands again.
 - A movement that looks like one already logged is refused until its sender says that it's separate. It does if its item, kind and reference match, or, where either has no reference, its item, kind, quantity and minute.
 - A late entry that leaves an accepted figure as it was leaves it accepted. If it's within the margin, the item is still listed under "Too close".
 - A result can be accepted before the official moment, and a later sale then sends it back. A stock count that has an accepted result can't be closed until that moment.
 - The button that accepts several results takes only those on the table's page, and leaves out close calls and results that were sent back.
 - A stock count can be closed with items that aren't accepted. The download gives no stock figure for those.
+- In the download, a cell that a spreadsheet would run as a formula begins with an apostrophe.
 - No two items in a stock count share a name or a code. An item that has any entry can't be removed.
 - A pasted row updates the item that has its code, or else its name, and a blank cell changes nothing. If any row is wrong, none is saved.

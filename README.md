@@ -14,22 +14,38 @@ That needs Node 22.15 or later. Sign in at http://127.0.0.1:8081, open a stock c
 
 `stet prove` shows these for every input:
 
-| Rule | Where |
+| Rule | Where, in src/ |
 |-|-|
-| A result is the item's last count, with each movement in between that isn't struck out applied once | src/ledger.stet |
-| If the count and the log are true, the result is the stock that was really there at the official moment | src/rolling.stet |
-| The steps of the arithmetic are exactly those movements, and add up to the result | src/rolling.stet |
-| A count with a movement in its own minute has no result, and isn't accepted | src/ledger.stet |
-| An accepted result is always the one that its entries give now, and is never below zero | src/ledger.stet |
-| Any result of zero or more that isn't yet accepted can be, as far as its ledger is concerned | src/ledger.stet |
-| No mutation lets staff accept a result, change the list of items, or open, change or close a stock count | src/state.stet |
-| No mutation changes a closed stock count, except to reopen it | src/state.stet |
+| An item's last count is the newest that isn't struck out, and no other that stands is timed after it | ledger.stet |
+| That count has a result, unless something moved in its minute or a recount has been asked for since. The result is the count, with each movement in between that isn't struck out applied once | ledger_lemmas.stet |
+| If the count and the log are true, the result is the stock that was really there at the official moment | rolling.stet |
+| A count with a movement in its own minute has no result, and isn't accepted | ledger_lemmas.stet |
+| An accepted result is always the one that its entries give now, and is never below zero | ledger.stet |
+| A count, a movement, a strike or a moved moment sends an accepted result back exactly when it alters it. It stays sent back until a supervisor accepts it or asks for a recount | ledger.stet, main.stet |
+| A request for a recount outlasts movements, strikes and a moved moment. Only a count that's timed in its minute or later answers it, and if every such count is struck out, it stands again | ledger.stet, ledger_lemmas.stet |
+| A count, a movement or a strike that the server takes is saved as it was sent, and for that item alone | entries.stet |
+| The results have one line for each item. Its status, count and figure are those of the item's entries, and it names the nearest movement within the margin, if there is one | results.stet, results_spec.stet |
+| An item's arithmetic has exactly the movements in between, in the order that they're met and with the right signs, and ends at its figure. Its history has every entry | history.stet |
+| The download has one row for each item, with a stock figure and a difference only if its result is accepted. That figure is the accepted one | report.stet |
+| Accepting changes only the results that the supervisor sent, each to the figure on the line that they sent, and only if those lines are still true. A request for a recount needs a true line too | decisions.stet |
+| While a stock count is open, an up-to-date line with a figure of zero or more can be accepted, unless it already is | decisions.stet |
+| The book figures make no difference to any reply or refusal that staff get from the stock counts, the results, an item's history or the movement log, or when they count, log or strike out. Saving an item puts its book figure nowhere else | blind_count.stet |
+| No mutation lets staff accept a result, ask for a recount, strike out another's entry, change the list of items, or open, change or close a stock count | state.stet |
+| No mutation erases or rewrites an entry, makes one in another's name, or dates one in the future | state.stet, history_rules.stet |
+| No mutation changes a closed stock count, except to reopen it | state.stet |
+| A stock count that has an accepted result isn't closed before its official moment | stocktakes.stet |
 
-It's also proved that `Ledger.revise` marks an accepted result as sent back exactly when it's altered. That every kind of late entry goes through it is only tested. The compiler checks that only `access.book` can read a book figure, and that function is proved to give staff none. That no reply gives one away is only tested.
+The compiler also checks that only `access.book` can read a book figure.
 
-These are checked on every save, and aren't proved: no entry is erased, rewritten, forged or dated in the future, only a supervisor asks for a recount or strikes out another's entry, every item has the same official moment, and only one stock count is open.
+**Where the proofs stop.** They take Stet's store and sign-in on trust, and say nothing of a call that panics. They end at what the server sends:
 
-The rest is only tested. That includes everything on the screens and in the download, finding which count is the last, reading times on the shop's clock, marking close calls, noticing a repeated movement, refusing a decision from an old screen, and saving an entry just once through a lost reply or a crash. Nothing can tell that a sale was never logged.
+- The screens are only tested. That includes that Accept sends the line which the supervisor was shown, even if it changes behind a dialog.
+- Turning the download's rows into a file is only tested, and so are its columns other than the name, the code, the stock and the difference.
+- The proof about book figures covers the exports that src/blind_count.stet lists. It's only tested that staff are refused a supervisor's queries, and that a supervisor's paste or decision gives no figure away. Nothing checks how long a reply takes, or what a supervisor types in a note.
+
+**Checked on every save, and not proved:** every item has its stock count's official moment, an item that has entries stays listed, only one stock count is open, no two items share a name or a code, and only a supervisor sets someone else's name.
+
+**Only tested:** all the rest. That includes signing in, invitations and roles, reading times on the shop's clock, the 21-day limits, noticing a repeated movement, pasting items, what the movement log lists, that the server takes each valid entry, and saving one just once through a lost reply or a crash. src/routes.tests plays generated days of work on the server and on a plain model of the rules. Nothing can tell that a sale was never logged.
 
     stet prove --thorough
     stet test --thorough --scripts    # also runs 5,000 items through the built server, with Python 3
