@@ -132,6 +132,26 @@ test "a count isn't closed before its moment, or over a result that was just sen
   })
 }
 
+test "a result that's sent back stops a closing, even if another is accepted meanwhile"
+    with test_tabs {
+  play(() => {
+    (shop, sam) = (open_shop(), supervisor("sam"))
+    for item_id in [shop.milk, shop.tea] { _ = shop.ann.send(counting(item_id, 40, "08:30")) }
+    shop.sue.send(accepting(line_of(shop.sue, shop.milk)))
+    tab = shop.sue.open_tab("/results")
+    tab.click("Close the count")
+    sam.send(accepting(line_of(sam, shop.tea)))
+    _ = shop.ann.send(moving(shop.milk, :sale, 3, "08:10"))
+    test_tabs.wait(2s)
+    tab.click("Close it")
+    expect sam.send(Server.stocktakes.one(1)).is_open and says(tab, "changed since")
+
+    tab.click("Close the count")
+    tab.click("Close it")
+    expect tab.is_visible("Reopen")
+  })
+}
+
 test "an old count can't be reopened, or its items used, while another is open" {
   play(() => {
     shop = open_shop()
