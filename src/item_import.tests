@@ -2,7 +2,7 @@ import calls { Seen }
 import test_tabs
 import server/scenarios
 import ./main { play }
-import ./shop { open_shop, plan_for, says, shown }
+import ./shop { closing, open_shop, plan_for, says, shown }
 import ./stocktakes
 
 test "columns can come in any order, between tabs or commas" {
@@ -48,7 +48,7 @@ test "the next count starts from the last one's items, without its books"
     with scenarios, test_tabs {
   play(() => {
     sue = open_shop().sue
-    sue.send(Server.stocktakes.close(1, Seen.of(2)))
+    sue.send(closing(unsettled: 2))
     expect sue.send(Server.item_import.paste(1, "Name\nOats")) fails e
       and e.message.contains("closed")
     _ = sue.send(Server.stocktakes.open(plan_for("18:00")))

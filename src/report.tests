@@ -3,7 +3,7 @@ import test_tabs
 import server/scenarios
 import ./items { Details }
 import ./main { play }
-import ./shop { accepting, counting, line_of, moving, open_shop, plan_for, supervisor }
+import ./shop { accepting, closing, counting, line_of, moving, open_shop, plan_for, supervisor }
 import ./stocktakes { Plan }
 
 test "the download has a stock figure only where one was accepted" with scenarios, test_tabs {
@@ -39,7 +39,7 @@ test "a result that's sent back leaves the download, even once the count is clos
     _ = shop.ann.send(counting(shop.milk, 35, "08:30"))
     shop.sue.send(accepting(line_of(shop.sue, shop.milk)))
     _ = shop.ann.send(moving(shop.milk, :sale, 3, "08:10"))
-    shop.sue.send(Server.stocktakes.close(1, Seen.of(2)))
+    shop.sue.send(closing(unsettled: 2))
     expect csv.rows(shop.sue.send(Server.report.as_csv(1)), ',')[2].join(",")
       == "Milk,M1,Chiller,Sent back,35,2027-03-01 08:30,ann,2027-03-01 08:00,,40,"
   })

@@ -9,7 +9,7 @@ import ./items { Details }
 import ./people { invited }
 import ./results { Line }
 import ./shop_clock { at }
-import ./stocktakes { Plan }
+import ./stocktakes { Plan, Progress }
 
 pub fn supervisor(name: Str = "sue") -> TestClient { invited(name, :supervisor).0 }
 
@@ -40,6 +40,10 @@ pub fn moving(item_id: Str, kind: Kind, quantity: Moved, clock: Str) -> ExportCa
 
 pub fn accepting(line: Line) -> ExportCall<()> {
   Server.decisions.accept(1, Seen.of(List.filled(1, line)))
+}
+
+pub fn closing(unsettled: Int, accepted: List<Text> = []) -> ExportCall<()> {
+  Server.stocktakes.close(1, Seen.of(Progress { accepted, unsettled }))
 }
 
 pub fn line_of(viewer: TestClient, item_id: Str) -> Line {

@@ -89,9 +89,19 @@ fn move_moments(edit ledgers: store.Table<ItemKey, Ledger>, id: Int, moment: Min
   }
 }
 
-// `unsettled` is how many items the supervisor knew to have no accepted result. So a late entry
-// that has just sent one back stops the closing.
-export mutation close(_: Supervisor, now: Now, edit db: State, id: Int, unsettled: Seen<Int>) {
+// The ids of the items whose results are accepted, in order, and how many other items there are.
+pub data Progress { accepted: List<Text>, unsettled: Int }
+
+export mutation close(_: Supervisor, now: Now, edit db: State, id: Int, seen: Seen<Progress>) {
+  // It closes with just the results that the supervisor knew to be accepted, so none has been sent
+  // back without their seeing it.
+  claim if succeeds {
+    every item_id: Text {
+      seen.value.accepted.has(item_id)
+        == (db.ledgers.row((id, item_id))?.review is some(:accepted(_)))
+    }
+  }
+
   // No accepted result is made final while a sale that's yet to happen could still alter it.
   claim if succeeds
       and db.stocktakes.row(id) is some(closed)
@@ -103,7 +113,7 @@ export mutation close(_: Supervisor, now: Now, edit db: State, id: Int, unsettle
 
   stocktake = access.stocktake_to_change(db, id)
   accepted = db.ledgers.all().under(id).values().count(kept => kept.review is :accepted(_))
-  unsettled.check_unchanged(db.items.count_under(id) - accepted)
+  seen.check_unchanged(Progress { ..seen.value, unsettled: db.items.count_under(id) - accepted })
   if accepted > 0 and minutes.containing(now) < stocktake.moment {
     fail calls.invalid("The official moment hasn't come yet, so a sale could still alter a result.")
   }

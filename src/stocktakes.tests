@@ -4,7 +4,9 @@ import server/scenarios
 import ./account { join_by_form, joined }
 import ./items { Details }
 import ./main { play }
-import ./shop { accepting, counting, line_of, moving, open_shop, plan_for, says, shown, supervisor }
+import ./shop {
+  accepting, closing, counting, line_of, moving, open_shop, plan_for, says, shown, supervisor,
+}
 import ./entries
 import ./decisions
 
@@ -123,12 +125,12 @@ test "a count isn't closed before its moment, or over a result that was just sen
     shop = open_shop("10:00")
     _ = shop.ann.send(counting(shop.milk, 40, "08:30"))
     shop.sue.send(accepting(line_of(shop.sue, shop.milk)))
-    close = Server.stocktakes.close(1, Seen.of(1))
+    close = closing(unsettled: 1, accepted: [shop.milk])
     expect shop.sue.send(close) fails e and e.message.contains("hasn't come yet")
     scenarios.wait(1h)
     _ = shop.ann.send(moving(shop.milk, :sale, 1, "09:59"))
     expect shop.sue.send(close) fails e and e.code == "changed_elsewhere"
-    shop.sue.send(Server.stocktakes.close(1, Seen.of(2)))
+    shop.sue.send(closing(unsettled: 2))
   })
 }
 
@@ -155,7 +157,7 @@ test "a result that's sent back stops a closing, even if another is accepted mea
 test "an old count can't be reopened, or its items used, while another is open" {
   play(() => {
     shop = open_shop()
-    shop.sue.send(Server.stocktakes.close(1, Seen.of(2)))
+    shop.sue.send(closing(unsettled: 2))
     expect shop.sue.send(Server.stocktakes.open(plan_for("09:00"))) == 2
     expect shop.sue.send(Server.stocktakes.reopen(1)) fails e
       and e.message.contains("is still open")

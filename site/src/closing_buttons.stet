@@ -3,14 +3,16 @@ import calls
 import router
 import widgets/dialog
 import ../../src/results { Sheet }
-import ../../src/stocktakes
+import ../../src/stocktakes { Progress }
 
 pub view CloseButton(sheet: Sheet) {
   live unsettled: Int = sheet.lines.count(line => line.status is not :accepted)
 
   fn close() {
-    // allow(unchecked-edit): The question below states the number that they decide on.
-    seen = calls.Seen.of(@unsettled)
+    accepted = sheet.lines.filter(line => line.status is :accepted).map(line => line.id).sorted()
+
+    // allow(unchecked-edit): The question below says where things stand as they decide.
+    seen = calls.Seen.of(Progress { accepted, unsettled: @unsettled })
     state = if @unsettled == 0 {
       "Every result has been accepted."
     } else {
