@@ -28,6 +28,7 @@ The count:
 - Once a recount is asked for, there's no result until someone has counted again.
 - No entry is erased or rewritten, and none is made in someone else's name. A mistake is struck out, and stays in the history.
 - Nothing is counted, sold or delivered in the future.
+- A stock count isn't closed over a result that was sent back without the supervisor seeing it.
 - A closed stock count doesn't change.
 - At most one stock count is open.
 

@@ -33,7 +33,7 @@ That needs Node 22.15 or later. Sign in at http://127.0.0.1:8081, open a stock c
 | No mutation lets staff accept a result, ask for a recount, strike out another's entry, change the list of items, or open, change or close a stock count | state.stet |
 | No mutation erases or rewrites an entry, makes one in another's name, or dates one in the future | state.stet, history_rules.stet |
 | No mutation changes a closed stock count, except to reopen it | state.stet |
-| A stock count that has an accepted result isn't closed before its official moment | stocktakes.stet |
+| A stock count closes with just the accepted results that its supervisor sent, and if there are any, not before its official moment | stocktakes.stet |
 
 The compiler also checks that only `access.book` can read a book figure.
 

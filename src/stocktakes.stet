@@ -112,13 +112,27 @@ export mutation close(_: Supervisor, now: Now, edit db: State, id: Int, seen: Se
   }
 
   stocktake = access.stocktake_to_change(db, id)
-  accepted = db.ledgers.all().under(id).values().count(kept => kept.review is :accepted(_))
-  seen.check_unchanged(Progress { ..seen.value, unsettled: db.items.count_under(id) - accepted })
-  if accepted > 0 and minutes.containing(now) < stocktake.moment {
+  accepted = accepted_ids(db, id)
+  seen.check_unchanged(Progress { accepted, unsettled: db.items.count_under(id) - accepted.size })
+  if not accepted.is_empty() and minutes.containing(now) < stocktake.moment {
     fail calls.invalid("The official moment hasn't come yet, so a sale could still alter a result.")
   }
 
   db.stocktakes.put(id, Stocktake { ..stocktake, is_open: false })
+}
+
+fn accepted_ids(db: State, id: Int) -> List<Text> {
+  claim every item_id: Text {
+    result.has(item_id) == (db.ledgers.row((id, item_id))?.review is some(:accepted(_)))
+  }
+
+  keys = db.ledgers.all().under(id).keys()
+  accepted = keys.filter(key => db.ledgers.get(key)?.review is some(:accepted(_)))
+  prove every key in accepted {
+    key.0 == id and db.ledgers.row((id, key.1))?.review is some(:accepted(_))
+  }
+
+  accepted.map(key => key.1)
 }
 
 export mutation reopen(_: Supervisor, edit db: State, id: Int) {

@@ -154,6 +154,21 @@ test "a result that's sent back stops a closing, even if another is accepted mea
   })
 }
 
+test "a count whose results are all accepted closes at the first try" with test_tabs {
+  play(() => {
+    shop = open_shop()
+    for item_id in [shop.milk, shop.tea] {
+      shop.sue.send(accepting(shop.sue.send(counting(item_id, 40, "08:30"))))
+    }
+
+    tab = shop.sue.open_tab("/results")
+    tab.click("Close the count")
+    expect says(tab, "Every result has been accepted.")
+    tab.click("Close it")
+    expect tab.is_visible("Reopen")
+  })
+}
+
 test "an old count can't be reopened, or its items used, while another is open" {
   play(() => {
     shop = open_shop()
