@@ -76,6 +76,17 @@ test "moving the moment sends back just the results that it alters" with test_ta
   })
 }
 
+test "correcting the time zone doesn't drop a sale that was noted in between" {
+  play(() => {
+    (shop, plan) = (open_shop(), plan_for("08:00"))
+    _ = shop.ann.send(counting(shop.milk, 40, "08:30"))
+    _ = shop.ann.send(moving(shop.milk, :sale, 3, "08:10"))
+    change = Edit.of(plan, Plan { ..plan, zone: "America/New_York" })
+    _ = shop.sue.post_call(Server.stocktakes.replan(1, change))
+    expect line_of(shop.sue, shop.milk).figure == 43
+  })
+}
+
 test "the moment moves by at most 21 days at a time" {
   play(() => {
     (sue, plan) = (open_shop().sue, plan_for("08:00"))
