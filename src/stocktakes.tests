@@ -7,6 +7,7 @@ import ./main { play }
 import ./shop {
   accepting, closing, counting, line_of, moving, open_shop, plan_for, says, shown, supervisor,
 }
+import ./shop_clock { at }
 import ./entries
 import ./decisions
 
@@ -84,6 +85,31 @@ test "correcting the time zone doesn't drop a sale that was noted in between" {
     change = Edit.of(plan, Plan { ..plan, zone: "America/New_York" })
     _ = shop.sue.post_call(Server.stocktakes.replan(1, change))
     expect line_of(shop.sue, shop.milk).figure == 43
+  })
+}
+
+test "a new time zone is refused exactly when it would change a time that someone typed" {
+  play(() => {
+    (shop, plan) = (open_shop(), plan_for("08:00"))
+    typed: ClockTime? = if each(true, false) { at("08:30") } else { none }
+    _ = shop.ann.send(
+      each(
+        Server.entries.count(1, shop.tea, 5, typed),
+        Server.entries.log(1, shop.tea, :sale, 5, typed),
+      )
+    )
+
+    is_struck = each(false, true)
+    if is_struck { _ = shop.ann.send(Server.entries.strike(1, shop.tea, 0)) }
+
+    // London is on UTC until the end of March.
+    zone = each("America/New_York", "Asia/Kolkata", "Europe/London")
+    change = Server.stocktakes.replan(1, Edit.of(plan, Plan { ..plan, zone }))
+    if typed is none or is_struck or zone == "Europe/London" {
+      expect shop.sue.send(change).zone == zone
+    } else {
+      expect shop.sue.send(change) fails e and e.kind is :invalid and e.message.contains("“Tea”")
+    }
   })
 }
 
