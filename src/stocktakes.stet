@@ -6,7 +6,7 @@ import server/store
 import ../share/minutes
 import ../share/minutes { Minute }
 import ./access
-import ./ledger { Ledger, Stamp }
+import ./ledger { Entry, Ledger, Stamp }
 import ./roles { Supervisor }
 import ./shop_clock
 import ./shop_clock { ClockTime }
@@ -62,12 +62,38 @@ export mutation replan(
 ) -> Plan {
   was = access.stocktake_to_change(db, id)
   stocktake = planned(change.over(plan_of(was)), near: was.moment)
+  if stocktake.zone != was.zone { check_keeps_typed_times(db, id, was.zone, stocktake.zone) }
   if stocktake.moment != was.moment {
     move_moments(edit db.ledgers, id, stocktake.moment, stamp_of(tx))
   }
 
   db.stocktakes.put(id, stocktake)
   plan_of(stocktake)
+}
+
+// A time that was typed has been saved as a minute in UTC. On another clock it would read as some
+// other time, and could land on the wrong side of the official moment.
+fn check_keeps_typed_times(db: State, id: Int, old_zone: Str, new_zone: Str) {
+  (old_clock, new_clock) = (shop_clock.load(old_zone), shop_clock.load(new_zone))
+  for (key, item) in access.items(db, id) {
+    typed = access.ledger_of(db, key).entries.filter_map(typed_minute)
+    if typed.any(it => shop_clock.time_at(it, old_clock) != shop_clock.time_at(it, new_clock)) {
+      fail calls.invalid(
+        "That zone would change a time that was typed for “{item.name}”. Strike that entry out first, and enter it again afterwards."
+      )
+    }
+  }
+}
+
+// An entry that was made "just now" has the minute of its own stamp, which is right in any zone.
+fn typed_minute(entry: Entry) -> Minute? {
+  minute = match entry.fact {
+    :counted(count) => count.minute
+    :moved(movement) => movement.minute
+    else => return none
+  }
+
+  if entry.struck is none and minute != entry.made.minute { minute } else { none }
 }
 
 fn move_moments(edit ledgers: store.Table<ItemKey, Ledger>, id: Int, moment: Minute, stamp: Stamp) {
