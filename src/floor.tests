@@ -84,6 +84,27 @@ test "a sale is logged once, whatever the network does" {
   })
 }
 
+test "a count that had to wait for the network isn't timed after a sale that followed it" {
+  set_time_limit(2m)
+  play(() => {
+    shop = open_shop("12:00")
+    tab = shop.ann.open_tab("/")
+    tab.click("Count Milk")
+    tab.type("How many are there?", "40")
+    tab.set_network(:offline)
+    tab.click("Save the count")
+    wait(3m)
+    _ = shop.sue.send(moving(shop.milk, :sale, 3, "09:02"))
+    tab.set_network(:ok)
+    tab.click("Save the count")
+    expect line_of(shop.sue, shop.milk).figure is none
+    expect says(tab, "You first tried to save this at 9:00 AM.")
+    tab.type("Time", "09:00")
+    tab.click("Save the count")
+    expect line_of(shop.sue, shop.milk).figure == 37
+  })
+}
+
 test "on the night when the clocks go back, the form asks which 2:30 is meant" {
   set_time_limit(2m)
   play(() => {
