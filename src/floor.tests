@@ -1,10 +1,12 @@
 // Scenes on the shop floor.
-import test_tabs { wait }
+import test_server
+import test_tabs { BrowserTab, css, wait }
 import server/scenarios
 import ./account { joined }
+import ./history
 import ./items { Details }
 import ./main { play }
-import ./shop { counting, line_of, moving, open_shop, plan_for, says, shown, supervisor }
+import ./shop { Shop, counting, line_of, moving, open_shop, plan_for, says, shown, supervisor }
 import ./stocktakes { Plan }
 
 with scenarios, test_tabs
@@ -102,6 +104,111 @@ test "a count that had to wait for the network isn't timed after a sale that fol
     tab.type("Time", "09:00")
     tab.click("Save the count")
     expect line_of(shop.sue, shop.milk).figure == 37
+  })
+}
+
+test "no form takes “just now” for an entry that first failed a minute or more ago" {
+  set_time_limit(5m)
+  play(() => {
+    shop = open_shop()
+    (tab, save) = filled_in(each(:count, :movement, :till), shop)
+    delay = each(40s, 70s)
+    if each(true, false) {
+      tab.set_network(:offline)
+      tab.click(save)
+      wait(delay)
+      tab.set_network(:ok)
+    } else {
+      scenarios.kill()
+      tab.click(save)
+      wait(delay)
+      scenarios.start([])
+      wait(10s)
+    }
+
+    tab.click(save)
+    if delay >= 1m {
+      expect entered_minutes(shop) == []
+      wait(1s)
+      tab.click(save)  // Pressing again without reading doesn't get past the question.
+      expect entered_minutes(shop) == []
+      tab.type(css("[type=time]"), "09:00")
+      tab.click(save)
+    }
+
+    expect entered_minutes(shop) == [60]
+  })
+}
+
+test "a sale whose reply never came isn't logged again when it's given its time" {
+  set_time_limit(2m)
+  play(() => {
+    shop = open_shop()
+    (tab, save) = filled_in(:movement, shop)
+    tab.set_network(:lost_reply(test_server.every_time))
+    tab.click(save)
+    wait(70s)
+    tab.set_network(:ok)
+    tab.click(save)
+    tab.type("Time", "09:00")
+    for _ in 0..2 {
+      wait(1s)
+      tab.click(save)
+    }
+
+    expect entered_minutes(shop) == [60]
+  })
+}
+
+test "once a failed entry has been saved, the next can be “just now” again" {
+  set_time_limit(2m)
+  play(() => {
+    shop = open_shop()
+    _ = shop.sue.send(moving(shop.milk, :sale, 2, "09:00"))
+    (tab, save) = filled_in(:till, shop)
+    tab.click(save)
+    tab.click("It's a separate one, so log it too")
+    tab.click(save)
+    wait(70s)
+    fill_in_till(tab)
+    tab.click(save)
+    expect entered_minutes(shop) == [60, 60, 61]
+  })
+}
+
+type EntryForm = count | movement | till
+
+// Returns a tab with an entry for milk that's ready to save, and its button's label.
+fn filled_in(which: EntryForm, shop: Shop) -> (BrowserTab, Text) {
+  tab = shop.ann.open_tab(if which is :till { "/movements" } else { "/counts/1/items/{shop.milk}" })
+  match which {
+    :count => {
+      tab.click("Enter a count")
+      tab.type("How many are there?", "2")
+    }
+    :movement => {
+      tab.click("Sale or delivery")
+      tab.type("How many?", "2")
+    }
+    :till => fill_in_till(tab)
+  }
+
+  (tab, if which is :count { "Save the count" } else { "Log it" })
+}
+
+fn fill_in_till(tab: BrowserTab) {
+  tab.type("Which item?", "M1")
+  tab.press_in("Which item?", "enter")
+  tab.type("How many?", "2")
+}
+
+// When each entry for milk is timed, in minutes after the official moment.
+fn entered_minutes(shop: Shop) -> List<Int> {
+  working = shop.sue.send(Server.history.of_item(1, shop.milk))
+  working.events.map(event => match event.fact {
+    :counted(count) => count.minute - working.heading.moment
+    :moved(movement) => movement.minute - working.heading.moment
+    else => panic("not an entry")
   })
 }
 
