@@ -35,7 +35,7 @@ The count:
 ## Other rules that you'd notice
 - Times are whole minutes on the shop's clock, whose time zone is chosen when the stock count is opened. A phone that's set to another zone makes no difference.
 - The time zone can be corrected, unless that would change how a time that was typed reads. Those entries have to be struck out first.
-- "Just now" is the minute in which the server gets the entry.
+- "Just now" is the minute in which the server gets the entry. If a save fails, and is sent again a minute or more after its first try, the form asks for the time. A reload forgets that first try.
 - A time that the clocks skip is refused. For one that they show twice, the app asks which was meant.
 - To catch a mistyped date, the official moment has to be within 21 days of now when it's set, and moves by at most 21 days at a time. A time that's typed has to be within 21 days of the official moment.
 - Each stock count has its own items and its own log. A movement that was logged in an earlier one isn't carried over.

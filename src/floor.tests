@@ -176,6 +176,22 @@ test "once a failed entry has been saved, the next can be “just now” again" 
   })
 }
 
+test "someone who is asked for the time can count again, and say “just now”" {
+  set_time_limit(2m)
+  play(() => {
+    shop = open_shop()
+    (tab, save) = filled_in(:count, shop)
+    tab.set_network(:offline)
+    tab.click(save)
+    wait(70s)
+    tab.set_network(:ok)
+    tab.click(save)
+    tab.click("Just now")
+    tab.click(save)
+    expect entered_minutes(shop) == [61]
+  })
+}
+
 type EntryForm = count | movement | till
 
 // Returns a tab with an entry for milk that's ready to save, and its button's label.

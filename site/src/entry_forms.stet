@@ -1,5 +1,4 @@
 // The forms for a count and for a movement.
-import time
 import widgets/dialog { Dialog }
 import widgets/toasts
 import ../../share/stock
@@ -7,17 +6,25 @@ import ../../share/stock { Kind }
 import ../../src/entries
 import ../../src/results { Line }
 import ../../src/stocktakes { Heading }
+import ./entry_time { WhenFields, timing }
 import ./layout { Field }
 import ./parts { amount }
-import ./times
 
 pub view CountDialog(heading: Heading, line: Line, on.save, on.close) {
+  live when = timing(heading.zone)
+
   <Dialog aria-label="Count" on.close={on.close()}>
     <form
       key={line.id}
       on.submit={
+        sent = Clock.now()
+        @when.check_is_fresh(sent)
+
         // allow(unchecked-edit): This only adds an entry, and suggests today for its day.
-        saved = await Server.entries.count(heading.id, line.id, form)
+        saved = await Server.entries.count(heading.id, line.id, form) catch refusal {
+          @when.note_failure(sent)
+          fail refusal
+        }
         announce("Count saved.", saved)
         on.save()
       }
@@ -36,7 +43,7 @@ pub view CountDialog(heading: Heading, line: Line, on.save, on.close) {
         required
         autofocus
       />
-      <WhenFields question="When did you count them?" zone={heading.zone}/>
+      <WhenFields question="When did you count them?" zone={heading.zone} when={@when}/>
       <footer>
         <button type="button" on.click={on.close()}>"Cancel"</button>
         <button class="primary">"Save the count"</button>
@@ -62,14 +69,20 @@ pub view MovementDialog(heading: Heading, line: Line, on.close) {
 // `item` has to draw a field that's named item_id.
 pub view MovementForm(heading: Heading, item: view(), buttons: view(), on.save) {
   var looks_logged = false
+  live when = timing(heading.zone)
 
   <form
     on.submit={
+      sent = Clock.now()
+      @when.check_is_fresh(sent)
+
       // allow(unchecked-edit): This only adds an entry, and suggests today for its day.
       saved = await Server.entries.log(heading.id, form) catch refusal {
+        @when.note_failure(sent)
         @looks_logged = refusal.code == stock.looks_logged
         fail refusal
       }
+      @when.note_success()
       @looks_logged = false
       form.reset()
       announce("Logged.", saved)
@@ -94,7 +107,7 @@ pub view MovementForm(heading: Heading, item: view(), buttons: view(), on.save) 
         placeholder="Optional"
       />
     </div>
-    <WhenFields question="When did it happen?" zone={heading.zone}/>
+    <WhenFields question="When did it happen?" zone={heading.zone} when={@when}/>
     if @looks_logged {
       <label><input type="checkbox" name="is_separate"/>"It's a separate one, so log it too"</label>
     }
@@ -103,42 +116,6 @@ pub view MovementForm(heading: Heading, item: view(), buttons: view(), on.save) 
       <button class="primary">"Log it"</button>
     </footer>
   </form>
-}
-
-// The choice outlasts a reset of its form, for someone who is typing up a page of notes.
-view WhenFields(question: Str, zone: Str) {
-  var earlier_day: time.Date? = none
-
-  <fieldset>
-    <legend>{question}</legend>
-    <div class="segmented">
-      <button type="button" aria-pressed={@earlier_day is none} on.click={@earlier_day = none}>
-        "Just now"
-      </button>
-      <button
-        type="button"
-        aria-pressed={@earlier_day is not none}
-        on.click={@earlier_day = times.today(zone)}
-      >
-        "Earlier"
-      </button>
-    </div>
-    if @earlier_day is some(day) { <EarlierFields today={day} zone={zone}/> }
-  </fieldset>
-}
-
-view EarlierFields(today: time.Date, zone: Str) {
-  var day = today
-
-  <div class="field-row">
-    <Field label="Time" name="at.time" type="time" required/>
-    <Field label="Day" name="at.date" type="date" value={@day} on.change={@day = value} required/>
-  </div>
-  if times.clocks_go_back(@day, zone) {
-    <label>
-      "The clocks go back that day" <select name="at.showing"><times.ShowingOptions/></select>
-    </label>
-  }
 }
 
 // Tells whoever made an entry what has come of it.

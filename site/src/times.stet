@@ -32,9 +32,10 @@ pub fn span(length_in_minutes: Int) -> Text {
   }
 }
 
-pub fn today(zone: Str) -> time.Date {
-  now = Clock.now()
-  locale.local_date(now, zone) else time.date(now)
+pub fn today(zone: Str) -> time.Date { date_at(Clock.now(), zone) }
+
+pub fn date_at(moment: Moment, zone: Str) -> time.Date {
+  locale.local_date(moment, zone) else time.date(moment)
 }
 
 pub fn clocks_go_back(day: time.Date?, zone: Str) -> Bool {
