@@ -45,6 +45,14 @@ test "a result that's sent back leaves the download, even once the count is clos
   })
 }
 
+test "a code that looks like a date isn't turned into one by the spreadsheet" with scenarios {
+  play(() => {
+    sue = open_shop().sue
+    _ = sue.send(Server.items.add(1, Details { name: "Marmalade", code: "MAR12" }))
+    expect csv.rows(sue.send(Server.report.as_csv(1)), ',')[1][1] == "'MAR12"
+  })
+}
+
 test "a name that looks like a formula doesn't run in the spreadsheet" with scenarios {
   play(() => {
     sue = open_shop().sue
