@@ -48,6 +48,6 @@ The count:
 - A result can be accepted before the official moment, and a later sale then sends it back. A stock count that has an accepted result can't be closed until that moment.
 - The button that accepts several results takes only those on the table's page, and leaves out close calls and results that were sent back.
 - A stock count can be closed with items that aren't accepted. The download gives no stock figure for those.
-- In the download, a cell that a spreadsheet would run as a formula begins with an apostrophe.
+- In the download, an apostrophe goes before a cell that a spreadsheet would run as a formula, and before a name or an area that it would rewrite as a number. A code that has a digit gets one too, unless it's a plain number of up to 11 digits.
 - No two items in a stock count share a name or a code. An item that has any entry can't be removed.
 - A pasted row updates the item that has its code, or else its name, and a blank cell changes nothing. If any row is wrong, none is saved.

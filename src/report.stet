@@ -38,7 +38,7 @@ export query as_csv(supervisor: Supervisor, db: State, id: Int) -> Text {
 
   sheet = results.sheet_of(db, User.of_staff(supervisor), id)
   shop_zone = shop_clock.load(sheet.heading.zone)
-  var file = csv.Writer.for_people(',', [:words, :words, :words])
+  var file = csv.Writer.for_people(',', [:words, :codes, :words])
   file.write_row(headings)
   for line in sheet.lines { file.write_row(cells(line, sheet.heading.moment, shop_zone)) }
   "\u{feff}{file.take_text()}"  // Excel needs this mark to read accents.

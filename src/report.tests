@@ -18,7 +18,7 @@ test "the download has a stock figure only where one was accepted" with scenario
     rows = csv.rows(tab.downloads()[0].text(), ',')
     expect rows[1..].map(row => row.join(",")) == [
       "Tea,,Aisle 1,Ready,9,2027-03-01 07:30,sue,2027-03-01 08:00,,10,",
-      "Milk,M1,Chiller,Accepted,35,2027-03-01 08:30,ann,2027-03-01 08:00,38,40,-2",
+      "Milk,'M1,Chiller,Accepted,35,2027-03-01 08:30,ann,2027-03-01 08:00,38,40,-2",
     ]
     expect shop.ann.send(Server.report.as_csv(1)) fails e and e.kind is :forbidden
   })
@@ -41,7 +41,7 @@ test "a result that's sent back leaves the download, even once the count is clos
     _ = shop.ann.send(moving(shop.milk, :sale, 3, "08:10"))
     shop.sue.send(closing(unsettled: 2))
     expect csv.rows(shop.sue.send(Server.report.as_csv(1)), ',')[2].join(",")
-      == "Milk,M1,Chiller,Sent back,35,2027-03-01 08:30,ann,2027-03-01 08:00,,40,"
+      == "Milk,'M1,Chiller,Sent back,35,2027-03-01 08:30,ann,2027-03-01 08:00,,40,"
   })
 }
 
