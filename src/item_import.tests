@@ -12,6 +12,25 @@ test "columns can come in any order, between tabs or commas" {
   expect read_rows("Name\tBooks\nPizza 12\"\t4")[0].name == "Pizza 12\""
 }
 
+test "a cell with a line break in it is still one cell" {
+  expect read_rows("Name\tCode\n\"Whole milk\n2 L\"\tM1\n")
+    == [Details { name: "Whole milk 2 L", code: "M1" }]
+}
+
+test "a single column can have commas and quotation marks" {
+  expect read_rows("Name\nOats, 1 kg\nPizza 12\"").map(row => row.name)
+    == ["Oats, 1 kg", "Pizza 12\""]
+}
+
+test "a code or an area loses the download's apostrophe, and a name keeps its own" {
+  expect read_rows("Name\tCode\tArea\n'Nduja 90 g\t'5010000000001\t'3-4")
+    == [Details { name: "'Nduja 90 g", code: "5010000000001", area: "3-4" }]
+}
+
+test "of two columns with one heading, neither is taken" {
+  expect read_rows("Name,Books,Books\nOats,1,2") fails e and e.message.contains("headings")
+}
+
 test "a mistake is refused, and its row is quoted" {
   expect read_rows(each("", "Oats,3", "Name,Stock\nOats,3")) fails e
     and e.message.contains("headings")
