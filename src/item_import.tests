@@ -31,6 +31,50 @@ test "of two columns with one heading, neither is taken" {
   expect read_rows("Name,Books,Books\nOats,1,2") fails e and e.message.contains("headings")
 }
 
+table Piece          | in_cell: Str | as_read: Str {
+  word               | " oats"      | " oats"
+  comma              | ", 1 kg"     | ", 1 kg"
+  inch_mark          | " 12\""      | " 12\""
+  quoted             | " \"best\""  | " \"best\""
+  line_break         | "\n2 L"      | " 2 L"
+  windows_line_break | "\r\n2 L"    | " 2 L"
+}
+
+// Spreadsheets differ in which copied cells they put in quotes.
+table Source   | separator: Str | quotes: Str {
+  sparing_copy | "\t"           | "\n"
+  careful_copy | "\t"           | "\n\""
+  csv_file     | ","            | "\n\","
+}
+
+fn Source.cell(self, text: Str) -> Text {
+  if @quotes.bytes.any(mark => text.bytes.has(mark)) {
+    "\"{text.replace("\"", "\"\"")}\""
+  } else {
+    text
+  }
+}
+
+test "any sheet reads back with just its own rows" (
+  rows: List<(List<Piece>, Book)>,
+  source: Source,
+  has_books: Bool,
+) {
+  var text: Text = if has_books { "Name{source.separator}Books" } else { "Name" }
+  var expected = List<Details>()
+  for (pieces, book) in rows {
+    name = pieces[..min(pieces.size, 8)]
+    text.add("\r\n{source.cell("Item{name.map(it => Text(it.in_cell)).join("")}")}")
+    if has_books { text.add("{source.separator}{book}") }
+    expected.push(Details {
+      name: "Item{name.map(it => Text(it.as_read)).join("")}",
+      book: if has_books { book } else { none },
+    })
+  }
+
+  expect read_rows(text) == expected
+}
+
 test "a mistake is refused, and its row is quoted" {
   expect read_rows(each("", "Oats,3", "Name,Stock\nOats,3")) fails e
     and e.message.contains("headings")
