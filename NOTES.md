@@ -50,4 +50,4 @@ The count:
 - A stock count can be closed with items that aren't accepted. The download gives no stock figure for those.
 - In the download, an apostrophe goes before a cell that a spreadsheet would run as a formula, and before a name or an area that it would rewrite as a number. A code that has a digit gets one too, unless it's a plain number of up to 11 digits.
 - No two items in a stock count share a name or a code. An item that has any entry can't be removed.
-- A pasted row updates the item that has its code, or else its name, and a blank cell changes nothing. If any row is wrong, none is saved.
+- A pasted row updates the item that has its code, or else its name, and a blank cell changes nothing. If any row is wrong, none is saved. A line break in a cell becomes a space, and a code or an area loses the apostrophe that the download gave it.

@@ -74,14 +74,16 @@ fn filled_in(row: Details, from: Details) -> Details {
 
 const columns: [Str] = ["name", "code", "area", "books"]
 
-// Cells that are copied from a spreadsheet have tabs between them, and may hold a bare quotation
-// mark, as in 12" pizza. Anything else is taken for CSV.
+// Cells that are copied from a spreadsheet have tabs between them. One that has a line break is in
+// quotes, and any other may hold a bare quotation mark, as in 12" pizza. It's CSV if the headings
+// have commas.
 fn split_into_cells(text: Str) -> List<List<Text>> {
-  if text.has('\t') {
-    return text.lines().map(line => line.split('\t').list().map(cell => Text(cell)))
-  }
-
-  csv.rows(text, ',') catch problem {
+  is_csv = text.trim().cut('\n').0.has(',')
+  (if is_csv {
+    csv.rows(text, ',')
+  } else {
+    csv.rows(csv.repair(text, '\t', csv.Leniency { quotes: :allow_stray }), '\t')
+  }) catch problem {
     fail calls.invalid("Line {problem.line} can't be read. Check its quotation marks.")
   }
 }
@@ -90,8 +92,11 @@ fn read_rows(text: Str) -> List<Details> {
   table = split_into_cells(text)
   headings = (table.first() else []).map(cell => unicode.name_key(cell))
   if not headings.has("name")
-      or not headings.all(heading => heading.is_empty() or columns.has(heading)) {
-    fail calls.invalid("Begin with a row of headings: Name, and any of Code, Area and Books.")
+      or not headings.all(heading => heading.is_empty() or columns.has(heading))
+      or columns.any(column => headings.count(heading => heading == column) > 1) {
+    fail calls.invalid(
+      "Begin with a row of headings: Name, and any of Code, Area and Books, each once."
+    )
   }
 
   table[1..]
@@ -105,22 +110,28 @@ fn read_row(headings: [Text], cells: [Text]) -> Details {
     fail bad_row(cells, "has more cells than there are headings")
   }
 
+  // A quotation mark that opens one cell and closes in another runs them together.
+  if cells.any(cell => cell.has('\t')) { fail bad_row(cells, "has a stray quotation mark or tab") }
+
   book = if books.to_int() is some(number) { Book.of(number) } else { none }
   if book is none and not books.is_empty() {
     fail bad_row(cells, "needs a whole number under Books")
   }
 
+  // A code or an area may have the download's apostrophe. A name's may be its own, as in 'Nduja.
   Details {
     name: Name.of(name) else fail bad_row(cells, "needs a name of up to 100 characters"),
-    code: Label.of(code) else fail bad_row(cells, "has a code of over 60 characters"),
-    area: Label.of(area) else fail bad_row(cells, "has an area of over 60 characters"),
+    code: Label.of(csv.unescape_formula(code))
+      else fail bad_row(cells, "has a code of over 60 characters"),
+    area: Label.of(csv.unescape_formula(area))
+      else fail bad_row(cells, "has an area of over 60 characters"),
     book,
   }
 }
 
 fn cell_under(column: Str, headings: [Text], cells: [Text]) -> Text {
   position = headings.find(column) else return ""
-  unicode.trim(cells.get(position) else "")
+  unicode.trim(cells.get(position) else "").lines().join(" ")
 }
 
 fn bad_row(cells: [Text], problem: Str) -> calls.CallError {

@@ -81,6 +81,8 @@ test "a mistake is refused, and its row is quoted" {
   expect read_rows("Name,Books\nOats,{each("1.5", "1,200", "1000000")}") fails e
     and e.message.contains("“Oats, 1")
   expect read_rows("Name,Books\n,3") fails e and e.message.contains("needs a name")
+  expect read_rows("Name\tBooks\n\"Oats\t1\nPizza 12\"\t2") fails e
+    and e.message.contains("stray quotation mark")
 }
 
 test "pasted rows add new items, and fill in the ones that are listed" with scenarios, test_tabs {
