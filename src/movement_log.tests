@@ -56,3 +56,13 @@ test "a sale that looks like a colleague's is only logged once it's said to be s
     expect line_of(shop.sue, shop.milk).figure == 46 and not says(tab, "a separate one")
   })
 }
+
+test "a search or a filter that would keep the server busy is refused" {
+  play(() => {
+    ann = open_shop().ann
+    long = "kind:sale,".repeat(1000)
+    for query in [Query { search: long }, Query { filter: long }] {
+      expect ann.send(Server.movement_log.page(query)) fails e and e.kind is :invalid
+    }
+  })
+}
