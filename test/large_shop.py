@@ -6,6 +6,7 @@ import json
 import os
 import subprocess
 import time
+import urllib.error
 import urllib.request
 import uuid
 from concurrent.futures import ThreadPoolExecutor
@@ -65,6 +66,15 @@ def timed(export, **arguments):
     return answer
 
 
+def is_refused_quickly(export, **arguments):
+    before = time.monotonic()
+    try:
+        call(export, **arguments)
+    except urllib.error.HTTPError as refusal:
+        return refusal.code < 500 and time.monotonic() - before < 5
+    return False
+
+
 with server({}):
     print("It starts with no settings and no data.")
 
@@ -82,3 +92,18 @@ with server(ADMIN):
     figures = [line.get("figure") for line in timed("results/sheet", id=1)["lines"]]
     assert figures == [10 + 2 * BEST_SELLER_SALES] + [12] * (COUNTED - 1) + [None] * (ITEMS - COUNTED)
     assert timed("movement_log/page", query={})["total"] == COUNTED - 1 + BEST_SELLER_SALES
+
+    # A megabyte of text mustn't keep the server busy.
+    huge = ",".join(f"kind:{n}" for n in range(100_000))
+    costly = [
+        (export, list(arguments))
+        for export, arguments in [
+            ("movement_log/page", {"query": {"filter": huge}}),
+            ("movement_log/page", {"query": {"search": huge}}),
+            ("history/of_item", {"id": 1, "item_id": huge}),
+            ("item_import/paste", {"id": 1, "text": "Name\n" + huge}),
+            ("item_import/paste", {"id": 1, "text": "Name" + "," * 500_000 + "\nOats" * 100_000}),
+        ]
+        if not is_refused_quickly(export, **arguments)
+    ]
+    assert not costly, costly
