@@ -44,6 +44,7 @@ The count:
 - The newest count of an item replaces the earlier ones. One that's timed before it is refused, and of two in the same minute, the one that's entered later stands. Striking out the newest brings back the one before.
 - A recount can't be timed before the minute in which it was asked for. If it's struck out, the request stands again.
 - A movement that looks like one already logged is refused until its sender says that it's separate. It does if its item, kind and reference match, or, where either has no reference, its item, kind, quantity and minute.
+- A search of the movement log is refused if it's over 2,000 bytes.
 - A late entry that leaves an accepted figure as it was leaves it accepted. If it's within the margin, the item is still listed under "Too close".
 - A result can be accepted before the official moment, and a later sale then sends it back. A stock count that has an accepted result can't be closed until that moment.
 - The button that accepts several results takes only those on the table's page, and leaves out close calls and results that were sent back.

@@ -99,14 +99,16 @@ fn read_rows(text: Str) -> List<Details> {
     )
   }
 
+  positions = columns.map(column => headings.find(column))
   table[1..]
     .filter(cells => not cells.all(cell => cell.is_blank()))
-    .map(cells => read_row(headings, cells))
+    .map(cells => read_row(cells, positions, width: headings.size))
 }
 
-fn read_row(headings: [Text], cells: [Text]) -> Details {
-  [name, code, area, books] = columns.map(column => cell_under(column, headings, cells)) else never
-  if cells.size > headings.size {
+// `positions` says where each of `columns` is.
+fn read_row(cells: [Text], positions: [Int?], width: Int) -> Details {
+  [name, code, area, books] = positions.map(position => cell_at(position, cells)) else never
+  if cells.size > width {
     fail bad_row(cells, "has more cells than there are headings")
   }
 
@@ -129,9 +131,9 @@ fn read_row(headings: [Text], cells: [Text]) -> Details {
   }
 }
 
-fn cell_under(column: Str, headings: [Text], cells: [Text]) -> Text {
-  position = headings.find(column) else return ""
-  unicode.trim(cells.get(position) else "").lines().join(" ")
+fn cell_at(position: Int?, cells: [Text]) -> Text {
+  index = position else return ""
+  unicode.trim(cells.get(index) else "").lines().join(" ")
 }
 
 fn bad_row(cells: [Text], problem: Str) -> calls.CallError {

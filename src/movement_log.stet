@@ -1,4 +1,5 @@
 // Every item's movements in one list, which is sent a page at a time.
+import calls
 import fields
 import text_search
 import extra/data_table { Query, ServerPage }
@@ -13,8 +14,15 @@ pub data Logged { item_id: Text, item: Text, movement: Movement, event: Event }
 
 pub Logged is fields.Fields
 
+// This is more than a row has to search in. A long filter takes time by the square of its length.
+const most_query_bytes = 2000
+
 // The latest comes first.
 export query page(user: User, db: State, query: Query) -> ServerPage<Logged> {
+  if query.search.size + query.filter.size > most_query_bytes {
+    fail calls.invalid("That search is too long.")
+  }
+
   (words, kinds) = (query.search_words(), query.filter_values("kind"))
   var found = in_open_stocktake(db, user)
   found.retain(row => kinds.is_empty() or kinds.has(row.movement.kind.name))
