@@ -23,7 +23,9 @@ pub helper timing(zone: Str) {
     if @chosen_day is none and @first_failure is some(first) and sent - first >= 1m {
       @chosen_day = times.date_at(first, zone)
       clock = times.clock(minutes.containing(first), zone)
-      fail calls.invalid("You first tried to save this at {clock}. Enter its time, or choose “Just now”.")
+      fail calls.invalid(
+        "You first tried to save this at {clock}. Enter its time, or choose “Just now”."
+      )
     }
   }
 }
@@ -35,7 +37,11 @@ pub view WhenFields(question: Str, zone: Str, when: timing) {
       <button type="button" aria-pressed={when.earlier_day is none} on.click={when.choose_now()}>
         "Just now"
       </button>
-      <button type="button" aria-pressed={when.earlier_day is not none} on.click={when.choose_earlier()}>
+      <button
+        type="button"
+        aria-pressed={when.earlier_day is not none}
+        on.click={when.choose_earlier()}
+      >
         "Earlier"
       </button>
     </div>
