@@ -56,6 +56,15 @@ test "the supervisor sees the totals, and the most urgent results first" with te
   })
 }
 
+test "the totals show a result that a late delivery sent below zero" with test_tabs {
+  play(() => {
+    shop = open_shop()
+    shop.sue.send(accepting(shop.sue.send(counting(shop.milk, 40, "08:30"))))
+    _ = shop.ann.send(moving(shop.milk, :delivery, 41, "08:10"))
+    expect shown(shop.sue.open_tab("/results"), ".stats .danger") == ["1 sent back"]
+  })
+}
+
 test "the counts that were too close to a movement are listed, each with its reason"
     with test_tabs {
   play(() => {
