@@ -8,6 +8,7 @@ import ./shop { Shop, accepting, counting, line_of, moving, open_shop, says, sho
 import ./decisions
 import ./history
 import ./item_import
+import ./entries
 
 with scenarios
 
@@ -61,6 +62,23 @@ test "the totals show a result that a late delivery sent below zero" with test_t
     shop = open_shop()
     shop.sue.send(accepting(shop.sue.send(counting(shop.milk, 40, "08:30"))))
     _ = shop.ann.send(moving(shop.milk, :delivery, 41, "08:10"))
+    expect shown(shop.sue.open_tab("/results"), ".stats .danger") == ["1 sent back"]
+  })
+}
+
+test "the totals show a result that was sent back, whatever has become of it" with test_tabs {
+  play(() => {
+    shop = open_shop()
+    shop.sue.send(accepting(shop.sue.send(counting(shop.milk, 40, "08:30"))))
+    _ = shop.sue.send(
+      each(
+        moving(shop.milk, :sale, 1, "08:10"),
+        moving(shop.milk, :sale, 1, "08:30"),
+        counting(shop.milk, 39, "08:40"),
+        Server.entries.strike(1, shop.milk, 0),
+      )
+    )
+
     expect shown(shop.sue.open_tab("/results"), ".stats .danger") == ["1 sent back"]
   })
 }
