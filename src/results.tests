@@ -43,8 +43,10 @@ fn busy_shop() -> Shop {
 test "the supervisor sees the totals, and the most urgent results first" with test_tabs {
   play(() => {
     tab = busy_shop().sue.open_tab("/results")
-    expect shown(tab, ".stats dd")
-      == ["2", "of 9 items", "4", "1 sent back", "3", "1 recount", "2", "7 short, 2 over"]
+    expect shown(tab, ".stats dd") == [
+      "2", "of 9 items", "4", "1 sent back", "3", "1 recount", "1 sent back", "2",
+      "7 short, 2 over",
+    ]
     expect shown(tab, "[role=tab]")
       == ["To decide (4)", "Too close (2)", "To count (3)", "Accepted (2)", "All (9)"]
     expect shown(tab, "td .item-link") == ["Jam", "Flour", "Bread", "Eggs"]

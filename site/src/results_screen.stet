@@ -1,6 +1,5 @@
 // Every item's result in one stock count. This is where a supervisor works.
 import browser
-import ../../share/status { Status }
 import ../../src/account
 import ../../src/report
 import ../../src/results { Line, Sheet }
@@ -65,8 +64,9 @@ view Results(sheet: Sheet, is_supervisor: Bool) {
 view Totals(lines: List<Line>) {
   live accepted = lines.filter(line => line.status is :accepted)
   live differences = @accepted.filter_map(line => line.difference)
-
-  fn number_of(status: Status) -> Int { lines.count(line => line.status == status) }
+  live sent_back = lines.filter(line => line.was_accepted_as is not none)
+  live back_to_decide = @sent_back.count(line => line.status.waits_for_supervisor())
+  live back_to_count = @sent_back.size - @back_to_decide
 
   <dl class="stats">
     <div>
@@ -77,12 +77,13 @@ view Totals(lines: List<Line>) {
     <div>
       <dt>"To decide"</dt>
       <dd>{amount(lines.count(line => line.status.waits_for_supervisor()))}</dd>
-      <dd class.danger={number_of(:sent_back) > 0}>"{number_of(:sent_back)} sent back"</dd>
+      <dd class.danger={@back_to_decide > 0}>"{@back_to_decide} sent back"</dd>
     </div>
     <div>
       <dt>"To count"</dt>
       <dd>{amount(lines.count(line => line.status.waits_for_staff()))}</dd>
       <dd>{lines.count(line => line.status.needs_recount()).with_noun("recount", "recounts")}</dd>
+      if @back_to_count > 0 { <dd class="danger">"{@back_to_count} sent back"</dd> }
     </div>
     if not @differences.is_empty() {
       <div>
