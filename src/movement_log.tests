@@ -66,3 +66,19 @@ test "a search or a filter that would keep the server busy is refused" {
     }
   })
 }
+
+test "typing an item's whole name logs that item, and not another that contains it" {
+  play(() => {
+    shop = open_shop()
+    for size in 1..=50 {
+      _ = shop.sue.send(Server.items.add(1, Details { name: "Almond milk {size}" }))
+    }
+
+    tab = shop.ann.open_tab("/movements")
+    tab.type("Which item?", "milk")
+    tab.press_in("Which item?", "enter")
+    tab.type("How many?", "2")
+    tab.click("Log it")
+    expect shown(tab, "td .item-link") == ["Milk"]
+  })
+}
