@@ -3,6 +3,7 @@ import server/scenarios
 import ./items { Details }
 import ./main { play }
 import ./shop { counting, line_of, moving, open_shop, says, shown }
+import ./item_import
 
 with scenarios, test_tabs
 
@@ -70,12 +71,11 @@ test "a search or a filter that would keep the server busy is refused" {
 test "typing an item's whole name logs that item, and not another that contains it" {
   play(() => {
     shop = open_shop()
-    for size in 1..=50 {
-      _ = shop.sue.send(Server.items.add(1, Details { name: "Almond milk {size}" }))
-    }
-
+    row = each("Almond milk #,,", "Oats #,MILK-#,", "Oats #,,Aisle of milk")
+    rows = List.filled_by(50, n => row.replace("#", "{n}")).join("\n")
+    _ = shop.sue.send(Server.item_import.paste(1, "Name,Code,Area\n{rows}"))
     tab = shop.ann.open_tab("/movements")
-    tab.type("Which item?", "milk")
+    tab.type("Which item?", each("Milk", "milk"))
     tab.press_in("Which item?", "enter")
     tab.type("How many?", "2")
     tab.click("Log it")
