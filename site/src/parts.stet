@@ -35,7 +35,7 @@ pub fn movement_name(movement: Movement) -> Text {
   "{movement.kind.label} of {amount(movement.quantity)}"
 }
 
-// A whole code, such as a scanner types, finds only its own item.
+// A whole code, such as a scanner types, finds only its own item. A whole name comes first.
 pub fn found_by(search: Str, lines: [Line]) -> List<Line> {
   if search.is_blank() { return lines }
   scanned = lines.filter(line => text_search.equals_no_case(line.code.trim(), search.trim()))
@@ -43,7 +43,7 @@ pub fn found_by(search: Str, lines: [Line]) -> List<Line> {
   words = search.split(' ').list()
   lines.filter(
     line => words.all(word => text_search.contains("{line.name} {line.code} {line.area}", word))
-  )
+  ).sorted_by(line => not text_search.equals_no_case(line.name.trim(), search.trim()))
 }
 
 // Says how near the count came to a movement, if that's within the margin.
