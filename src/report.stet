@@ -26,6 +26,7 @@ export query as_csv(supervisor: Supervisor, db: State, id: Int) -> Text {
       last results.sheet_of returned sheet
         and sheet.heading.id == id
         and sheet.is_true_to(db)
+        and sheet.has_books_for(db, User.of_staff(supervisor))
         and sheet.lines.get(written - 1) is some(line)
         and is_row_for(row, line)
     }

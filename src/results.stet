@@ -34,21 +34,27 @@ pub Line is fields.Fields
 pub data Sheet { heading: Heading, lines: List<Line> }
 
 export query open_sheet(user: User, db: State) -> Sheet? {
-  claim if succeeds and result is some(found) { found.is_true_to(db) and found.heading.is_open }
+  claim if succeeds and result is some(found) {
+    found.is_true_to(db) and found.has_books_for(db, user) and found.heading.is_open
+  }
 
   (id, _) = try access.open_stocktake(db)
   sheet_of(db, user, id)
 }
 
 export query sheet(user: User, db: State, id: Int) -> Sheet {
-  claim if succeeds { result.heading.id == id and result.is_true_to(db) }
+  claim if succeeds {
+    result.heading.id == id and result.is_true_to(db) and result.has_books_for(db, user)
+  }
 
   sheet_of(db, user, id)
 }
 
 // The lines are in the order of a walk round the shop, by area and then by name.
 pub fn sheet_of(db: State, user: User, id: Int) -> Sheet {
-  claim if succeeds { result.heading.id == id and result.is_true_to(db) }
+  claim if succeeds {
+    result.heading.id == id and result.is_true_to(db) and result.has_books_for(db, user)
+  }
 
   heading = Heading(id, access.stocktake(db, id))
   lines = access.items(db, id).map(((key, _)) => line(db, user, key))

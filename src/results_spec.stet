@@ -10,6 +10,13 @@ pub spec fn Sheet.is_true_to(self, db: State) -> Bool {
     and every line in @lines { line.is_true_to(db, id) }
 }
 
+// Each line's book figure, and so its difference, comes from what's saved for that item.
+pub spec fn Sheet.has_books_for(self, db: State, user: User) -> Bool {
+  every line in @lines {
+    line.book == access.book(db, user, (@heading.id, line.id)).map(it => Int(it))
+  }
+}
+
 pub spec fn Line.is_true_to(self, db: State, id: Int) -> Bool {
   item = db.items.row((id, @id)) else return false
   stocktake = db.stocktakes.row(id) else return false

@@ -41,9 +41,11 @@ pub fn found_by(search: Str, lines: [Line]) -> List<Line> {
   scanned = lines.filter(line => text_search.equals_no_case(line.code.trim(), search.trim()))
   if not scanned.is_empty() { return scanned }
   words = search.split(' ').list()
-  lines.filter(
-    line => words.all(word => text_search.contains("{line.name} {line.code} {line.area}", word))
-  ).sorted_by(line => not text_search.equals_no_case(line.name.trim(), search.trim()))
+  lines
+    .filter(
+      line => words.all(word => text_search.contains("{line.name} {line.code} {line.area}", word))
+    )
+    .sorted_by(line => not text_search.equals_no_case(line.name.trim(), search.trim()))
 }
 
 // Says how near the count came to a movement, if that's within the margin.
