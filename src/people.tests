@@ -1,10 +1,12 @@
 import test_tabs { open_tab }
 import server/scenarios { TestClient, anonymous, checkpoint }
 import ./account { mailed_code, signed_in }
+import ./entries
 import ./main { play }
 import ./people
 import ./reset
 import ./roles { Role }
+import ./shop { counting, line_of, open_shop }
 
 // Returns someone whom the admin has invited, and their account's id.
 pub fn invited(name: Str, role: Role = :staff) -> (TestClient, Text) {
@@ -56,5 +58,20 @@ test "an admin can disable another, even the first, but not themselves" with sce
     ann.send(Server.people.set_disabled(id_of(ann, "admin"), true))
     expect first.send(Server.people.list()) fails e and e.kind is :signed_out
     expect ann.send(Server.people.set_disabled(ann_id, true)) fails e and e.kind is :forbidden
+  })
+}
+
+test "someone who is disabled can't touch their own entries, or see new ones"
+    with scenarios, test_tabs {
+  play(() => {
+    (shop, (bo, bo_id)) = (open_shop(), invited("bo"))
+    _ = bo.send(counting(shop.milk, 40, "08:30"))
+    tab = bo.open_tab("/counts/1/items/{shop.milk}")
+    shop.sue.send(Server.people.set_disabled(bo_id, true))
+    _ = shop.ann.send(Server.entries.log(1, shop.milk, :delivery, 6, none, "Note seven"))
+    test_tabs.wait(5s)
+    expect tab.received_text().contains("Milk") and not tab.received_text().contains("Note seven")
+    expect bo.send(Server.entries.strike(1, shop.milk, 0)) fails e and e.kind is :signed_out
+    expect line_of(shop.sue, shop.milk).counter == "bo"
   })
 }
