@@ -9,6 +9,15 @@ Each has the answer that the app gives today.
 - **May a supervisor accept their own count?** Yes, since a small shop may have nobody else. The history names both.
 - **What about an entry that comes after the stock count is closed?** It's refused. A supervisor can reopen the stock count to take it.
 
+Each of these can put a wrong figure or name in the results with every claim still true, so the owner should answer them before a release.
+
+- **Must a forced recount be made after the clash came to light?** No. Any count that's timed later lifts it, so someone can enter the same number with another time. The history shows both. It could be held to the rule for a recount that's asked for, which would also refuse an honest count that was noted on paper.
+- **Should the book figures be cleared when the official moment moves?** They're kept, so a sale between the two moments shows as a difference until new ones are pasted. Clearing them would lose them when a typo in the time is corrected.
+- **How alike must two movements be to look like a repeat?** Without a reference on both, they need the same minute. So a delivery that two people note a minute apart is applied twice. A wider window would question more honest sales.
+- **May results be downloaded before the official moment?** Yes, and an accepted figure isn't marked as one that a sale could still alter. The download could wait, as closing does.
+- **Should a new name or code send an accepted result back?** It doesn't, so a paste with a wrong name beside a code puts that item's accepted figure under another product's name. Sending it back would do so for a corrected spelling too.
+- **May two people have the same name?** Yes, and the history shows only names. So a supervisor can invite a second "Ann", whose entries look like the first's. A name that's in use could be refused.
+
 ## Rules that always hold
 Who may do what:
 
@@ -26,7 +35,7 @@ The count:
 - A supervisor only ever accepts the result that they were looking at.
 - A result below zero is never accepted.
 - Once a recount is asked for, there's no result until someone has counted again.
-- No entry is erased or rewritten, and none is made in someone else's name. A mistake is struck out, and stays in the history.
+- No entry is erased or rewritten, and none is made under someone else's account. A mistake is struck out, and stays in the history.
 - Nothing is counted, sold or delivered in the future.
 - A stock count isn't closed over a result that was sent back without the supervisor seeing it.
 - A closed stock count doesn't change.
@@ -51,4 +60,5 @@ The count:
 - A stock count can be closed with items that aren't accepted. The download gives no stock figure for those.
 - In the download, an apostrophe goes before a cell that a spreadsheet would run as a formula, and before a name or an area that it would rewrite as a number. A code that has a digit gets one too, unless it's a plain number of up to 11 digits.
 - No two items in a stock count share a name or a code. An item that has any entry can't be removed.
+- "Copy the last count's items" takes those of the stock count just before, even if it had none.
 - A pasted row updates the item that has its code, or else its name, and a blank cell changes nothing. If any row is wrong, none is saved. A line break in a cell becomes a space, and a code or an area loses the apostrophe that the download gave it.

@@ -26,12 +26,12 @@ That needs Node 22.15 or later. Sign in at http://127.0.0.1:8081, open a stock c
 | A count, a movement or a strike that the server takes is saved as it was sent, and for that item alone | entries.stet |
 | The results have one line for each item. Its status, count and figure are those of the item's entries, and it names the nearest movement within the margin, if there is one | results.stet, results_spec.stet |
 | An item's arithmetic has exactly the movements in between, in the order that they're met and with the right signs, and ends at its figure. Its history has every entry | history.stet |
-| The download has one row for each item, with a stock figure and a difference only if its result is accepted. That figure is the accepted one | report.stet |
+| The download has one row for each item, with a stock figure and a difference only if its result is accepted. That figure is the accepted one, and the difference is from the item's saved book figure | report.stet |
 | Accepting changes only the results that the supervisor sent, each to the figure on the line that they sent, and only if those lines are still true. A request for a recount needs a true line too | decisions.stet |
 | While a stock count is open, an up-to-date line with a figure of zero or more can be accepted, unless it already is | decisions.stet |
 | The book figures make no difference to any reply or refusal that staff get from the stock counts, the results, an item's history or the movement log, or when they count, log or strike out. Saving an item puts its book figure nowhere else | blind_count.stet |
 | No mutation lets staff accept a result, ask for a recount, strike out another's entry, change the list of items, or open, change or close a stock count | state.stet |
-| No mutation erases or rewrites an entry, makes one in another's name, or dates one in the future | state.stet, history_rules.stet |
+| No mutation erases or rewrites an entry, makes one under another's account, or dates one in the future | state.stet, history_rules.stet |
 | No mutation changes a closed stock count, except to reopen it | state.stet |
 | A stock count closes with just the accepted results that its supervisor sent, and if there are any, not before its official moment | stocktakes.stet |
 
@@ -39,13 +39,14 @@ The compiler also checks that only `access.book` can read a book figure.
 
 **Where the proofs stop.** They take Stet's store and sign-in on trust, and say nothing of a call that panics. They end at what the server sends:
 
-- The screens are only tested. That includes that Accept sends the line which the supervisor was shown, even if it changes behind a dialog.
+- The screens are only tested. That includes that Accept and Close send what the supervisor was shown, even if it changes behind a dialog, and that a "just now" entry which has been waiting asks for its time.
+- The names beside a count or in a history, the time when an entry was made there, and a recount's note are only tested.
 - Turning the download's rows into a file is only tested, and so are its columns other than the name, the code, the stock and the difference.
 - The proof about book figures covers the exports that src/blind_count.stet lists. It's only tested that staff are refused a supervisor's queries, and that a supervisor's paste or decision gives no figure away. Nothing checks how long a reply takes, or what a supervisor types in a note.
 
 **Checked on every save, and not proved:** every item has its stock count's official moment, an item that has entries stays listed, only one stock count is open, no two items share a name or a code, and only a supervisor sets someone else's name.
 
-**Only tested:** all the rest. That includes signing in, invitations and roles, reading times on the shop's clock, the 21-day limits, noticing a repeated movement, pasting items, what the movement log lists, that the server takes each valid entry, and saving one just once through a lost reply or a crash. src/routes.tests plays generated days of work on the server and on a plain model of the rules. Nothing can tell that a sale was never logged.
+**Only tested:** all the rest. That includes signing in, invitations and roles, reading times on the shop's clock, saving the moment that was typed, changing the time zone, the 21-day limits, noticing a repeated movement, pasting items, what the movement log lists, that the server takes each valid entry, and saving one just once through a lost reply or a crash. src/routes.tests plays generated days of work on the server and on a plain model of the rules. Nothing can tell that a sale was never logged.
 
     stet prove --thorough
     stet test --thorough --scripts    # also runs 5,000 items through the built server, with Python 3
