@@ -57,6 +57,8 @@ export mutation copy_previous(_: Supervisor, edit db: State, edit tx: Tx, id: In
 
 // Two things with one name and different codes aren't the same item.
 fn matching_item(db: State, id: Int, row: Details) -> ItemKey? {
+  claim if succeeds and result is some(found) { found.0 == id }
+
   if items.with_code(db, id, row.code) is some(same_code) { return same_code }
   key = try items.with_name(db, id, row.name)
   if row.code.is_empty() or access.item(db, key).code.is_blank() { key } else { none }

@@ -74,9 +74,13 @@ pub fn save(edit db: State, key: ItemKey, details: Details) {
 }
 
 pub fn with_name(db: State, id: Int, name: Str) -> ItemKey? {
+  claim if result is some(key) { key.0 == id }
+
   db.items.find(it => it.name, (id, unicode.name_key(name))).map(found => found.0)
 }
 
 pub fn with_code(db: State, id: Int, code: Str) -> ItemKey? {
+  claim if result is some(key) { key.0 == id }
+
   db.items.find(it => it.code, (id, unicode.name_key(code))).map(found => found.0)
 }
