@@ -32,6 +32,19 @@ pub const looks_logged = "looks_logged"
 
 // References settle it if both have one, since two people seldom note just the same time.
 pub fn Movement.looks_like(self, other: Movement) -> Bool {
+  spec lacks_reference = @reference.is_blank() or other.reference.is_blank()
+  spec is_alike = @kind == other.kind and @quantity == other.quantity
+
+  // One delivery that's noted twice in an hour is noticed, whichever note is entered first.
+  claim if lacks_reference and @kind is :delivery {
+    result == (is_alike and other.minute - 60 <= @minute <= other.minute + 60)
+  }
+
+  // A till that sells the same thing every minute isn't held up.
+  claim if lacks_reference and @kind is not :delivery {
+    result == (is_alike and @minute == other.minute)
+  }
+
   if @kind != other.kind { return false }
   if @reference.is_blank() or other.reference.is_blank() {
     @quantity == other.quantity and @minute == other.minute

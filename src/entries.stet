@@ -64,6 +64,13 @@ export mutation log(
       and is_time_of(saved.minute, at, db, id, now: stamp_of(old tx).minute)
   }
 
+  claim if succeeds and not is_separate {
+    access.ledger_of(db, (id, item_id)).movements().last() is some(saved)
+      and every other in access.ledger_of(old db, (id, item_id)).movements() {
+        not other.looks_like(saved)
+      }
+  }
+
   stamp = stamp_of(tx)
   minute = minute_of(at, access.stocktake_to_change(db, id), now: stamp.minute)
   movement = Movement { kind, quantity, minute, reference }

@@ -15,6 +15,7 @@ import server/saved_state
 import ./access
 import ./blind_count
 import ./decisions
+import ./entries
 import ./ledger { Ledger }
 import ./people
 import ./routes
@@ -27,6 +28,9 @@ claim never uses private_rows.read_as except [access.book]
 // such as moving the moment or closing the count, clears one that was sent back.
 claim never uses Ledger.accept except [decisions.accept]
 claim never uses Ledger.ask_for_recount except [decisions.ask_for_recount]
+
+// No movement is saved without being compared with those that are already logged.
+claim never uses Ledger.add_movement except [entries.log]
 
 fn main() {
   system.private_file_modes()  // so that this machine's other users can't read what it saves
