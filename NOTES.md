@@ -13,7 +13,6 @@ Each of these can put a wrong figure or name in the results with every claim sti
 
 - **Must a forced recount be made after the clash came to light?** No. Any count that's timed later lifts it, so someone can enter the same number with another time. The history shows both. It could be held to the rule for a recount that's asked for, which would also refuse an honest count that was noted on paper.
 - **Should the book figures be cleared when the official moment moves?** They're kept, so a sale between the two moments shows as a difference until new ones are pasted. Clearing them would lose them when a typo in the time is corrected.
-- **How alike must two movements be to look like a repeat?** Without a reference on both, they need the same minute. So a delivery that two people note a minute apart is applied twice. A wider window would question more honest sales.
 - **May results be downloaded before the official moment?** Yes, and an accepted figure isn't marked as one that a sale could still alter. The download could wait, as closing does.
 - **Should a new name or code send an accepted result back?** It doesn't, so a paste with a wrong name beside a code puts that item's accepted figure under another product's name. Sending it back would do so for a corrected spelling too.
 - **May two people have the same name?** Yes, and the history shows only names. So a supervisor can invite a second "Ann", whose entries look like the first's. A name that's in use could be refused.
@@ -30,6 +29,7 @@ Who may do what:
 The count:
 
 - Each movement between a count and the official moment is applied exactly once, and no other is applied.
+- A movement that looks like one already logged is saved only if its sender says that it's separate.
 - A count with a movement of that item in the same minute has no result. The item has to be counted again.
 - An accepted result is always the one that the entries give now. Anything that alters it sends it back to the supervisor, and it stays there until they decide again.
 - A supervisor only ever accepts the result that they were looking at.
@@ -52,7 +52,7 @@ The count:
 - Besides sales and deliveries, a customer's return adds stock, and waste takes it away.
 - The newest count of an item replaces the earlier ones. One that's timed before it is refused, and of two in the same minute, the one that's entered later stands. Striking out the newest brings back the one before.
 - A recount can't be timed before the minute in which it was asked for. If it's struck out, the request stands again.
-- A movement that looks like one already logged is refused until its sender says that it's separate. It does if its item, kind and reference match, or, where either has no reference, its item, kind, quantity and minute.
+- A movement looks like another that isn't struck out if their item, kind and reference match. Where either has no reference, their item, kind and quantity have to match, and so does their minute, except that deliveries may be up to 60 minutes apart. Who logged them, and in which order, makes no difference.
 - A search of the movement log is refused if it's over 2,000 bytes.
 - A late entry that leaves an accepted figure as it was leaves it accepted. If it's within the margin, the item is still listed under "Too close".
 - A result can be accepted before the official moment, and a later sale then sends it back. A stock count that has an accepted result can't be closed until that moment.

@@ -4,6 +4,8 @@ A stock count for a shop that keeps trading. A supervisor names the official mom
 
 [NOTES.md](NOTES.md) has the rules, and the questions that the brief left open.
 
+Noticing that a movement has been logged twice is a guess. Unless both have a reference, a delivery is questioned if the same quantity of that item came within 60 minutes of it, and a sale, a return or waste only in the same minute. So one delivery is still applied twice if its two notes are over 60 minutes apart, or give different quantities or different references. It's safest for everyone to give the delivery note's number.
+
 ## Starting it
 
     ADMIN_EMAIL=you@example.com ADMIN_PASSWORD=a-long-password stet run --watch
@@ -24,6 +26,7 @@ That needs Node 22.15 or later. Sign in at http://127.0.0.1:8081, open a stock c
 | A count, a movement, a strike or a moved moment sends an accepted result back exactly when it alters it. It stays sent back until a supervisor accepts it or asks for a recount | ledger.stet, main.stet |
 | A request for a recount outlasts movements, strikes and a moved moment. Only a count that's timed in its minute or later answers it, and if every such count is struck out, it stands again | ledger.stet, ledger_lemmas.stet |
 | A count, a movement or a strike that the server takes is saved as it was sent, and for that item alone | entries.stet |
+| A movement that looks like one that isn't struck out is saved only if its sender says that it's separate. Where either has no reference, that's exactly one of the same item, kind and quantity, within 60 minutes for a delivery and in the same minute for the rest | entries.stet, main.stet, ../share/stock.stet |
 | The results have one line for each item. Its status, count and figure are those of the item's entries, and it names the nearest movement within the margin, if there is one | results.stet, results_spec.stet |
 | An item's arithmetic has exactly the movements in between, in the order that they're met and with the right signs, and ends at its figure. Its history has every entry | history.stet |
 | The download has one row for each item, with a stock figure and a difference only if its result is accepted. That figure is the accepted one, and the difference is from the item's saved book figure | report.stet |
@@ -46,7 +49,7 @@ The compiler also checks that only `access.book` can read a book figure.
 
 **Checked on every save, and not proved:** every item has its stock count's official moment, an item that has entries stays listed, only one stock count is open, no two items share a name or a code, and only a supervisor sets someone else's name.
 
-**Only tested:** all the rest. That includes signing in, invitations and roles, reading times on the shop's clock, saving the moment that was typed, changing the time zone, the 21-day limits, noticing a repeated movement, pasting items, what the movement log lists, that the server takes each valid entry, and saving one just once through a lost reply or a crash. src/routes.tests plays generated days of work on the server and on a plain model of the rules. Nothing can tell that a sale was never logged.
+**Only tested:** all the rest. That includes signing in, invitations and roles, reading times on the shop's clock, saving the moment that was typed, changing the time zone, the 21-day limits, matching two references, pasting items, what the movement log lists, that the server takes each valid entry, and saving one just once through a lost reply or a crash. src/routes.tests plays generated days of work on the server and on a plain model of the rules. Nothing can tell that a sale was never logged.
 
     stet prove --thorough
     stet test --thorough --scripts    # also runs 5,000 items through the built server, with Python 3

@@ -30,6 +30,12 @@ pub fn Movement.change(self) -> Int {
 // The code of the refusal that a movement gets if it `looks_like` one that's been logged.
 pub const looks_logged = "looks_logged"
 
+// How many minutes apart two notes of one movement may be. A delivery takes a while to put away.
+table Kind.repeat_window(self) -> Int {
+  :delivery => 60
+  :sale or :refund or :waste => 0
+}
+
 // References settle it if both have one, since two people seldom note just the same time.
 pub fn Movement.looks_like(self, other: Movement) -> Bool {
   spec lacks_reference = @reference.is_blank() or other.reference.is_blank()
@@ -47,7 +53,7 @@ pub fn Movement.looks_like(self, other: Movement) -> Bool {
 
   if @kind != other.kind { return false }
   if @reference.is_blank() or other.reference.is_blank() {
-    @quantity == other.quantity and @minute == other.minute
+    @quantity == other.quantity and (@minute - other.minute).abs() <= @kind.repeat_window()
   } else {
     text_search.equals_no_case(@reference.trim(), other.reference.trim())
   }

@@ -16,7 +16,7 @@ type Units = Int where 1 <= it <= 3
 
 type Action =
   | count(quantity: Units, age: Age)
-  | log(kind: Kind, quantity: Units, age: Age)
+  | log(kind: Kind, quantity: Units, age: Age, is_separate: Bool)
   | strike(nth_newest: Units)
   | move_moment(age: Age)
   | accept
@@ -27,7 +27,7 @@ type Action =
 
 type Note =
   | count(quantity: Int, minute: Int)
-  | change(amount: Int, minute: Int)
+  | change(kind: Kind, amount: Int, minute: Int)
   | request(minute: Int)
   | other
 
@@ -45,11 +45,20 @@ fn Model.latest(self) -> Note? {
 }
 
 fn Model.changes_in(self, minute: Int) -> List<Int> {
-  @notes.filter_map(note => if note is :change(amount, at) and at == minute {
+  @notes.filter_map(note => if note is :change(_, amount, at) and at == minute {
     some(amount)
   } else {
     none
   })
+}
+
+fn Model.has_one_like(self, kind: Kind, amount: Int, minute: Int) -> Bool {
+  reach = if kind is :delivery { 60 } else { 0 }
+  for other in minute - reach..=minute + reach {
+    if @notes.has(:change(kind, amount, other)) { return true }
+  }
+
+  false
 }
 
 // This walks the clock from the count to the moment, a minute at a time.
@@ -68,7 +77,8 @@ fn Model.status(self) -> Status {
   if figure < 0 { return :below_zero }
   if @accepted is not none { return :accepted }
   if @sent_back is not none { return :sent_back }
-  is_close = @notes.any(note => note is :change(_, minute) and counted - 5 <= minute <= counted + 5)
+  is_close =
+    @notes.any(note => note is :change(_, _, minute) and counted - 5 <= minute <= counted + 5)
   if is_close { :close_call } else { :ready }
 }
 
@@ -76,7 +86,7 @@ fn Model.status(self) -> Status {
 fn Model.position_of(self, nth_newest: Int) -> Int? {
   var left = nth_newest
   for position, note in reverse @notes {
-    if note is :count(_, _) | :change(_, _) { left -= 1 }
+    if note is :count(_, _) | :change(_, _, _) { left -= 1 }
     if left == 0 { return position }
   }
 
@@ -94,10 +104,10 @@ fn Model.apply(edit self, action: Action, is_screen_current: Bool) -> Bool {
 
       @notes.push(:count(quantity, minute))
     }
-    :log(kind, quantity, age) => {
-      @notes.push(
-        :change(if kind is :delivery | :refund { quantity } else { -quantity }, @now - age)
-      )
+    :log(kind, quantity, age, is_separate) => {
+      amount: Int = if kind is :delivery | :refund { quantity } else { -quantity }
+      if not is_separate and @has_one_like(kind, amount, @now - age) { return false }
+      @notes.push(:change(kind, amount, @now - age))
     }
     :strike(nth_newest) => {
       position = @position_of(nth_newest) else return false
@@ -143,9 +153,9 @@ fn perform(shop: Shop, action: Action, model: Model, old_screen: Line) -> Bool {
   Shop { sue, ann, milk, .. } = shop
   match action {
     :count(quantity, age) => is_taken(ann, counting(milk, quantity, clock(model.now - age)))
-    :log(kind, quantity, age) => {
+    :log(kind, quantity, age, is_separate) => {
       when = at(clock(model.now - age))
-      is_taken(ann, Server.entries.log(1, milk, kind, quantity, when, is_separate: true))
+      is_taken(ann, Server.entries.log(1, milk, kind, quantity, when, "", is_separate))
     }
     :strike(nth_newest) => {
       position = model.position_of(nth_newest) else 1  // That's the first acceptance.
