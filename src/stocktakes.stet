@@ -60,6 +60,11 @@ export mutation replan(
   id: Int,
   change: Edit<Plan>,
 ) -> Plan {
+  // No book figure is carried to another day or time unasked.
+  claim if succeeds and has_new_time(old db, db, id) {
+    every item_id: Text { db.books.row((id, item_id)) is none }
+  }
+
   was = access.stocktake_to_change(db, id)
   stocktake = planned(change.over(plan_of(was)), near: was.moment)
   if stocktake.zone != was.zone { check_keeps_typed_times(db, id, was.zone, stocktake.zone) }
@@ -69,6 +74,15 @@ export mutation replan(
 
   db.stocktakes.put(id, stocktake)
   plan_of(stocktake)
+}
+
+// The official moment shows another day or time than it did.
+spec fn has_new_time(before: State, after: State, id: Int) -> Bool {
+  before.stocktakes.row(id) is some(was)
+    and after.stocktakes.row(id) is some(saved)
+    and plan_of(was) returns old_plan
+    and plan_of(saved) returns new_plan
+    and (new_plan.moment.date != old_plan.moment.date or new_plan.moment.time != old_plan.moment.time)
 }
 
 // A time that was typed has been saved as a minute in UTC. On another clock it would read as some
