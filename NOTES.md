@@ -12,7 +12,6 @@ Each has the answer that the app gives today.
 Each of these can put a wrong figure or name in the results with every claim still true, so the owner should answer them before a release.
 
 - **Must a forced recount be made after the clash came to light?** No. Any count that's timed later lifts it, so someone can enter the same number with another time. The history shows both. It could be held to the rule for a recount that's asked for, which would also refuse an honest count that was noted on paper.
-- **Should the book figures be cleared when the official moment moves?** They're kept, so a sale between the two moments shows as a difference until new ones are pasted. Clearing them would lose them when a typo in the time is corrected.
 - **May results be downloaded before the official moment?** Yes, and an accepted figure isn't marked as one that a sale could still alter. The download could wait, as closing does.
 - **Should a new name or code send an accepted result back?** It doesn't, so a paste with a wrong name beside a code puts that item's accepted figure under another product's name. Sending it back would do so for a corrected spelling too.
 - **May two people have the same name?** Yes, and the history shows only names. So a supervisor can invite a second "Ann", whose entries look like the first's. A name that's in use could be refused.
@@ -36,6 +35,7 @@ The count:
 - A result below zero is never accepted.
 - Once a recount is asked for, there's no result until someone has counted again.
 - No entry is erased or rewritten, and none is made under someone else's account. A mistake is struck out, and stays in the history.
+- Book figures are never kept or cleared across a change of the moment's day or time without a supervisor's choosing it.
 - Nothing is counted, sold or delivered in the future.
 - A stock count isn't closed over a result that was sent back without the supervisor seeing it.
 - A closed stock count doesn't change.
@@ -44,6 +44,8 @@ The count:
 ## Other rules that you'd notice
 - Times are whole minutes on the shop's clock, whose time zone is chosen when the stock count is opened. A phone that's set to another zone makes no difference.
 - The time zone can be corrected, unless that would change how a time that was typed reads. Those entries have to be struck out first.
+- If any item has a book figure, a new day or time for the official moment isn't saved until the supervisor chooses to clear them all or keep them. Neither is chosen in advance. Clearing touches only that stock count's figures, and only if the new moment is saved.
+- That goes by the day and time on the form. So a new name, margin or time zone asks nothing, and the other showing of a repeated hour is a new time.
 - "Just now" is the minute in which the server gets the entry. If a save fails, and is sent again a minute or more after its first try, the form asks for the time. A reload forgets that first try.
 - A time that the clocks skip is refused. For one that they show twice, the app asks which was meant.
 - To catch a mistyped date, the official moment has to be within 21 days of now when it's set, and moves by at most 21 days at a time. A time that's typed has to be within 21 days of the official moment.

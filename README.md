@@ -32,6 +32,7 @@ That needs Node 22.15 or later. Sign in at http://127.0.0.1:8081, open a stock c
 | The download has one row for each item, with a stock figure and a difference only if its result is accepted. That figure is the accepted one, and the difference is from the item's saved book figure | report.stet |
 | Accepting changes only the results that the supervisor sent, each to the figure on the line that they sent, and only if those lines are still true. A request for a recount needs a true line too | decisions.stet |
 | While a stock count is open, an up-to-date line with a figure of zero or more can be accepted, unless it already is | decisions.stet |
+| When a supervisor changes a stock count's details, its book figures outlast a new day or time only if they chose to keep them. No figure changes unless it's in that stock count, they chose to clear it, and the moment changed | stocktakes.stet |
 | The book figures make no difference to any reply or refusal that staff get from the stock counts, the results, an item's history or the movement log, or when they count, log or strike out. Saving an item puts its book figure nowhere else | blind_count.stet |
 | No mutation lets staff accept a result, ask for a recount, strike out another's entry, change the list of items, or open, change or close a stock count | state.stet |
 | No mutation erases or rewrites an entry, makes one under another's account, or dates one in the future | state.stet, history_rules.stet |
@@ -49,7 +50,7 @@ The compiler also checks that only `access.book` can read a book figure.
 
 **Checked on every save, and not proved:** every item has its stock count's official moment, an item that has entries stays listed, only one stock count is open, no two items share a name or a code, and only a supervisor sets someone else's name.
 
-**Only tested:** all the rest. That includes signing in, invitations and roles, reading times on the shop's clock, saving the moment that was typed, changing the time zone, the 21-day limits, matching two references, pasting items, what the movement log lists, that the server takes each valid entry, and saving one just once through a lost reply or a crash. src/routes.tests plays generated days of work on the server and on a plain model of the rules. Nothing can tell that a sale was never logged.
+**Only tested:** all the rest. That includes signing in, invitations and roles, reading times on the shop's clock, saving the moment that was typed, changing the time zone, that only a new day or time asks about the book figures and that the other showing of a repeated hour does too, the 21-day limits, matching two references, pasting items, what the movement log lists, that the server takes each valid entry, and saving one just once through a lost reply or a crash. src/routes.tests plays generated days of work on the server and on a plain model of the rules. Nothing can tell that a sale was never logged.
 
     stet prove --thorough
     stet test --thorough --scripts    # also runs 5,000 items through the built server, with Python 3

@@ -32,7 +32,7 @@ pub const looks_logged = "looks_logged"
 
 // How many minutes apart two notes of one movement may be. A delivery takes a while to put away.
 table Kind.repeat_window(self) -> Int {
-  :delivery => 60
+  :delivery                  => 60
   :sale or :refund or :waste => 0
 }
 

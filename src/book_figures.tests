@@ -1,11 +1,13 @@
 // What becomes of the book figures when the official moment moves.
 import calls { Edit }
+import test_server
 import test_tabs { BrowserTab }
-import server/scenarios
+import server/scenarios { TestClient }
+import ../share/book_choice { BookChoice }
 import ./item_import
 import ./items { Details }
 import ./main { play }
-import ./shop { Shop, counting, line_of, moving, open_shop, plan_for, supervisor }
+import ./shop { Shop, closing, counting, line_of, moving, open_shop, plan_for, says, supervisor }
 import ./shop_clock { ClockTime, Showing, at }
 import ./state { Book }
 import ./stocktakes { Plan }
@@ -22,16 +24,143 @@ fn shop_with_true_books() -> Shop {
   shop
 }
 
+const warning = "The book figures were for the old moment"
+const clear = "Clear them all"
+const keep = "Keep them, as the time was only mistyped"
+
+fn replan_form(sue: TestClient) -> BrowserTab {
+  tab = sue.open_tab("/counts/1/setup")
+  tab.click("Change the details")
+  tab
+}
+
+fn books_of(sue: TestClient, id: Int) -> List<Book?> {
+  sue.send(Server.items.list(id)).map(it => it.details.book)
+}
+
 test "moving the moment doesn't show a loss that never happened" with test_tabs {
   play(() => {
     shop = shop_with_true_books()
-    tab = shop.sue.open_tab("/counts/1/setup")
-    tab.click("Change the details")
+    tab = replan_form(shop.sue)
     tab.type("Time", "08:30")
+    expect says(tab, warning) and not tab.is_checked(clear) and not tab.is_checked(keep)
     tab.click("Save")
+    expect says(tab, "Choose whether to clear the book figures or keep them.")
     tea = line_of(shop.sue, shop.tea)
     expect tea.figure == 43 and tea.difference == 0
     expect shop.sue.send(Server.stocktakes.current_plan(1)).moment == at("08:00")
+  })
+}
+
+test "the figures are cleared or kept as the supervisor chooses" with test_tabs {
+  play(() => {
+    (shop, is_kept) = (shop_with_true_books(), each(false, true))
+    tab = replan_form(shop.sue)
+    tab.type("Time", "08:30")
+    tab.click(if is_kept { keep } else { clear })
+    tab.click("Save")
+    tea = line_of(shop.sue, shop.tea)
+    expect tea.figure == 40
+    if is_kept {
+      expect books_of(shop.sue, 1) == [some(40), some(43)] and tea.difference == -3
+    } else {
+      expect books_of(shop.sue, 1) == [none, none] and tea.difference is none
+    }
+  })
+}
+
+test "a choice isn't carried over to another move" with test_tabs {
+  play(() => {
+    tab = replan_form(open_shop().sue)
+    tab.type("Time", "08:30")
+    tab.click(keep)
+    if each(false, true) {
+      tab.click(each("Save", "Cancel"))
+      tab.click("Change the details")
+    } else {
+      change = Edit.of(plan_for("08:00"), plan_for("08:15"))
+      _ = supervisor("sam").send(Server.stocktakes.replan(1, change, BookChoice.keep))
+      test_tabs.wait(2s)
+    }
+
+    tab.type("Day", "2027-03-02")
+    expect not tab.is_checked(clear) and not tab.is_checked(keep)
+  })
+}
+
+test "a new name, margin or time zone asks nothing, and keeps the figures" with test_tabs {
+  play(() => {
+    sue = open_shop().sue
+    tab = replan_form(sue)
+    tab.type("The shop's time zone", "Europe/Berlin")
+    tab.type("Close-call margin, in minutes", "9")
+    tab.type("Name", "Year end")
+    expect not says(tab, warning)
+    tab.click("Save")
+    expect sue.send(Server.stocktakes.current_plan(1))
+      == Plan { name: "Year end", moment: at("08:00"), zone: "Europe/Berlin", margin: 9 }
+    expect books_of(sue, 1) == [some(40), some(10)]
+  })
+}
+
+test "with no figures nothing is asked, but ones that are pasted behind the form need a choice"
+    with test_tabs {
+  play(() => {
+    (sue, sam) = (supervisor(), supervisor("sam"))
+    _ = sue.send(Server.stocktakes.open(plan_for("07:00")))
+    _ = sue.send(Server.items.add(1, Details { name: "Tea" }))
+    tab = replan_form(sue)
+    tab.type("Time", "08:00")
+    expect not says(tab, warning)
+    tab.click("Save")
+
+    tab.click("Change the details")
+    tab.type("Time", "08:30")
+    has_heard = each(false, true)
+    if not has_heard {
+      tab.set_network(:lost_request(test_server.every_time), only: "/_calls/items/list")
+    }
+
+    _ = sam.send(Server.item_import.paste(1, "Name,Books\nTea,43"))
+    test_tabs.wait(2s)
+    expect says(tab, warning) == has_heard
+    tab.click("Save")
+    expect says(tab, warning) and sam.send(Server.stocktakes.current_plan(1)).moment == at("08:00")
+
+    tab.click(clear)
+    tab.click("Save")
+    expect sam.send(Server.stocktakes.current_plan(1)).moment == at("08:30")
+    expect books_of(sam, 1) == [none]
+  })
+}
+
+test "an earlier stock count's figures are neither asked about nor cleared" {
+  play(() => {
+    sue = open_shop().sue
+    sue.send(closing(unsettled: 2))
+    _ = sue.send(Server.stocktakes.open(plan_for("07:00")))
+    _ = sue.send(Server.stocktakes.replan(2, Edit.of(plan_for("07:00"), plan_for("08:00"))))
+    _ = sue.send(Server.items.add(2, Details { name: "Tea", book: 43 }))
+    change = Edit.of(plan_for("08:00"), plan_for("08:30"))
+    _ = sue.send(Server.stocktakes.replan(2, change, BookChoice.clear))
+    expect books_of(sue, 2) == [none] and books_of(sue, 1) == [some(40), some(10)]
+  })
+}
+
+test "nothing is cleared unless a new moment is saved" {
+  play(() => {
+    (sue, was) = (shop_with_true_books().sue, plan_for("08:00"))
+    for refused in [
+      Edit.of(was, plan_for("08:30", "2027-04-01")),
+      Edit.of(was, Plan { ..plan_for("08:30"), zone: "Asia/Tokyo" }),
+      Edit.of(plan_for("07:00"), plan_for("08:30")),
+    ] {
+      expect sue.send(Server.stocktakes.replan(1, refused, BookChoice.clear)) fails _
+    }
+
+    wider = Edit.of(was, Plan { ..was, margin: 9 })
+    _ = sue.send(Server.stocktakes.replan(1, wider, BookChoice.clear))
+    expect books_of(sue, 1) == [some(40), some(43)]
   })
 }
 
@@ -56,7 +185,7 @@ test "a change needs a choice exactly when it has a new day or time, and there's
       expect sue.send(Server.stocktakes.current_plan(1)) == was
     }
 
-    expect sue.send(Server.items.list(1)).map(it => it.details.book) == [none, book]
+    expect books_of(sue, 1) == [none, book]
   })
 }
 

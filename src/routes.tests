@@ -3,6 +3,7 @@
 import calls { Edit, ExportCall, Seen }
 import csv
 import server/scenarios { TestClient, kill, start, wait }
+import ../share/book_choice { BookChoice }
 import ../share/status { Status }
 import ../share/stock { Kind }
 import ./main { play }
@@ -18,7 +19,7 @@ type Action =
   | count(quantity: Units, age: Age)
   | log(kind: Kind, quantity: Units, age: Age, is_separate: Bool)
   | strike(nth_newest: Units)
-  | move_moment(age: Age)
+  | move_moment(age: Age, books: BookChoice?)
   | accept
   | accept_from_old_screen
   | ask_for_recount
@@ -35,6 +36,7 @@ type Model {
   notes: List<Note> = [],
   now: Int = 0,
   moment: Int = -8,
+  book: Int? = 40,
   accepted: Int? = none,
   sent_back: Int? = none,
 }
@@ -113,7 +115,11 @@ fn Model.apply(edit self, action: Action, is_screen_current: Bool) -> Bool {
       position = @position_of(nth_newest) else return false
       @notes[position] = :other
     }
-    :move_moment(age) => @moment = @now - age
+    :move_moment(age, books) => if @moment != @now - age {
+      if @book is not none and books is none { return false }
+      if books is some(:clear) { @book = none }
+      @moment = @now - age
+    }
     :accept | :accept_from_old_screen => {
       figure = @figure() else return false
       if figure < 0 or @accepted is not none { return false }
@@ -161,9 +167,9 @@ fn perform(shop: Shop, action: Action, model: Model, old_screen: Line) -> Bool {
       position = model.position_of(nth_newest) else 1  // That's the first acceptance.
       is_taken(ann, Server.entries.strike(1, milk, position))
     }
-    :move_moment(age) => {
+    :move_moment(age, books) => {
       change = Edit.of(plan_for(clock(model.moment)), plan_for(clock(model.now - age)))
-      is_taken(sue, Server.stocktakes.replan(1, change))
+      is_taken(sue, Server.stocktakes.replan(1, change, books))
     }
     :accept => is_taken(sue, accepting(line_of(sue, milk)))
     :accept_from_old_screen => is_taken(sue, accepting(old_screen))
@@ -187,6 +193,7 @@ fn expect_to_agree(shop: Shop, model: Model) {
   expect working.line.status == model.status() and working.line.figure == model.figure()
   expect working.line.was_accepted_as == model.sent_back
   expect working.events.size == model.notes.size
+  expect line_of(shop.sue, shop.milk).book == model.book
   rows = csv.rows(shop.sue.send(Server.report.as_csv(1)), ',')
   expect rows[1..].map(row => row[8].to_int()) == [none, model.accepted]
 }

@@ -11,6 +11,13 @@ pub type Showing = first | second
 
 pub data ClockTime { date: time.Date, time: time.TimeOfDay, showing: Showing? = none }
 
+// A time can be repeated in one zone and not in another, so `showing` only counts if both have one.
+pub fn ClockTime.differs_from(self, other: ClockTime) -> Bool {
+  @date != other.date
+    or @time != other.time
+    or (@showing is not none and other.showing is not none and @showing != other.showing)
+}
+
 pub fn load(zone_name: Str) -> Zone {
   tzdata.load(zone_name) else fail calls.invalid("Choose one of the time zones in the list.")
 }

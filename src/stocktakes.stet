@@ -2,7 +2,9 @@
 import calls { Edit, Seen }
 import tzdata
 import server/backend { Now, Tx, User }
+import server/private_rows { Private }
 import server/store
+import ../share/book_choice { BookChoice, needs_book_choice }
 import ../share/minutes
 import ../share/minutes { Minute }
 import ./access
@@ -10,7 +12,7 @@ import ./ledger { Entry, Ledger, Stamp }
 import ./roles { Supervisor }
 import ./shop_clock
 import ./shop_clock { ClockTime }
-import ./state { ItemKey, Margin, Name, State, Stocktake, stamp_of }
+import ./state { Book, ItemKey, Margin, Name, State, Stocktake, stamp_of }
 
 // What a supervisor fills in.
 pub data Plan { name: Name, moment: ClockTime, zone: Text, margin: Margin = 5 }
@@ -59,15 +61,32 @@ export mutation replan(
   edit tx: Tx,
   id: Int,
   change: Edit<Plan>,
+  books: BookChoice? = none,
 ) -> Plan {
-  // No book figure is carried to another day or time unasked.
-  claim if succeeds and has_new_time(old db, db, id) {
-    every item_id: Text { db.books.row((id, item_id)) is none }
+  // No book figure is carried to another day or time unless they chose to keep it.
+  claim if succeeds and books is not some(:keep) {
+    (earlier, saved) = (shown_moment(old db, id), shown_moment(db, id))
+    if saved?.date != earlier?.date or saved?.time != earlier?.time {
+      every item_id: Text { db.books.row((id, item_id)) is none }
+    }
+  }
+
+  // None is touched unless it's in this stock count, they chose to clear it, and the moment moved.
+  claim if succeeds {
+    every key: ItemKey {
+      if db.books.row(key) != (old db).books.row(key) {
+        key.0 == id and books is some(:clear) and shown_moment(db, id) != shown_moment(old db, id)
+      }
+    }
   }
 
   was = access.stocktake_to_change(db, id)
   stocktake = planned(change.over(plan_of(was)), near: was.moment)
   if stocktake.zone != was.zone { check_keeps_typed_times(db, id, was.zone, stocktake.zone) }
+  if plan_of(stocktake).moment.differs_from(plan_of(was).moment) {
+    settle_books(edit db.books, id, books)
+  }
+
   if stocktake.moment != was.moment {
     move_moments(edit db.ledgers, id, stocktake.moment, stamp_of(tx))
   }
@@ -76,13 +95,31 @@ export mutation replan(
   plan_of(stocktake)
 }
 
-// The official moment shows another day or time than it did.
-spec fn has_new_time(before: State, after: State, id: Int) -> Bool {
-  before.stocktakes.row(id) is some(was)
-    and after.stocktakes.row(id) is some(saved)
-    and plan_of(was) returns old_plan
-    and plan_of(saved) returns new_plan
-    and (new_plan.moment.date != old_plan.moment.date or new_plan.moment.time != old_plan.moment.time)
+spec fn shown_moment(db: State, id: Int) -> ClockTime? {
+  stocktake = try db.stocktakes.row(id)
+  if plan_of(stocktake) returns plan { plan.moment } else { none }
+}
+
+fn settle_books(edit books: store.Table<ItemKey, Private<Book>>, id: Int, choice: BookChoice?) {
+  claim if succeeds {
+    every key: ItemKey {
+      if key.0 == id and choice is not some(:keep) { books.row(key) is none }
+    }
+  }
+
+  claim every key: ItemKey {
+    if key.0 != id or choice is not some(:clear) { books.row(key) == (old books).row(key) }
+  }
+
+  keys = books.all().under(id).keys()
+  if choice is none and not keys.is_empty() {
+    fail calls.invalid("Choose whether to clear the book figures or keep them.")
+      .with_code(needs_book_choice)
+  }
+
+  if choice is some(:clear) {
+    for key in keys { books.remove(key) }
+  }
 }
 
 // A time that was typed has been saved as a minute in UTC. On another clock it would read as some

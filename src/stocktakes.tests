@@ -70,6 +70,7 @@ test "moving the moment sends back just the results that it alters" with test_ta
     tab = shop.sue.open_tab("/counts/1/setup")
     tab.click("Change the details")
     tab.type("Time", "08:50")
+    tab.click("Clear them all")
     tab.click("Save")
     milk = line_of(shop.sue, shop.milk)
     expect milk.status is :sent_back and milk.figure == 37
@@ -119,7 +120,8 @@ test "the moment moves by at most 21 days at a time" {
     expect sue.send(
       Server.stocktakes.replan(1, Edit.of(plan, plan_for("08:01", "2027-03-22")))
     ) fails e and e.message.contains("over 21 days")
-    _ = sue.send(Server.stocktakes.replan(1, Edit.of(plan, plan_for("08:00", "2027-03-22"))))
+    furthest = Edit.of(plan, plan_for("08:00", "2027-03-22"))
+    _ = sue.send(Server.stocktakes.replan(1, furthest, BookChoice.keep))
   })
 }
 

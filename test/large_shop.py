@@ -107,3 +107,10 @@ with server(ADMIN):
         if not is_refused_quickly(export, **arguments)
     ]
     assert not costly, costly
+
+    # Moving the moment past every sale rolls each count again, and clears every book figure.
+    plan = call("stocktakes/current_plan", id=1)
+    timed("stocktakes/replan", id=1, change={"was": plan, "now": plan | {"moment": minutes_ago(20)}}, books="clear")
+    lines = call("results/sheet", id=1)["lines"]
+    assert [line.get("figure") for line in lines[:COUNTED]] == [10] * COUNTED
+    assert [line.get("book") for line in lines] == [None] * ITEMS

@@ -4,6 +4,8 @@ import locale
 import text_search
 import widgets/combobox
 import widgets/dialog { Dialog }
+import ../../share/book_choice { needs_book_choice }
+import ../../src/shop_clock { ClockTime }
 import ../../src/stocktakes { Plan }
 import ./layout { Field }
 import ./times
@@ -30,15 +32,24 @@ pub view OpeningForm(on.open: Int) {
   </form>
 }
 
-pub view ReplanDialog(id: Int, plan: Plan, on.close) {
+pub view ReplanDialog(id: Int, plan: Plan, has_books: Bool, on.close) {
   var draft = Draft.of(plan)
+
+  // The server may know of book figures that this screen hasn't heard about.
+  var questioned: ClockTime? = none
+  live needs_choice = @draft.moment.value() is some(moment)
+    and (moment == @questioned
+      or (has_books and (moment.date != plan.moment.date or moment.time != plan.moment.time)))
 
   <Dialog aria-label="Change the details" on.close={on.close()}>
     <form
       edits={edit @draft}
       key={id}
       on.submit={
-        await Server.stocktakes.replan(id, form)
+        await Server.stocktakes.replan(id, form) catch refusal {
+          if refusal.code == needs_book_choice { @questioned = @draft.moment.value() }
+          fail refusal
+        }
         on.close()
       }
     >
@@ -47,12 +58,26 @@ pub view ReplanDialog(id: Int, plan: Plan, on.close) {
         <p>"A new moment sends back any accepted result that it alters."</p>
       </hgroup>
       <PlanFields plan={edit @draft}/>
+      if @needs_choice {
+        // A choice is forgotten if someone else moves the moment.
+        <BookChoiceFields key={plan.moment}/>
+      }
       <footer>
         <button type="button" on.click={on.close()}>"Cancel"</button>
         <button class="primary">"Save"</button>
       </footer>
     </form>
   </Dialog>
+}
+
+view BookChoiceFields() {
+  <fieldset>
+    <legend>"The book figures were for the old moment"</legend>
+    <label><input type="radio" name="books" value="clear"/>"Clear them all"</label>
+    <label>
+      <input type="radio" name="books" value="keep"/>"Keep them, as the time was only mistyped"
+    </label>
+  </fieldset>
 }
 
 view PlanFields(edit plan: Draft<Plan>) {

@@ -71,7 +71,12 @@ view SetupScreen(id: Int) at "/counts/{id}/setup" in Shell {
     </DataTable>
   </section>
   if @is_replanning {
-    <ReplanDialog id={id} plan={@plan} on.close={@is_replanning = false}/>
+    <ReplanDialog
+      id={id}
+      plan={@plan}
+      has_books={@listed.any(item => item.details.book is not none)}
+      on.close={@is_replanning = false}
+    />
   }
   if @is_pasting { <PasteDialog id={id} on.close={@is_pasting = false}/> }
   if @is_adding { <NewItemDialog id={id} on.close={@is_adding = false}/> }
