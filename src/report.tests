@@ -3,7 +3,9 @@ import test_tabs
 import server/scenarios
 import ./items { Details }
 import ./main { play }
-import ./shop { accepting, closing, counting, line_of, moving, open_shop, plan_for, supervisor }
+import ./shop {
+  accepting, closing, counting, line_of, moving, open_shop, plan_for, says, supervisor,
+}
 import ./stocktakes { Plan }
 
 test "the download has a stock figure only where one was accepted" with scenarios, test_tabs {
@@ -21,6 +23,30 @@ test "the download has a stock figure only where one was accepted" with scenario
       "Milk,'M1,Chiller,Accepted,35,2027-03-01 08:30,ann,2027-03-01 08:00,38,40,-2",
     ]
     expect shop.ann.send(Server.report.as_csv(1)) fails e and e.kind is :forbidden
+  })
+}
+
+test "an accepted figure can't be downloaded until its moment" with scenarios, test_tabs {
+  play(() => {
+    shop = open_shop("18:00")
+    scenarios.wait(3h)
+    _ = shop.ann.send(counting(shop.tea, 40, "11:00"))
+    tab = shop.sue.open_tab("/results")
+    tab.click("Download")
+    expect csv.rows(tab.downloads()[0].text(), ',')[1].join(",")
+      == "Tea,,Aisle 1,Ready,40,2027-03-01 11:00,ann,2027-03-01 18:00,,10,"
+
+    shop.sue.send(accepting(line_of(shop.sue, shop.tea)))
+    for pause in [5h + 59m, 1m] {
+      tab.click("Download")
+      expect tab.downloads().size == 1 and says(tab, "The official moment hasn't come yet")
+      test_tabs.wait(pause)
+    }
+
+    tab.click("Download")
+    expect csv.rows(tab.downloads()[1].text(), ',')[1].join(",")
+      == "Tea,,Aisle 1,Accepted,40,2027-03-01 11:00,ann,2027-03-01 18:00,40,10,30"
+    expect not says(tab, "The official moment hasn't come yet")
   })
 }
 
