@@ -1,7 +1,7 @@
 // The results as a spreadsheet, for whoever corrects the books.
 import csv
 import zone { Zone }
-import server/backend { User }
+import server/backend { Now, User }
 import ../share/minutes
 import ../share/minutes { Minute }
 import ./access
@@ -16,7 +16,7 @@ const headings: List<Text> = [
   "Accepted stock", "Books", "Difference",
 ]
 
-export query as_csv(supervisor: Supervisor, db: State, id: Int) -> Text {
+export query as_csv(supervisor: Supervisor, now: Now, db: State, id: Int) -> Text {
   // Each item has one row, below the headings. Turning those into text is left to the csv library.
   claim before csv.Writer.write_row(_, row) {
     written = csv.Writer.write_row.calls.size
@@ -29,6 +29,14 @@ export query as_csv(supervisor: Supervisor, db: State, id: Int) -> Text {
         and sheet.has_books_for(db, User.of_staff(supervisor))
         and sheet.lines.get(written - 1) is some(line)
         and is_row_for(row, line)
+    }
+  }
+
+  // No row gives the stock at a moment that hasn't come.
+  claim before csv.Writer.write_row(_, row) {
+    if db.stocktakes.row(id) is some(stocktake) and minutes.containing(now) < stocktake.moment {
+      row == headings
+        or (cell_under("Accepted stock", row) == "" and cell_under("Difference", row) == "")
     }
   }
 
