@@ -12,7 +12,6 @@ Each has the answer that the app gives today.
 Each of these can put a wrong figure or name in the results with every claim still true, so the owner should answer them before a release.
 
 - **Must a forced recount be made after the clash came to light?** No. Any count that's timed later lifts it, so someone can enter the same number with another time. The history shows both. It could be held to the rule for a recount that's asked for, which would also refuse an honest count that was noted on paper.
-- **May results be downloaded before the official moment?** Yes, and an accepted figure isn't marked as one that a sale could still alter. The download could wait, as closing does.
 - **Should a new name or code send an accepted result back?** It doesn't, so a paste with a wrong name beside a code puts that item's accepted figure under another product's name. Sending it back would do so for a corrected spelling too.
 - **May two people have the same name?** Yes, and the history shows only names. So a supervisor can invite a second "Ann", whose entries look like the first's. A name that's in use could be refused.
 
@@ -36,6 +35,7 @@ The count:
 - Once a recount is asked for, there's no result until someone has counted again.
 - No entry is erased or rewritten, and none is made under someone else's account. A mistake is struck out, and stays in the history.
 - Book figures are never kept or cleared across a change of the moment's day or time without a supervisor's choosing it.
+- No download gives a stock figure for a moment that hasn't come.
 - Nothing is counted, sold or delivered in the future.
 - A stock count isn't closed over a result that was sent back without the supervisor seeing it.
 - A closed stock count doesn't change.
@@ -57,7 +57,7 @@ The count:
 - A movement looks like another that isn't struck out if their item, kind and reference match. Where either has no reference, their item, kind and quantity have to match, and so does their minute, except that deliveries may be up to 60 minutes apart. Who logged them, and in which order, makes no difference.
 - A search of the movement log is refused if it's over 2,000 bytes.
 - A late entry that leaves an accepted figure as it was leaves it accepted. If it's within the margin, the item is still listed under "Too close".
-- A result can be accepted before the official moment, and a later sale then sends it back. A stock count that has an accepted result can't be closed until that moment.
+- A result can be accepted before the official moment, and a later sale then sends it back. A stock count that has an accepted result can't be closed or downloaded until that moment's own minute.
 - The button that accepts several results takes only those on the table's page, and leaves out close calls and results that were sent back.
 - A stock count can be closed with items that aren't accepted. The download gives no stock figure for those.
 - In the download, an apostrophe goes before a cell that a spreadsheet would run as a formula, and before a name or an area that it would rewrite as a number. A code that has a digit gets one too, unless it's a plain number of up to 11 digits.

@@ -30,6 +30,7 @@ That needs Node 22.15 or later. Sign in at http://127.0.0.1:8081, open a stock c
 | The results have one line for each item. Its status, count and figure are those of the item's entries, and it names the nearest movement within the margin, if there is one | results.stet, results_spec.stet |
 | An item's arithmetic has exactly the movements in between, in the order that they're met and with the right signs, and ends at its figure. Its history has every entry | history.stet |
 | The download has one row for each item, with a stock figure and a difference only if its result is accepted. That figure is the accepted one, and the difference is from the item's saved book figure | report.stet |
+| No download has a stock figure or a difference before the official moment | report.stet |
 | Accepting changes only the results that the supervisor sent, each to the figure on the line that they sent, and only if those lines are still true. A request for a recount needs a true line too | decisions.stet |
 | While a stock count is open, an up-to-date line with a figure of zero or more can be accepted, unless it already is | decisions.stet |
 | When a supervisor changes a stock count's details, its book figures outlast a new day or time only if they chose to keep them. No figure changes unless it's in that stock count, they chose to clear it, and the moment changed | stocktakes.stet |
@@ -45,7 +46,7 @@ The compiler also checks that only `access.book` can read a book figure.
 
 - The screens are only tested. That includes that Accept and Close send what the supervisor was shown, even if it changes behind a dialog, and that a "just now" entry which has been waiting asks for its time.
 - The names beside a count or in a history, the time when an entry was made there, and a recount's note are only tested.
-- Turning the download's rows into a file is only tested, and so are its columns other than the name, the code, the stock and the difference.
+- Turning the download's rows into a file is only tested, and so are its columns other than the name, the code, the stock and the difference. It's also only tested that the download isn't refused once the moment has come, or while nothing is accepted.
 - The proof about book figures covers the exports that src/blind_count.stet lists. It's only tested that staff are refused a supervisor's queries, and that a supervisor's paste or decision gives no figure away. Nothing checks how long a reply takes, or what a supervisor types in a note.
 
 **Checked on every save, and not proved:** every item has its stock count's official moment, an item that has entries stays listed, only one stock count is open, no two items share a name or a code, and only a supervisor sets someone else's name.

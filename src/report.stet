@@ -10,6 +10,7 @@ import ./results { Line }
 import ./roles { Supervisor }
 import ./shop_clock
 import ./state { State }
+import ./stocktakes
 
 const headings: List<Text> = [
   "Name", "Code", "Area", "Status", "Counted", "Counted at", "Counted by", "Official moment",
@@ -46,6 +47,10 @@ export query as_csv(supervisor: Supervisor, now: Now, db: State, id: Int) -> Tex
   }
 
   sheet = results.sheet_of(db, User.of_staff(supervisor), id)
+  if sheet.lines.any(line => line.status is :accepted) {
+    stocktakes.check_has_come(sheet.heading.moment, now)
+  }
+
   shop_zone = shop_clock.load(sheet.heading.zone)
   var file = csv.Writer.for_people(',', [:words, :codes, :words])
   file.write_row(headings)

@@ -13,13 +13,14 @@ import ./shop_clock { at }
 
 // With so few values, times often tie, movements cancel out, and results go below zero.
 type Age = Int where 0 <= it <= 8
+type Lead = Int where -8 <= it <= 3
 type Units = Int where 1 <= it <= 3
 
 type Action =
   | count(quantity: Units, age: Age)
   | log(kind: Kind, quantity: Units, age: Age, is_separate: Bool)
   | strike(nth_newest: Units)
-  | move_moment(age: Age, books: BookChoice?)
+  | move_moment(lead: Lead, books: BookChoice?)
   | accept
   | accept_from_old_screen
   | ask_for_recount
@@ -115,10 +116,10 @@ fn Model.apply(edit self, action: Action, is_screen_current: Bool) -> Bool {
       position = @position_of(nth_newest) else return false
       @notes[position] = :other
     }
-    :move_moment(age, books) => if @moment != @now - age {
+    :move_moment(lead, books) => if @moment != @now + lead {
       if @book is not none and books is none { return false }
       if books is some(:clear) { @book = none }
-      @moment = @now - age
+      @moment = @now + lead
     }
     :accept | :accept_from_old_screen => {
       figure = @figure() else return false
@@ -167,8 +168,8 @@ fn perform(shop: Shop, action: Action, model: Model, old_screen: Line) -> Bool {
       position = model.position_of(nth_newest) else 1  // That's the first acceptance.
       is_taken(ann, Server.entries.strike(1, milk, position))
     }
-    :move_moment(age, books) => {
-      change = Edit.of(plan_for(clock(model.moment)), plan_for(clock(model.now - age)))
+    :move_moment(lead, books) => {
+      change = Edit.of(plan_for(clock(model.moment)), plan_for(clock(model.now + lead)))
       is_taken(sue, Server.stocktakes.replan(1, change, books))
     }
     :accept => is_taken(sue, accepting(line_of(sue, milk)))
@@ -194,8 +195,12 @@ fn expect_to_agree(shop: Shop, model: Model) {
   expect working.line.was_accepted_as == model.sent_back
   expect working.events.size == model.notes.size
   expect line_of(shop.sue, shop.milk).book == model.book
-  rows = csv.rows(shop.sue.send(Server.report.as_csv(1)), ',')
-  expect rows[1..].map(row => row[8].to_int()) == [none, model.accepted]
+  if model.accepted is not none and model.now < model.moment {
+    expect not is_taken(shop.sue, Server.report.as_csv(1))
+  } else {
+    rows = csv.rows(shop.sue.send(Server.report.as_csv(1)), ',')
+    expect rows[1..].map(row => row[8].to_int()) == [none, model.accepted]
+  }
 }
 
 // Each day begins with an accepted result, since chance would seldom get that far.

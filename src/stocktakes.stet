@@ -191,11 +191,15 @@ export mutation close(_: Supervisor, now: Now, edit db: State, id: Int, seen: Se
   stocktake = access.stocktake_to_change(db, id)
   accepted = accepted_ids(db, id)
   seen.check_unchanged(Progress { accepted, unsettled: db.items.count_under(id) - accepted.size })
-  if not accepted.is_empty() and minutes.containing(now) < stocktake.moment {
+  if not accepted.is_empty() { check_has_come(stocktake.moment, now) }
+  db.stocktakes.put(id, Stocktake { ..stocktake, is_open: false })
+}
+
+// Until its moment, an accepted result isn't final.
+pub fn check_has_come(moment: Minute, now: Moment) {
+  if minutes.containing(now) < moment {
     fail calls.invalid("The official moment hasn't come yet, so a sale could still alter a result.")
   }
-
-  db.stocktakes.put(id, Stocktake { ..stocktake, is_open: false })
 }
 
 fn accepted_ids(db: State, id: Int) -> List<Text> {

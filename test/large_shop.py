@@ -91,6 +91,7 @@ with server(ADMIN):
 with server(ADMIN):
     figures = [line.get("figure") for line in timed("results/sheet", id=1)["lines"]]
     assert figures == [10 + 2 * BEST_SELLER_SALES] + [12] * (COUNTED - 1) + [None] * (ITEMS - COUNTED)
+    assert len(timed("report/as_csv", id=1).splitlines()) == 1 + ITEMS
     assert timed("movement_log/page", query={})["total"] == COUNTED - 1 + BEST_SELLER_SALES
 
     # A megabyte of text mustn't keep the server busy.
