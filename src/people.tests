@@ -6,7 +6,7 @@ import ./main { play }
 import ./people
 import ./reset
 import ./roles { Role }
-import ./shop { counting, line_of, open_shop }
+import ./shop { counting, line_of, open_shop, says }
 
 // Returns someone whom the admin has invited, and their account's id.
 pub fn invited(name: Str, role: Role = :staff) -> (TestClient, Text) {
@@ -38,6 +38,30 @@ test "an admin invites someone as a supervisor, demotes them, and disables them"
     expect ann.send(Server.people.list()) fails e and e.kind is :forbidden
     office.click("Disable ann@example.com")
     expect ann.send(Server.people.list()) fails e and e.kind is :signed_out
+  })
+}
+
+test "a name that's in use can't be invited until it's freed" with scenarios, test_tabs {
+  play(() => {
+    ((_, ann_id), admin) = (invited("ann"), signed_in("admin"))
+    admin.send(Server.people.set_disabled(ann_id, true))
+    (office, since) = (admin.open_tab("/people"), checkpoint())
+    office.type("Their name", "ANN")
+    office.type("Their email", "second@example.com")
+    office.click("Invite")
+    test_tabs.wait(1m)
+    expect says(office, "Add a surname or an initial.") and since.outgoing_calls("MAIL").is_empty()
+    office.type("Their name", "Ann B")
+    office.click("Invite")
+
+    (first_code, resent) = (mailed_code("second", since), checkpoint())
+    admin.send(Server.people.invite("Ann B", "second@example.com", :staff))
+    expect mailed_code("second", resent) != first_code
+
+    third = Server.people.invite("Ann B", "third@example.com", :staff)
+    expect admin.send(third) fails e and e.message.contains("Add a surname or an initial.")
+    office.click("Delete second@example.com")
+    admin.send(third)
   })
 }
 
