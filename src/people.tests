@@ -1,3 +1,4 @@
+import tasks
 import test_tabs { open_tab }
 import server/scenarios { TestClient, anonymous, checkpoint }
 import ./account { mailed_code, signed_in }
@@ -62,6 +63,47 @@ test "a name that's in use can't be invited until it's freed" with scenarios, te
     expect admin.send(third) fails e and e.message.contains("Add a surname or an initial.")
     office.click("Delete second@example.com")
     admin.send(third)
+  })
+}
+
+fn names_seen_by(admin: TestClient) -> List<Text> {
+  admin.send(Server.people.list()).map(person => person.name).sorted()
+}
+
+test "names are compared as items' are, and a refusal leaves an earlier invitation as it was"
+    with scenarios {
+  play(() => {
+    (_, admin, since) = (invited("ann"), signed_in("admin"), checkpoint())
+    admin.send(Server.people.invite("Zoé", "zoe@example.com", :staff))
+    admin.send(Server.people.invite("Zoe", "bo@example.com", :staff))
+    code = mailed_code("bo", since)
+    for name in ["ann", " Ann\u{a0}", "admin", "ZOÉ", "Zoe\u{301}"] {
+      for email in ["new@example.com", "bo@example.com"] {
+        expect admin.send(Server.people.invite(name, email, :staff)) fails e and e.field == "name"
+      }
+    }
+
+    expect names_seen_by(admin) == ["Admin", "Zoe", "Zoé", "ann"]
+    anonymous().send(Server.reset.set_password(code, "a-password"))
+  })
+}
+
+test "of two supervisors who invite one name at once, one is refused" with scenarios {
+  play(() => {
+    both = [invited("sue", :supervisor).0, invited("sam", :supervisor).0]
+    replies = tasks.map_index(2, i => {
+      both[i].post_call(Server.people.invite("Ann", "ann{i}@example.com", :staff))
+    })
+
+    expect replies.count(reply => reply.status() == 200) == 1
+    expect replies.count(reply => reply.contains("Add a surname")) == 1
+  })
+}
+
+test "each admin that the settings add gets a name of their own" with scenarios {
+  play(() => {
+    for name in ["second", "third"] { scenarios.start(["ADMIN_EMAIL={name}@example.com"]) }
+    expect names_seen_by(signed_in("third")) == ["Admin", "Admin 2", "Admin 3"]
   })
 }
 

@@ -92,6 +92,14 @@ pub State is saved_state.Stored {
     only_own_name = names.all_changes(before.names, (member_id, _, _) => member_id == tx.user_id)
     tx.guard_rule("only a supervisor can set someone else's name", only_own_name or is_supervisor)
 
+    // Saved accounts may already share a name, so this isn't an invariant or a unique index.
+    only_free_names = names.all_new_values(
+      before.names,
+      name => unicode.name_key(name),
+      key => names.all().values().count(name => unicode.name_key(name) == key) == 1,
+    )
+    tx.guard_rule("nobody is given a name that another account has", only_free_names)
+
     kept_running = tx.keeps_rule(
       "only a supervisor opens, changes or closes a stock count",
       stocktakes.all_changes(before.stocktakes, (_, _, _) => is_supervisor),

@@ -44,6 +44,15 @@ test "only a supervisor can set someone else's name" {
   expect broken_by("bo", open_shop(), db => db.names.put("ann", "Ann")) is not none
 }
 
+test "nobody is given another's name, but accounts that already share one keep it" {
+  var shop = open_shop()
+  for user_id in ["ann", "other-ann"] { shop.names.put(user_id, "Ann") }
+  shop.names.put("bo", "Bo")
+  expect broken_by("sue", shop, db => db.names.put(each("cy", "ann"), " BO")) is not none
+  expect broken_by("sue", shop, db => db.names.put("cy", "Cy")) is none
+  expect broken_by("sue", shop, db => db.names.put("ann", "ANN")) is none
+}
+
 test "only a supervisor changes a stock count" {
   closed = Stocktake { ..spring_count(), is_open: false }
   expect broken_by("sue", open_shop(), db => db.stocktakes.put(1, closed)) is none
