@@ -13,12 +13,12 @@ Each of these can put a wrong figure or name in the results with every claim sti
 
 - **Must a forced recount be made after the clash came to light?** No. Any count that's timed later lifts it, so someone can enter the same number with another time. The history shows both. It could be held to the rule for a recount that's asked for, which would also refuse an honest count that was noted on paper.
 - **Should a new name or code send an accepted result back?** It doesn't, so a paste with a wrong name beside a code puts that item's accepted figure under another product's name. Sending it back would do so for a corrected spelling too.
-- **May two people have the same name?** Yes, and the history shows only names. So a supervisor can invite a second "Ann", whose entries look like the first's. A name that's in use could be refused.
 
 ## Rules that always hold
 Who may do what:
 
 - Nobody sees anything without signing in, and nobody gets an account without an invitation.
+- Nobody is given a name that another account has.
 - Staff count items, log movements, and see every count with its arithmetic. They can strike out their own entries.
 - Only a supervisor opens, changes, closes or reopens a stock count, lists its items, accepts a result, asks for a recount, or strikes out someone else's entry. Supervisors also invite and disable staff.
 - An admin is a supervisor who also gives out roles.
@@ -64,3 +64,6 @@ The count:
 - No two items in a stock count share a name or a code. An item that has any entry can't be removed.
 - "Copy the last count's items" takes those of the stock count just before, even if it had none.
 - A pasted row updates the item that has its code, or else its name, and a blank cell changes nothing. If any row is wrong, none is saved. A line break in a cell becomes a space, and a code or an area loses the apostrophe that the download gave it.
+- An invitation is refused, and no mail is sent, if another account has that name, even an invited or a disabled one. As with items' names, capitals and spaces at the ends make no difference. Withdrawing an invitation frees its name.
+- An address can be invited again under its own name. Accounts that already share a name keep it, and go on working.
+- An admin that ADMIN_EMAIL adds is called "Admin", or "Admin 2" and so on if that's in use.

@@ -49,7 +49,7 @@ The compiler also checks that only `access.book` can read a book figure.
 - Turning the download's rows into a file is only tested, and so are its columns other than the name, the code, the stock and the difference. It's also only tested that the download isn't refused once the moment has come, or while nothing is accepted.
 - The proof about book figures covers the exports that src/blind_count.stet lists. It's only tested that staff are refused a supervisor's queries, and that a supervisor's paste or decision gives no figure away. Nothing checks how long a reply takes, or what a supervisor types in a note.
 
-**Checked on every save, and not proved:** every item has its stock count's official moment, an item that has entries stays listed, only one stock count is open, no two items share a name or a code, and only a supervisor sets someone else's name.
+**Checked on every save, and not proved:** every item has its stock count's official moment, an item that has entries stays listed, only one stock count is open, no two items share a name or a code, nobody is given a name that another account has, and only a supervisor sets someone else's name.
 
 **Only tested:** all the rest. That includes signing in, invitations and roles, reading times on the shop's clock, saving the moment that was typed, changing the time zone, that only a new day or time asks about the book figures and that the other showing of a repeated hour does too, the 21-day limits, matching two references, pasting items, what the movement log lists, that the server takes each valid entry, and saving one just once through a lost reply or a crash. src/routes.tests plays generated days of work on the server and on a plain model of the rules. Nothing can tell that a sale was never logged.
 

@@ -1,5 +1,6 @@
 // Joining, signing in, and a user's own account.
 import calls
+import unicode
 import server/backend { Password, Session, User }
 import ../share/joining { anyone_may_join }
 import ./account_mail
@@ -9,6 +10,26 @@ import ./state { database, State }
 pub type UserName = state.Name
 
 pub fn name_of(db: State, user_id: Str) -> Text { db.names.get(user_id) else "" }
+
+pub fn is_in_use(db: State, name: Str) -> Bool {
+  db.names.all().values().any(other => is_same_name(other, name))
+}
+
+fn is_same_name(one: Str, other: Str) -> Bool { unicode.name_key(one) == unicode.name_key(other) }
+
+// The history shows only names, so nobody may take another's. They can always keep their own, even
+// if it's already shared.
+pub fn give_name(edit db: State, user_id: Str, name: UserName) {
+  is_own = db.names.get(user_id) is some(own) and is_same_name(own, name)
+  if not is_own and is_in_use(db, name) {
+    fail calls.invalid(
+      "Someone else is called “{name}”. Add a surname or an initial.",
+      field: "name",
+    )
+  }
+
+  db.names.put(user_id, name)
+}
 
 export query my_name(user: User, db: State) -> Text { name_of(db, user.id) }
 

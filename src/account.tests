@@ -87,3 +87,10 @@ test "nobody gets an account without an invitation" with scenarios {
     expect post_join("ann", none).contains("You need an invitation")
   })
 }
+
+test "someone whose name is already shared can be given it again, but nobody new can" {
+  var db = State {}
+  for user_id in ["ann", "other-ann"] { db.names.put(user_id, "Ann") }
+  expect give_name(edit db, "other-ann", "Ann") succeeds
+  expect give_name(edit db, "bo", "Ann") fails e and e.field == "name"
+}

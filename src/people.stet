@@ -22,8 +22,19 @@ pub fn add_first_admin() {
     "ADMIN_PASSWORD",
     database,
     Role.admin.rank(),
-    (draft, admin) => { draft.state.names.insert(admin.id, "Admin") },
+    (draft, admin) => { draft.state.names.insert(admin.id, admin_name(draft.state)) },
   )
+}
+
+// Nobody can be asked for another name as the server starts, so one that's in use gets a number.
+fn admin_name(db: State) -> UserName {
+  var name = "Admin", number = 1
+  while account.is_in_use(db, name) {
+    number += 1
+    name = "Admin {number}"
+  }
+
+  name
 }
 
 pub data Person {
@@ -71,7 +82,7 @@ Invitation is backend.Change {
     if @role is not :staff { roles.check_is_admin(caller.role) }
     member = password_reset.invite(edit tx, @email, members.as_staff(caller), database)
     members.set_role(edit tx, member.id, @role.rank(), members.as_staff(caller), database)
-    db.names.put(member.id, @name)
+    account.give_name(edit db, member.id, @name)
   }
 }
 
