@@ -1,9 +1,9 @@
 import calls { Seen }
 import test_tabs
-import server/scenarios
+import server/scenarios { TestClient }
 import ./main { play }
-import ./shop { closing, open_shop, plan_for, says, shown }
-import ./stocktakes
+import ./shop { closing, open_shop, plan_for, says, shown, supervisor }
+import ./stocktakes { Progress }
 
 test "columns can come in any order, between tabs or commas" {
   oats = Details { name: "Oats, 1 kg", book: -2 }
@@ -123,5 +123,38 @@ test "the next count starts from the last one's items, without its books"
       and shown(tab, "td:nth-child(4)") == ["", ""]
     expect sue.send(Server.item_import.copy_previous(2)) fails e
       and e.message.contains("already has")
+  })
+}
+
+fn open_and_close(sue: TestClient, names: [Text]) {
+  id = sue.send(Server.stocktakes.open(plan_for("08:00")))
+  for name in names {
+    _ = sue.send(Server.items.add(id, Details { name, book: 7 }))
+  }
+
+  sue.send(Server.stocktakes.close(id, Seen.of(Progress { accepted: [], unsettled: names.size })))
+}
+
+test "copying passes over a count that was closed empty" with scenarios, test_tabs {
+  play(() => {
+    sue = supervisor()
+    open_and_close(sue, ["Milk", "Tea"])
+    open_and_close(sue, [])
+    _ = sue.send(Server.stocktakes.open(plan_for("08:00")))
+    tab = sue.open_tab("/counts/3/setup")
+    tab.click("Copy the last count's items")
+    expect shown(tab, "td:nth-child(1)") == ["Milk", "Tea"]
+    expect shown(tab, "td:nth-child(4)") == ["", ""]
+  })
+}
+
+test "copying says so if there's nothing to copy" with scenarios, test_tabs {
+  play(() => {
+    sue = supervisor()
+    open_and_close(sue, [])
+    _ = sue.send(Server.stocktakes.open(plan_for("08:00")))
+    tab = sue.open_tab("/counts/2/setup")
+    tab.click("Copy the last count's items")
+    expect says(tab, "There are no items to copy") and sue.send(Server.items.list(2)).is_empty()
   })
 }
