@@ -158,3 +158,27 @@ test "copying says so if there's nothing to copy" with scenarios, test_tabs {
     expect says(tab, "There are no items to copy") and sue.send(Server.items.list(2)).is_empty()
   })
 }
+
+test "whichever counts are empty, copying takes the newest earlier one that isn't" with scenarios {
+  set_time_limit(2m)
+  play(() => {
+    (sue, target) = (supervisor(), each(1..5))
+    var expected = List<Text>()
+    for id in 1..5 {
+      names: List<Text> = if id != target and each(false, true) {
+        ["Milk {id}", "Tea {id}"]
+      } else {
+        []
+      }
+
+      open_and_close(sue, names)
+      if id < target and not names.is_empty() { expected = names }
+    }
+
+    sue.send(Server.stocktakes.reopen(target))
+    reply = sue.post_call(Server.item_import.copy_previous(target))
+    expect sue.send(Server.items.list(target)).map(it => it.details)
+      == expected.map(name => Details { name })
+    expect reply.contains("no items to copy") == expected.is_empty()
+  })
+}
