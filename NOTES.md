@@ -62,7 +62,7 @@ The count:
 - A stock count can be closed with items that aren't accepted. The download gives no stock figure for those.
 - In the download, an apostrophe goes before a cell that a spreadsheet would run as a formula, and before a name or an area that it would rewrite as a number. A code that has a digit gets one too, unless it's a plain number of up to 11 digits.
 - No two items in a stock count share a name or a code. An item that has any entry can't be removed.
-- "Copy the last count's items" takes those of the stock count just before, even if it had none.
+- "Copy the last count's items" takes those of the newest earlier stock count that has any, without their book figures. If none has, it says so.
 - A pasted row updates the item that has its code, or else its name, and a blank cell changes nothing. If any row is wrong, none is saved. A line break in a cell becomes a space, and a code or an area loses the apostrophe that the download gave it.
 - An invitation is refused, and no mail is sent, if another account has that name, even an invited or a disabled one. As with items' names, capitals and spaces at the ends make no difference. Withdrawing an invitation frees its name.
 - An address can be invited again under its own name. Accounts that already share a name keep it, and go on working.

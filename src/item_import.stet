@@ -1,4 +1,4 @@
-// Listing many items at once, from a spreadsheet or from the stocktake before.
+// Listing many items at once, from a spreadsheet or from an earlier stocktake.
 import calls
 import csv
 import unicode
@@ -46,13 +46,23 @@ export mutation paste(
 export mutation copy_previous(_: Supervisor, edit db: State, edit tx: Tx, id: Int) {
   _ = access.stocktake_to_change(db, id)
   if db.items.count_under(id) > 0 { fail calls.invalid("This stock count already has items.") }
-  for (_, item) in access.items(db, id - 1) {
+  source = newest_with_items(db, before: id)
+    else fail calls.invalid("There are no items to copy, since no earlier stock count has any.")
+  for (_, item) in access.items(db, source) {
     items.save(edit db, (id, tx.new_id()), Details {
       name: item.name,
       code: item.code,
       area: item.area,
     })
   }
+}
+
+fn newest_with_items(db: State, before: Int) -> Int? {
+  for id in reverse 1..before {
+    if db.items.count_under(id) > 0 { return id }
+  }
+
+  none
 }
 
 // Two things with one name and different codes aren't the same item.

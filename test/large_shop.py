@@ -115,3 +115,10 @@ with server(ADMIN):
     lines = call("results/sheet", id=1)["lines"]
     assert [line.get("figure") for line in lines[:COUNTED]] == [10] * COUNTED
     assert [line.get("book") for line in lines] == [None] * ITEMS
+
+    # The third stock count copies the first's items, as the second has none.
+    for number, unsettled in [(1, ITEMS), (2, 0)]:
+        call("stocktakes/close", id=number, seen={"accepted": [], "unsettled": unsettled})
+        call("stocktakes/open", plan=plan)
+    timed("item_import/copy_previous", id=3)
+    assert len(call("items/list", id=3)) == ITEMS
