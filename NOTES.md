@@ -1,18 +1,7 @@
 # Notes
 
 ## Open questions about the brief
-Each has the answer that the app gives today.
-
-- **Is a sale in the official moment's own minute before it or after it?** After. "18:00" is the stock as the clock turns 18:00.
-- **How close is "too close to be trusted"?** The same minute forces a recount. Within a margin that the supervisor sets (5 minutes at first), the count is marked as a close call, and the supervisor decides.
-- **Does a forced recount still stand if the movement was logged by mistake?** No. Striking out the movement lifts it, and the history shows who did that.
-- **May a supervisor accept their own count?** Yes, since a small shop may have nobody else. The history names both.
-- **What about an entry that comes after the stock count is closed?** It's refused. A supervisor can reopen the stock count to take it.
-
-Each of these can put a wrong figure or name in the results with every claim still true, so the owner should answer them before a release.
-
-- **Must a forced recount be made after the clash came to light?** No. Any count that's timed later lifts it, so someone can enter the same number with another time. The history shows both. It could be held to the rule for a recount that's asked for, which would also refuse an honest count that was noted on paper.
-- **Should a new name or code send an accepted result back?** It doesn't, so a paste with a wrong name beside a code puts that item's accepted figure under another product's name. Sending it back would do so for a corrected spelling too.
+None.
 
 ## Rules that always hold
 Who may do what:
@@ -43,6 +32,7 @@ The count:
 
 ## Other rules that you'd notice
 - Times are whole minutes on the shop's clock, whose time zone is chosen when the stock count is opened. A phone that's set to another zone makes no difference.
+- A movement in the official moment's own minute comes after it. "18:00" is the stock as the clock turns 18:00.
 - The time zone can be corrected, unless that would change how a time that was typed reads. Those entries have to be struck out first.
 - If any item has a book figure, a new day or time for the official moment isn't saved until the supervisor chooses to clear them all or keep them. Neither is chosen in advance. Clearing touches only that stock count's figures, and only if the new moment is saved.
 - That goes by the day and time on the form. So a new name, margin or time zone asks nothing, and the other showing of a repeated hour is a new time.
@@ -53,13 +43,18 @@ The count:
 - A count is of all that the shop has of an item, in whole units. Stock that's counted in two places at different times has to be listed as two items.
 - Besides sales and deliveries, a customer's return adds stock, and waste takes it away.
 - The newest count of an item replaces the earlier ones. One that's timed before it is refused, and of two in the same minute, the one that's entered later stands. Striking out the newest brings back the one before.
-- A recount can't be timed before the minute in which it was asked for. If it's struck out, the request stands again.
+- A count is marked as a close call if its item moved within a margin that the supervisor sets, which is 5 minutes at first. The supervisor then decides. Only the same minute forces a recount.
+- Any count that's timed later lifts a forced recount, since staff note honest counts on paper. So does striking out the movement, and the history shows who did that.
+- A recount that a supervisor asks for can't be timed before the minute in which they asked. If it's struck out, the request stands again.
 - A movement looks like another that isn't struck out if their item, kind and reference match. Where either has no reference, their item, kind and quantity have to match, and so does their minute, except that deliveries may be up to 60 minutes apart. Who logged them, and in which order, makes no difference.
 - A search of the movement log is refused if it's over 2,000 bytes.
 - A late entry that leaves an accepted figure as it was leaves it accepted. If it's within the margin, the item is still listed under "Too close".
+- A new name or code leaves an accepted result accepted.
+- A supervisor may accept their own count, since a small shop may have nobody else. The history names who counted and who accepted.
 - A result can be accepted before the official moment, and a later sale then sends it back. A stock count that has an accepted result can't be closed or downloaded until that moment's own minute.
 - The button that accepts several results takes only those on the table's page, and leaves out close calls and results that were sent back.
 - A stock count can be closed with items that aren't accepted. The download gives no stock figure for those.
+- An entry that comes after its stock count is closed is refused. A supervisor can reopen the stock count to take it.
 - In the download, an apostrophe goes before a cell that a spreadsheet would run as a formula, and before a name or an area that it would rewrite as a number. A code that has a digit gets one too, unless it's a plain number of up to 11 digits.
 - No two items in a stock count share a name or a code. An item that has any entry can't be removed.
 - "Copy the last count's items" takes those of the newest earlier stock count that has any, without their book figures. If none has, it says so.

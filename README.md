@@ -2,7 +2,7 @@
 
 A stock count for a shop that keeps trading. A supervisor names the official moment and lists the items. Staff count whenever they can, and log sales and deliveries as they go. The app rolls each count backward or forward to that moment and shows the arithmetic. The supervisor accepts each result or asks for a recount, and downloads the figures at the end.
 
-[NOTES.md](NOTES.md) has the rules, and the questions that the brief left open.
+[NOTES.md](NOTES.md) has the rules.
 
 Noticing that a movement has been logged twice is a guess. Unless both have a reference, a delivery is questioned if the same quantity of that item came within 60 minutes of it, and a sale, a return or waste only in the same minute. So one delivery is still applied twice if its two notes are over 60 minutes apart, or give different quantities or different references. It's safest for everyone to give the delivery note's number.
 
