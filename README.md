@@ -26,7 +26,7 @@ That needs Node 22.15 or later. Sign in at http://127.0.0.1:8081, open a stock c
 | A count, a movement, a strike or a moved moment sends an accepted result back exactly when it alters it. It stays sent back until a supervisor accepts it or asks for a recount | ledger.stet, main.stet |
 | A request for a recount outlasts movements, strikes and a moved moment. Only a count that's timed in its minute or later answers it, and if every such count is struck out, it stands again | ledger.stet, ledger_lemmas.stet |
 | A count, a movement or a strike that the server takes is saved as it was sent, and for that item alone | entries.stet |
-| A movement that looks like one that isn't struck out is saved only if its sender says that it's separate. Where either has no reference, that's exactly one of the same item, kind and quantity, within 60 minutes for a delivery and in the same minute for the rest | entries.stet, main.stet, ../share/stock.stet |
+| A movement that looks like one that isn't struck out is saved only if its sender says that it's separate. Where either has no reference, two look alike exactly when their item, kind and quantity match, and they're within 60 minutes for deliveries, or in the same minute for the rest | entries.stet, main.stet, ../share/stock.stet |
 | The results have one line for each item. Its status, count and figure are those of the item's entries, and it names the nearest movement within the margin, if there is one | results.stet, results_spec.stet |
 | An item's arithmetic has exactly the movements in between, in the order that they're met and with the right signs, and ends at its figure. Its history has every entry | history.stet |
 | The download has one row for each item, with a stock figure and a difference only if its result is accepted. That figure is the accepted one, and the difference is from the item's saved book figure | report.stet |
@@ -47,11 +47,12 @@ The compiler also checks that only `access.book` can read a book figure.
 - The screens are only tested. That includes that Accept and Close send what the supervisor was shown, even if it changes behind a dialog, and that a "just now" entry which has been waiting asks for its time.
 - The names beside a count or in a history, the time when an entry was made there, and a recount's note are only tested.
 - Turning the download's rows into a file is only tested, and so are its columns other than the name, the code, the stock and the difference. It's also only tested that the download isn't refused once the moment has come, or while nothing is accepted.
-- The proof about book figures covers the exports that src/blind_count.stet lists. It's only tested that staff are refused a supervisor's queries, and that a supervisor's paste or decision gives no figure away. Nothing checks how long a reply takes, or what a supervisor types in a note.
+- The proof about keeping or clearing book figures goes by the day and time on the shop's clock, and reading those is only tested. So is asking when the moment moves to the other showing of a repeated hour, and not asking when nothing needs a choice.
+- The proof that staff can't see book figures covers the exports that src/blind_count.stet lists. It's only tested that staff are refused a supervisor's queries, and that a supervisor's paste or decision gives no figure away. Nothing checks how long a reply takes, or what a supervisor types in a note.
 
 **Checked on every save, and not proved:** every item has its stock count's official moment, an item that has entries stays listed, only one stock count is open, no two items share a name or a code, nobody is given a name that another account has, and only a supervisor sets someone else's name.
 
-**Only tested:** all the rest. That includes signing in, invitations and roles, reading times on the shop's clock, saving the moment that was typed, changing the time zone, that only a new day or time asks about the book figures and that the other showing of a repeated hour does too, the 21-day limits, matching two references, pasting items, what the movement log lists, that the server takes each valid entry, and saving one just once through a lost reply or a crash. src/routes.tests plays generated days of work on the server and on a plain model of the rules. Nothing can tell that a sale was never logged.
+**Only tested:** all the rest. That includes signing in, invitations and roles, reading times on the shop's clock, saving the moment that was typed, changing the time zone, the 21-day limits, matching two references, pasting and copying items, what the movement log lists, that the server takes each valid entry, and saving one just once through a lost reply or a crash. src/routes.tests plays generated days of work on the server and on a plain model of the rules. Nothing can tell that a sale was never logged.
 
     stet prove --thorough
     stet test --thorough --scripts    # also runs 5,000 items through the built server, with Python 3
