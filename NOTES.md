@@ -9,14 +9,17 @@ Who may do what:
 - Nobody sees anything without signing in, and nobody gets an account without an invitation.
 - Nobody is given a name that another account has.
 - Staff count items, log movements, and see every count with its arithmetic. They can strike out their own entries.
-- Only a supervisor opens, changes, closes or reopens a stock count, lists its items, accepts a result, asks for a recount, or strikes out someone else's entry. Supervisors also invite and disable staff.
+- Only a supervisor opens, changes, closes or reopens a stock count, lists its items, accepts a result, asks for a recount, pastes the till's sales, undoes a paste, or strikes out someone else's entry. Supervisors also invite and disable staff.
 - An admin is a supervisor who also gives out roles.
 - Staff never see what the books say there should be, so it can't sway their count.
 
 The count:
 
 - Each movement between a count and the official moment is applied exactly once, and no other is applied.
-- A movement that looks like one already logged is saved only if its sender says that it's separate.
+- A typed movement that looks like one already logged is saved only if its sender says that it's separate.
+- However pastes repeat or overlap, no till movement is applied twice.
+- A paste is saved whole, just as its preview showed, or not at all.
+- A paste or an undo sends an accepted result back exactly when, taken as a whole, it alters that result.
 - A count with a movement of that item in the same minute has no result. The item has to be counted again.
 - An accepted result is always the one that the entries give now. Anything that alters it sends it back to the supervisor, and it stays there until they decide again.
 - A supervisor only ever accepts the result that they were looking at.
@@ -33,7 +36,7 @@ The count:
 ## Other rules that you'd notice
 - Times are whole minutes on the shop's clock, whose time zone is chosen when the stock count is opened. A phone that's set to another zone makes no difference.
 - A movement in the official moment's own minute comes after it. "18:00" is the stock as the clock turns 18:00.
-- The time zone can be corrected, unless that would change how a time that was typed reads. Those entries have to be struck out first.
+- The time zone can be corrected, unless that would change how a time that was typed or pasted reads. Those entries have to be struck out first, or their paste undone. A till's time is never taken for "just now".
 - If any item has a book figure, a new day or time for the official moment isn't saved until the supervisor chooses to clear them all or keep them. Neither is chosen in advance. Clearing touches only that stock count's figures, and only if the new moment is saved.
 - That goes by the day and time on the form. So a new name, margin or time zone asks nothing, and the other showing of a repeated hour is a new time.
 - "Just now" is the minute in which the server gets the entry. If a save fails, and is sent again a minute or more after its first try, the form asks for the time. A reload forgets that first try.
@@ -46,7 +49,7 @@ The count:
 - A count is marked as a close call if its item moved within a margin that the supervisor sets, which is 5 minutes at first. The supervisor then decides. Only the same minute forces a recount.
 - Any count that's timed later lifts a forced recount, since staff note honest counts on paper. So does striking out the movement, and the history shows who did that.
 - A recount that a supervisor asks for can't be timed before the minute in which they asked. If it's struck out, the request stands again.
-- A movement looks like another that isn't struck out if their item, kind and reference match. Where either has no reference, their item, kind and quantity have to match, and so does their minute, except that deliveries may be up to 60 minutes apart. Who logged them, and in which order, makes no difference.
+- A typed movement looks like another typed one that isn't struck out if their item, kind and reference match. Where either has no reference, their item, kind and quantity have to match, and so does their minute, except that deliveries may be up to 60 minutes apart. Who logged them, and in which order, makes no difference.
 - A search of the movement log is refused if it's over 2,000 bytes.
 - A late entry that leaves an accepted figure as it was leaves it accepted. If it's within the margin, the item is still listed under "Too close".
 - A new name or code leaves an accepted result accepted.
@@ -62,3 +65,19 @@ The count:
 - An invitation is refused, and no mail is sent, if another account has that name, even an invited or a disabled one. As with items' names, capitals and spaces at the ends make no difference. Withdrawing an invitation frees its name.
 - An address can be invited again under its own name. Accounts that already share a name keep it, and go on working.
 - An admin that ADMIN_EMAIL adds is called "Admin", or "Admin 2" and so on if that's in use.
+
+Pasting the till's sales:
+
+- The rows are cells or CSV, as for items. The headings are Receipt, Day, Time, Code and Quantity, each once, in any order, and other columns are ignored.
+- A day is like 2027-03-01. A time is 24-hour on the shop's clock, like 8:00 or 09:10:05, and its seconds are dropped. A quantity above zero is a sale, and one below is a return. It has no decimal point, so 2.0 is refused. The receipt is the reference, and can't be blank.
+- A row with a blank or unlisted code is skipped, unchecked. Any other has to pass the limits on a typed movement, and a time that the clocks show twice is refused. One wrong row refuses the whole paste, with its line and the reason.
+- Quotation marks that can't be read, or that run rows of cells together, refuse the paste whichever row they're in.
+- Rows with the same item, kind, receipt and minute add up to one till movement, which has the same limits. As with references, capitals and spaces at the ends of a receipt make no difference.
+- A till movement that equals an earlier paste's in item, kind, receipt, minute and quantity is already there, and is left out, unless an undo struck that one out. One that was struck out singly stays already there, even if its paste is undone later.
+- Otherwise the paste is refused, showing both, if an earlier paste's movement stands with that item, kind, receipt and day on the shop's clock. Any other till movement is new.
+- A typed movement looks like a till movement of the same item and kind if its reference is that receipt, on any day. With no reference, it does if they're at most 10 minutes apart, whatever their quantities. Struck-out ones don't count.
+- For each typed movement that looks like a new one, the supervisor chooses to strike it out or to keep it. Neither is chosen in advance. An answer for all covers just the ones that are being asked about. The till's is saved either way.
+- The preview has how many movements are new and already there, the skipped codes, and those choices. Once every choice is made, it names the accepted results that will be sent back, and the items that will newly need a recount. If any of that reads differently when they save, nothing is saved, and they see it afresh with the choices that they'd made. Nothing else holds a paste up.
+- Till movements are the supervisor's entries, and are marked as from the till in the log and the history. All other rules treat them as typed.
+- Supervisors see each paste that added anything, even once it's undone. That's under "In and out", or under the results once the stock count is closed.
+- While the stock count is open, any supervisor can undo a paste, once. That strikes out just the standing movements that it added, even those that a later paste found already there. Typed ones that it struck out stay so, and the confirmation says how many.
