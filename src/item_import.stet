@@ -1,11 +1,12 @@
 // Listing many items at once, from a spreadsheet or from an earlier stocktake.
 import calls
 import csv
-import unicode
 import server/backend { Tx }
 import ./access
 import ./items
 import ./items { Details }
+import ./pasted_rows
+import ./pasted_rows { cell_at }
 import ./roles { Supervisor }
 import ./state { Book, ItemKey, Label, Name, State }
 
@@ -86,23 +87,9 @@ fn filled_in(row: Details, from: Details) -> Details {
 
 const columns: [Str] = ["name", "code", "area", "books"]
 
-// Cells that are copied from a spreadsheet have tabs between them. One that has a line break is in
-// quotes, and any other may hold a bare quotation mark, as in 12" pizza. It's CSV if the headings
-// have commas.
-fn split_into_cells(text: Str) -> List<List<Text>> {
-  is_csv = text.trim().cut('\n').0.has(',')
-  (if is_csv {
-    csv.rows(text, ',')
-  } else {
-    csv.rows(csv.repair(text, '\t', csv.Leniency { quotes: :allow_stray }), '\t')
-  }) catch problem {
-    fail calls.invalid("Line {problem.line} can't be read. Check its quotation marks.")
-  }
-}
-
 fn read_rows(text: Str) -> List<Details> {
-  table = split_into_cells(text)
-  headings = (table.first() else []).map(cell => unicode.name_key(cell))
+  rows = pasted_rows.split(text, is_csv: pasted_rows.looks_like_csv(text))
+  headings = pasted_rows.headings(rows)
   if not headings.has("name")
       or not headings.all(heading => heading.is_empty() or columns.has(heading))
       or columns.any(column => headings.count(heading => heading == column) > 1) {
@@ -112,9 +99,9 @@ fn read_rows(text: Str) -> List<Details> {
   }
 
   positions = columns.map(column => headings.find(column))
-  table[1..]
-    .filter(cells => not cells.all(cell => cell.is_blank()))
-    .map(cells => read_row(cells, positions, width: headings.size))
+  rows[1..]
+    .filter(row => not row.cells.all(cell => cell.is_blank()))
+    .map(row => read_row(row.cells, positions, width: headings.size))
 }
 
 // `positions` says where each of `columns` is.
@@ -141,11 +128,6 @@ fn read_row(cells: [Text], positions: [Int?], width: Int) -> Details {
       else fail bad_row(cells, "has an area of over 60 characters"),
     book,
   }
-}
-
-fn cell_at(position: Int?, cells: [Text]) -> Text {
-  index = position else return ""
-  unicode.trim(cells.get(index) else "").lines().join(" ")
 }
 
 fn bad_row(cells: [Text], problem: Str) -> calls.CallError {
