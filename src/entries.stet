@@ -130,6 +130,11 @@ fn minute_of(at: ClockTime?, stocktake: Stocktake, now: Minute) -> Minute {
 
   typed = at else return now
   minute = typed.minute_in(shop_clock.load(stocktake.zone))
+  check_typed_time(minute, stocktake, now)
+  minute
+}
+
+pub fn check_typed_time(minute: Minute, stocktake: Stocktake, now: Minute) {
   if minute > now {
     fail calls.invalid("That time hasn't come yet. Check the day and the time.")
   }
@@ -137,6 +142,4 @@ fn minute_of(at: ClockTime?, stocktake: Stocktake, now: Minute) -> Minute {
   if not is_within_reach(minute, stocktake.moment) {
     fail calls.invalid("That's over {reach_in_days} days from the official moment. Check the day.")
   }
-
-  minute
 }

@@ -34,6 +34,10 @@ pub fn ClockTime.minute_in(self, shop_zone: Zone) -> Minute {
   })
 }
 
+pub fn ClockTime.is_repeated_in(self, shop_zone: Zone) -> Bool {
+  shop_zone.to_moment(LocalTime { date: @date, time: @time }) is :ambiguous(_, _)
+}
+
 pub fn time_at(minute: Minute, shop_zone: Zone) -> ClockTime {
   moment = minutes.start_of(minute)
   local = shop_zone.to_local(moment)

@@ -1,0 +1,36 @@
+import ../share/stock { Reference }
+
+pub fn sold(receipt: Reference, quantity: Moved, minute: Minute) -> Movement {
+  Movement { kind: :sale, quantity, minute, reference: receipt }
+}
+
+fn expect_to_match_as_references(one: Reference, other: Reference) {
+  (first, second) = (sold(one, 1, 0), sold(other, 2, 0))
+  expect (key_of(first) == key_of(second)) == first.looks_like(second)
+}
+
+test "receipts are compared as references are" {
+  receipts: List<Reference> = [
+    "R1",
+    " r1\t",
+    "R 1",
+    "R01",
+    "É",
+    "é",
+    "e",
+    "e\u{301}",
+    "ß",
+    "SS",
+    "I",
+    "i",
+    "İ",
+    "ı",
+  ]
+  for one in receipts {
+    for other in receipts { expect_to_match_as_references(one, other) }
+  }
+
+  for pair in unicode.case_pairs().chunks(2) {
+    expect_to_match_as_references("{Char(pair[0])}", "{Char(pair[1])}")
+  }
+}
