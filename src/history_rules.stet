@@ -1,5 +1,6 @@
-// What `State.rules` asks of each change to a ledger's entries.
+// What `State.rules` asks of each change to a ledger's entries, and to the record of a paste.
 import ./ledger { Entry, Stamp }
+import ./state { Paste }
 
 // `stamp` says who is making the change, and when.
 pub fn is_honest(before: [Entry], after: [Entry], stamp: Stamp, is_supervisor: Bool) -> Bool {
@@ -22,15 +23,25 @@ pub fn is_honest(before: [Entry], after: [Entry], stamp: Stamp, is_supervisor: B
 
 fn may_become(entry: Entry, changed: Entry, stamp: Stamp, is_supervisor: Bool) -> Bool {
   may_strike = entry.can_be_struck() and (is_supervisor or entry.made.user_id == stamp.user_id)
-  changed == entry or (may_strike and changed == Entry { ..entry, struck: stamp })
+  may_undo = may_strike and is_supervisor and entry.paste is not none
+  changed == entry
+    or (may_strike and changed == Entry { ..entry, struck: stamp })
+    or (may_undo and changed == Entry { ..entry, struck: stamp, is_undone: true })
 }
 
 fn may_add(entry: Entry, stamp: Stamp, is_supervisor: Bool) -> Bool {
-  if entry.made != stamp or entry.struck is not none { return false }
+  if entry.made != stamp or entry.struck is not none or entry.is_undone { return false }
+  if entry.paste is not none and not is_supervisor { return false }
   match entry.fact {
     :counted(count) => count.minute <= stamp.minute
     :moved(movement) => movement.minute <= stamp.minute
     :accepted(_) | :recount_asked(_) => is_supervisor
     :sent_back(_) => true
   }
+}
+
+pub fn is_honest_paste(before: read Paste?, after: read Paste?, stamp: Stamp) -> Bool {
+  paste = after else return false
+  was = before else return paste.made == stamp and paste.undone is none
+  was.undone is none and paste == Paste { ..was, undone: stamp }
 }

@@ -19,7 +19,14 @@ pub type Fact =
   | accepted(Int)
   | sent_back(Int)
 
-pub data Entry { fact: Fact, made: Stamp, struck: Stamp? = none }
+pub data Entry {
+  fact: Fact,
+  made: Stamp,
+  struck: Stamp? = none,
+  paste: Int? = none,       // For a till movement, the number of the paste that added it.
+  is_undone: Bool = false,  // It was struck out by undoing that paste, and not singly.
+}
+
 pub type Entries = List<Entry> where it.size <= rolling.most_movements
 
 pub type Outcome = uncounted | recount_asked | clash | figure(Int)
@@ -38,8 +45,9 @@ pub type Ledger {
   claim if @review is :accepted(figure) {
     outcome_of(@entries, @moment) == :figure(figure) and figure >= 0
   }
-  // Whatever alters an accepted result sends it back, be it a count, a movement, a strike or a
-  // moved moment. Nothing else but a decision changes a review, so one that's sent back stays so.
+  // Whatever alters an accepted result sends it back, be it a count, a movement, a strike, a paste,
+  // an undo or a moved moment. Nothing else but a decision changes a review, so one that's sent
+  // back stays so.
   claim every method except [accept, ask_for_recount] {
     if old @review is :accepted(was) and @outcome() != old @outcome() {
       @review == :sent_back(was) and @entries.last()?.fact == :sent_back(was)
@@ -92,7 +100,7 @@ pub fn Ledger.last_count(self) -> (Count, Stamp)? {
   claim match result {
     none => not @entries.any(is_standing_count)
     some((count, made)) => any position, entry in @entries {
-      entry == Entry { fact: :counted(count), made } and @has_no_count_after(position)
+      entry.stands_as(:counted(count), made) and @has_no_count_after(position)
     }
   }
 
@@ -124,7 +132,7 @@ fn outcome_of(entries: Entries, moment: Minute) -> Outcome {
 
 fn movements_of(entries: [Entry]) -> List<Movement> { entries.filter_map(standing_movement) }
 
-fn standing_movement(entry: Entry) -> Movement? {
+pub fn standing_movement(entry: Entry) -> Movement? {
   if entry.struck is none and entry.fact is :moved(movement) { movement } else { none }
 }
 
@@ -216,6 +224,39 @@ pub fn Ledger.move_moment(edit self, moment: Minute, stamp: Stamp) {
   claim @moment == moment and @records(old @entries, stamp)
 
   @revise(@entries, moment, stamp)
+}
+
+// `doubles` has the positions of the typed movements to strike out. It's all one revision, so parts
+// that cancel out send nothing back.
+pub fn Ledger.add_paste(
+  edit self,
+  paste: Int,
+  movements: [Movement],
+  doubles: Set<Int>,
+  stamp: Stamp,
+) {
+  var entries = List<Entry>()
+  for position, entry in @entries {
+    is_double = doubles.has(position) and standing_movement(entry) is not none
+    entries.push(if is_double { Entry { ..entry, struck: stamp } } else { entry })
+  }
+
+  added = movements.map(movement => Entry { fact: :moved(movement), made: stamp, paste })
+  @revise(entries + added, @moment, stamp)
+}
+
+pub fn Entry.stands_from(self, paste: Int) -> Bool {
+  @paste == paste and standing_movement(self) is not none
+}
+
+pub fn Ledger.undo_paste(edit self, paste: Int, stamp: Stamp) {
+  entries = @entries.map(entry => if entry.stands_from(paste) {
+    Entry { ..entry, struck: stamp, is_undone: true }
+  } else {
+    entry
+  })
+
+  @revise(entries, @moment, stamp)
 }
 
 pub fn Ledger.accept(edit self, stamp: Stamp) {

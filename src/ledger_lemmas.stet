@@ -1,6 +1,10 @@
 // What a ledger's entries come to, worded from the entries themselves. Nothing calls this code.
 part of ledger
 
+spec fn Entry.stands_as(self, fact: Fact, made: Stamp) -> Bool {
+  @fact == fact and @made == made and @struck is none
+}
+
 spec fn is_standing_count(entry: Entry) -> Bool {
   entry.struck is none and entry.fact is :counted(_)
 }
@@ -36,7 +40,8 @@ pub proof fn a_standing_count_has_a_result(
   count: Count,
   made: Stamp,
 ) {
-  require ledger.entries.get(position) == Entry { fact: :counted(count), made }
+  require ledger.entries.get(position) is some(standing)
+    and standing.stands_as(:counted(count), made)
   require ledger.has_no_count_after(position) and ledger.has_no_request_after(position)
   require every entry in ledger.entries {
     if entry.struck is none and entry.fact is :moved(movement) { movement.minute != count.minute }
@@ -113,7 +118,8 @@ pub proof fn a_request_stands_until_it_is_answered(
   reason: Reason,
   made: Stamp,
 ) {
-  require ledger.entries.get(position) == Entry { fact: :recount_asked(reason), made }
+  require ledger.entries.get(position) is some(request)
+    and request.stands_as(:recount_asked(reason), made)
   require ledger.has_no_count_after(position)
   claim ledger.outcome() is :recount_asked and ledger.review is not :accepted(_)
   claim if ledger.has_no_request_after(position) {

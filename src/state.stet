@@ -53,6 +53,16 @@ pub ItemIndexes is store.Indexes<ItemKey, Item> {
 // What the books say there should be. Books that have missed a delivery can be below zero.
 pub type Book = Int where -999_999 <= it <= 999_999, "Enter a whole number of up to six digits."
 
+// A paste of the till's sales that added something. `first` and `last` are its movements' times.
+pub data Paste {
+  made: Stamp,
+  added: Int,
+  first: Minute,
+  last: Minute,
+  typed_struck: Int,  // How many typed movements it struck out.
+  undone: Stamp? = none,
+}
+
 pub type State {
   // By user id. These are shown to others, and email addresses aren't.
   pub names: store.Table<Text, Name> = store.Table(),
@@ -63,6 +73,8 @@ pub type State {
   pub books: store.Table<ItemKey, Private<Book>> = store.Table(),
   // An item gets one at its first entry.
   pub ledgers: store.Table<ItemKey, Ledger> = store.Table(),
+  // By the stocktake's id, and then numbered from 1.
+  pub pastes: store.Table<(Int, Int), Paste> = store.Table(),
 }
 
 pub State is store.Tables
@@ -86,7 +98,7 @@ pub State is saved_state.Stored {
   // This runs after every change, whichever mutation made it. If a rule is broken, nothing is
   // saved.
   fn rules(before: State, after: State, edit tx: saved_state.Tx) {
-    State { names, stocktakes, items, books, ledgers } = after
+    State { names, stocktakes, items, books, ledgers, pastes } = after
     is_supervisor = roles.supervises(tx.role)
 
     only_own_name = names.all_changes(before.names, (member_id, _, _) => member_id == tx.user_id)
@@ -123,11 +135,20 @@ pub State is saved_state.Stored {
     )
     proved require kept_accepting
 
+    kept_pasting = tx.keeps_rule(
+      "only a supervisor makes or undoes a paste, under their own name, and none is erased",
+      pastes.all_changes(before.pastes, (_, old_row, new_row) => {
+        is_supervisor and history_rules.is_honest_paste(old_row, new_row, stamp_of(tx))
+      }),
+    )
+    proved require kept_pasting
+
     kept_closed = tx.keeps_rule(
       "a closed stock count doesn't change, except by being reopened",
       items.all_changes(before.items, (key, _, _) => before.is_open(key.0))
         and books.all_changes(before.books, (key, _, _) => before.is_open(key.0))
         and ledgers.all_changes(before.ledgers, (key, _, _) => before.is_open(key.0))
+        and pastes.all_changes(before.pastes, (key, _, _) => before.is_open(key.0))
         and stocktakes.all_changes(before.stocktakes, (_, old_row, new_row) => {
           was = old_row else return true
           was.is_open or new_row == Stocktake { ..was, is_open: true }

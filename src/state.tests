@@ -95,6 +95,38 @@ test "an entry isn't erased or rewritten, or struck out by other staff" {
   expect may_edit_milk(user_id, it => it.strike(0, now_by(user_id))) == (user_id != "bo")
 }
 
+test "only a supervisor adds or undoes a till movement" {
+  user_id = each("sue", "ann")
+  var pasted = counted_by("ann", 40), shop = open_shop()
+  pasted.add_paste(1, [sale(1, 120)], Set<Int>(), now_by(user_id))
+  expect (broken_by(user_id, shop, db => db.ledgers.put(milk, pasted)) is none)
+    == (user_id == "sue")
+  shop.ledgers.put(milk, pasted)
+  pasted.undo_paste(1, now_by(user_id))
+  expect (broken_by(user_id, shop, db => db.ledgers.put(milk, pasted)) is none)
+    == (user_id == "sue")
+}
+
+fn pasted_by(user_id: Str) -> Paste {
+  Paste { made: now_by(user_id), added: 1, first: 120, last: 120, typed_struck: 0 }
+}
+
+test "the record of a paste is its supervisor's, and only changes by being undone" {
+  var shop = open_shop()
+  expect broken_by("sue", shop, db => db.pastes.put((1, 1), pasted_by("sue"))) is none
+  expect broken_by(each("sue", "ann"), shop, db => db.pastes.put((1, 1), pasted_by("ann")))
+    is not none
+
+  undone = Paste { ..pasted_by("sam"), undone: now_by("sue") }
+  shop.pastes.put((1, 1), pasted_by("sam"))
+  expect broken_by("sue", shop, db => db.pastes.put((1, 1), undone)) is none
+  expect broken_by("sue", shop, db => db.pastes.put((1, 1), Paste { ..undone, added: 2 }))
+    is not none
+  expect broken_by("sue", shop, db => db.pastes.remove((1, 1))) is not none
+  shop.pastes.put((1, 1), undone)
+  expect broken_by("sue", shop, db => db.pastes.put((1, 1), pasted_by("sam"))) is not none
+}
+
 test "a ledger keeps its item, and its stock count's moment" {
   later = Stocktake { ..spring_count(), moment: 101 }
   expect broken_by("sue", open_shop(), db => db.stocktakes.put(1, later)) is not none
@@ -107,11 +139,12 @@ test "a closed stock count can only be reopened" {
   closed.stocktakes.put(1, Stocktake { ..spring_count(), is_open: false })
   expect broken_by("sue", closed, db => db.stocktakes.put(1, spring_count())) is none
 
-  which = each(0..4)
+  which = each(0..5)
   broken = broken_by("sue", closed, db => match which {
     0 => db.stocktakes.put(1, Stocktake { ..spring_count(), margin: 9 })
     1 => db.items.put(milk, Item { name: "Oats", code: "", area: "" })
     2 => db.books.put(milk, Private("supervisors", 1))
+    3 => db.pastes.put((1, 1), pasted_by("sue"))
     else => {
       _ = db.ledgers.update(milk, kept => kept.accept(now_by("sue")))
     }
