@@ -136,6 +136,11 @@ pub fn standing_movement(entry: Entry) -> Movement? {
   if entry.struck is none and entry.fact is :moved(movement) { movement } else { none }
 }
 
+// It may have been struck out.
+pub fn Entry.till_movement(self) -> Movement? {
+  if @paste is not none and @fact is :moved(movement) { movement } else { none }
+}
+
 // ## What staff do
 
 pub fn Ledger.add_count(edit self, count: Count, stamp: Stamp) {

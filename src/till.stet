@@ -1,8 +1,12 @@
 // Till movements, and how they're told apart. Everything here is about one item.
 import text_search
+import time
 import unicode
+import zone { Zone }
+import ../share/minutes
 import ../share/minutes { Minute }
 import ../share/stock { Kind, Moved, Movement }
+import ./ledger { Entry }
 
 // Rows that have the same key are parts of one till movement.
 pub data Key { kind: Kind, receipt: Text, minute: Minute }
@@ -44,4 +48,36 @@ pub fn Tally.add(edit self, row: Pasted) -> Bool {
 
   @by_key[key] = total
   true
+}
+
+// ## Overlapping exports
+
+// The till has changed its story about a receipt.
+pub data Conflict { pasted: Pasted, earlier: Movement }
+
+// Some tills begin their receipts' numbers again each day.
+data DayKey { kind: Kind, receipt: Text, day: time.Date }
+
+fn Key.by_day(self, shop_zone: Zone) -> DayKey {
+  DayKey { kind: @kind, receipt: @receipt, day: shop_zone.to_local(minutes.start_of(@minute)).date }
+}
+
+// Leaves out the movements that are already there.
+pub fn Tally.new_to(self, entries: [Entry], shop_zone: Zone) -> List<Movement> {
+  var there = Set<(Key, Int)>(), standing = Map<DayKey, Movement>()
+  for entry in entries {
+    movement = entry.till_movement() else continue
+    key = key_of(movement)
+    if not entry.is_undone { there.add((key, movement.quantity)) }
+    if entry.struck is none { standing[key.by_day(shop_zone)] = movement }
+  }
+
+  var fresh = List<Movement>()
+  for key, pasted in @by_key {
+    if there.has((key, pasted.movement.quantity)) { continue }
+    if standing.get(key.by_day(shop_zone)) is some(earlier) { fail Conflict { pasted, earlier } }
+    fresh.push(pasted.movement)
+  }
+
+  fresh
 }

@@ -1,4 +1,6 @@
 import ../share/stock { Reference }
+import ./ledger { Stamp }
+import ./shop_clock
 
 pub fn sold(receipt: Reference, quantity: Moved, minute: Minute) -> Movement {
   Movement { kind: :sale, quantity, minute, reference: receipt }
@@ -32,5 +34,40 @@ test "receipts are compared as references are" {
 
   for pair in unicode.case_pairs().chunks(2) {
     expect_to_match_as_references("{Char(pair[0])}", "{Char(pair[1])}")
+  }
+}
+
+const by_sue = Stamp { user_id: "sue", minute: 5000 }
+
+fn typed(movement: Movement) -> Entry { Entry { fact: :moved(movement), made: by_sue } }
+fn from_till(movement: Movement) -> Entry { Entry { ..typed(movement), paste: 1 } }
+
+// New York's first midnight of 1970 was at minute 300.
+fn verdict(movement: Movement, earlier: Entry) -> Text {
+  var tally = Tally()
+  expect tally.add(Pasted { line: 2, movement })
+  new_york = shop_clock.load("America/New_York")
+  fresh = tally.new_to([earlier], new_york) catch _conflict { return "refused" }
+  if fresh.is_empty() { "there" } else { "new" }
+}
+
+test "an equal till movement is already there, unless an undo struck it out" {
+  (earlier, again) = (from_till(sold("R1", 2, 400)), sold("r1", 2, 400))
+  expect verdict(again, earlier) == "there"
+  expect verdict(again, Entry { ..earlier, struck: by_sue }) == "there"
+  expect verdict(again, Entry { ..earlier, struck: by_sue, is_undone: true }) == "new"
+  expect verdict(again, typed(again)) == "new"
+}
+
+test "a receipt that differs is refused while the first stands, on that day of the shop's" {
+  earlier = from_till(sold("R1", 2, 400))
+  for changed in [sold("r1", 3, 400), sold("R1", 2, 300), sold("R1", 2, 1739)] {
+    expect verdict(changed, earlier) == "refused"
+    expect verdict(changed, Entry { ..earlier, struck: by_sue }) == "new"
+  }
+
+  returned = Movement { ..sold("R1", 2, 400), kind: :refund }
+  for other in [sold("R1", 2, 299), sold("R1", 2, 1740), sold("R2", 2, 400), returned] {
+    expect verdict(other, earlier) == "new"
   }
 }
