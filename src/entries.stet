@@ -6,13 +6,14 @@ import ../share/minutes { Minute }
 import ../share/stock
 import ../share/stock { Count, Counted, Kind, Moved, Movement, Reference }
 import ./access
-import ./ledger { Stamp }
+import ./ledger { Ledger, Stamp }
 import ./results
 import ./results { Line }
 import ./shop_clock
 import ./shop_clock { ClockTime }
 import ./state { ItemKey, State, Stocktake, stamp_of }
 import ./stocktakes { is_within_reach, reach_in_days }
+import ./till
 
 // With no `at`, it was counted just now.
 export mutation count(
@@ -75,7 +76,7 @@ export mutation log(
   minute = minute_of(at, access.stocktake_to_change(db, id), now: stamp.minute)
   movement = Movement { kind, quantity, minute, reference }
   var kept = access.ledger_of(db, (id, item_id))
-  if not is_separate and kept.movements().any(other => other.looks_like(movement)) {
+  if not is_separate and looks_logged(movement, kept) {
     fail calls.invalid("That looks like one that's already logged, so it hasn't been saved.")
       .with_code(stock.looks_logged)
   }
@@ -83,6 +84,13 @@ export mutation log(
   kept.add_movement(movement, stamp)
   db.ledgers.put((id, item_id), kept)
   results.line(db, user, (id, item_id))
+}
+
+fn looks_logged(typed: Movement, kept: Ledger) -> Bool {
+  kept.movements().any(other => other.looks_like(typed))
+    or kept.entries.any(
+      entry => entry.standing_till() is some(other) and till.resembles(typed, other)
+    )
 }
 
 // An entry never moves or changes, so its position says all that its sender saw.

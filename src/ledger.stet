@@ -132,8 +132,16 @@ fn outcome_of(entries: Entries, moment: Minute) -> Outcome {
 
 fn movements_of(entries: [Entry]) -> List<Movement> { entries.filter_map(standing_movement) }
 
-pub fn standing_movement(entry: Entry) -> Movement? {
+fn standing_movement(entry: Entry) -> Movement? {
   if entry.struck is none and entry.fact is :moved(movement) { movement } else { none }
+}
+
+pub fn Entry.standing_typed(self) -> Movement? {
+  if @paste is none { standing_movement(self) } else { none }
+}
+
+pub fn Entry.standing_till(self) -> Movement? {
+  if @struck is none { @till_movement() } else { none }
 }
 
 // It may have been struck out.

@@ -81,3 +81,56 @@ pub fn Tally.new_to(self, entries: [Entry], shop_zone: Zone) -> List<Movement> {
 
   fresh
 }
+
+// ## Sales that were also typed
+
+// How many minutes out a time that's noted by hand may be.
+const leeway = 10
+
+pub fn resembles(typed: Movement, till: Movement) -> Bool {
+  if typed.kind != till.kind { return false }
+  if typed.reference.is_blank() {
+    (typed.minute - till.minute).abs() <= leeway
+  } else {
+    receipt_key(typed.reference) == receipt_key(till.reference)
+  }
+}
+
+// The typed movement at `position` in its ledger, and a till movement that it resembles.
+pub data Lookalike { position: Int, typed: Movement, till: Movement }
+
+pub fn lookalikes(entries: [Entry], fresh: [Movement]) -> List<Lookalike> {
+  finder = Finder(fresh)
+  var found = List<Lookalike>()
+  for position, entry in entries {
+    typed = entry.standing_typed() else continue
+    till = finder.resembled_by(typed) else continue
+    found.push(Lookalike { position, typed, till })
+  }
+
+  found
+}
+
+// A best seller has too many movements to compare each typed one with each of the till's.
+type Finder { by_receipt: Map<(Kind, Text), Movement>, by_minute: Map<(Kind, Int), Movement> }
+
+fn Finder.new(movements: [Movement]) -> Finder {
+  Finder {
+    by_receipt: Map.of(movements, it => ((it.kind, receipt_key(it.reference)), it)),
+    by_minute: Map.of(movements, it => ((it.kind, Int(it.minute)), it)),
+  }
+}
+
+// With no reference to go by, this finds the nearest.
+fn Finder.resembled_by(self, typed: Movement) -> Movement? {
+  if not typed.reference.is_blank() {
+    return copy @by_receipt.get((typed.kind, receipt_key(typed.reference)))
+  }
+
+  for gap in 0..=leeway {
+    if @by_minute.get((typed.kind, typed.minute - gap)) is some(earlier) { return earlier }
+    if @by_minute.get((typed.kind, typed.minute + gap)) is some(later) { return later }
+  }
+
+  none
+}

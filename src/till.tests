@@ -71,3 +71,32 @@ test "a receipt that differs is refused while the first stands, on that day of t
     expect verdict(other, earlier) == "new"
   }
 }
+
+type Early = Int where 0 <= it <= 30
+type Receipt = Int where 0 <= it <= 4
+data Sample { kind: Kind, minute: Early, receipt: Receipt, is_struck: Bool, is_typed: Bool }
+
+fn Sample.movement(self) -> Movement {
+  receipts: List<Reference> = ["", " ", "R1", "r1 ", "R2"]
+  Movement { ..sold(receipts[@receipt], 1, @minute), kind: @kind }
+}
+
+test "looking typed movements up finds what comparing every pair would" (
+  logged: List<Sample>,
+  pasted: List<Sample>,
+) {
+  fresh = pasted.map(sample => sample.movement())
+  var entries = List<Entry>(), expected = List<Int>()
+  for position, sample in logged {
+    movement = sample.movement()
+    entry = if sample.is_typed { typed(movement) } else { from_till(movement) }
+    entries.push(if sample.is_struck { Entry { ..entry, struck: by_sue } } else { entry })
+    if sample.is_typed and not sample.is_struck and fresh.any(it => resembles(movement, it)) {
+      expected.push(position)
+    }
+  }
+
+  found = lookalikes(entries, fresh)
+  expect found.map(it => it.position) == expected
+  expect found.all(it => fresh.has(it.till) and resembles(it.typed, it.till))
+}
