@@ -8,6 +8,8 @@ import ./people { invited }
 import ./shop { counting, moving, plan_for }
 import ./stocktakes
 import ./item_import
+import ./pastes
+import ./till_shop { saving, till_text }
 
 // Everyone works on the same stocktakes, so this is about roles. It finds each export by itself.
 test "each route refuses the roles that may not use it" with scenarios {
@@ -31,6 +33,7 @@ test "only supervisors can tell what a member's email address is" with scenarios
     plan = plan_for("08:00")
     _ = admin.send(Server.stocktakes.open(plan))
     milk = admin.send(Server.items.add(1, Details { name: "Milk" }))
+    seen = admin.send(Server.pastes.preview(1, till_text([])))
     for outsider in [copy bo, anonymous()] {
       _ = outsider.post_call(counting(milk, 1, "08:30"))
       _ = outsider.post_call(moving(milk, :sale, 1, "08:10"))
@@ -38,6 +41,7 @@ test "only supervisors can tell what a member's email address is" with scenarios
       _ = outsider.post_call(Server.stocktakes.replan(1, calls.Edit.of(plan, plan)))
       _ = outsider.post_call(Server.item_import.paste(1, "Name\nTea"))
       _ = outsider.post_call(Server.item_import.copy_previous(1))
+      _ = outsider.post_call(saving(till_text([]), seen))
     }
   })
 }

@@ -9,6 +9,7 @@ import ./history
 import ./item_import
 import ./items
 import ./movement_log
+import ./pastes
 import ./people
 import ./report
 import ./reset
@@ -22,6 +23,9 @@ pub fn config() -> http.Config {
   }
 }
 
+// The usual 2 MB is too little for 20,000 rows from a till that exports many columns.
+const most_paste_bytes = 20_000_000
+
 // A file's add_routes serves its queries and mutations.
 pub fn add(edit router: backend.Router) {
   account.add_routes(edit router)
@@ -31,6 +35,7 @@ pub fn add(edit router: backend.Router) {
   item_import.add_routes(edit router)
   items.add_routes(edit router)
   movement_log.add_routes(edit router)
+  router.with(http.Options { max_body: most_paste_bytes }, group => pastes.add_routes(edit group))
   people.add_routes(edit router)
   report.add_routes(edit router)
   reset.add_routes(edit router)

@@ -1,0 +1,137 @@
+// Works out what a paste of the till's sales would do. Its preview and its saving both come from
+// this one plan.
+import calls
+import fields
+import zone { Zone }
+import ../share/stock { Movement }
+import ./access
+import ./ledger { Ledger, Stamp }
+import ./shop_clock
+import ./state { ItemKey, State }
+import ./till
+import ./till { Conflict, Tally }
+import ./till_export { Skipped, at_line, read_export }
+
+// What becomes of a typed movement that looks like one of the till's.
+pub type Choice = strike | keep
+
+pub data Answer { item_id: Text, position: Int, choice: Choice }
+
+pub data Question {
+  item_id: Text,
+  item: Text,
+  position: Int,
+  typed: Movement,
+  till: Movement,
+  choice: Choice?,
+}
+
+pub Question is fields.Fields
+
+pub data Named { key id: Text, name: Text }
+pub data Effects { sent_back: List<Named>, to_recount: List<Named> }
+
+// Any change to this holds a paste up, so it has no results' figures. There are no `effects` until
+// every question has its choice.
+pub data Preview {
+  new: Int,
+  already_there: Int,
+  skipped: Skipped,
+  questions: List<Question>,
+  effects: Effects?,
+}
+
+// What the paste does to one item.
+pub data Part {
+  key: ItemKey,
+  name: Text,
+  fresh: List<Movement>,
+  already_there: Int,
+  questions: List<Question>,
+  before: Ledger,
+  after: Ledger,
+}
+
+pub data PastePlan { parts: List<Part>, skipped: Skipped }
+
+pub fn plan_paste(db: State, id: Int, text: Str, answers: [Answer], stamp: Stamp) -> PastePlan {
+  shop_zone = shop_clock.load(access.stocktake_to_change(db, id).zone)
+  found = read_export(db, id, text, now: stamp.minute)
+  choices = Map.of(answers, answer => ((answer.item_id, answer.position), answer.choice))
+  PastePlan {
+    parts: found.tallies.map((key, tally) => plan_part(db, key, tally, choices, shop_zone, stamp)),
+    skipped: found.skipped,
+  }
+}
+
+fn plan_part(
+  db: State,
+  key: ItemKey,
+  tally: Tally,
+  choices: Map<(Text, Int), Choice>,
+  shop_zone: Zone,
+  stamp: Stamp,
+) -> Part {
+  (name, before) = (access.item(db, key).name, access.ledger_of(db, key))
+  fresh = tally.new_to(before.entries, shop_zone) catch conflict {
+    fail refusal_for(conflict, name, shop_zone)
+  }
+
+  questions = till.lookalikes(before.entries, fresh).map(found => Question {
+    item_id: key.1,
+    item: name,
+    position: found.position,
+    typed: found.typed,
+    till: found.till,
+    choice: copy choices.get((key.1, found.position)),
+  })
+
+  doubles = Set.of(questions.filter(it => it.choice is some(:strike)).map(it => it.position))
+  var after = copy before
+  after.add_paste(next_number(db, key.0), fresh, doubles, stamp)
+  Part { key, name, fresh, already_there: tally.by_key.size - fresh.size, questions, before, after }
+}
+
+pub fn next_number(db: State, id: Int) -> Int { db.pastes.count_under(id) + 1 }
+
+fn refusal_for(conflict: Conflict, item: Str, shop_zone: Zone) -> calls.CallError {
+  Conflict { pasted, earlier } = conflict
+  day = shop_clock.time_at(earlier.minute, shop_zone).date
+  (now_has, had) = (describe(pasted.movement, shop_zone), describe(earlier, shop_zone))
+  at_line(
+    pasted.line,
+    "For “{item}”, receipt {pasted.movement.reference} on {day} has {now_has}, but an earlier paste has {had}. If that one is wrong, strike it out first.",
+  )
+}
+
+fn describe(movement: Movement, shop_zone: Zone) -> Text {
+  with_seconds = "{shop_clock.time_at(movement.minute, shop_zone).time}"
+  (clock, _) = with_seconds.cut_last(':')
+  "a {movement.kind.label.lower_ascii()} of {movement.quantity.with_commas()} at {clock}"
+}
+
+pub fn PastePlan.preview(self) -> Preview {
+  questions = @parts.flat_map(part => part.questions)
+  effects = Effects {
+    sent_back: @parts.filter(part => part.sends_back()).map(part => part.named()),
+    to_recount: @parts.filter(part => part.forces_recount()).map(part => part.named()),
+  }
+
+  Preview {
+    new: @parts.sum(part => part.fresh.size),
+    already_there: @parts.sum(part => part.already_there),
+    skipped: @skipped,
+    effects: if questions.all(question => question.choice is not none) { effects } else { none },
+    questions,
+  }
+}
+
+fn Part.sends_back(self) -> Bool { @after.review != @before.review }
+fn Part.forces_recount(self) -> Bool { @after.outcome() is :clash and @before.outcome() is not :clash }
+fn Part.named(self) -> Named { Named { id: @key.1, name: @name } }
+
+pub fn answers_in(preview: Preview) -> List<Answer> {
+  preview.questions.filter_map(
+    it => it.choice.map(choice => Answer { item_id: it.item_id, position: it.position, choice })
+  )
+}

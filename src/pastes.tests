@@ -1,0 +1,105 @@
+import server/scenarios
+import ./history
+import ./main { play }
+import ./paste_plan { Choice, Effects, Named }
+import ./shop { accepting, counting, line_of, moving }
+import ./till_shop { accept_milk, milk_in, paste, previewed, saving, shop_at_noon, till_text }
+import ./entries
+
+with scenarios
+
+const morning = """
+  Time,Code,Price,Quantity,Day,Receipt
+  07:59:59,M1,1.20,5,2027-03-01,R1
+  8:00,M1,1.20,1,2027-03-01,R2
+  09:10:05,M1,1.20,1,2027-03-01,R3
+  09:10:40,m1,1.20,1,2027-03-01,R3
+  10:00,M1,1.20,-1,2027-03-01,R4
+  11:30,M1,1.20,4,2027-03-01,R5
+  11:30,X9,8.00,0.35,2027-03-01,R5
+  """
+
+test "a preview saves nothing, and saving applies the movements in between" {
+  play(() => {
+    shop = shop_at_noon()
+    seen = previewed(shop, morning)
+    expect seen.new == 5 and seen.already_there == 0 and seen.skipped.codes == ["X9"]
+    expect milk_in(shop).figure == 40
+    shop.sue.send(saving(morning, seen))
+    working = shop.ann.send(Server.history.of_item(1, shop.milk))
+    expect working.line.figure == 42
+    expect working.steps.map(step => "{step.movement.kind.label} {step.movement.quantity}")
+      == ["Return 1", "Sale 2", "Sale 1"]
+  })
+}
+
+test "exports that repeat or overlap add only what's new, and one that disagrees is refused" {
+  play(() => {
+    shop = shop_at_noon()
+    _ = paste(shop, morning)
+    expect paste(shop, morning) == (0, 5) and milk_in(shop).figure == 42
+    expect paste(shop, till_text(["r3,09:10,M1,2", "R6,09:10,M1,2"])) == (1, 1)
+    expect milk_in(shop).figure == 44
+    expect paste(shop, till_text(["R3,09:10,M1,2"], "2027-02-28")) == (1, 0)
+    expect milk_in(shop).figure == 44
+
+    corrected = till_text(["R2,08:00,M1,3"])
+    expect previewed(shop, corrected) fails e
+      and e.message.starts_with(
+        "Line 2: For “Milk”, receipt R2 on 2027-03-01 has a sale of 3 at 08:00, but an earlier paste has a sale of 1 at 08:00."
+      )
+    expect previewed(shop, till_text(["R2,08:01,M1,1"])) fails e
+      and e.message.contains("a sale of 1 at 08:01, but an earlier paste has a sale of 1 at 08:00")
+
+    expect shop.sue.send(Server.entries.strike(1, shop.milk, 2)).figure == 43
+    expect paste(shop, morning) == (0, 5) and milk_in(shop).figure == 43
+    expect paste(shop, corrected) == (1, 0) and milk_in(shop).figure == 46
+    expect paste(shop, morning) == (0, 5) and milk_in(shop).figure == 46
+  })
+}
+
+test "a sale that was also typed is struck out or kept, as the supervisor chooses" {
+  play(() => {
+    shop = shop_at_noon()
+    _ = shop.ann.send(moving(shop.milk, :sale, 2, "09:12"))
+    accept_milk(shop)
+    text = till_text(["R1,09:10,M1,2"])
+    expect paste(shop, text) fails e and e.message.starts_with("Choose whether")
+
+    choice = each(Choice.strike, Choice.keep)
+    seen = previewed(shop, text, choice)
+    expect seen.new == 1
+    shop.sue.send(saving(text, seen))
+    working = shop.sue.send(Server.history.of_item(1, shop.milk))
+    named = seen.effects.map(effects => effects.sent_back.map(it => it.name).join(","))
+    expect working.events.any(event => event.fact is :sent_back(_)) == (choice is :keep)
+    match choice {
+      :strike =>
+        expect named == "" and working.line.status is :accepted and working.line.figure == 42
+      :keep =>
+        expect named == "Milk" and working.line.status is :sent_back and working.line.figure == 44
+    }
+
+    expect previewed(shop, text).questions.is_empty()
+  })
+}
+
+test "movements that cancel out send nothing back, and one in the count's minute forces a recount" {
+  play(() => {
+    shop = shop_at_noon()
+    shop.sue.send(accepting(shop.sue.send(counting(shop.tea, 10, "11:00"))))
+    accept_milk(shop)
+    text = till_text(["R1,09:00,M1,1", "R2,10:00,M1,-1", "R3,11:00:30,T1,1"])
+    seen = previewed(shop, text)
+    named = Named { id: shop.tea, name: "Tea" }
+    expect seen.effects == Effects { sent_back: [named], to_recount: [named] }
+    shop.sue.send(saving(text, seen))
+    (milk, tea) = (milk_in(shop), line_of(shop.sue, shop.tea))
+    expect tea.status is :clash and tea.figure is none and tea.was_accepted_as == 10
+    expect milk.status is :accepted and milk.figure == 40
+
+    // Tea isn't named again.
+    expect previewed(shop, till_text(["R4,11:00,T1,1"])).effects
+      == Effects { sent_back: [], to_recount: [] }
+  })
+}
