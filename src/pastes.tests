@@ -1,8 +1,11 @@
-import server/scenarios
+import tasks
+import server/scenarios { kill, start }
+import ../share/stock { Kind }
 import ./history
 import ./main { play }
 import ./paste_plan { Choice, Effects, Named }
-import ./shop { accepting, counting, line_of, moving }
+import ./shop { accepting, closing, counting, line_of, moving, supervisor }
+import ./shop_clock { at }
 import ./till_shop { accept_milk, milk_in, paste, previewed, saving, shop_at_noon, till_text }
 import ./entries
 
@@ -101,5 +104,132 @@ test "movements that cancel out send nothing back, and one in the count's minute
     // Tea isn't named again.
     expect previewed(shop, till_text(["R4,11:00,T1,1"])).effects
       == Effects { sent_back: [], to_recount: [] }
+  })
+}
+
+test "the same typed movements are asked about, whether they come before the paste or after it" {
+  play(() => {
+    shop = shop_at_noon()
+    (kind, quantity, clock, reference, is_asked) = each(
+      (Kind.sale, 1, "09:00", "", true),
+      (Kind.sale, 1, "09:20", "", true),
+      (Kind.sale, 1, "10:30", "r1", true),
+      (Kind.sale, 2, "08:59", "", false),
+      (Kind.sale, 2, "09:21", "", false),
+      (Kind.sale, 2, "09:10", "R9", false),
+      (Kind.waste, 2, "09:10", "", false),
+    )
+    typing = Server.entries.log(1, shop.milk, kind, quantity, at(clock), reference)
+    text = till_text(["R1,09:10,M1,2"])
+    _ = shop.ann.send(typing)
+    expect previewed(shop, text).questions.size == if is_asked { 1 } else { 0 }
+
+    // One that's struck out isn't asked about.
+    _ = shop.ann.send(Server.entries.strike(1, shop.milk, 1))
+    _ = paste(shop, text)
+    if is_asked {
+      expect shop.ann.send(typing) fails e and e.code == "looks_logged"
+    }
+
+    _ = shop.ann.send(
+      Server.entries.log(1, shop.milk, kind, quantity, at(clock), reference, is_separate: is_asked)
+    )
+  })
+}
+
+test "a till movement that's struck out doesn't hold up a typed one" {
+  play(() => {
+    shop = shop_at_noon()
+    _ = paste(shop, till_text(["R1,09:10,M1,2"]))
+    expect shop.ann.send(Server.entries.strike(1, shop.milk, 1)) fails e and e.kind is :forbidden
+    _ = shop.sue.send(Server.entries.strike(1, shop.milk, 1))
+    expect shop.ann.send(moving(shop.milk, :sale, 1, "09:11")).figure == 41
+  })
+}
+
+test "a wrong row refuses the whole paste" {
+  play(() => {
+    shop = shop_at_noon()
+    good = till_text(["R1,09:10,M1,2"])
+    seen = previewed(shop, good)
+    for row in [
+      "2027-03-01,R2,12:01,M1,1",
+      "01/03/2027,R2,09:00,M1,1",
+      "2027-02-08,R2,07:59,M1,1",
+      "2027-03-01,R2,09:00,M1,0",
+      "2027-03-01,R2,09:00,M1,1.5",
+      "2027-03-01,R2,09:00,M1,1000000",
+      "2027-03-01,,09:00,M1,1",
+    ] {
+      expect previewed(shop, "{good}\n{row}") fails e and e.message.starts_with("Line 3: ")
+      expect shop.sue.send(saving("{good}\n{row}", seen)) fails e
+        and e.message.starts_with("Line 3: ")
+    }
+
+    expect milk_in(shop).figure == 40
+  })
+}
+
+test "staff can't paste, and nobody can in a closed stock count" {
+  play(() => {
+    shop = shop_at_noon()
+    seen = previewed(shop, morning)
+    expect shop.ann.send(Server.pastes.preview(1, morning)) fails e and e.kind is :forbidden
+    expect shop.ann.send(saving(morning, seen)) fails e and e.kind is :forbidden
+    shop.sue.send(closing(unsettled: 2))
+    expect previewed(shop, morning) fails e and e.message.contains("has been closed")
+    expect shop.sue.send(saving(morning, seen)) fails e and e.message.contains("has been closed")
+  })
+}
+
+test "other work holds a paste up only if it changes the preview" {
+  play(() => {
+    shop = shop_at_noon()
+    text = till_text(["R1,09:10,M1,2"])
+    seen = previewed(shop, text)
+    match each(0..3) {
+      0 => {
+        _ = shop.ann.send(counting(shop.tea, 10, "11:30"))
+        _ = shop.ann.send(moving(shop.milk, :waste, 1, "09:10"))
+        shop.sue.send(saving(text, seen))
+        expect milk_in(shop).figure == 43
+      }
+      1 => {
+        _ = shop.ann.send(moving(shop.milk, :sale, 1, "09:11"))
+        expect shop.sue.send(saving(text, seen)) fails e and e.code == "changed_elsewhere"
+        expect previewed(shop, text).questions.map(it => it.position) == [1]
+        expect milk_in(shop).figure == 41
+      }
+      else => {
+        supervisor("sam").send(accepting(milk_in(shop)))
+        expect shop.sue.send(saving(text, seen)) fails e and e.code == "changed_elsewhere"
+        expect milk_in(shop).figure == 40
+      }
+    }
+  })
+}
+
+test "of two supervisors who save one row at once, one adds it" {
+  play(() => {
+    shop = shop_at_noon()
+    text = till_text(["R1,09:10,M1,2"])
+    (seen, both) = (previewed(shop, text), [copy shop.sue, supervisor("sam")])
+    replies = tasks.map_index(2, i => both[i].post_call(saving(text, seen)))
+    expect replies.count(reply => reply.status() == 200) == 1 and milk_in(shop).figure == 42
+  })
+}
+
+test "a paste is saved whole or not at all, even if the server crashes or its disk fails" {
+  set_time_limit(2m)
+  play(() => {
+    shop = shop_at_noon()
+    _ = shop.ann.send(counting(shop.tea, 10, "11:00"))
+    text = till_text(["R1,09:10,M1,2", "R1,09:10,T1,1"])
+    seen = previewed(shop, text)
+    _ = simulate(() => shop.sue.post_call(saving(text, seen)))
+    kill()
+    start([])
+    expect paste(shop, text) is (2, 0) | (0, 2)
+    expect milk_in(shop).figure == 42 and line_of(shop.sue, shop.tea).figure == 11
   })
 }
