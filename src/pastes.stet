@@ -1,8 +1,12 @@
-// Pasting the till's sales into a stocktake.
+// Pasting the till's sales into a stocktake, and undoing that.
 import calls
 import calls { Seen }
+import fields
 import server/backend { Now, Tx, User }
 import ../share/minutes
+import ../share/minutes { Minute }
+import ./access
+import ./account { name_of }
 import ./ledger { Stamp }
 import ./paste_plan { Answer, Preview, answers_in, next_number, plan_paste }
 import ./roles { Supervisor }
@@ -44,5 +48,48 @@ export mutation save(
   db.pastes.insert((id, next_number(db, id)), paste)
   for part in plan.parts {
     if part.after != part.before { db.ledgers.put(part.key, part.after) }
+  }
+}
+
+pub data ListedPaste {
+  key number: Int,
+  author: Text,
+  entered: Minute,
+  added: Int,
+  first: Minute,
+  last: Minute,
+  typed_struck: Int,
+  undone_by: Text?,
+}
+
+pub ListedPaste is fields.Fields
+
+// The newest comes first.
+export query list(_: Supervisor, db: State, id: Int) -> List<ListedPaste> {
+  db.pastes.all().under(id).reversed().to_list().map(((key, paste)) => ListedPaste {
+    number: key.1,
+    author: name_of(db, paste.made.user_id),
+    entered: paste.made.minute,
+    added: paste.added,
+    first: paste.first,
+    last: paste.last,
+    typed_struck: paste.typed_struck,
+    undone_by: paste.undone.map(stamp => name_of(db, stamp.user_id)),
+  })
+}
+
+// A paste only changes by being undone, so its number says all that the supervisor saw.
+export mutation undo(_: Supervisor, edit db: State, edit tx: Tx, id: Int, number: Int) {
+  _ = access.stocktake_to_change(db, id)
+  paste = db.pastes.get((id, number)) else fail calls.not_found("There's no such paste.")
+  if paste.undone is not none { fail calls.invalid("That paste has already been undone.") }
+  stamp = stamp_of(tx)
+  db.pastes.put((id, number), Paste { ..paste, undone: stamp })
+  for key in db.ledgers.all().under(id).keys() {
+    var kept = db.ledgers.get(key) else never
+    if kept.entries.any(entry => entry.stands_from(number)) {
+      kept.undo_paste(number, stamp)
+      db.ledgers.put(key, kept)
+    }
   }
 }

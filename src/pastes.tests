@@ -4,10 +4,12 @@ import ../share/stock { Kind }
 import ./history
 import ./main { play }
 import ./paste_plan { Choice, Effects, Named }
-import ./shop { accepting, closing, counting, line_of, moving, supervisor }
+import ./shop { accepting, closing, counting, line_of, moving, plan_for, supervisor }
 import ./shop_clock { at }
 import ./till_shop { accept_milk, milk_in, paste, previewed, saving, shop_at_noon, till_text }
 import ./entries
+import ./stocktakes
+import ./item_import
 
 with scenarios
 
@@ -170,13 +172,16 @@ test "a wrong row refuses the whole paste" {
   })
 }
 
-test "staff can't paste, and nobody can in a closed stock count" {
+test "staff can't paste or undo, and nobody can in a closed stock count" {
   play(() => {
     shop = shop_at_noon()
     seen = previewed(shop, morning)
     expect shop.ann.send(Server.pastes.preview(1, morning)) fails e and e.kind is :forbidden
     expect shop.ann.send(saving(morning, seen)) fails e and e.kind is :forbidden
+    _ = paste(shop, till_text(["R9,09:00,M1,2"]))
+    expect shop.ann.send(Server.pastes.undo(1, 1)) fails e and e.kind is :forbidden
     shop.sue.send(closing(unsettled: 2))
+    expect shop.sue.send(Server.pastes.undo(1, 1)) fails e and e.message.contains("has been closed")
     expect previewed(shop, morning) fails e and e.message.contains("has been closed")
     expect shop.sue.send(saving(morning, seen)) fails e and e.message.contains("has been closed")
   })
@@ -231,5 +236,42 @@ test "a paste is saved whole or not at all, even if the server crashes or its di
     start([])
     expect paste(shop, text) is (2, 0) | (0, 2)
     expect milk_in(shop).figure == 42 and line_of(shop.sue, shop.tea).figure == 11
+  })
+}
+
+test "an undo strikes out just what its paste added, which can then be pasted again" {
+  play(() => {
+    shop = shop_at_noon()
+    second = till_text(["R1,09:00,M1,2", "R2,10:00,M1,3"])
+    for text in [till_text(["R1,09:00,M1,2"]), second, second] { _ = paste(shop, text) }
+    accept_milk(shop)
+    supervisor("sam").send(Server.pastes.undo(1, 2))
+    working = shop.sue.send(Server.history.of_item(1, shop.milk))
+    expect working.line.figure == 42 and working.line.was_accepted_as == 45
+    expect working.events.map(event => event.struck_by else "") == ["", "", "sam", "", ""]
+
+    expect paste(shop, second) == (1, 1)
+    expect shop.sue.send(Server.pastes.undo(1, 2)) fails e
+      and e.message.contains("already been undone")
+    expect shop.sue.send(Server.pastes.undo(1, 4)) fails e and e.kind is :not_found
+    expect milk_in(shop).figure == 45 and milk_in(shop).status is :sent_back
+    expect shop.sue.send(Server.pastes.list(1))
+        .map(it => "{it.number} {it.added} {it.undone_by else "-"}")
+      == ["3 1 -", "2 1 sam", "1 1 -"]
+  })
+}
+
+test "each stock count has its own pastes" {
+  play(() => {
+    shop = shop_at_noon()
+    _ = paste(shop, morning)
+    shop.sue.send(closing(unsettled: 2))
+    id = shop.sue.send(Server.stocktakes.open(plan_for("08:00")))
+    shop.sue.send(Server.item_import.copy_previous(id))
+    seen = shop.sue.send(Server.pastes.preview(id, morning))
+    shop.sue.send(Server.pastes.save(id, morning, Seen.of(seen)))
+    shop.sue.send(Server.pastes.undo(id, 1))
+    expect seen.new == 5 and milk_in(shop).figure == 42
+    expect shop.sue.send(Server.pastes.list(1)) is [only] and only.undone_by is none
   })
 }
