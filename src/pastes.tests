@@ -6,6 +6,7 @@ import ./main { play }
 import ./paste_plan { Choice, Effects, Named }
 import ./shop { accepting, closing, counting, line_of, moving, plan_for, supervisor }
 import ./shop_clock { at }
+import ./stocktakes { Plan }
 import ./till_shop { accept_milk, milk_in, paste, previewed, saving, shop_at_noon, till_text }
 import ./entries
 import ./stocktakes
@@ -273,5 +274,19 @@ test "each stock count has its own pastes" {
     shop.sue.send(Server.pastes.undo(id, 1))
     expect seen.new == 5 and milk_in(shop).figure == 42
     expect shop.sue.send(Server.pastes.list(1)) is [only] and only.undone_by is none
+  })
+}
+
+test "a till movement holds the time zone until it's undone, even if it was pasted at once" {
+  play(() => {
+    shop = shop_at_noon()
+    _ = shop.ann.send(Server.entries.strike(1, shop.milk, 0))
+    _ = paste(shop, till_text([each("R1,09:00,M1,2", "R1,12:00,M1,2")]))
+    plan = plan_for("08:00")
+    to_berlin =
+      Server.stocktakes.replan(1, calls.Edit.of(plan, Plan { ..plan, zone: "Europe/Berlin" }))
+    expect shop.sue.send(to_berlin) fails e and e.message.contains("undo its paste")
+    shop.sue.send(Server.pastes.undo(1, 1))
+    _ = shop.sue.send(to_berlin)
   })
 }

@@ -130,13 +130,14 @@ fn check_keeps_typed_times(db: State, id: Int, old_zone: Str, new_zone: Str) {
     typed = access.ledger_of(db, key).entries.filter_map(typed_minute)
     if typed.any(it => shop_clock.time_at(it, old_clock) != shop_clock.time_at(it, new_clock)) {
       fail calls.invalid(
-        "That zone would change a time that was typed for “{item.name}”. Strike that entry out first, and enter it again afterwards."
+        "That zone would change a time that was typed or pasted for “{item.name}”. Strike that entry out or undo its paste first, and enter it again afterwards."
       )
     }
   }
 }
 
 // An entry that was made "just now" has the minute of its own stamp, which is right in any zone.
+// A till's time is always read off the shop's clock, even if it's pasted in that same minute.
 fn typed_minute(entry: Entry) -> Minute? {
   minute = match entry.fact {
     :counted(count) => count.minute
@@ -144,7 +145,8 @@ fn typed_minute(entry: Entry) -> Minute? {
     else => return none
   }
 
-  if entry.struck is none and minute != entry.made.minute { minute } else { none }
+  is_just_now = minute == entry.made.minute and entry.paste is none
+  if entry.struck is none and not is_just_now { minute } else { none }
 }
 
 fn move_moments(edit ledgers: store.Table<ItemKey, Ledger>, id: Int, moment: Minute, stamp: Stamp) {
