@@ -15,8 +15,6 @@ import ./till_export { Skipped, at_line, read_export }
 // What becomes of a typed movement that looks like one of the till's.
 pub type Choice = strike | keep
 
-pub data Answer { item_id: Text, position: Int, choice: Choice }
-
 pub data Question {
   item_id: Text,
   item: Text,
@@ -54,10 +52,10 @@ pub data Part {
 
 pub data PastePlan { parts: List<Part>, skipped: Skipped }
 
-pub fn plan_paste(db: State, id: Int, text: Str, answers: [Answer], stamp: Stamp) -> PastePlan {
+pub fn plan_paste(db: State, id: Int, text: Str, answered: [Question], stamp: Stamp) -> PastePlan {
   shop_zone = shop_clock.load(access.stocktake_to_change(db, id).zone)
   found = read_export(db, id, text, now: stamp.minute)
-  choices = Map.of(answers, answer => ((answer.item_id, answer.position), answer.choice))
+  choices = Map.of(answered, it => ((it.item_id, it.position), it.choice))
   PastePlan {
     parts: found.tallies.map((key, tally) => plan_part(db, key, tally, choices, shop_zone, stamp)),
     skipped: found.skipped,
@@ -68,7 +66,7 @@ fn plan_part(
   db: State,
   key: ItemKey,
   tally: Tally,
-  choices: Map<(Text, Int), Choice>,
+  choices: Map<(Text, Int), Choice?>,
   shop_zone: Zone,
   stamp: Stamp,
 ) -> Part {
@@ -83,7 +81,7 @@ fn plan_part(
     position: found.position,
     typed: found.typed,
     till: found.till,
-    choice: copy choices.get((key.1, found.position)),
+    choice: choices.get((key.1, found.position)) else none,
   })
 
   doubles = Set.of(questions.filter(it => it.choice is some(:strike)).map(it => it.position))
@@ -129,9 +127,3 @@ pub fn PastePlan.preview(self) -> Preview {
 fn Part.sends_back(self) -> Bool { @after.review != @before.review }
 fn Part.forces_recount(self) -> Bool { @after.outcome() is :clash and @before.outcome() is not :clash }
 fn Part.named(self) -> Named { Named { id: @key.1, name: @name } }
-
-pub fn answers_in(preview: Preview) -> List<Answer> {
-  preview.questions.filter_map(
-    it => it.choice.map(choice => Answer { item_id: it.item_id, position: it.position, choice })
-  )
-}

@@ -8,21 +8,21 @@ import ../share/minutes { Minute }
 import ./access
 import ./account { name_of }
 import ./ledger { Stamp }
-import ./paste_plan { Answer, Preview, answers_in, next_number, plan_paste }
+import ./paste_plan { Preview, Question, next_number, plan_paste }
 import ./roles { Supervisor }
 import ./state { Paste, State, stamp_of }
 
-// An answer to something that isn't asked is ignored.
+// `answered` has an earlier preview's questions. Those that are still asked keep their choices.
 export query preview(
   supervisor: Supervisor,
   now: Now,
   db: State,
   id: Int,
   text: Text,
-  answers: List<Answer> = [],
+  answered: List<Question> = [],
 ) -> Preview {
   stamp = Stamp { user_id: User.of_staff(supervisor).id, minute: minutes.containing(now) }
-  plan_paste(db, id, text, answers, stamp).preview()
+  plan_paste(db, id, text, answered, stamp).preview()
 }
 
 // The supervisor's choices are those in the preview that they saw.
@@ -35,7 +35,7 @@ export mutation save(
   seen: Seen<Preview>,
 ) {
   stamp = stamp_of(tx)
-  plan = plan_paste(db, id, text, answers_in(seen.value), stamp)
+  plan = plan_paste(db, id, text, seen.value.questions, stamp)
   seen.check_unchanged(plan.preview())
   if seen.value.effects is none {
     fail calls.invalid("Choose whether to strike out or keep each typed movement.")

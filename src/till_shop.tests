@@ -2,7 +2,7 @@
 import calls { ExportCall, Seen }
 import server/scenarios
 import ./item_import
-import ./paste_plan { Answer, Choice, Preview }
+import ./paste_plan { Choice, Preview, Question }
 import ./pastes
 import ./results { Line }
 import ./shop { Shop, accepting, counting, line_of, open_shop }
@@ -25,8 +25,8 @@ pub fn till_text(rows: [Str], day: Str = "2027-03-01") -> Text {
 pub fn previewed(shop: Shop, text: Str, for_all: Choice? = none) -> Preview {
   first = shop.sue.send(Server.pastes.preview(1, text))
   choice = for_all else return first
-  answers = first.questions.map(it => Answer { item_id: it.item_id, position: it.position, choice })
-  shop.sue.send(Server.pastes.preview(1, text, answers))
+  answered = first.questions.map(question => Question { ..question, choice })
+  shop.sue.send(Server.pastes.preview(1, text, answered))
 }
 
 pub fn saving(text: Str, seen: Preview) -> ExportCall<()> {
