@@ -51,6 +51,7 @@ footer > .aside { margin-inline-end: auto }
   font-family: ui-monospace, monospace;
   white-space: pre;
 }
+.names { max-width: none; max-height: 10rem; overflow: auto }
 input.big { height: 3.5rem; font-size: 1.75rem; font-weight: 600; text-align: center }
 form .segmented { display: flex; width: 100% }
 form .segmented > button { flex: 1 }

@@ -125,5 +125,9 @@ pub fn PastePlan.preview(self) -> Preview {
 }
 
 fn Part.sends_back(self) -> Bool { @after.review != @before.review }
-fn Part.forces_recount(self) -> Bool { @after.outcome() is :clash and @before.outcome() is not :clash }
+
+fn Part.forces_recount(self) -> Bool {
+  @after.outcome() is :clash and @before.outcome() is not :clash
+}
+
 fn Part.named(self) -> Named { Named { id: @key.1, name: @name } }

@@ -12,6 +12,7 @@ import ./results_screen
 import ./setup_screen
 import ./sign_in { SignInForm }
 import ./stocktakes_screen
+import ./till_screen
 
 const config = site.Config {}
 

@@ -1,5 +1,6 @@
 // Everything that has been entered for an item, with the newest first.
 import widgets/dialog
+import ../../share/stock { Movement }
 import ../../src/entries
 import ../../src/history { Event }
 import ../../src/stocktakes { Heading }
@@ -53,12 +54,15 @@ pub view StrikeButton(heading: Heading, item_id: Text, entry: Event) {
 fn describe(entry: Event, heading: Heading) -> Text {
   match entry.fact {
     :counted(count) => "Counted {amount(count.quantity)} at {in_count(count.minute, heading)}"
-    :moved(moved) =>
-      "{movement_name(moved)} at {in_count(moved.minute, heading)}{aside(moved.reference)}"
+    :moved(moved) => describe_movement(moved, heading)
     :recount_asked(reason) => "Recount asked for{aside(reason)}"
     :accepted(figure) => "Accepted as {amount(figure)}"
     :sent_back(figure) => "Sent back, as the result was no longer {amount(figure)}"
   }
+}
+
+pub fn describe_movement(moved: Movement, heading: Heading) -> Text {
+  "{movement_name(moved)} at {in_count(moved.minute, heading)}{aside(moved.reference)}"
 }
 
 fn aside(text: Str) -> Text {

@@ -2,6 +2,7 @@
 import extra/data_table { DataTable, FilterOption, Query, column }
 import widgets/combobox
 import ../../share/stock { Kind }
+import ../../src/account
 import ../../src/movement_log { Logged }
 import ../../src/results { Line }
 import ../../src/stocktakes { Heading }
@@ -18,6 +19,7 @@ view MovementsScreen(
   edit page_size: Int = 10,
 ) at "/movements" in Shell {
   live sheet = await Server.results.open_sheet()
+  live is_supervisor = await Server.account.is_supervisor()
   live found = await Server.movement_log.page(Query {
     search: @search,
     filter: @filter,
@@ -53,6 +55,9 @@ view MovementsScreen(
           "Log all that comes or goes between an item's count and {times.official_moment(sheet.heading)}. If in doubt, log it."
         </p>
       </hgroup>
+      if @is_supervisor {
+        <a class="button" href="/counts/{sheet.heading.id}/till">"Paste the till's sales"</a>
+      }
     </header>
     <div class="till">
       <div class="card">

@@ -1,0 +1,96 @@
+import test_tabs { BrowserTab }
+import server/scenarios
+import ./main { play }
+import ./shop { Shop, accepting, counting, line_of, moving, says, shown }
+import ./till_shop { accept_milk, milk_in, paste, shop_at_noon, till_text }
+
+with scenarios, test_tabs
+
+fn previewing(shop: Shop, rows: [Str]) -> BrowserTab {
+  tab = shop.sue.open_tab("/movements")
+  tab.click("Paste the till's sales")
+  tab.type("Rows", till_text(rows))
+  tab.click("Preview")
+  tab
+}
+
+test "a supervisor mends a wrong row, reads the preview, and saves" {
+  play(() => {
+    shop = shop_at_noon()
+    _ = paste(shop, till_text(["R1,09:00,M1,1"]))
+    _ = shop.ann.send(counting(shop.tea, 10, "11:00"))
+    accept_milk(shop)
+    tab = previewing(shop, [
+      "R1,09:00,M1,1", "R2,10:00,M1,two", "R3,11:00,T1,1", "R3,11:00,X9,1", "R3,11:00,,1",
+    ])
+    expect says(tab, "Line 3: The quantity has to be a whole number")
+    tab.type("Rows", tab.value("Rows").replace("two", "2"))
+    tab.click("Preview")
+    expect shown(tab, ".stats dd") == ["2", "1"]
+    expect says(tab, "no item has the code: X9") and says(tab, "with no code: 1 row")
+    expect shown(tab, "form .alert")
+      == ["Accepted, and will be sent back: Milk", "Will need a recount: Tea"]
+    expect milk_in(shop).figure == 41
+    tab.set_network(each(:ok, :lost_reply(1)))
+    tab.click("Save")
+    expect test_tabs.becomes_true(10s, () => says(tab, "Saved 2 movements."))
+    expect milk_in(shop).figure == 43 and tab.value("Rows") == ""
+  })
+}
+
+test "nothing is chosen in advance, and the effects follow the choices" {
+  play(() => {
+    shop = shop_at_noon()
+    _ = shop.ann.send(moving(shop.milk, :sale, 2, "09:12"))
+    _ = shop.ann.send(moving(shop.milk, :sale, 1, "10:00"))
+    accept_milk(shop)
+    tab = previewing(shop, ["R1,09:10,M1,2", "R2,10:05,M1,1"])
+    expect shown(tab, "td:nth-child(2)") == ["Sale of 2 at 9:12 AM", "Sale of 1 at 10:00 AM"]
+    expect shown(tab, "td:nth-child(3)")
+      == ["Sale of 2 at 9:10 AM (R1)", "Sale of 1 at 10:05 AM (R2)"]
+    expect shown(tab, "[aria-pressed=true]").is_empty() and tab.is_disabled("Save")
+    keep_first = test_tabs.css("tbody tr:first-child button", text: "Keep")
+    tab.click(keep_first)
+    expect says(tab, "Make 1 more choice") and tab.is_disabled("Save")
+    tab.click("Strike them all out")
+    expect says(tab, "No accepted result will be sent back.")
+    tab.click(keep_first)
+    expect says(tab, "will be sent back: Milk")
+    tab.click("Save")
+    expect milk_in(shop).figure == 45
+  })
+}
+
+test "a preview that has gone stale is shown afresh, and an answer for all doesn't cover what's new" {
+  play(() => {
+    shop = shop_at_noon()
+    _ = shop.ann.send(moving(shop.milk, :sale, 2, "09:12"))
+    tab = previewing(shop, ["R1,09:10,M1,2"])
+    tab.click("Strike them all out")
+    _ = shop.ann.send(moving(shop.milk, :sale, 1, "09:11"))
+    tab.click("Save")
+    expect says(tab, "nothing was saved") and says(tab, "2 typed movements look like the till's")
+    expect shown(tab, "[aria-pressed=true]") == ["Strike out"] and tab.is_disabled("Save")
+    expect milk_in(shop).figure == 43
+    tab.click("Keep them all")
+    tab.click("Save")
+    expect milk_in(shop).figure == 45 and not says(tab, "nothing was saved")
+  })
+}
+
+test "a choice whose effects haven't arrived can't be saved" {
+  play(() => {
+    shop = shop_at_noon()
+    _ = shop.ann.send(moving(shop.milk, :sale, 2, "09:12"))
+    accept_milk(shop)
+    tab = previewing(shop, ["R1,09:10,M1,2"])
+    tab.click("Strike them all out")
+    tab.set_network(:offline)
+    tab.click("Keep them all")
+    test_tabs.wait(1m)
+    expect tab.is_disabled("Save") and not says(tab, "No accepted result")
+    tab.set_network(:ok)
+    tab.click("Preview again")
+    expect says(tab, "will be sent back: Milk")
+  })
+}
