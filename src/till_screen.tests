@@ -1,7 +1,7 @@
 import test_tabs { BrowserTab }
 import server/scenarios
 import ./main { play }
-import ./shop { Shop, accepting, counting, line_of, moving, says, shown }
+import ./shop { Shop, closing, counting, moving, says, shown, supervisor }
 import ./till_shop { accept_milk, milk_in, paste, shop_at_noon, till_text }
 
 with scenarios, test_tabs
@@ -92,5 +92,39 @@ test "a choice whose effects haven't arrived can't be saved" {
     tab.set_network(:ok)
     tab.click("Preview again")
     expect says(tab, "will be sent back: Milk")
+  })
+}
+
+test "another supervisor sees a paste, and undoes it after confirming" {
+  play(() => {
+    shop = shop_at_noon()
+    tab = supervisor("sam").open_tab("/counts/1/till")
+    expect says(tab, "Nothing has been pasted.")
+    _ = shop.ann.send(moving(shop.milk, :sale, 2, "09:12"))
+    _ = paste(shop, till_text(["R0,08:00,M1,1"]))
+    rows: [Str] = ["R0,08:00,M1,1", "R2,10:00,M1,3", "R3,10:30,T1,1", "R1,09:10,M1,2"]
+    _ = paste(shop, till_text(rows), for_all: :strike)
+    tab.reload()
+    expect shown(tab, "tbody tr:first-child td")
+      == ["sue", "12:00 PM", "3", "9:10 AM", "10:30 AM", "Undo"]
+    tab.click(test_tabs.css("tbody tr:first-child button"))
+    expect says(tab, "It struck out 1 typed movement, which will stay struck out.")
+    expect milk_in(shop).figure == 46
+    tab.click("Undo it")
+    expect shown(tab, "td:last-child") == ["Undone by sam", "Undo"] and milk_in(shop).figure == 41
+
+    shop.sue.send(closing(unsettled: 2))
+    tab.visit("/counts/1")
+    tab.click("Till pastes")
+    expect shown(tab, "td:last-child") == ["Undone by sam", ""] and not tab.is_visible("Preview")
+  })
+}
+
+test "staff aren't offered the till's screen, and can't open it" {
+  play(() => {
+    tab = shop_at_noon().ann.open_tab("/movements")
+    expect tab.is_visible("Log it") and not says(tab, "Paste the till's")
+    tab.visit("/counts/1/till")
+    expect not says(tab, "Paste")
   })
 }

@@ -52,6 +52,7 @@ view Results(sheet: Sheet, is_supervisor: Bool) {
           <a class="button" href="/counts/{@heading.id}/setup">"Set up"</a>
           <CloseButton sheet={sheet}/>
         } else {
+          <a class="button" href="/counts/{@heading.id}/till">"Till pastes"</a>
           <ReopenButton id={@heading.id}/>
         }
       </div>

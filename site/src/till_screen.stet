@@ -1,12 +1,14 @@
-// Where a supervisor pastes the till's sales.
+// Where a supervisor pastes the till's sales, and undoes a paste.
 import ../../src/pastes
 import ../../src/stocktakes
 import ./layout { Shell }
 import ./paste_form { PasteForm }
+import ./paste_list { PasteList }
 import ./times
 
 view TillScreen(id: Int) at "/counts/{id}/till" in Shell {
   live heading = await Server.stocktakes.one(id)
+  live listed = await Server.pastes.list(id)
 
   <title>"The till's sales"</title>
   <header>
@@ -16,4 +18,8 @@ view TillScreen(id: Int) at "/counts/{id}/till" in Shell {
     </hgroup>
   </header>
   if @heading.is_open { <PasteForm heading={@heading}/> }
+  <section>
+    <h2>"Pastes"</h2>
+    <PasteList heading={@heading} listed={@listed}/>
+  </section>
 }
