@@ -17,6 +17,7 @@ pub data Event {
   fact: Fact,
   author: Text,
   entered: Minute,
+  is_from_till: Bool,
   struck_by: Text?,
   may_strike: Bool,
 }
@@ -78,6 +79,7 @@ spec fn tell_of(shown: [Event], entries: [Entry]) -> Bool {
   shown.size == entries.size and every position, event in shown {
     event.position == position
       and event.fact == entries[position].fact
+      and event.is_from_till == (entries[position].paste is not none)
       and (event.struck_by is none) == (entries[position].struck is none)
   }
 }
@@ -92,6 +94,7 @@ pub fn events(db: State, user: User, entries: [Entry], is_open: Bool) -> List<Ev
       fact: entry.fact,
       author: name_of(db, entry.made.user_id),
       entered: entry.made.minute,
+      is_from_till: entry.paste is not none,
       struck_by: entry.struck.map(stamp => name_of(db, stamp.user_id)),
       may_strike: is_open and entry.can_be_struck() and access.may_strike(user, entry),
     })

@@ -128,3 +128,20 @@ test "staff aren't offered the till's screen, and can't open it" {
     expect not says(tab, "Paste")
   })
 }
+
+test "the log and the history say which movements are from the till" {
+  play(() => {
+    shop = shop_at_noon()
+    _ = shop.sue.send(moving(shop.milk, :sale, 1, "08:30"))
+    _ = paste(shop, till_text(["R1,10:57,M1,2"]))
+    tab = shop.ann.open_tab("/movements")
+    expect shown(tab, "td:first-child small") == ["From the till, by sue", "Logged by sue"]
+    tab.visit("/counts/1/items/{shop.milk}")
+    expect shown(tab, ".events small") == [
+      "From the till. sue, entered at 12:00 PM",
+      "sue, entered at 12:00 PM",
+      "ann, entered at 12:00 PM",
+    ]
+    expect says(tab, "Close call") and says(tab, "Sale of 2 just 3 min before the count")
+  })
+}

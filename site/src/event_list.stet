@@ -18,6 +18,7 @@ pub view EventList(heading: Heading, item_id: Text, events: List<Event>) {
         <div>
           <span class.struck={entry.struck_by is not none}>{describe(entry, heading)}</span>
           <small>
+            if entry.is_from_till { "From the till. " }
             "{entry.author}, entered at {in_count(entry.entered, heading)}"
             if entry.struck_by is some(name) { ". Struck out by {name}" }
           </small>

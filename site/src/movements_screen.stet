@@ -110,7 +110,9 @@ view Cell(heading: Heading, row: Logged, field: Text) {
       >
         {row.item}
       </a>
-      <small>"Logged by {row.event.author}"</small>
+      <small>
+        "{if row.event.is_from_till { "From the till, by" } else { "Logged by" }} {row.event.author}"
+      </small>
     </div>
     "time" => "{in_count(row.movement.minute, heading)}"
     "kind" => <div class="two-lines">
