@@ -145,3 +145,20 @@ test "the log and the history say which movements are from the till" {
     expect says(tab, "Close call") and says(tab, "Sale of 2 just 3 min before the count")
   })
 }
+
+test "a choice on the second page of questions stays on that page" {
+  play(() => {
+    shop = shop_at_noon()
+    for quantity in 1..=26 {
+      _ = shop.ann.send(moving(shop.milk, :sale, quantity, "09:12"))
+    }
+
+    tab = previewing(shop, ["R1,09:10,M1,2"])
+    tab.click("Strike them all out")
+    tab.click("Page 2")
+    tab.click(test_tabs.css("tbody button", text: "Keep"))
+    expect shown(tab, "tbody [aria-pressed=true]") == ["Keep"]
+    tab.click("Save")
+    expect milk_in(shop).figure == 68
+  })
+}
