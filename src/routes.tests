@@ -7,18 +7,26 @@ import ../share/book_choice { BookChoice }
 import ../share/status { Status }
 import ../share/stock { Kind }
 import ./main { play }
+import ./paste_plan { Choice }
 import ./results { Line }
 import ./shop { Shop, accepting, counting, line_of, open_shop, plan_for }
 import ./shop_clock { at }
+import ./till_shop { previewed, saving, till_text }
 
 // With so few values, times often tie, movements cancel out, and results go below zero.
 type Age = Int where 0 <= it <= 8
 type Lead = Int where -8 <= it <= 3
 type Units = Int where 1 <= it <= 3
 
+type Receipt = Int where 1 <= it <= 6
+data TillRow { receipt: Receipt, quantity: Units, age: Age, is_return: Bool }
+type TillRows = List<TillRow> where it.size <= 3
+
 type Action =
   | count(quantity: Units, age: Age)
   | log(kind: Kind, quantity: Units, age: Age, is_separate: Bool)
+  | paste(rows: TillRows, overlaps_last: Bool, choice: Choice?)
+  | undo(number: Units)
   | strike(nth_newest: Units)
   | move_moment(lead: Lead, books: BookChoice?)
   | accept
@@ -27,9 +35,22 @@ type Action =
   | let_a_minute_pass
   | restart
 
+// A row of the till's, or several added up. A sale's amount is below zero.
+data Rung { receipt: Int, amount: Int, minute: Int }
+
+fn Rung.kind(self) -> Kind {
+  if @amount < 0 { :sale } else { :refund }
+}
+
+fn Rung.shares_receipt(self, other: Rung) -> Bool {
+  @receipt == other.receipt and @kind() == other.kind()
+}
+
 type Note =
   | count(quantity: Int, minute: Int)
   | change(kind: Kind, amount: Int, minute: Int)
+  | till(rung: Rung, paste: Int)
+  | struck_singly(rung: Rung)
   | request(minute: Int)
   | other
 
@@ -40,6 +61,9 @@ type Model {
   book: Int? = 40,
   accepted: Int? = none,
   sent_back: Int? = none,
+  pastes: Int = 0,
+  undone: List<Int> = [],
+  last_rows: List<Rung> = [],
 }
 
 // The count or the request that stands, whichever came last.
@@ -48,10 +72,10 @@ fn Model.latest(self) -> Note? {
 }
 
 fn Model.changes_in(self, minute: Int) -> List<Int> {
-  @notes.filter_map(note => if note is :change(_, amount, at) and at == minute {
-    some(amount)
-  } else {
-    none
+  @notes.filter_map(note => match note {
+    :change(_, amount, at) if at == minute => some(amount)
+    :till(rung, _) if rung.minute == minute => some(rung.amount)
+    else => none
   })
 }
 
@@ -61,7 +85,46 @@ fn Model.has_one_like(self, kind: Kind, amount: Int, minute: Int) -> Bool {
     if @notes.has(:change(kind, amount, other)) { return true }
   }
 
-  false
+  @notes.any(note => note is :till(rung, _) and rung.is_near(kind, minute))
+}
+
+fn Rung.is_near(self, kind: Kind, minute: Int) -> Bool {
+  @kind() == kind and minute - 10 <= @minute <= minute + 10
+}
+
+fn Model.rows_for(self, rows: [TillRow], overlaps_last: Bool) -> List<Rung> {
+  added = rows.map(row => Rung {
+    receipt: row.receipt,
+    amount: if row.is_return { row.quantity } else { -row.quantity },
+    minute: @now - row.age,
+  })
+
+  if overlaps_last { @last_rows + added } else { added }
+}
+
+// Returns false if the paste is refused.
+fn Model.paste(edit self, rows: [Rung], choice: Choice?) -> Bool {
+  var fresh = List<Rung>()
+  for row in rows {
+    parts = rows.filter(other => other.shares_receipt(row) and other.minute == row.minute)
+    whole = Rung { ..row, amount: parts.sum(it => it.amount) }
+    is_there = @notes.any(note => note is :till(rung, _) | :struck_singly(rung) and rung == whole)
+    if is_there or fresh.has(whole) { continue }
+    if @notes.any(note => note is :till(rung, _) and rung.shares_receipt(whole)) { return false }
+    fresh.push(whole)
+  }
+
+  for edit note in @notes {
+    if note is :change(kind, _, minute) and fresh.any(rung => rung.is_near(kind, minute)) {
+      if choice is none { return false }
+      if choice is some(:strike) { note = :other }
+    }
+  }
+
+  if not fresh.is_empty() { @pastes += 1 }
+  for rung in fresh { @notes.push(:till(rung, @pastes)) }
+  @last_rows = rows
+  true
 }
 
 // This walks the clock from the count to the moment, a minute at a time.
@@ -80,16 +143,18 @@ fn Model.status(self) -> Status {
   if figure < 0 { return :below_zero }
   if @accepted is not none { return :accepted }
   if @sent_back is not none { return :sent_back }
-  is_close =
-    @notes.any(note => note is :change(_, _, minute) and counted - 5 <= minute <= counted + 5)
-  if is_close { :close_call } else { :ready }
+  for minute in counted - 5..=counted + 5 {
+    if not @changes_in(minute).is_empty() { return :close_call }
+  }
+
+  :ready
 }
 
 // The position of a count or a movement that stands.
 fn Model.position_of(self, nth_newest: Int) -> Int? {
   var left = nth_newest
   for position, note in reverse @notes {
-    if note is :count(_, _) | :change(_, _, _) { left -= 1 }
+    if note is :count(_, _) | :change(_, _, _) | :till(_, _) { left -= 1 }
     if left == 0 { return position }
   }
 
@@ -114,7 +179,21 @@ fn Model.apply(edit self, action: Action, is_screen_current: Bool) -> Bool {
     }
     :strike(nth_newest) => {
       position = @position_of(nth_newest) else return false
-      @notes[position] = :other
+      @notes[position] = if @notes[position] is :till(rung, _) {
+        :struck_singly(rung)
+      } else {
+        :other
+      }
+    }
+    :paste(rows, overlaps_last, choice) => {
+      if not @paste(@rows_for(rows, overlaps_last), choice) { return false }
+    }
+    :undo(number) => {
+      if number > @pastes or @undone.has(number) { return false }
+      @undone.push(number)
+      for edit note in @notes {
+        if note is :till(_, paste) and paste == number { note = :other }
+      }
     }
     :move_moment(lead, books) => if @moment != @now + lead {
       if @book is not none and books is none { return false }
@@ -156,6 +235,23 @@ fn is_taken<T: Owned>(sender: TestClient, call: ExportCall<T>) -> Bool {
   status == 200
 }
 
+fn is_pasted(shop: Shop, rows: [Rung], choice: Choice?) -> Bool {
+  lines = rows.map(row => "R{row.receipt},{clock(row.minute)},M1,{-row.amount}")
+  text = till_text(lines.map(line => line[..]))
+  seen = previewed(shop, text, choice) catch refusal {
+    expect refusal.message.contains("but an earlier paste has")
+    return false
+  }
+
+  before = line_of(shop.sue, shop.milk).status
+  if not is_taken(shop.sue, saving(text, seen)) { return false }
+  after = line_of(shop.sue, shop.milk).status
+  effects = seen.effects else panic("saved with a choice left open")
+  expect effects.sent_back.is_empty() != (before is :accepted and after is not :accepted)
+  expect effects.to_recount.is_empty() != (after.needs_recount() and not before.needs_recount())
+  true
+}
+
 fn perform(shop: Shop, action: Action, model: Model, old_screen: Line) -> Bool {
   Shop { sue, ann, milk, .. } = shop
   match action {
@@ -166,8 +262,12 @@ fn perform(shop: Shop, action: Action, model: Model, old_screen: Line) -> Bool {
     }
     :strike(nth_newest) => {
       position = model.position_of(nth_newest) else 1  // That's the first acceptance.
-      is_taken(ann, Server.entries.strike(1, milk, position))
+      author = if model.notes.get(position) is some(:till(_, _)) { sue } else { ann }
+      is_taken(author, Server.entries.strike(1, milk, position))
     }
+    :paste(rows, overlaps_last, choice) =>
+      is_pasted(shop, model.rows_for(rows, overlaps_last), choice)
+    :undo(number) => is_taken(sue, Server.pastes.undo(1, number))
     :move_moment(lead, books) => {
       change = Edit.of(plan_for(clock(model.moment)), plan_for(clock(model.now + lead)))
       is_taken(sue, Server.stocktakes.replan(1, change, books))
