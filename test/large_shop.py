@@ -12,7 +12,7 @@ import uuid
 from concurrent.futures import ThreadPoolExecutor
 from contextlib import contextmanager
 
-ITEMS, COUNTED, BEST_SELLER_SALES = 5000, 1000, 500
+ITEMS, COUNTED, BEST_SELLER_SALES, TILL_ROWS = 5000, 1000, 500, 20_000
 URL = os.environ["URL"]
 ADMIN = {"ADMIN_EMAIL": "admin@example.com", "ADMIN_PASSWORD": "a-long-password"}
 browser = urllib.request.build_opener(urllib.request.HTTPCookieProcessor(http.cookiejar.CookieJar()))
@@ -51,12 +51,12 @@ def minutes_ago(minutes):
     return {"date": f"{moment:%F}", "time": f"{moment:%H:%M}"}
 
 
-def count_ten(line):
-    call("entries/count", id=1, item_id=line["id"], quantity=10, at=minutes_ago(5))
+def count_ten(line, stocktake=1):
+    call("entries/count", id=stocktake, item_id=line["id"], quantity=10, at=minutes_ago(5))
 
 
-def sell_two(line):
-    call("entries/log", id=1, item_id=line["id"], kind="sale", quantity=2, at=minutes_ago(30), is_separate=True)
+def sell_two(line, stocktake=1):
+    call("entries/log", id=stocktake, item_id=line["id"], kind="sale", quantity=2, at=minutes_ago(30), is_separate=True)
 
 
 def timed(export, **arguments):
@@ -64,6 +64,15 @@ def timed(export, **arguments):
     answer = call(export, **arguments)
     print(f"{export} took {time.monotonic() - before:.2f} s")
     return answer
+
+
+def till_export(items):
+    """Sells one at a time of the first few items, in rows that come to well over 2 MB."""
+    when = minutes_ago(25)
+    return "Receipt,Day,Time,Code,Quantity,Notes\n" + "".join(
+        f"Till 1/{n:08},{when['date']},{when['time']},{5010000000000 + n % items},1,{'x' * 200}\n"
+        for n in range(TILL_ROWS)
+    )
 
 
 def is_refused_quickly(export, **arguments):
@@ -122,3 +131,22 @@ with server(ADMIN):
         call("stocktakes/open", plan=plan)
     timed("item_import/copy_previous", id=3)
     assert len(call("items/list", id=3)) == ITEMS
+
+    # The till's sales are spread over every item, and then all of one. Each paste is undone.
+    lines = call("results/sheet", id=3)["lines"][:COUNTED]
+    with ThreadPoolExecutor(8) as staff:
+        list(staff.map(lambda line: count_ten(line, 3), lines))
+        list(staff.map(lambda line: sell_two(line, 3), lines))
+    for number, items, choice, untouched in [(1, ITEMS, "keep", 12), (2, 1, "strike", 10)]:
+        text = till_export(items)
+        questions = timed("pastes/preview", id=3, text=text)["questions"]
+        assert len(questions) == min(items, COUNTED)
+        seen = call("pastes/preview", id=3, text=text, answered=[it | {"choice": choice} for it in questions])
+        timed("pastes/save", id=3, text=text, seen=seen)
+        again = timed("pastes/preview", id=3, text=text)
+        assert (seen["new"], again["new"], again["already_there"]) == (TILL_ROWS, 0, TILL_ROWS)
+        sold = timed("results/sheet", id=3)["lines"][: len(questions)]
+        assert {line["figure"] for line in sold} == {untouched + TILL_ROWS // items}
+        assert timed("movement_log/page", query={})["total"] == COUNTED + number * TILL_ROWS
+        timed("pastes/undo", id=3, number=number)
+        assert timed("history/of_item", id=3, item_id=lines[0]["id"])["line"]["figure"] == untouched
