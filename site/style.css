@@ -66,6 +66,7 @@ form .segmented > button { flex: 1 }
 /* Items and entries */
 .item-link { color: inherit; font-weight: 600; text-decoration: none }
 .item-link:hover { text-decoration: underline }
+.events small { white-space: normal }
 .struck { color: var(--muted-foreground); text-decoration: line-through }
 
 /* This dialog can be drawn from a table's cell, whose styles it would inherit. */

@@ -38,7 +38,7 @@ pub view Arithmetic(working: Working, count: Count, figure: Int) {
           <td colspan="2">"Counted by {working.line.counter}"</td>
           <td class="number">{amount(count.quantity)}</td>
         </tr>
-        for i, step in working.steps key i {
+        for i, step in working.steps key i row_height 40 {
           <tr>
             <td>{times.in_count(step.movement.minute, @heading)}</td>
             <td>

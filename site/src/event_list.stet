@@ -13,7 +13,7 @@ pub view EventList(heading: Heading, item_id: Text, events: List<Event>) {
     <p class="empty">"Nothing has been entered for this item."</p>
   }
   <ul class="list events">
-    for entry in events.reversed() {
+    for entry in events.reversed() row_height 64 {
       <li>
         <div>
           <span class.struck={entry.struck_by is not none}>{describe(entry, heading)}</span>
