@@ -70,6 +70,9 @@ export mutation log(
       and every other in access.ledger_of(old db, (id, item_id)).movements() {
         not other.looks_like(saved)
       }
+      and every entry in access.ledger_of(old db, (id, item_id)).entries {
+        if entry.standing_till() is some(other) { not till.resembles(saved, other) }
+      }
   }
 
   stamp = stamp_of(tx)

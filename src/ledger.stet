@@ -6,6 +6,7 @@ import server/store
 import ../share/minutes { Minute }
 import ../share/stock { Count, Movement }
 import ./rolling
+import ./till
 
 // Who did something in the app, and when. That can be long after the count or the sale itself.
 pub data Stamp { user_id: Text, minute: Minute }
@@ -69,6 +70,10 @@ pub type Ledger {
   // No series of counts and strikes gets round the rule that a recount is made after its request.
   claim every pub method {
     if old @has_fresh_recounts() { @has_fresh_recounts() }
+  }
+  // However pastes repeat or overlap, no till movement is applied twice.
+  claim every pub method {
+    if till.has_none_twice(old @entries) { till.has_none_twice(@entries) }
   }
 
 pub Ledger is store.Row
@@ -248,9 +253,16 @@ pub fn Ledger.add_paste(
   doubles: Set<Int>,
   stamp: Stamp,
 ) {
+  proved require till.repeat_nothing(movements, @entries)
+  claim @has_added(old self, movements, paste, stamp)
+  claim every position, entry in old @entries {
+    is_double = doubles.has(position) and entry.standing_typed() is not none
+    @entries.get(position) == if is_double { Entry { ..entry, struck: stamp } } else { entry }
+  }
+
   var entries = List<Entry>()
   for position, entry in @entries {
-    is_double = doubles.has(position) and standing_movement(entry) is not none
+    is_double = doubles.has(position) and entry.standing_typed() is not none
     entries.push(if is_double { Entry { ..entry, struck: stamp } } else { entry })
   }
 
@@ -263,6 +275,8 @@ pub fn Entry.stands_from(self, paste: Int) -> Bool {
 }
 
 pub fn Ledger.undo_paste(edit self, paste: Int, stamp: Stamp) {
+  claim @has_undone(old self, paste, stamp)
+
   entries = @entries.map(entry => if entry.stands_from(paste) {
     Entry { ..entry, struck: stamp, is_undone: true }
   } else {

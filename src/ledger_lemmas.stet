@@ -126,3 +126,40 @@ pub proof fn a_request_stands_until_it_is_answered(
     ledger.open_request() is some((note, asked)) and note == reason and asked == made
   }
 }
+
+// It has that many more entries. If its result was accepted and is now different, that has been
+// sent back, with a notice, and otherwise it hasn't.
+spec fn Ledger.has_grown(self, was: Ledger, added: Int, stamp: Stamp) -> Bool {
+  if was.review is :accepted(figure) and @outcome() != was.outcome() {
+    @review == :sent_back(figure)
+      and @entries.size == was.entries.size + added + 1
+      and @entries.last() == Entry { fact: :sent_back(figure), made: stamp }
+  } else {
+    @review == was.review and @entries.size == was.entries.size + added
+  }
+}
+
+pub spec fn Ledger.has_added(
+  self,
+  was: Ledger,
+  movements: [Movement],
+  paste: Int,
+  stamp: Stamp,
+) -> Bool {
+  @has_grown(was, movements.size, stamp) and every i, movement in movements {
+    @entries.get(was.entries.size + i) is some(entry)
+      and entry.stands_as(:moved(movement), stamp)
+      and entry.paste == paste
+      and not entry.is_undone
+  }
+}
+
+pub spec fn Ledger.has_undone(self, was: Ledger, paste: Int, stamp: Stamp) -> Bool {
+  @has_grown(was, 0, stamp) and every position, entry in was.entries {
+    if entry.paste == paste and entry.struck is none and entry.fact is :moved(_) {
+      @entries.get(position) == Entry { ..entry, struck: stamp, is_undone: true }
+    } else {
+      @entries.get(position) == entry
+    }
+  }
+}

@@ -1,10 +1,13 @@
 // Works out what a paste of the till's sales would do. Its preview and its saving both come from
 // this one plan.
+part paste_plan_spec
+
 import calls
 import fields
 import zone { Zone }
 import ../share/stock { Movement }
 import ./access
+import ./history_rules
 import ./ledger { Ledger, Stamp }
 import ./shop_clock
 import ./state { ItemKey, State }
@@ -53,13 +56,33 @@ pub data Part {
 pub data PastePlan { parts: List<Part>, skipped: Skipped }
 
 pub fn plan_paste(db: State, id: Int, text: Str, answered: [Question], stamp: Stamp) -> PastePlan {
+  claim if succeeds { db.stocktakes.row(id)?.is_open == true }
+  claim if succeeds {
+    every part in result.parts { part.key.0 == id and part.is_sound(db, stamp) }
+  }
+
+  claim if succeeds { has_each_item_once(result.parts) }
+
+  // It has all that the export has, and nothing else.
+  claim if succeeds {
+    read_export(db, id, text, now: stamp.minute) returns pasted
+      and (every key, _ in pasted.tallies { result.parts.any(part => part.key == key) })
+      and every part in result.parts {
+        pasted.tallies.get(part.key) is some(own) and part.is_from(own)
+      }
+  }
+
   shop_zone = shop_clock.load(access.stocktake_to_change(db, id).zone)
   found = read_export(db, id, text, now: stamp.minute)
   choices = Map.of(answered, it => ((it.item_id, it.position), it.choice))
-  PastePlan {
-    parts: found.tallies.map((key, tally) => plan_part(db, key, tally, choices, shop_zone, stamp)),
-    skipped: found.skipped,
+  var parts = List<Part>()
+  for key, tally in found.tallies {
+    invariant has_each_item_once(parts) and every part in parts { not _rest.has(part.key) }
+
+    parts.push(plan_part(db, key, tally, choices, shop_zone, stamp))
   }
+
+  PastePlan { parts, skipped: found.skipped }
 }
 
 fn plan_part(
@@ -70,6 +93,11 @@ fn plan_part(
   shop_zone: Zone,
   stamp: Stamp,
 ) -> Part {
+  proved require tally.is_over_by(stamp.minute)
+  claim if succeeds {
+    result.key == key and result.is_from(tally) and result.is_sound(db, stamp)
+  }
+
   (name, before) = (access.item(db, key).name, access.ledger_of(db, key))
   fresh = tally.new_to(before.entries, shop_zone) catch conflict {
     fail refusal_for(conflict, name, shop_zone)
@@ -109,6 +137,11 @@ fn describe(movement: Movement, shop_zone: Zone) -> Text {
 }
 
 pub fn PastePlan.preview(self) -> Preview {
+  // `pastes.save` proves that its plan meets this condition.
+  claim if @parts.all(part => part.sends_back() == alters_accepted(part)) {
+    result.tells_of(@parts)
+  }
+
   questions = @parts.flat_map(part => part.questions)
   effects = Effects {
     sent_back: @parts.filter(part => part.sends_back()).map(part => part.named()),

@@ -9,6 +9,7 @@ import ./decisions
 import ./history
 import ./item_import
 import ./entries
+import ./till_shop { previewed, saving, till_text }
 
 with scenarios
 
@@ -225,10 +226,13 @@ test "nothing that staff read or do tells them what the books say" {
     _ = shop.ann.send(moving(oats, :sale, 1, "08:10"))
     shop.sue.send(accepting(line_of(shop.sue, oats)))
     guess = ListedItem { id: oats, details: Details { name: "Oats", book: 12 } }
+    sold = till_text(["R1,08:20,M1,1"])
+    seen = previewed(shop, sold)
     for outsider in [copy shop.ann, anonymous()] {
       _ = outsider.post_call(Server.item_import.paste(1, "Name,Books\nOats,12"))
       _ = outsider.post_call(Server.item_import.copy_previous(1))
       _ = outsider.post_call(Server.items.remove(1, calls.Seen.of(guess)))
+      _ = outsider.post_call(saving(sold, seen))
     }
   })
 }

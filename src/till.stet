@@ -1,4 +1,6 @@
 // Till movements, and how they're told apart. Everything here is about one item.
+part till_spec
+
 import text_search
 import time
 import unicode
@@ -39,6 +41,16 @@ pub fn Tally.new() -> Tally { Tally {} }
 
 // Returns false if the row would make its movement too large.
 pub fn Tally.add(edit self, row: Pasted) -> Bool {
+  spec own = key_of(row.movement)
+  claim result == (old @quantity_at(own) + row.movement.quantity <= 999_999)
+  claim if result {
+    @quantity_at(own) == old @quantity_at(own) + row.movement.quantity
+  }
+
+  claim every other: Key {
+    other == own or @by_key.get(other) == (old @by_key).get(other)
+  }
+
   key = key_of(row.movement)
   var total = copy row
   if @by_key.get(key) is some(earlier) {
@@ -64,16 +76,19 @@ fn Key.by_day(self, shop_zone: Zone) -> DayKey {
 
 // Leaves out the movements that are already there.
 pub fn Tally.new_to(self, entries: [Entry], shop_zone: Zone) -> List<Movement> {
-  var there = Set<(Key, Int)>(), standing = Map<DayKey, Movement>()
-  for entry in entries {
-    movement = entry.till_movement() else continue
-    key = key_of(movement)
-    if not entry.is_undone { there.add((key, movement.quantity)) }
-    if entry.struck is none { standing[key.by_day(shop_zone)] = movement }
+  claim fails == any key, pasted in @by_key {
+    not is_there(pasted.movement, entries) and stands_on(key.by_day(shop_zone), entries, shop_zone)
   }
 
+  claim if succeeds { @comes_to(result, entries) }
+  claim if succeeds { repeat_nothing(result, entries) }
+
+  (there, standing) = (already_there(entries), standing_by_day(entries, shop_zone))
   var fresh = List<Movement>()
   for key, pasted in @by_key {
+    invariant every movement in fresh { not _rest.has(key_of(movement)) }
+    invariant repeat_nothing(fresh, entries)
+
     if there.has((key, pasted.movement.quantity)) { continue }
     if standing.get(key.by_day(shop_zone)) is some(earlier) { fail Conflict { pasted, earlier } }
     fresh.push(pasted.movement)
@@ -82,12 +97,46 @@ pub fn Tally.new_to(self, entries: [Entry], shop_zone: Zone) -> List<Movement> {
   fresh
 }
 
+fn already_there(entries: [Entry]) -> Set<(Key, Int)> {
+  claim every movement: Movement {
+    result.has((key_of(movement), movement.quantity)) == is_there(movement, entries)
+  }
+
+  var there = Set<(Key, Int)>()
+  for entry in entries {
+    if entry.till_movement() is some(earlier) and not entry.is_undone {
+      there.add((key_of(earlier), earlier.quantity))
+    }
+  }
+
+  there
+}
+
+fn standing_by_day(entries: [Entry], shop_zone: Zone) -> Map<DayKey, Movement> {
+  claim every day_key: DayKey {
+    result.has(day_key) == stands_on(day_key, entries, shop_zone)
+  }
+
+  var standing = Map<DayKey, Movement>()
+  for entry in entries {
+    if entry.standing_till() is some(earlier) {
+      standing[key_of(earlier).by_day(shop_zone)] = earlier
+    }
+  }
+
+  standing
+}
+
 // ## Sales that were also typed
 
 // How many minutes out a time that's noted by hand may be.
 const leeway = 10
 
 pub fn resembles(typed: Movement, till: Movement) -> Bool {
+  claim if typed.reference.is_blank() {
+    result == (typed.kind == till.kind and till.minute - 10 <= typed.minute <= till.minute + 10)
+  }
+
   if typed.kind != till.kind { return false }
   if typed.reference.is_blank() {
     (typed.minute - till.minute).abs() <= leeway
@@ -100,6 +149,17 @@ pub fn resembles(typed: Movement, till: Movement) -> Bool {
 pub data Lookalike { position: Int, typed: Movement, till: Movement }
 
 pub fn lookalikes(entries: [Entry], fresh: [Movement]) -> List<Lookalike> {
+  claim every position, entry in entries {
+    if resembles_any(entry, fresh) { result.any(it => it.position == position) }
+  }
+
+  claim every it in result {
+    entries.get(it.position) is some(entry)
+      and entry.standing_typed() == it.typed
+      and fresh.has(it.till)
+      and resembles(it.typed, it.till)
+  }
+
   finder = Finder(fresh)
   var found = List<Lookalike>()
   for position, entry in entries {

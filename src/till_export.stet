@@ -27,6 +27,10 @@ const columns: [Str] = ["receipt", "day", "time", "code", "quantity"]
 data Cells { receipt: Text, day: Text, clock: Text, code: Text, quantity: Text }
 
 pub fn read_export(db: State, id: Int, text: Str, now: Minute) -> TillExport {
+  claim if succeeds {
+    every key, tally in result.tallies { key.0 == id and tally.is_over_by(now) }
+  }
+
   stocktake = access.stocktake(db, id)
   shop_zone = shop_clock.load(stocktake.zone)
   rows = split(text)
@@ -40,6 +44,8 @@ pub fn read_export(db: State, id: Int, text: Str, now: Minute) -> TillExport {
   positions = columns.map(column => headings.find(column))
   var tallies = Map<ItemKey, Tally>(), unlisted = Map<Text, Text>(), uncoded = 0
   for row in rows[1..] {
+    invariant every key, tally in tallies { key.0 == id and tally.is_over_by(now) }
+
     cells = cells_of(row, positions)
     if items.with_code(db, id, cells.code) is some(key) {
       {

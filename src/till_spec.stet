@@ -1,0 +1,64 @@
+// The rules about till movements, worded from the entries themselves. Only claims use this.
+part of till
+
+spec fn Tally.quantity_at(self, key: Key) -> Int {
+  if @by_key.get(key) is some(pasted) { pasted.movement.quantity } else { 0 }
+}
+
+pub spec fn Tally.is_over_by(self, now: Minute) -> Bool {
+  every key, _ in @by_key { key.minute <= now }
+}
+
+// No two till movements that stand have the same kind, receipt and minute.
+pub spec fn has_none_twice(entries: [Entry]) -> Bool {
+  every later in 0..entries.size {
+    every earlier in 0..later {
+      if entries[later].standing_till() is some(movement) {
+        not stands_for(entries[earlier], movement)
+      }
+    }
+  }
+}
+
+// The movements repeat neither each other nor a till movement that stands.
+pub spec fn repeat_nothing(movements: [Movement], entries: [Entry]) -> Bool {
+  (every later in 0..movements.size {
+    every earlier in 0..later { key_of(movements[earlier]) != key_of(movements[later]) }
+  })
+    and every movement in movements {
+      every entry in entries { not stands_for(entry, movement) }
+    }
+}
+
+spec fn stands_for(entry: Entry, movement: Movement) -> Bool {
+  entry.standing_till() is some(earlier) and key_of(earlier) == key_of(movement)
+}
+
+// `fresh` has just those of its movements that aren't already there.
+pub spec fn Tally.comes_to(self, fresh: [Movement], entries: [Entry]) -> Bool {
+  (every _, pasted in @by_key {
+    is_there(pasted.movement, entries) or fresh.has(pasted.movement)
+  })
+    and every movement in fresh {
+      @by_key.get(key_of(movement))?.movement == movement and not is_there(movement, entries)
+    }
+}
+
+spec fn is_there(movement: Movement, entries: [Entry]) -> Bool {
+  any entry in entries {
+    entry.till_movement() is some(earlier)
+      and not entry.is_undone
+      and key_of(earlier) == key_of(movement)
+      and earlier.quantity == movement.quantity
+  }
+}
+
+spec fn stands_on(day_key: DayKey, entries: [Entry], shop_zone: Zone) -> Bool {
+  any entry in entries {
+    entry.standing_till() is some(earlier) and key_of(earlier).by_day(shop_zone) == day_key
+  }
+}
+
+pub spec fn resembles_any(entry: Entry, fresh: [Movement]) -> Bool {
+  entry.standing_typed() is some(typed) and any till in fresh { resembles(typed, till) }
+}
