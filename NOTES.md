@@ -72,12 +72,13 @@ Pasting the till's sales:
 - A day is like 2027-03-01. A time is 24-hour on the shop's clock, like 8:00 or 09:10:05, and its seconds are dropped. A quantity above zero is a sale, and one below is a return. It has no decimal point, so 2.0 is refused. The receipt is the reference, and can't be blank.
 - A row with a blank or unlisted code is skipped, unchecked. Any other has to pass the limits on a typed movement, and a time that the clocks show twice is refused. One wrong row refuses the whole paste, with its line and the reason.
 - Quotation marks that can't be read, or that run rows of cells together, refuse the paste whichever row they're in.
+- A paste has no limit on its rows, but the server takes at most 20 MB in one request.
 - Rows with the same item, kind, receipt and minute add up to one till movement, which has the same limits. As with references, capitals and spaces at the ends of a receipt make no difference.
 - A till movement that equals an earlier paste's in item, kind, receipt, minute and quantity is already there, and is left out, unless an undo struck that one out. One that was struck out singly stays already there, even if its paste is undone later.
 - Otherwise the paste is refused, showing both, if an earlier paste's movement stands with that item, kind, receipt and day on the shop's clock. Any other till movement is new.
 - A typed movement looks like a till movement of the same item and kind if its reference is that receipt, on any day. With no reference, it does if they're at most 10 minutes apart, whatever their quantities. Struck-out ones don't count.
 - For each typed movement that looks like a new one, the supervisor chooses to strike it out or to keep it. Neither is chosen in advance. An answer for all covers just the ones that are being asked about. The till's is saved either way.
-- The preview has how many movements are new and already there, the skipped codes, and those choices. Once every choice is made, it names the accepted results that will be sent back, and the items that will newly need a recount. If any of that reads differently when they save, nothing is saved, and they see it afresh with the choices that they'd made. Nothing else holds a paste up.
+- The preview has how many movements are new and already there, the skipped codes, and those choices. Once every choice is made, it names the accepted results that will be sent back, and the items that will newly need a recount. If any of that reads differently when they save, even by an item's name, nothing is saved, and they see it afresh with the choices that they'd made. Nothing else holds a paste up.
 - Till movements are the supervisor's entries, and are marked as from the till in the log and the history. All other rules treat them as typed.
-- Supervisors see each paste that added anything, even once it's undone. That's under "In and out", or under the results once the stock count is closed.
+- Supervisors see each paste that added anything, even once it's undone. They're on the screen for pasting, which the results link to once the stock count is closed.
 - While the stock count is open, any supervisor can undo a paste, once. That strikes out just the standing movements that it added, even those that a later paste found already there. Typed ones that it struck out stay so, and the confirmation says how many.
