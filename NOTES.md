@@ -72,7 +72,7 @@ Pasting the till's sales:
 - A day is like 2027-03-01. A time is 24-hour on the shop's clock, like 8:00 or 09:10:05, and its seconds are dropped. A quantity above zero is a sale, and one below is a return. It has no decimal point, so 2.0 is refused. The receipt is the reference, and can't be blank.
 - A row with a blank or unlisted code is skipped, unchecked. Any other has to pass the limits on a typed movement, and a time that the clocks show twice is refused. One wrong row refuses the whole paste, with its line and the reason.
 - Quotation marks that can't be read, or that run rows of cells together, refuse the paste whichever row they're in.
-- A paste has no limit on its rows, but the server takes at most 20 MB in one request.
+- A paste of 20,000 rows has to work. The server refuses a request of over 20 MB, or one that needs too much memory, as half a million rows do.
 - Rows with the same item, kind, receipt and minute add up to one till movement, which has the same limits. As with references, capitals and spaces at the ends of a receipt make no difference.
 - A till movement that equals an earlier paste's in item, kind, receipt, minute and quantity is already there, and is left out, unless an undo struck that one out. One that was struck out singly stays already there, even if its paste is undone later.
 - Otherwise the paste is refused, showing both, if an earlier paste's movement stands with that item, kind, receipt and day on the shop's clock. Any other till movement is new.
