@@ -1,7 +1,10 @@
 # Notes
 
 ## Open questions about the brief
-None.
+The ticket lets any struck-out movement be restored, but two rules that always hold say otherwise for a movement that has been entered again since. Both were kept. Is that what's wanted?
+
+- A till movement isn't restored while another paste's version of it stands, as after an undo and a second paste. That one has to be struck out first. As with pasting, the same receipt on the same day counts as a version, even with another time or quantity.
+- A movement that looks like one that stands, as when it was typed again, is restored only once the supervisor says that it's separate.
 
 ## Rules that always hold
 Who may do what:
@@ -9,23 +12,24 @@ Who may do what:
 - Nobody sees anything without signing in, and nobody gets an account without an invitation.
 - Nobody is given a name that another account has.
 - Staff count items, log movements, and see every count with its arithmetic. They can strike out their own entries.
-- Only a supervisor opens, changes, closes or reopens a stock count, lists its items, accepts a result, asks for a recount, pastes the till's sales, undoes a paste, or strikes out someone else's entry. Supervisors also invite and disable staff.
+- Only a supervisor opens, changes, closes or reopens a stock count, lists its items, accepts a result, asks for a recount, pastes the till's sales, undoes a paste, restores a movement, or strikes out someone else's entry. Supervisors also invite and disable staff.
 - An admin is a supervisor who also gives out roles.
 - Staff never see what the books say there should be, so it can't sway their count.
 
 The count:
 
 - Each movement between a count and the official moment is applied exactly once, and no other is applied.
-- A typed movement that looks like one already logged is saved only if its sender says that it's separate.
-- However pastes repeat or overlap, no till movement is applied twice.
+- A typed movement that looks like one already logged is saved, or restored, only if its sender says that it's separate.
+- However pastes repeat or overlap, and whatever is restored, no till movement is applied twice.
 - A paste is saved whole, just as its preview showed, or not at all.
 - A paste or an undo sends an accepted result back exactly when, taken as a whole, it alters that result.
+- Restoring changes whether that one movement stands, and no other. It sends an accepted result back exactly when it alters that result.
 - A count with a movement of that item in the same minute has no result. The item has to be counted again.
 - An accepted result is always the one that the entries give now. Anything that alters it sends it back to the supervisor, and it stays there until they decide again.
 - A supervisor only ever accepts the result that they were looking at.
 - A result below zero is never accepted.
 - Once a recount is asked for, there's no result until someone has counted again.
-- No entry is erased or rewritten, and none is made under someone else's account. A mistake is struck out, and stays in the history.
+- No entry is erased or rewritten, and none is made under someone else's account. A mistake is struck out, and stays in the history, which says who struck it out and who restored it, each time.
 - Book figures are never kept or cleared across a change of the moment's day or time without a supervisor's choosing it.
 - No download gives a stock figure for a moment that hasn't come.
 - Nothing is counted, sold or delivered in the future.
@@ -74,11 +78,22 @@ Pasting the till's sales:
 - Quotation marks that can't be read, or that run rows of cells together, refuse the paste whichever row they're in.
 - A paste of 20,000 rows has to work. The server refuses a request of over 20 MB, or one that needs too much memory, as half a million rows do.
 - Rows with the same item, kind, receipt and minute add up to one till movement, which has the same limits. As with references, capitals and spaces at the ends of a receipt make no difference.
-- A till movement that equals an earlier paste's in item, kind, receipt, minute and quantity is already there, and is left out, unless an undo struck that one out. One that was struck out singly stays already there, even if its paste is undone later.
+- A till movement that equals an earlier paste's in item, kind, receipt, minute and quantity is already there, and is left out, unless an undo struck that one out and it hasn't been restored since. One that was struck out singly stays already there, even if its paste is undone later.
 - Otherwise the paste is refused, showing both, if an earlier paste's movement stands with that item, kind, receipt and day on the shop's clock. Any other till movement is new.
 - A typed movement looks like a till movement of the same item and kind if its reference is that receipt, on any day. With no reference, it does if they're at most 10 minutes apart, whatever their quantities. Struck-out ones don't count.
 - For each typed movement that looks like a new one, the supervisor chooses to strike it out or to keep it. Neither is chosen in advance. An answer for all covers just the ones that are being asked about. The till's is saved either way.
 - The preview has how many movements are new and already there, the skipped codes, and those choices. Once every choice is made, it names the accepted results that will be sent back, and the items that will newly need a recount. If any of that reads differently when they save, even by an item's name, nothing is saved, and they see it afresh with the choices that they'd made. Nothing else holds a paste up.
 - Till movements are the supervisor's entries, and are marked as from the till in the log and the history. All other rules treat them as typed.
 - Supervisors see each paste that added anything, even once it's undone. They're on the screen for pasting, which the results link to once the stock count is closed.
-- While the stock count is open, any supervisor can undo a paste, once. That strikes out just the standing movements that it added, even those that a later paste found already there. Typed ones that it struck out stay so, and the confirmation says how many.
+- While the stock count is open, any supervisor can undo a paste, once. That strikes out just the standing movements that it added, even those that a later paste found already there. Typed ones that it struck out stay so unless they're restored, and the confirmation says how many it struck out.
+
+Restoring a movement:
+
+- A supervisor restores a struck-out movement from the item's history or from the log, after a confirmation that shows it. It may be typed or the till's, and have been struck out singly, by a paste or by an undo.
+- It then stands as if it had never been struck out, with its own kind, quantity, reference, author and mark from the till. It can be struck out and restored again, and undoing its paste strikes it out.
+- Its time is the one that the history shows, even if the zone has changed or the moment is now over 21 days away.
+- A paste that was undone stays undone, even if its movements are restored.
+- Restoring is refused for staff, in a closed stock count, for a count, and for a movement that isn't struck out. A refusal says why, and changes nothing.
+- A till movement is also refused, showing the other, while one stands with its item, kind, receipt and day on the shop's clock. One at another minute is no obstacle if the restored movement's own paste had that minute too.
+- The supervisor is asked whether it's separate, and shown the other, if it looks like a movement that stands. Typed ones are compared with each other and with the till's as they are when they're logged.
+- They're also asked if a till movement of the same item, kind, receipt and quantity stands on another day, under 24 hours away, unless the restored one's own paste had that too. A row that's pasted again under a corrected time zone can look like that.
