@@ -24,8 +24,12 @@ test "the arithmetic of a late count is shown step by step" {
     tab = shop.sue.open_tab("/counts/1/items/{shop.milk}")
     expect tab.is_visible("Rolled back 1 h 10 min")
     expect shown(tab, ".sum td:first-child") == ["8:40 AM", "8:20 AM", "7:45 AM", "7:30 AM"]
-    expect shown(tab, ".sum td:nth-child(2)")
-      == ["Counted by ann", "Delivery of 12, undone", "Sale of 3, undone", "At the official moment"]
+    expect shown(tab, ".sum td:nth-child(2)") == [
+      "Counted by ann",
+      "Delivery of 12, reversed",
+      "Sale of 3, reversed",
+      "At the official moment",
+    ]
     expect shown(tab, ".sum td.number") == ["47", "−12", "35", "+3", "38", "38"]
     expect shown(tab, ".stats dd") == ["47", "38", "40", "−2"]
   })

@@ -43,7 +43,7 @@ pub view Arithmetic(working: Working, count: Count, figure: Int) {
             <td>{times.in_count(step.movement.minute, @heading)}</td>
             <td>
               {movement_name(step.movement)}
-              if @is_backward { ", undone" }
+              if @is_backward { ", reversed" }
             </td>
             <td class="number">{signed(step.effect)}</td>
             <td class="number">{amount(@totals[i])}</td>
