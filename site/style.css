@@ -42,6 +42,12 @@ fieldset[name=code] { display: contents }
   gap: 0.75rem;
   align-items: start;
 }
+
+/* A label that wrapped would push its box down, so each field is as wide as its label. */
+.long-labels { display: flex; flex-wrap: wrap }
+.long-labels > * { flex: 1; min-width: min-content }
+.long-labels label { grid-template-columns: 1fr; gap: 0.375rem; white-space: nowrap }
+
 input[role=combobox] { width: 100% }
 label[for] { margin-block-end: 0.375rem }
 footer > .aside { margin-inline-end: auto }

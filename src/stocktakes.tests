@@ -78,6 +78,20 @@ test "moving the moment sends back just the results that it alters" with test_ta
   })
 }
 
+test "the margin's box is level with the zone's, or under it on a narrow screen" with test_tabs {
+  play(() => {
+    tab = open_shop().sue.open_tab("/counts/1/setup")
+    tab.click("Change the details")
+    for width in [1280, 430, 390, 320] {
+      tab.resize(width, 900)
+      zone_box = tab.bounding_box(test_tabs.css("#zone"))
+      margin_box = tab.bounding_box(test_tabs.css("[inputmode=numeric]"))
+      expect margin_box.y == zone_box.y or (width < 1280 and margin_box.x == zone_box.x)
+      expect not tab.overflows_horizontally(test_tabs.css("dialog"))
+    }
+  })
+}
+
 test "correcting the time zone doesn't drop a sale that was noted in between" {
   play(() => {
     (shop, plan) = (open_shop(), plan_for("08:00"))

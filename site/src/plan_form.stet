@@ -101,7 +101,7 @@ view PlanFields(edit plan: Draft<Plan>) {
     }
     <small class="muted">"Every count is rolled backward or forward to this moment."</small>
   </fieldset>
-  <div class="field-row">
+  <div class="field-row long-labels">
     <div>
       <label for="zone">"The shop's time zone"</label>
       <combobox.Combobox
