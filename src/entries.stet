@@ -96,7 +96,7 @@ fn looks_logged(typed: Movement, kept: Ledger) -> Bool {
     )
 }
 
-// An entry never moves or changes, so its position says all that its sender saw.
+// An entry never moves or is rewritten, so its position says all that its sender saw.
 export mutation strike(
   user: User,
   edit db: State,
@@ -122,7 +122,7 @@ export mutation strike(
 }
 
 // No other item's ledger has changed, and the line shows this one's as it now is.
-spec fn is_reply_for(line: Line, before: State, after: State, key: ItemKey) -> Bool {
+pub spec fn is_reply_for(line: Line, before: State, after: State, key: ItemKey) -> Bool {
   after.ledgers.differs_only_at(before.ledgers, key)
     and line.id == key.1
     and line.is_true_to(after, key.0)

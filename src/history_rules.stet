@@ -1,5 +1,5 @@
 // What `State.rules` asks of each change to a ledger's entries, and to the record of a paste.
-import ./ledger { Entry, Stamp }
+import ./ledger { Entry, Restoring, Stamp }
 import ./state { Paste }
 
 // `stamp` says who is making the change, and when.
@@ -27,10 +27,19 @@ fn may_become(entry: Entry, changed: Entry, stamp: Stamp, is_supervisor: Bool) -
   changed == entry
     or (may_strike and changed == Entry { ..entry, struck: stamp })
     or (may_undo and changed == Entry { ..entry, struck: stamp, is_undone: true })
+    or (is_supervisor and is_restoring(entry, changed, stamp))
+}
+
+// The strike isn't erased, but joins those that were taken back before.
+fn is_restoring(entry: Entry, changed: Entry, stamp: Stamp) -> Bool {
+  struck = entry.struck else return false
+  restorings = entry.restorings + [Restoring { struck, restored: stamp }]
+  entry.fact is :moved(_) and changed == Entry { ..entry, struck: none, is_undone: false, restorings }
 }
 
 fn may_add(entry: Entry, stamp: Stamp, is_supervisor: Bool) -> Bool {
   if entry.made != stamp or entry.struck is not none or entry.is_undone { return false }
+  if not entry.restorings.is_empty() { return false }
   if entry.paste is not none and not is_supervisor { return false }
   match entry.fact {
     :counted(count) => count.minute <= stamp.minute

@@ -20,12 +20,16 @@ pub type Fact =
   | accepted(Int)
   | sent_back(Int)
 
+// A strike that was taken back.
+pub data Restoring { struck: Stamp, restored: Stamp }
+
 pub data Entry {
   fact: Fact,
   made: Stamp,
   struck: Stamp? = none,
   paste: Int? = none,       // For a till movement, the number of the paste that added it.
   is_undone: Bool = false,  // It was struck out by undoing that paste, and not singly.
+  restorings: List<Restoring> = [],  // The oldest comes first.
 }
 
 pub type Entries = List<Entry> where it.size <= rolling.most_movements
@@ -47,8 +51,8 @@ pub type Ledger {
     outcome_of(@entries, @moment) == :figure(figure) and figure >= 0
   }
   // Whatever alters an accepted result sends it back, be it a count, a movement, a strike, a paste,
-  // an undo or a moved moment. Nothing else but a decision changes a review, so one that's sent
-  // back stays so.
+  // an undo, a restoring or a moved moment. Nothing else but a decision changes a review, so one
+  // that's sent back stays so.
   claim every method except [accept, ask_for_recount] {
     if old @review is :accepted(was) and @outcome() != old @outcome() {
       @review == :sent_back(was) and @entries.last()?.fact == :sent_back(was)
@@ -71,7 +75,7 @@ pub type Ledger {
   claim every pub method {
     if old @has_fresh_recounts() { @has_fresh_recounts() }
   }
-  // However pastes repeat or overlap, no till movement is applied twice.
+  // However pastes repeat or overlap, and whatever is restored, no till movement is applied twice.
   claim every pub method {
     if till.has_none_twice(old @entries) { till.has_none_twice(@entries) }
   }
@@ -283,6 +287,22 @@ pub fn Ledger.undo_paste(edit self, paste: Int, stamp: Stamp) {
     entry
   })
 
+  @revise(entries, @moment, stamp)
+}
+
+pub fn Entry.can_be_restored(self) -> Bool { @struck is not none and @fact is :moved(_) }
+
+pub fn Ledger.restore(edit self, position: Int, stamp: Stamp) {
+  proved require @entries.get(position) is some(entry)
+    and entry.can_be_restored()
+    and till.repeats_nothing(entry, @entries)
+  claim @has_restored(old self, position, stamp)
+
+  var entries = copy @entries
+  edit entry = entries[position]
+  struck = entry.struck.take() else never
+  entry.restorings.push(Restoring { struck, restored: stamp })
+  entry.is_undone = false
   @revise(entries, @moment, stamp)
 }
 

@@ -163,3 +163,23 @@ pub spec fn Ledger.has_undone(self, was: Ledger, paste: Int, stamp: Stamp) -> Bo
     }
   }
 }
+
+// That one movement stands again, with a record of its strike, and no other entry has changed.
+pub spec fn Ledger.has_restored(self, was: Ledger, restored: Int, stamp: Stamp) -> Bool {
+  @has_grown(was, 0, stamp) and every position, entry in was.entries {
+    if position == restored {
+      @entries.get(position) is some(kept) and kept.is_restored_from(entry, stamp)
+    } else {
+      @entries.get(position) == entry
+    }
+  }
+}
+
+spec fn Entry.is_restored_from(self, was: Entry, stamp: Stamp) -> Bool {
+  was.fact is :moved(_)
+    and was.struck is some(struck)
+    and @stands_as(was.fact, was.made)
+    and @paste == was.paste
+    and not @is_undone
+    and @restorings == was.restorings + [Restoring { struck, restored: stamp }]
+}

@@ -19,6 +19,7 @@ import ./entries
 import ./ledger { Ledger }
 import ./paste_plan
 import ./people
+import ./restoring
 import ./routes
 import ./state { database }
 
@@ -33,6 +34,7 @@ claim never uses Ledger.ask_for_recount except [decisions.ask_for_recount]
 // No movement is saved without being compared with those that are already logged.
 claim never uses Ledger.add_movement except [entries.log]
 claim never uses Ledger.add_paste except [paste_plan.plan_paste]
+claim never uses Ledger.restore except [restoring.restore]
 
 fn main() {
   system.private_file_modes()  // so that this machine's other users can't read what it saves

@@ -130,7 +130,7 @@ fn refusal_for(conflict: Conflict, item: Str, shop_zone: Zone) -> calls.CallErro
   )
 }
 
-fn describe(movement: Movement, shop_zone: Zone) -> Text {
+pub fn describe(movement: Movement, shop_zone: Zone) -> Text {
   with_seconds = "{shop_clock.time_at(movement.minute, shop_zone).time}"
   (clock, _) = with_seconds.cut_last(':')
   "a {movement.kind.label.lower_ascii()} of {movement.quantity.with_commas()} at {clock}"

@@ -13,6 +13,7 @@ import ./pastes
 import ./people
 import ./report
 import ./reset
+import ./restoring
 import ./results
 import ./state { database }
 import ./stocktakes
@@ -39,6 +40,7 @@ pub fn add(edit router: backend.Router) {
   people.add_routes(edit router)
   report.add_routes(edit router)
   reset.add_routes(edit router)
+  restoring.add_routes(edit router)
   results.add_routes(edit router)
   stocktakes.add_routes(edit router)
   backend.add_sign_out(edit router, database)

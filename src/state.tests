@@ -107,6 +107,39 @@ test "only a supervisor adds or undoes a till movement" {
     == (user_id == "sue")
 }
 
+test "only a supervisor restores a movement, under their own name" {
+  var kept = counted_by("ann", 40), shop = open_shop()
+  kept.add_movement(sale(1, 120), now_by("ann"))
+  kept.strike(1, now_by("ann"))
+  shop.ledgers.put(milk, kept)
+  (user_id, signature) = (each("sue", "ann"), each("sue", "ann"))
+  kept.restore(1, now_by(signature))
+  expect (broken_by(user_id, shop, db => db.ledgers.put(milk, kept)) is none)
+    == (user_id == "sue" and signature == "sue")
+}
+
+test "a strike is never erased or forged, and a count is never restored" {
+  (ann, sue) = (now_by("ann"), now_by("sue"))
+  standing = ledger.Entry { fact: :moved(sale(1, 120)), made: sue }
+  struck = ledger.Entry { ..standing, struck: ann }
+  restored = ledger.Entry {
+    ..standing,
+    restorings: [ledger.Restoring { struck: ann, restored: sue }],
+  }
+
+  count = ledger.Fact.counted(Count { quantity: 1, minute: 120 })
+  expect history_rules.is_honest([struck], [restored], sue, is_supervisor: true)
+  expect not history_rules.is_honest([], [restored], sue, is_supervisor: true)
+  for (before, after) in [
+    (struck, standing),
+    (restored, standing),
+    (ledger.Entry { ..restored, struck: ann }, restored),
+    (ledger.Entry { ..struck, fact: count }, ledger.Entry { ..restored, fact: count }),
+  ] {
+    expect not history_rules.is_honest([before], [after], sue, is_supervisor: true)
+  }
+}
+
 fn pasted_by(user_id: Str) -> Paste {
   Paste { made: now_by(user_id), added: 1, first: 120, last: 120, typed_struck: 0 }
 }

@@ -127,6 +127,38 @@ fn standing_by_day(entries: [Entry], shop_zone: Zone) -> Map<DayKey, Movement> {
   standing
 }
 
+// ## Movements that were pasted again
+
+// A version of a till movement that's been pasted since it was struck out, or restored before it.
+pub fn version_of(struck: Entry, entries: [Entry], shop_zone: Zone) -> Movement? {
+  claim if result is none { repeats_nothing(struck, entries) }
+  claim if result is some(other) {
+    struck.till_movement() is some(movement)
+      and key_of(other).by_day(shop_zone) == key_of(movement).by_day(shop_zone)
+      and entries.any(entry => entry.standing_till() == other)
+  }
+
+  day_key = key_of(try struck.till_movement()).by_day(shop_zone)
+  copy rivals_of(struck, entries).first_where(other => key_of(other).by_day(shop_zone) == day_key)
+}
+
+// The till movements that stand with its kind and receipt. A receipt can run over several minutes,
+// so this leaves out the other minutes that its own paste had.
+fn rivals_of(struck: Entry, entries: [Entry]) -> List<Movement> {
+  own = key_of(struck.till_movement() else return [])
+  var siblings = Set<Key>()
+  for entry in entries {
+    if entry.paste == struck.paste and entry.till_movement() is some(sibling) {
+      siblings.add(key_of(sibling))
+    }
+  }
+
+  entries.filter_map(entry => entry.standing_till()).filter(other => {
+    key = key_of(other)
+    key == own or (key.kind == own.kind and key.receipt == own.receipt and not siblings.has(key))
+  })
+}
+
 // ## Sales that were also typed
 
 // How many minutes out a time that's noted by hand may be.

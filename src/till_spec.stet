@@ -30,6 +30,12 @@ pub spec fn repeat_nothing(movements: [Movement], entries: [Entry]) -> Bool {
     }
 }
 
+// If it's from the till, nothing with its kind, receipt and minute stands.
+pub spec fn repeats_nothing(struck: Entry, entries: [Entry]) -> Bool {
+  movement = struck.till_movement() else return true
+  every entry in entries { not stands_for(entry, movement) }
+}
+
 spec fn stands_for(entry: Entry, movement: Movement) -> Bool {
   entry.standing_till() is some(earlier) and key_of(earlier) == key_of(movement)
 }

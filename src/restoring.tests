@@ -1,0 +1,189 @@
+import calls { Edit, ExportCall }
+import tasks
+import server/scenarios { kill, start }
+import ../share/stock
+import ./main { play }
+import ./shop { Shop, closing, counting, moving, plan_for, supervisor }
+import ./stocktakes { Plan }
+import ./till_shop { accept_milk, milk_in, paste, shop_at_noon, till_text }
+import ./pastes
+import ./history
+
+with scenarios
+
+// Milk's count is at position 0.
+fn strike_at(shop: Shop, position: Int) -> ExportCall<Line> {
+  Server.entries.strike(1, shop.milk, position)
+}
+
+fn restore_at(shop: Shop, position: Int) -> ExportCall<Line> {
+  Server.restoring.restore(1, shop.milk, position)
+}
+
+// Ann logs milk's first movement, and strikes it out.
+pub fn shop_with_struck(kind: stock.Kind, quantity: stock.Moved, clock: Str) -> Shop {
+  shop = shop_at_noon()
+  _ = shop.ann.send(moving(shop.milk, kind, quantity, clock))
+  expect shop.ann.send(strike_at(shop, 1)).figure == 40
+  shop
+}
+
+test "restoring sends an accepted result back if it alters it, and a second strike leaves it so" {
+  play(() => {
+    shop = shop_with_struck(:sale, 2, "09:00")
+    accept_milk(shop)
+    restored = shop.sue.send(restore_at(shop, 1))
+    expect restored.figure == 42 and restored.status is :sent_back
+    struck = shop.ann.send(strike_at(shop, 1))
+    expect struck.figure == 40 and struck.status is :sent_back
+  })
+}
+
+test "restoring a sale from before the moment leaves the result accepted" {
+  play(() => {
+    shop = shop_with_struck(:sale, 2, "07:00")
+    accept_milk(shop)
+    restored = shop.sue.send(restore_at(shop, 1))
+    expect restored.figure == 40 and restored.status is :accepted
+  })
+}
+
+test "restored waste forces a recount in the count's minute, and is a close call near it" {
+  play(() => {
+    clock = each("11:00", "11:03")
+    shop = shop_with_struck(:waste, 1, clock)
+    restored = shop.sue.send(restore_at(shop, 1))
+    if clock == "11:00" {
+      expect restored.figure is none and restored.status is :clash
+    } else {
+      expect restored.figure == 40 and restored.status is :close_call
+    }
+  })
+}
+
+fn two_sales() -> Text { till_text(["R1,09:00,M1,2", "R2,10:00,M1,3"]) }
+
+test "a restored till movement is struck out when its paste is undone" {
+  play(() => {
+    shop = shop_at_noon()
+    _ = paste(shop, two_sales())
+    expect shop.sue.send(strike_at(shop, 2)).figure == 42
+    expect shop.sue.send(restore_at(shop, 2)).figure == 45
+    shop.sue.send(Server.pastes.undo(1, 1))
+    expect milk_in(shop).figure == 40 and paste(shop, two_sales()) == (2, 0)
+  })
+}
+
+test "a paste stays undone when its movement is restored, and that one is then already there" {
+  play(() => {
+    shop = shop_at_noon()
+    _ = paste(shop, two_sales())
+    shop.sue.send(Server.pastes.undo(1, 1))
+    expect shop.sue.send(restore_at(shop, 1)).figure == 42
+    expect shop.sue.send(Server.pastes.list(1)) is [only] and only.undone_by == "sue"
+    expect shop.sue.send(Server.pastes.undo(1, 1)) fails e
+      and e.message.contains("already been undone")
+    expect paste(shop, two_sales()) == (1, 1) and milk_in(shop).figure == 45
+
+    // This time it's struck out singly, so pasting doesn't bring it back.
+    _ = shop.sue.send(strike_at(shop, 1))
+    expect paste(shop, two_sales()) == (0, 2) and milk_in(shop).figure == 43
+  })
+}
+
+test "a typed sale that a paste struck out is restored once that's undone" {
+  play(() => {
+    shop = shop_at_noon()
+    _ = shop.ann.send(moving(shop.milk, :sale, 2, "09:12"))
+    _ = paste(shop, till_text(["R1,09:10,M1,2"]), for_all: :strike)
+    shop.sue.send(Server.pastes.undo(1, 1))
+    expect milk_in(shop).figure == 40
+    expect shop.sue.send(restore_at(shop, 1)).figure == 42
+  })
+}
+
+test "a till movement isn't restored while another paste's version of it stands" {
+  play(() => {
+    shop = shop_at_noon()
+    _ = paste(shop, till_text(["R1,09:00,M1,2"]))
+    shop.sue.send(Server.pastes.undo(1, 1))
+    _ = paste(shop, till_text([each("R1,09:00,M1,2", "r1,09:00,M1,3", "R1,09:30,M1,2")]))
+    before = milk_in(shop)
+    expect shop.sue.send(restore_at(shop, 1)) fails e
+      and e.message.contains("applied twice, as another paste has a sale of")
+    expect milk_in(shop) == before
+
+    _ = shop.sue.send(strike_at(shop, 2))
+    expect shop.sue.send(restore_at(shop, 1)).figure == 42
+    expect shop.sue.send(restore_at(shop, 2)) fails e
+      and e.message.contains("a sale of 2 at 09:00 on 2027-03-01 (R1)")
+  })
+}
+
+test "a receipt's other minutes, its returns and its number on another day are no obstacle" {
+  play(() => {
+    shop = shop_at_noon()
+    receipt = till_text(["R1,09:00,M1,2", "R1,09:01,M1,4"])
+    _ = paste(shop, receipt)
+    _ = shop.sue.send(strike_at(shop, 1))
+    if each(false, true) {
+      shop.sue.send(Server.pastes.undo(1, 1))
+      expect paste(shop, receipt) == (1, 1)
+    }
+
+    _ = paste(shop, till_text(["R1,09:00,M1,-1"]))
+    _ = paste(shop, till_text(["R1,09:00,M1,2"], day: "2027-02-28"))
+    expect shop.sue.send(restore_at(shop, 1)).figure == 45
+  })
+}
+
+test "a movement keeps the time that the history shows, after a new zone or a distant moment" {
+  play(() => {
+    shop = shop_with_struck(:sale, 2, "07:00")
+    _ = shop.ann.send(strike_at(shop, 0))
+    moved =
+      each(Plan { ..plan_for("08:00"), zone: "Europe/Berlin" }, plan_for("08:00", "2027-03-22"))
+    _ = shop.sue.send(Server.stocktakes.replan(1, Edit.of(plan_for("08:00"), moved), :keep))
+    shown = shop.sue.send(Server.history.of_item(1, shop.milk)).events[1].fact
+    _ = shop.sue.send(restore_at(shop, 1))
+    expect shop.sue.send(Server.history.of_item(1, shop.milk)).movements is [only]
+      and shown == :moved(only)
+  })
+}
+
+test "restoring is refused for staff, in a closed stock count, and for all but a struck movement" {
+  play(() => {
+    shop = shop_with_struck(:sale, 2, "09:00")
+    _ = shop.ann.send(counting(shop.milk, 9, "11:30"))
+    _ = shop.ann.send(strike_at(shop, 2))
+    _ = shop.ann.send(moving(shop.milk, :waste, 1, "07:00"))
+    before = shop.sue.send(Server.history.of_item(1, shop.milk))
+
+    expect shop.ann.send(restore_at(shop, 1)) fails e
+      and e.kind is :forbidden
+      and e.message.contains("don't have permission")
+    expect shop.sue.send(restore_at(shop, 2)) fails e and e.message.contains("Only a movement")
+    expect shop.sue.send(restore_at(shop, 3)) fails e and e.message.contains("isn't struck out")
+    for position in [-1, 4] {
+      expect shop.sue.send(restore_at(shop, position)) fails e and e.kind is :not_found
+    }
+
+    shop.sue.send(closing(unsettled: 2))
+    expect shop.sue.send(restore_at(shop, 1)) fails e and e.message.contains("has been closed")
+    shop.sue.send(Server.stocktakes.reopen(1))
+    expect shop.sue.send(Server.history.of_item(1, shop.milk)) == before
+  })
+}
+
+test "of two supervisors who restore a movement at once, one is refused, and it outlasts a crash" {
+  play(() => {
+    shop = shop_with_struck(:sale, 2, "09:00")
+    both = [copy shop.sue, supervisor("sam")]
+    replies = tasks.map_index(2, i => both[i].post_call(restore_at(shop, 1)))
+    expect replies.count(reply => reply.status() == 200) == 1
+    expect replies.count(reply => reply.contains("isn't struck out")) == 1
+    kill()
+    start([])
+    expect milk_in(shop).figure == 42
+  })
+}
