@@ -79,7 +79,7 @@ export mutation log(
   minute = minute_of(at, access.stocktake_to_change(db, id), now: stamp.minute)
   movement = Movement { kind, quantity, minute, reference }
   var kept = access.ledger_of(db, (id, item_id))
-  if not is_separate and looks_logged(movement, kept) {
+  if not is_separate and lookalike_of(movement, kept) is not none {
     fail calls.invalid("That looks like one that's already logged, so it hasn't been saved.")
       .with_code(stock.looks_logged)
   }
@@ -89,11 +89,13 @@ export mutation log(
   results.line(db, user, (id, item_id))
 }
 
-fn looks_logged(typed: Movement, kept: Ledger) -> Bool {
-  kept.movements().any(other => other.looks_like(typed))
-    or kept.entries.any(
-      entry => entry.standing_till() is some(other) and till.resembles(typed, other)
-    )
+pub fn lookalike_of(typed: Movement, kept: Ledger) -> Movement? {
+  if kept.movements().first_where(other => other.looks_like(typed)) is some(other) { return other }
+  found = try kept.entries.first_where(
+    entry => entry.standing_till() is some(other) and till.resembles(typed, other)
+  )
+
+  found.standing_till()
 }
 
 // An entry never moves or is rewritten, so its position says all that its sender saw.

@@ -2,9 +2,12 @@
 import calls
 import zone { Zone }
 import server/backend { Tx, User }
+import ../share/stock
 import ../share/stock { Movement }
 import ./access
+import ./entries
 import ./entries { is_reply_for }
+import ./ledger { Entry, Ledger }
 import ./paste_plan
 import ./results
 import ./results { Line }
@@ -13,7 +16,9 @@ import ./shop_clock
 import ./state { State, stamp_of }
 import ./till
 
-// The movement's time was checked when it was entered, and isn't checked again.
+// Someone may have entered the movement again since it was struck out. So one that looks like
+// another is refused until the supervisor says that it `is_separate`. Its time was checked when it
+// was entered, and isn't checked again.
 export mutation restore(
   supervisor: Supervisor,
   edit db: State,
@@ -21,12 +26,18 @@ export mutation restore(
   id: Int,
   item_id: Text,
   position: Int,
+  is_separate: Bool = false,
 ) -> Line {
   claim if succeeds {
     was = access.ledger_of(old db, (id, item_id))
     is_reply_for(result, old db, db, (id, item_id))
       and was.entries.get(position) is not none
       and access.ledger_of(db, (id, item_id)).has_restored(was, position, stamp_of(old tx))
+  }
+
+  claim if succeeds and not is_separate {
+    was = access.ledger_of(old db, (id, item_id))
+    was.entries.get(position) is some(restored) and looks_like_none(restored, was.entries)
   }
 
   // No other table changes, so a paste that was undone stays undone.
@@ -47,9 +58,36 @@ export mutation restore(
     )
   }
 
+  if not is_separate and lookalike_of(entry, kept) is some(other) {
+    fail calls.invalid("That looks like one that's already logged: {describe(other, shop_zone)}.")
+      .with_code(stock.looks_logged)
+  }
+
   kept.restore(position, stamp_of(tx))
   db.ledgers.put((id, item_id), kept)
   results.line(db, User.of_staff(supervisor), (id, item_id))
+}
+
+spec fn looks_like_none(restored: Entry, others: [Entry]) -> Bool {
+  :moved(movement) = restored.fact else return false
+  every entry in others {
+    if entry.struck is none and entry.fact is :moved(other) {
+      if restored.paste is none {
+        not other.looks_like(movement)
+          and (entry.paste is none or not till.resembles(movement, other))
+      } else {
+        entry.paste is not none or not till.resembles(other, movement)
+      }
+    }
+  }
+}
+
+fn lookalike_of(struck: Entry, kept: Ledger) -> Movement? {
+  :moved(movement) = struck.fact else return none
+  if struck.paste is none { return entries.lookalike_of(movement, kept) }
+  typed = kept.entries.filter_map(entry => entry.standing_typed())
+  if typed.first_where(other => till.resembles(other, movement)) is some(other) { return other }
+  till.shifted_copy_of(struck, kept.entries)
 }
 
 fn describe(movement: Movement, shop_zone: Zone) -> Text {

@@ -109,8 +109,11 @@ test "a till movement isn't restored while another paste's version of it stands"
     shop.sue.send(Server.pastes.undo(1, 1))
     _ = paste(shop, till_text([each("R1,09:00,M1,2", "r1,09:00,M1,3", "R1,09:30,M1,2")]))
     before = milk_in(shop)
-    expect shop.sue.send(restore_at(shop, 1)) fails e
-      and e.message.contains("applied twice, as another paste has a sale of")
+    for is_separate in [false, true] {
+      expect shop.sue.send(Server.restoring.restore(1, shop.milk, 1, is_separate)) fails e
+        and e.message.contains("applied twice, as another paste has a sale of")
+    }
+
     expect milk_in(shop) == before
 
     _ = shop.sue.send(strike_at(shop, 2))
@@ -134,6 +137,52 @@ test "a receipt's other minutes, its returns and its number on another day are n
     _ = paste(shop, till_text(["R1,09:00,M1,-1"]))
     _ = paste(shop, till_text(["R1,09:00,M1,2"], day: "2027-02-28"))
     expect shop.sue.send(restore_at(shop, 1)).figure == 45
+  })
+}
+
+// Returns milk's figure once the supervisor has said that the movement is separate.
+fn restored_as_separate(shop: Shop, position: Int, from: Str) -> Int? {
+  before = milk_in(shop)
+  expect shop.sue.send(restore_at(shop, position)) fails e
+    and e.code == "looks_logged"
+    and e.message.contains(from)
+  expect milk_in(shop) == before
+  shop.sue.send(Server.restoring.restore(1, shop.milk, position, is_separate: true)).figure
+}
+
+test "a delivery that has been typed again is only restored as a separate one" {
+  play(() => {
+    shop = shop_with_struck(:delivery, 6, "09:00")
+    _ = shop.sue.send(moving(shop.milk, :delivery, 6, "09:30"))
+    expect restored_as_separate(shop, 1, from: "a delivery of 6 at 09:30") == 28
+  })
+}
+
+test "a typed sale and the till's only both stand if they're said to be separate" {
+  play(() => {
+    shop = shop_at_noon()
+    _ = shop.ann.send(moving(shop.milk, :sale, 2, "09:12"))
+    _ = paste(shop, till_text(["R1,09:10,M1,2"]), for_all: :strike)
+    expect restored_as_separate(shop, 1, from: "a sale of 2 at 09:10 on 2027-03-01 (R1)") == 44
+    _ = shop.sue.send(strike_at(shop, 2))
+    expect restored_as_separate(shop, 2, from: "a sale of 2 at 09:12") == 44
+  })
+}
+
+test "a row that was pasted again under a corrected zone is noticed, even across midnight" {
+  play(() => {
+    (shop, plan) = (shop_at_noon(), plan_for("08:00"))
+    row = till_text(["R1,20:00,M1,2"], day: "2027-02-28")
+    _ = paste(shop, row)
+    shop.sue.send(Server.pastes.undo(1, 1))
+    _ = shop.ann.send(strike_at(shop, 0))
+    _ = shop.sue.send(Server.stocktakes.replan(1, Edit.of(plan, Plan {
+      ..plan,
+      zone: "Asia/Tokyo",
+    })))
+
+    _ = paste(shop, row)
+    _ = restored_as_separate(shop, 1, from: "at 20:00 on 2027-02-28 (R1)")
   })
 }
 

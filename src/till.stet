@@ -142,6 +142,15 @@ pub fn version_of(struck: Entry, entries: [Entry], shop_zone: Zone) -> Movement?
   copy rivals_of(struck, entries).first_where(other => key_of(other).by_day(shop_zone) == day_key)
 }
 
+// A row that's pasted again under a corrected time zone can land on another day. But so can a
+// till's next receipt with that number, so this is only a guess.
+pub fn shifted_copy_of(struck: Entry, entries: [Entry]) -> Movement? {
+  movement = try struck.till_movement()
+  copy rivals_of(struck, entries).first_where(
+    other => other.quantity == movement.quantity and (other.minute - movement.minute).abs() < 24 * 60
+  )
+}
+
 // The till movements that stand with its kind and receipt. A receipt can run over several minutes,
 // so this leaves out the other minutes that its own paste had.
 fn rivals_of(struck: Entry, entries: [Entry]) -> List<Movement> {
