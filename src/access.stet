@@ -76,3 +76,5 @@ pub fn ledger_of(db: State, key: ItemKey) -> Ledger {
 pub fn may_strike(user: User, entry: Entry) -> Bool {
   roles.supervises(user.role) or entry.made.user_id == user.id
 }
+
+pub fn may_restore(user: User) -> Bool { roles.supervises(user.role) }

@@ -12,14 +12,19 @@ import ./rolling { Step }
 import ./state { State }
 import ./stocktakes { Heading }
 
+// Who made a strike, and who took it back.
+pub data RestoringNames { struck_by: Text, restored_by: Text }
+
 pub data Event {
   key position: Int,
   fact: Fact,
   author: Text,
   entered: Minute,
   is_from_till: Bool,
+  restorings: List<RestoringNames>,
   struck_by: Text?,
   may_strike: Bool,
+  may_restore: Bool,
 }
 
 // `steps` is empty unless the line has a figure. `movements` has those that aren't applied too.
@@ -81,6 +86,7 @@ spec fn tell_of(shown: [Event], entries: [Entry]) -> Bool {
       and event.fact == entries[position].fact
       and event.is_from_till == (entries[position].paste is not none)
       and (event.struck_by is none) == (entries[position].struck is none)
+      and event.restorings.size == entries[position].restorings.size
   }
 }
 
@@ -95,8 +101,13 @@ pub fn events(db: State, user: User, entries: [Entry], is_open: Bool) -> List<Ev
       author: name_of(db, entry.made.user_id),
       entered: entry.made.minute,
       is_from_till: entry.paste is not none,
+      restorings: entry.restorings.map(it => RestoringNames {
+        struck_by: name_of(db, it.struck.user_id),
+        restored_by: name_of(db, it.restored.user_id),
+      }),
       struck_by: entry.struck.map(stamp => name_of(db, stamp.user_id)),
       may_strike: is_open and entry.can_be_struck() and access.may_strike(user, entry),
+      may_restore: is_open and entry.can_be_restored() and access.may_restore(user),
     })
   }
 

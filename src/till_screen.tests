@@ -108,7 +108,7 @@ test "another supervisor sees a paste, and undoes it after confirming" {
     expect shown(tab, "tbody tr:first-child td")
       == ["sue", "12:00 PM", "3", "9:10 AM", "10:30 AM", "Undo"]
     tab.click(test_tabs.css("tbody tr:first-child button"))
-    expect says(tab, "It struck out 1 typed movement, which will stay struck out.")
+    expect says(tab, "It struck out 1 typed movement, which will stay struck out unless restored.")
     expect milk_in(shop).figure == 46
     tab.click("Undo it")
     expect shown(tab, "td:last-child") == ["Undone by sam", "Undo"] and milk_in(shop).figure == 41

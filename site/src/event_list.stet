@@ -1,14 +1,16 @@
 // Everything that has been entered for an item, with the newest first.
 import widgets/dialog
+import ../../share/stock
 import ../../share/stock { Movement }
 import ../../src/entries
 import ../../src/history { Event }
+import ../../src/restoring
 import ../../src/stocktakes { Heading }
 import ./entry_forms { announce }
 import ./parts { amount, movement_name }
 import ./times { in_count }
 
-pub view EventList(heading: Heading, item_id: Text, events: List<Event>) {
+pub view EventList(heading: Heading, item_id: Text, item: Text, events: List<Event>) {
   if events.is_empty() {
     <p class="empty">"Nothing has been entered for this item."</p>
   }
@@ -20,17 +22,23 @@ pub view EventList(heading: Heading, item_id: Text, events: List<Event>) {
           <small>
             if entry.is_from_till { "From the till. " }
             "{entry.author}, entered at {in_count(entry.entered, heading)}"
+            for i, restoring in entry.restorings key i {
+              ". Struck out by {restoring.struck_by}. Restored by {restoring.restored_by}"
+            }
             if entry.struck_by is some(name) { ". Struck out by {name}" }
           </small>
         </div>
-        <StrikeButton heading={heading} item_id={item_id} entry={entry}/>
+        <StrikeOrRestore heading={heading} item_id={item_id} item={item} entry={entry}/>
       </li>
     }
   </ul>
 }
 
-pub view StrikeButton(heading: Heading, item_id: Text, entry: Event) {
+// It's one button, since a question is withdrawn if its button goes. So a supervisor who's still
+// confirming when someone else restores the movement gets the server's reason for refusing.
+pub view StrikeOrRestore(heading: Heading, item_id: Text, item: Text, entry: Event) {
   live what = describe(entry, heading)
+  live label = if entry.may_restore { "Restore" } else { "Strike out" }
 
   fn strike() {
     detail = "{@what}. It will stay in the history, but no longer affect the result."
@@ -45,9 +53,32 @@ pub view StrikeButton(heading: Heading, item_id: Text, entry: Event) {
     }
   }
 
-  if entry.may_strike {
-    <button class="ghost small" aria-label="Strike out: {@what}" on.click={await strike()}>
-      "Strike out"
+  fn restore() {
+    detail = "{item}: {@what}. It will stand again, as if it had never been struck out."
+    if not await dialog.confirm("Restore this movement?", detail, accept: "Restore it") { return }
+    saved = await Server.restoring.restore(heading.id, item_id, entry.position) catch refusal {
+      if refusal.code != stock.looks_logged { fail refusal }
+      if not await dialog.confirm(
+        "Is it a separate one?",
+        "{@what}. {refusal.message} If you restore it, both will stand.",
+        accept: "It's separate, so restore it",
+      ) {
+        return
+      }
+
+      await Server.restoring.restore(heading.id, item_id, entry.position, is_separate: true)
+    }
+
+    announce("Restored.", saved)
+  }
+
+  if entry.may_strike or entry.may_restore {
+    <button
+      class="ghost small"
+      aria-label="{@label}: {@what}"
+      on.click={if entry.may_restore { await restore() } else { await strike() }}
+    >
+      {@label}
     </button>
   }
 }

@@ -44,7 +44,7 @@ view ItemScreen(id: Int, item_id: Text) at "/counts/{id}/items/{item_id}" in She
     }
     <div class="card stack">
       <h2>"History"</h2>
-      <EventList heading={@heading} item_id={item_id} events={@working.events}/>
+      <EventList heading={@heading} item_id={item_id} item={@line.name} events={@working.events}/>
     </div>
   </div>
 }

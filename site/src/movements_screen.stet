@@ -7,7 +7,7 @@ import ../../src/movement_log { Logged }
 import ../../src/results { Line }
 import ../../src/stocktakes { Heading }
 import ./entry_forms { MovementForm }
-import ./event_list { StrikeButton }
+import ./event_list { StrikeOrRestore }
 import ./layout { Shell }
 import ./parts { NothingOpen, found_by, signed }
 import ./times { in_count }
@@ -34,7 +34,7 @@ view MovementsScreen(
     column("time", "Time", sortable: false),
     column("kind", "Kind", sortable: false, options: @kinds),
     column("change", "Change", sortable: false, numeric: true),
-    data_table.actions_column("Strike out", 104),
+    data_table.actions_column("Strike out or restore", 104),
   ]
   live table = data_table.table(
     @found.rows,
@@ -119,10 +119,9 @@ view Cell(heading: Heading, row: Logged, field: Text) {
       "{row.movement.kind.label} "<small>{row.movement.reference}</small>
     </div>
     "change" => <strong class.struck={@is_struck}>{signed(row.movement.change())}</strong>
-    else => if @is_struck {
-      <span class="badge">"Struck out"</span>
-    } else {
-      <StrikeButton heading={heading} item_id={row.item_id} entry={row.event}/>
-    }
+    else => <div class="entry-actions">
+      if @is_struck { <span class="badge">"Struck out"</span> }
+      <StrikeOrRestore heading={heading} item_id={row.item_id} item={row.item} entry={row.event}/>
+    </div>
   }
 }

@@ -46,7 +46,7 @@ view UndoButton(heading: Heading, paste: ListedPaste) {
     left = if paste.typed_struck == 0 {
       "It struck out no typed movements."
     } else {
-      "It struck out {typed}, which will stay struck out."
+      "It struck out {typed}, which will stay struck out unless restored."
     }
 
     detail = "What still stands of {@which} will be struck out, and stay in the history. {left}"
