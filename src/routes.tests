@@ -28,6 +28,7 @@ type Action =
   | paste(rows: TillRows, overlaps_last: Bool, choice: Choice?)
   | undo(number: Units)
   | strike(nth_newest: Units)
+  | restore(nth_newest: Units, is_separate: Bool)
   | move_moment(lead: Lead, books: BookChoice?)
   | accept
   | accept_from_old_screen
@@ -56,6 +57,7 @@ type Note =
 
 type Model {
   notes: List<Note> = [],
+  struck: Map<Int, Note> = Map(),  // What each struck-out movement was, by its position.
   now: Int = 0,
   moment: Int = -8,
   book: Int? = 40,
@@ -114,10 +116,10 @@ fn Model.paste(edit self, rows: [Rung], choice: Choice?) -> Bool {
     fresh.push(whole)
   }
 
-  for edit note in @notes {
+  for position, note in copy @notes {
     if note is :change(kind, _, minute) and fresh.any(rung => rung.is_near(kind, minute)) {
       if choice is none { return false }
-      if choice is some(:strike) { note = :other }
+      if choice is some(:strike) { @strike(position, leaving: :other) }
     }
   }
 
@@ -125,6 +127,52 @@ fn Model.paste(edit self, rows: [Rung], choice: Choice?) -> Bool {
   for rung in fresh { @notes.push(:till(rung, @pastes)) }
   @last_rows = rows
   true
+}
+
+fn Model.strike(edit self, position: Int, leaving: Note) {
+  if @notes[position] is not :count(_, _) { @struck[position] = @notes[position] }
+  @notes[position] = leaving
+}
+
+fn Model.struck_position(self, nth_newest: Int) -> Int? {
+  positions = @struck.keys().sorted().reversed()
+  if positions.is_empty() { none } else { positions[(nth_newest - 1) % positions.size] }
+}
+
+// Returns false if it's refused.
+fn Model.restore(edit self, position: Int, is_separate: Bool) -> Bool {
+  was = copy @struck.get(position) else return false
+  if was is :change(kind, amount, minute)
+      and not is_separate
+      and @has_one_like(kind, amount, minute) {
+    return false
+  }
+
+  if was is :till(rung, paste) {
+    for note in @notes {
+      if note is :change(kind, _, minute) and rung.is_near(kind, minute) and not is_separate {
+        return false
+      }
+
+      if note is :till(other, _) and other.shares_receipt(rung) {
+        if other.minute == rung.minute or not @has_pasted(other, paste) { return false }
+      }
+    }
+  }
+
+  @notes[position] = was
+  _ = @struck.swap_remove(position)
+  true
+}
+
+// That paste added a movement with this receipt and minute.
+fn Model.has_pasted(self, rung: Rung, number: Int) -> Bool {
+  (@notes + @struck.values()).any(
+    note => note is :till(own, paste)
+      and paste == number
+      and own.shares_receipt(rung)
+      and own.minute == rung.minute
+  )
 }
 
 // This walks the clock from the count to the moment, a minute at a time.
@@ -179,11 +227,12 @@ fn Model.apply(edit self, action: Action, is_screen_current: Bool) -> Bool {
     }
     :strike(nth_newest) => {
       position = @position_of(nth_newest) else return false
-      @notes[position] = if @notes[position] is :till(rung, _) {
-        :struck_singly(rung)
-      } else {
-        :other
-      }
+      left: Note = if @notes[position] is :till(rung, _) { :struck_singly(rung) } else { :other }
+      @strike(position, leaving: left)
+    }
+    :restore(nth_newest, is_separate) => {
+      position = @struck_position(nth_newest) else return false
+      if not @restore(position, is_separate) { return false }
     }
     :paste(rows, overlaps_last, choice) => {
       if not @paste(@rows_for(rows, overlaps_last), choice) { return false }
@@ -191,8 +240,8 @@ fn Model.apply(edit self, action: Action, is_screen_current: Bool) -> Bool {
     :undo(number) => {
       if number > @pastes or @undone.has(number) { return false }
       @undone.push(number)
-      for edit note in @notes {
-        if note is :till(_, paste) and paste == number { note = :other }
+      for position, note in copy @notes {
+        if note is :till(_, paste) and paste == number { @strike(position, leaving: :other) }
       }
     }
     :move_moment(lead, books) => if @moment != @now + lead {
@@ -265,6 +314,10 @@ fn perform(shop: Shop, action: Action, model: Model, old_screen: Line) -> Bool {
       author = if model.notes.get(position) is some(:till(_, _)) { sue } else { ann }
       is_taken(author, Server.entries.strike(1, milk, position))
     }
+    :restore(nth_newest, is_separate) => {
+      position = model.struck_position(nth_newest) else 0  // That's the first count.
+      is_taken(sue, Server.restoring.restore(1, milk, position, is_separate))
+    }
     :paste(rows, overlaps_last, choice) =>
       is_pasted(shop, model.rows_for(rows, overlaps_last), choice)
     :undo(number) => is_taken(sue, Server.pastes.undo(1, number))
@@ -294,6 +347,11 @@ fn expect_to_agree(shop: Shop, model: Model) {
   expect working.line.status == model.status() and working.line.figure == model.figure()
   expect working.line.was_accepted_as == model.sent_back
   expect working.events.size == model.notes.size
+  for event in working.events {
+    expect (event.fact is :moved(_) and event.struck_by is not none)
+      == model.struck.has(event.position)
+  }
+
   expect line_of(shop.sue, shop.milk).book == model.book
   if model.accepted is not none and model.now < model.moment {
     expect not is_taken(shop.sue, Server.report.as_csv(1))
@@ -308,8 +366,7 @@ const opening: List<Action> = [:count(2, 6), :accept]
 
 type Day = List<Action> where 12 <= it.size <= 24
 
-test "the server agrees with a plain model of the rules" (day: Day) with scenarios {
-  set_time_limit(5m)
+fn play_day(day: [Action]) {
   play(() => {
     var model = Model {}
     shop = open_shop(clock(model.moment))
@@ -322,4 +379,25 @@ test "the server agrees with a plain model of the rules" (day: Day) with scenari
       old_screen = current
     }
   })
+}
+
+test "the server agrees with a plain model of the rules" (day: Day) with scenarios {
+  set_time_limit(5m)
+  play_day(day)
+}
+
+// Chance would seldom paste a receipt again while its first version is struck out.
+test "it agrees after a paste has been undone and made again" (
+  rows: TillRows,
+  again: TillRows,
+  day: Day,
+) with scenarios {
+  set_time_limit(5m)
+  pasted_twice: List<Action> = [
+    :paste(rows, false, :keep),
+    :undo(1),
+    :paste(again, each(false, true), :keep),
+    :restore(1, true),
+  ]
+  play_day(pasted_twice + day)
 }
