@@ -149,4 +149,14 @@ with server(ADMIN):
         assert {line["figure"] for line in sold} == {untouched + TILL_ROWS // items}
         assert timed("movement_log/page", query={})["total"] == COUNTED + number * TILL_ROWS
         timed("pastes/undo", id=3, number=number)
-        assert timed("history/of_item", id=3, item_id=lines[0]["id"])["line"]["figure"] == untouched
+        working = timed("history/of_item", id=3, item_id=lines[0]["id"])
+        assert working["line"]["figure"] == untouched
+
+    # One of the best seller's sales is restored among all the rest, but not its copy in the first paste.
+    item_id, positions = lines[0]["id"], [it["position"] for it in working["events"] if it["is_from_till"]]
+    first_copy, second_copy = positions[0], positions[-TILL_ROWS]
+    timed("pastes/save", id=3, text=text, seen=call("pastes/preview", id=3, text=text))
+    assert is_refused_quickly("restoring/restore", id=3, item_id=item_id, position=second_copy)
+    call("entries/strike", id=3, item_id=item_id, position=positions[-1] + 1)
+    assert timed("restoring/restore", id=3, item_id=item_id, position=second_copy)["figure"] == 10 + TILL_ROWS
+    assert is_refused_quickly("restoring/restore", id=3, item_id=item_id, position=first_copy)
