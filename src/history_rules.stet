@@ -33,8 +33,12 @@ fn may_become(entry: Entry, changed: Entry, stamp: Stamp, is_supervisor: Bool) -
 // The strike isn't erased, but joins those that were taken back before.
 fn is_restoring(entry: Entry, changed: Entry, stamp: Stamp) -> Bool {
   struck = entry.struck else return false
-  restorings = entry.restorings + [Restoring { struck, restored: stamp }]
-  entry.fact is :moved(_) and changed == Entry { ..entry, struck: none, is_undone: false, restorings }
+  (restorings, earlier) = (changed.restorings, entry.restorings.size)
+  entry.fact is :moved(_)
+    and changed == Entry { ..entry, struck: none, is_undone: false, restorings }
+    and restorings.size - 1 == earlier
+    and restorings[..earlier] == entry.restorings
+    and restorings[earlier] == Restoring { struck, restored: stamp }
 }
 
 fn may_add(entry: Entry, stamp: Stamp, is_supervisor: Bool) -> Bool {

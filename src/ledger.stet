@@ -27,8 +27,8 @@ pub data Entry {
   fact: Fact,
   made: Stamp,
   struck: Stamp? = none,
-  paste: Int? = none,       // For a till movement, the number of the paste that added it.
-  is_undone: Bool = false,  // It was struck out by undoing that paste, and not singly.
+  paste: Int? = none,                // For a till movement, the number of the paste that added it.
+  is_undone: Bool = false,           // It was struck out by undoing that paste, and not singly.
   restorings: List<Restoring> = [],  // The oldest comes first.
 }
 

@@ -151,6 +151,7 @@ pub spec fn Ledger.has_added(
       and entry.stands_as(:moved(movement), stamp)
       and entry.paste == paste
       and not entry.is_undone
+      and entry.restorings.is_empty()
   }
 }
 

@@ -147,7 +147,8 @@ pub fn version_of(struck: Entry, entries: [Entry], shop_zone: Zone) -> Movement?
 pub fn shifted_copy_of(struck: Entry, entries: [Entry]) -> Movement? {
   movement = try struck.till_movement()
   copy rivals_of(struck, entries).first_where(
-    other => other.quantity == movement.quantity and (other.minute - movement.minute).abs() < 24 * 60
+    other => other.quantity == movement.quantity
+      and (other.minute - movement.minute).abs() < 24 * 60
   )
 }
 
