@@ -10,7 +10,7 @@ Noticing that a sale was both typed and pasted is a guess too. A typed one is qu
 
 Pastes are compared item by item, and by whole till movements. So undo a paste before you move one of its codes to another item, and let exports overlap rather than cutting one in the middle of a receipt.
 
-Restoring makes the same guesses. If a movement was typed again in a way that they miss, strike out the copy before you restore the first.
+Restoring makes the same guesses. If a movement was typed again in a way that they miss, strike out the copy before you restore the first. After correcting the time zone, paste the till's rows again, and don't restore the old ones.
 
 ## Starting it
 
@@ -20,55 +20,67 @@ That needs Node 22.15 or later. Sign in at http://127.0.0.1:8081, open a stock c
 
 ## What's proved, and what's only tested
 
-`stet prove` shows these for every input:
+`stet prove` shows the rules in these tables for every input. An entry *stands* if it isn't struck out. A *till movement* is a sale or a return that was pasted from the till, and any other movement is *typed*.
 
-| Rule | Where, in src/ |
+| Counts and results | Where, in src/ |
 |-|-|
-| An item's last count is the newest that isn't struck out, and no other that stands is timed after it | ledger.stet |
-| That count has a result, unless something moved in its minute or a recount has been asked for since. The result is the count, with each movement in between that isn't struck out applied once | ledger_lemmas.stet |
+| An item's last count is the newest that stands, and no other that stands is timed after it | ledger.stet |
+| That count has a result, unless something moved in its minute or a recount has been asked for since. The result is the count, with each standing movement between it and the official moment applied once | ledger_lemmas.stet |
 | If the count and the log are true, the result is the stock that was really there at the official moment | rolling.stet |
 | A count with a movement in its own minute has no result, and isn't accepted | ledger_lemmas.stet |
+| A count, a movement or a strike that the server takes is saved as it was entered, and for that item alone | entries.stet |
+| The results have one line for each item. Its status, count and figure are those of the item's entries, and it names the nearest movement within the margin, if there is one | results.stet, results_spec.stet |
+| An item's arithmetic has exactly the movements in between, in order and with the right signs, and ends at its figure. Its history has every entry, and says which are from the till | history.stet |
+
+| Accepting, closing and downloading | Where, in src/ |
+|-|-|
 | An accepted result is always the one that its entries give now, and is never below zero | ledger.stet |
 | A count, a movement, a strike, a moved moment, a paste, an undo or a restoring sends an accepted result back exactly when, as a whole, it alters it. It stays sent back until a supervisor accepts it or asks for a recount | ledger.stet, main.stet |
-| A request for a recount outlasts movements, strikes, restorings and a moved moment. Only a count that's timed in its minute or later answers it, and if every such count is struck out, it stands again | ledger.stet, ledger_lemmas.stet |
-| A count, a movement or a strike that the server takes is saved as it was sent, and for that item alone | entries.stet |
-| A typed movement that looks like one that isn't struck out is saved only if its sender says that it's separate. Where either has no reference, two typed ones look alike exactly when their item, kind and quantity match, and they're within 60 minutes for deliveries, or in the same minute for the rest | entries.stet, main.stet, ../share/stock.stet |
+| A supervisor's decision touches only the results that they chose, and is refused if one has changed since they saw it. The figure that's accepted is the one that they saw | decisions.stet |
+| While a stock count is open, accepting one result works if the supervisor's view is up to date, and its figure is zero or more and isn't accepted already | decisions.stet |
+| Only a count that's timed in its minute or later answers a request for a recount. If every such count is struck out, the request is open again | ledger.stet, ledger_lemmas.stet |
+| A stock count closes only if the accepted items are just those that the supervisor saw as accepted. If there are any, it doesn't close before its official moment | stocktakes.stet |
+| The download has one row for each item, with a stock figure and a difference only if its result is accepted. That figure is the accepted one, and the difference is from the item's book figure | report.stet |
+| No download has a stock figure or a difference before the official moment | report.stet |
+
+| Repeats, pastes and restoring | Where, in src/ |
+|-|-|
+| A typed movement that looks like one that stands is saved only if whoever logs it says that it's separate | entries.stet, main.stet |
+| Where either has no reference, two typed movements look alike exactly when their item, kind and quantity match, and they're within 60 minutes for deliveries, or in the same minute for the rest | ../share/stock.stet |
 | A typed movement with no reference looks like a till movement exactly when their item and kind match, and they're at most 10 minutes apart | till.stet |
-| However pastes repeat or overlap, and whatever is restored, no two till movements stand with the same item, kind, receipt and minute | ledger.stet, till_spec.stet |
-| A paste leaves out exactly the movements that equal an earlier paste's, unless an undo struck that out and it hasn't been restored. It's refused if any other has the item, kind, receipt and day of one that stands | till.stet, paste_plan.stet |
+| No two till movements ever stand with the same item, kind, receipt and minute | ledger.stet, till_spec.stet |
+| A paste leaves out exactly the movements that are already there. Those are the ones that equal an earlier paste's, unless an undo struck that out and it hasn't been restored | till.stet, paste_plan.stet |
+| A paste is refused if it would add a movement with the item, kind, receipt and day of a till movement that stands | till.stet |
 | A paste is saved whole or not at all. Its preview had the number of movements that it adds, and named exactly the results that it sends back and the items that newly need a recount | pastes.stet, paste_plan_spec.stet |
 | A paste is saved only with a choice for each typed movement that looks like a new one. It strikes out exactly those that were chosen | pastes.stet, paste_plan_spec.stet |
 | An undo strikes out exactly the standing movements that its paste added, and changes no other entry | pastes.stet |
-| Restoring makes one struck-out movement stand again as it was entered, and records who struck it out and who restored it. It changes no other entry, and no paste's record. A refusal changes nothing | restoring.stet, ledger_lemmas.stet |
-| A typed movement that looks like one that stands, or a till movement that a standing typed one looks like, is restored only if the supervisor says that it's separate | restoring.stet |
-| The results have one line for each item. Its status, count and figure are those of the item's entries, and it names the nearest movement within the margin, if there is one | results.stet, results_spec.stet |
-| An item's arithmetic has exactly the movements in between, in the order that they're met and with the right signs, and ends at its figure. Its history has every entry, and says which are from the till | history.stet |
-| The download has one row for each item, with a stock figure and a difference only if its result is accepted. That figure is the accepted one, and the difference is from the item's saved book figure | report.stet |
-| No download has a stock figure or a difference before the official moment | report.stet |
-| Accepting changes only the results that the supervisor sent, each to the figure on the line that they sent, and only if those lines are still true. A request for a recount needs a true line too | decisions.stet |
-| While a stock count is open, an up-to-date line with a figure of zero or more can be accepted, unless it already is | decisions.stet |
-| When a supervisor changes a stock count's details, its book figures outlast a new day or time only if they chose to keep them. No figure changes unless it's in that stock count, they chose to clear it, and the moment changed | stocktakes.stet |
-| The book figures make no difference to any reply or refusal that staff get from the stock counts, the results, an item's history or the movement log, or when they count, log or strike out. Saving an item puts its book figure nowhere else | blind_count.stet |
-| No mutation lets staff accept a result, ask for a recount, strike out another's entry, restore a movement, save or undo a paste, change the list of items, or open, change or close a stock count | state.stet |
-| No mutation erases or rewrites an entry or a strike, restores a count, makes an entry under another's account, or dates one in the future | state.stet, history_rules.stet |
-| No mutation changes a closed stock count, except to reopen it | state.stet |
-| A stock count closes with just the accepted results that its supervisor sent, and if there are any, not before its official moment | stocktakes.stet |
+| Restoring makes one struck-out movement stand again as it was entered, and records who struck it out and who restored it. It changes no other entry, and an undone paste stays undone. A refusal changes nothing | restoring.stet, ledger_lemmas.stet |
+| A movement that looks like one that stands is restored only if the supervisor says that it's separate. That's proved where at least one of the two was typed | restoring.stet |
+
+| Who may see and change what | Where, in src/ |
+|-|-|
+| The book figures make no difference to what the server tells staff, when they look at the stock counts, the results, a history or the log, or when they count, log or strike out. Saving an item puts its book figure nowhere else | blind_count.stet |
+| Book figures outlast a new day or time for the official moment only if the supervisor chose to keep them. Changing a stock count's details clears none but its own, and those only if the moment changed and they chose that | stocktakes.stet |
+| Staff can't accept a result, ask for a recount, strike out another's entry, restore a movement, save or undo a paste, change the list of items, or open, change or close a stock count | state.stet |
+| Nobody can erase or rewrite an entry or a strike, restore a count, make an entry under another's account, or date one in the future | state.stet, history_rules.stet |
+| Nobody can change a closed stock count, except to reopen it | state.stet |
 
 The compiler also checks that only `access.book` can read a book figure.
 
-**Where the proofs stop.** They take Stet's store and sign-in on trust, and say nothing of a call that panics. They end at what the server sends:
+**Where the proofs stop.** They take Stet's store and sign-in on trust, and say nothing of a call that panics. [REVIEWS.md](REVIEWS.md) has the bugs that have been found in these gaps.
 
-- The screens are only tested. That includes that Accept and Close send what the supervisor was shown, even if it changes behind a dialog, and that a "just now" entry which has been waiting asks for its time.
-- The proofs about a paste begin with the till movements that were read from it. Reading the rows, finding their items and skipping the rest are only tested. So are comparing two receipts, finding a time's day on the shop's clock, the list of pastes, and that a good paste or undo isn't refused.
-- It's only tested that a good restoring isn't refused, and that a till movement is refused or questioned when another paste has its receipt at another minute.
-- The names beside a count or in a history, the time when an entry was made there, and a recount's note are only tested.
-- Turning the download's rows into a file is only tested, and so are its columns other than the name, the code, the stock and the difference. It's also only tested that the download isn't refused once the moment has come, or while nothing is accepted.
-- The proof about keeping or clearing book figures goes by the day and time on the shop's clock, and reading those is only tested. So is asking when the moment moves to the other showing of a repeated hour, and not asking when nothing needs a choice.
-- The proof that staff can't see book figures covers the exports that src/blind_count.stet lists. It's only tested that staff are refused a supervisor's queries, and that a supervisor's paste, undo, restoring or decision gives no figure away. Nothing checks how long a reply takes, or what a supervisor types in a note.
+- **The screens are only tested.** The proofs are about what the server is sent and what it answers. So they don't show that Accept and Close send what the supervisor saw, that a "just now" entry which has been waiting asks for its time, and that what a screen calls saved was saved.
+- **It isn't proved that one real sale is entered only once.** Each entry is applied once, but the same sale can stand twice if it has two different times, references or items, as when a row is pasted again under a corrected time zone.
+- **It isn't proved that good work is never refused.** That's only tested for a count, a movement, a paste, an undo, a restoring, accepting several results at once, closing and the download.
+- **Reading a paste is only tested.** Its proofs begin with the till movements that were read, so they wouldn't notice a row that was missed, misread or given to the wrong item.
+- **The shop's clock is only tested.** That's reading a typed or pasted time, finding which day it's on, changing the zone, and asking about book figures when the moment moves within a repeated hour.
+- **Comparing references and receipts is only tested.** So is refusing or questioning a restoring because another paste has that receipt at another minute.
+- **Some of what's shown is only tested.** That's people's names, when an entry was made, a recount's note, the movement log and the list of pastes. In the download, it's writing the file, and every column but the name, the code, the stock and the difference.
+- **Keeping book figures from staff is proved only for the requests above.** It's only tested that staff are refused a supervisor's screens, and that what a supervisor does gives no figure away. Nothing checks how long a reply takes, or what a supervisor types in a note.
 
 **Checked on every save, and not proved:** every item has its stock count's official moment, an item that has entries stays listed, only one stock count is open, no two items share a name or a code, nobody is given a name that another account has, and only a supervisor sets someone else's name.
 
-**Only tested:** all the rest. That includes signing in, invitations and roles, reading times on the shop's clock, saving the moment that was typed, changing the time zone, the 21-day limits, matching two references, pasting and copying items, what the movement log lists, that the server takes each valid entry, and saving one just once through a lost reply or a crash. src/routes.tests plays generated days of work on the server and on a plain model of the rules. Nothing can tell that a sale was never logged.
+**Only tested:** all the rest. That includes signing in, invitations and roles, saving the moment that was typed, the 21-day limits, pasting and copying items, and saving an entry just once through a lost reply or a crash. src/routes.tests plays generated days of work on the server and on a plain model of the rules. Nothing can tell that a sale was never logged.
 
     stet prove --thorough
     stet test --thorough --scripts    # also runs 5,000 items and 20,000 till rows through the built server, with Python 3
