@@ -55,3 +55,53 @@ Each of these follows NOTES.md or a gap that README.md names, and was seen. The 
 6. **A code that's moved to another item.** Paste (R1, 09:00, M1, 2), give M1 to tea, and paste it again. The sale is applied to both items.
 7. **A late close call stays accepted.** Accept milk, and then log a sale of 30 at 11:01. It's listed under "Too close", but isn't sent back.
 8. **The ticket's case 5 is refused if both rows are one receipt's.** Paste (R1, 09:00, M1, 2) and (R1, 09:01, M1, 4), undo that, and restore the first. Pasting them again is refused, with advice to strike out the sale that's right.
+
+## 2027-01-08, a second look, at 4c5a400
+
+The code is the same as above, and that review's bugs weren't tried again. This one looked at the entry forms, the results table, the list of items, accounts and larger shops.
+
+**Tried,** on the built server, in Chromium with real key, mouse and touch events, and in scenes: a scanner; "Earlier" across entries, a reload and a night; saving while offline, frozen or signed out; double presses, and rows that move under the pointer; odd rows of items, and the download; every time zone against the browser's; a shared device, a demotion, and two admins disabling each other; data from 731c75b, reached through a link, and going back to that version; 60,001 items; and 5,000 items with 920,000 movements. Backups and real mail weren't tried, and the gate wasn't run.
+
+### Bugs, worst first
+
+**6. Accept takes another item's result if a count arrives as the mouse nears the button.**
+- Input: on Results, under "To decide", Item 23 is the first row. Move the mouse toward its Accept. While the mouse is on its way, staff count Item 22 as 999, against books of 10, and it becomes the first row. Click 0.15 to 0.4 seconds later.
+- Right: Item 23 is accepted, or nothing is. NOTES.md: "A supervisor only ever accepts the result that they were looking at." A tap, or a mouse that was already on the button, is stopped with "That changed just as you pressed it".
+- Seen, three times out of three: the item that had just arrived is accepted as 999, with no question or notice, and leaves the list. The one that was aimed at isn't accepted.
+
+**7. Correcting the zone changes a typed time, if that time was the minute in which it was entered.**
+- Input: a shop in Berlin is on UTC by mistake, with the moment at 13:39. At 14:09 in the shop, which is 13:09 UTC, log a sale of 2 of milk under "Earlier", at 13:09. Change the zone to Europe/Berlin. At 14:10, count milk as 40.
+- Right: the change of zone is refused, as it is for any other typed time, or else milk is 40, since the sale came before the moment. NOTES.md: the zone can be corrected "unless that would change how a time that was typed or pasted reads".
+- Seen: the zone is saved, the sale reads 14:09, and milk is 42. It's a close call only because this count came so soon.
+
+**8. A very large stock count loses "In and out", and then can't undo a paste.** These sizes are past bug 5's, and were reached with the smaller pastes that still save.
+- Input: 5,000 items, and the till's sales spread at random over them, all within 21 days of the moment. Those that an undo struck out are counted below.
+- Right: what the app has taken can still be listed and undone, and the moment can be moved. No limit is given.
+- Seen: at 640,000 movements, moving the moment is refused for memory. At 720,000, so is a page of the log. At 800,000, undoing a paste of 20,000 is refused, as "a change can write at most 67108864 bytes". At 920,000, the whole "In and out" screen was "Something went wrong", and that screen has the only link for pasting. Results and the download still work.
+
+**9. A stock count with 60,001 accepted items can't be closed.**
+- Input: list them in pastes of 20,000, count and accept them all, and press "Close the count".
+- Right: it closes, or else the items are refused when they're listed. No other stock count can be opened until it does.
+- Seen: "the request is too large", and it stays open.
+
+**10. After a movement is questioned and dropped, the next one is refused, and told an untrue time.**
+- Input: a delivery of 6 of milk was logged at 12:56. At 13:06, on "In and out", log it again, "Just now". It's questioned, so leave it. Two minutes later, use the same form for a sale of 1 of tea, "Just now".
+- Right: the sale is saved. This is its first try, and NOTES.md asks for the time only if a save that failed "is sent again".
+- Seen: "You first tried to save this at 1:06 PM. Enter its time, or choose “Just now”." Whoever believes that gives the sale the delivery's time.
+
+**11. "Ask for a recount" closes by itself while the note is being typed.**
+- Input: on Results, with 17 to decide, press Recount on the last row and type a note. Staff count 15 more items, which pushes that row onto the second page.
+- Right: the dialog stays, since that result hasn't changed.
+- Seen: it's gone, and no recount is asked for. A notice quotes the note.
+
+**12. A scan opens the count with an error already showing.** On Count, type B1 and Enter, as a scanner does. The box should be blank and plain, but it's red, with "This is required."
+
+### For the owner to decide
+
+Each of these was seen, and none gives a warning.
+
+9. **"Earlier" keeps yesterday's day overnight.** On "In and out", log a sale under "Earlier" on Mar 1, and leave the tab open. On Mar 2, press "Earlier" again, and log a sale at 07:30. The Day box still has Mar 1, so it's saved a day early. Should a day that nobody chose follow today?
+10. **"It's a separate one" carries over to another item.** Tea and milk each have a delivery of 9. Log tea's again, tick the box when it's questioned, change the item to milk, and save. Milk's delivery is doubled, and was never questioned.
+11. **Bug 4 is in pasting items too.** The CSV rows `Name,Area`, `Cheese,"` and `Butter,"`, with ditto marks, list cheese in the area "Butter,", and no butter. With tabs they're refused. In a list that has only names, `"Big milk`, `Oats` and `Pizza 12"` become one item.
+12. **A browser with other rules for the zone shows every time an hour out.** Open a stock count at 06:00 on Jan 8 in America/Havana, and Chromium 156 says "Stock as at 5:00 AM". The server reads typed times by its own rules, and the page shows them by the browser's. Only Cuba differed here, but an old phone could differ elsewhere.
+13. **Two names can look the same.** "Ann Lee" can be invited twice, with one space and with two, and the page shows them alike. So can a name with a zero-width space after it. A pasted item with a doubled space is likewise added as a second item.
