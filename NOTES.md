@@ -59,6 +59,7 @@ The count:
 - A new name or code leaves an accepted result accepted.
 - A supervisor may accept their own count, since a small shop may have nobody else. The history names who counted and who accepted.
 - A result can be accepted before the official moment, and a later sale then sends it back. A stock count that has an accepted result can't be closed or downloaded until that moment's own minute.
+- A press on Accept is stopped, with a notice, if someone else's work brought that button or moved it less than a second ago, wherever the pointer was. The button for several is stopped if such work brought or changed one of its results. What's done in the same tab stops nothing.
 - The button that accepts several results takes only those on the table's page, and leaves out close calls and results that were sent back.
 - A stock count can be closed with items that aren't accepted. The download gives no stock figure for those.
 - An entry that comes after its stock count is closed is refused. A supervisor can reopen the stock count to take it.

@@ -4,6 +4,8 @@ A stock count for a shop that keeps trading. A supervisor names the official mom
 
 [NOTES.md](NOTES.md) has the rules.
 
+The results move as people work. A press on Accept is stopped if someone else's work put that result there less than a second ago. After a second, you're taken to have seen it.
+
 Noticing that a movement has been typed twice is a guess. Unless both have a reference, a delivery is questioned if the same quantity of that item came within 60 minutes of it, and a sale, a return or waste only in the same minute. So one delivery is still applied twice if its two notes are over 60 minutes apart, or give different quantities or different references. It's safest for everyone to give the delivery note's number.
 
 Noticing that a sale was both typed and pasted is a guess too. A typed one is questioned if its reference is the till's receipt, or if it has none and they're at most 10 minutes apart. So a sale is still applied twice if it was typed with some other reference, or with none and a time that's over 10 minutes out. And for an item that sells often, a separate sale is questioned too, so "Strike them all out" loses any such sale that the till never had. It's safest not to type what the till will have.

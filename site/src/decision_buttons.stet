@@ -6,6 +6,7 @@ import ../../src/decisions
 import ../../src/results { Line }
 import ./layout { Field }
 import ./parts { closeness }
+import ./steadiness
 
 pub view DecisionButtons(id: Int, line: Line, is_small: Bool = false) {
   live accepting = calls.deciding_on(List.filled(1, line))
@@ -13,6 +14,7 @@ pub view DecisionButtons(id: Int, line: Line, is_small: Bool = false) {
   var is_asking = false
 
   fn accept() {
+    steadiness.check_has_stayed(line)
     if closeness(line) is some(nearest) {
       detail = "{nearest}. If either time is a little out, so is the result."
       if not await dialog.confirm("Accept a close call?", detail, accept: "Accept anyway") {
@@ -37,6 +39,7 @@ pub view DecisionButtons(id: Int, line: Line, is_small: Bool = false) {
     <button
       class={if is_small { "small" } else { "primary" }}
       aria-label="Accept {line.name}"
+      data-accepts={line.id}
       on.click={await accept()}
     >
       "Accept"

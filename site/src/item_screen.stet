@@ -9,6 +9,7 @@ import ./entry_forms { CountDialog, MovementDialog }
 import ./event_list { EventList }
 import ./layout { Shell }
 import ./parts { StatusBadge, amount, closeness, signed }
+import ./steadiness { WatchForChanges }
 import ./timeline { Timeline }
 import ./times
 
@@ -31,7 +32,10 @@ view ItemScreen(id: Int, item_id: Text) at "/counts/{id}/items/{item_id}" in She
     if @heading.is_open {
       <div class="row">
         <EntryButtons heading={@heading} line={@line}/>
-        if @is_supervisor { <DecisionButtons id={id} line={@line}/> }
+        if @is_supervisor {
+          <DecisionButtons id={id} line={@line}/>
+          <WatchForChanges lines={[@line]} shown={[@line]}/>
+        }
       </div>
     }
   </header>

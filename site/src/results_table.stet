@@ -8,6 +8,7 @@ import ../../src/results { Line, Sheet }
 import ../../src/stocktakes { Heading }
 import ./decision_buttons { DecisionButtons }
 import ./parts { StatusBadge, amount, closeness, signed }
+import ./steadiness
 import ./times
 
 table Group  | label: Str  | when_empty: Str {
@@ -34,7 +35,11 @@ pub view ResultsTable(sheet: Sheet, is_supervisor: Bool) {
   live lines = sheet.lines.filter(line => @group.has(line))
   live columns = columns_for(is_supervisor, @may_decide)
   live table = data_table.table(@lines, line => line.id, @columns, default_sort: "status")
+  live shown = @table.page.map(row => row.record)
 
+  if @may_decide {
+    <steadiness.WatchForChanges lines={sheet.lines} shown={@shown}/>
+  }
   <tabs.Tabs
     id="groups"
     aria-label="Results"
@@ -56,7 +61,7 @@ pub view ResultsTable(sheet: Sheet, is_supervisor: Bool) {
           <AcceptReady
             key={(@group, @table.shown_query.parts())}
             id={sheet.heading.id}
-            shown={@table.page.map(row => row.record)}
+            shown={@shown}
           />
         }
       }
@@ -131,6 +136,8 @@ view AcceptReady(id: Int, shown: List<Line>) {
   live ready = shown.filter(line => line.status is :ready)
 
   fn accept() {
+    steadiness.check_are_unchanged(@ready)
+
     // allow(unchecked-edit): The list grows as they watch. A change after this still stops them.
     seen = calls.Seen.of(@ready)
     differing = @ready.count(line => line.difference is some(difference) and difference != 0)
