@@ -7,9 +7,9 @@ import ./pastes
 import ./results { Line }
 import ./shop { Shop, accepting, counting, line_of, open_shop }
 
-// It's 12:00, and the moment was 08:00. Milk is M1, and was counted as 40 at 11:00. Tea is T1.
-pub fn shop_at_noon() -> Shop {
-  shop = open_shop()
+// It's 12:00. Milk is M1, and was counted as 40 at 11:00. Tea is T1.
+pub fn shop_at_noon(moment: Str = "08:00") -> Shop {
+  shop = open_shop(moment)
   _ = shop.sue.send(Server.item_import.paste(1, "Name,Code\nTea,T1"))
   scenarios.wait(3h)
   _ = shop.ann.send(counting(shop.milk, 40, "11:00"))
