@@ -1,13 +1,19 @@
 // Scenes in which the server saves something, and the page never hears so.
+import calls { Edit }
 import test_server
 import test_tabs { BrowserTab, css, wait }
 import server/scenarios
+import ./account { signed_in }
 import ./entries
 import ./history
+import ./items { Details }
 import ./main { play }
+import ./pastes
+import ./people
 import ./restoring { shop_with_struck }
-import ./shop { Shop, says }
-import ./till_shop { milk_in, shop_at_noon }
+import ./shop { Shop, closing, counting, moving, plan_for, says }
+import ./stocktakes { Plan }
+import ./till_shop { milk_in, shop_at_noon, till_text }
 
 with scenarios, test_tabs
 
@@ -73,4 +79,144 @@ test "a second restoring isn't called done until it's made" {
     tab.click("Restore it")
     expect says(tab, "Restored. Milk: 42") and milk_in(shop).figure == 42
   })
+}
+
+// What someone can do, have taken back, and then do again in just the same way. The screen's
+// address has MILK for that item's id.
+table Deed    | screen: Str {
+  count       | "/counts/1/items/MILK"
+  log         | "/movements"
+  strike      | "/counts/1/items/MILK"
+  paste_sales | "/counts/1/till"
+  ask_recount | "/counts/1/items/MILK"
+  close       | "/counts/1"
+  reopen      | "/counts/1"
+  replan      | "/counts/1/setup"
+  add_item    | "/counts/1/setup"
+  edit_item   | "/counts/1/setup"
+  paste_items | "/counts/1/setup"
+  invite      | "/people"
+  promote     | "/people"
+  disable     | "/people"
+}
+
+// Opens its form or its confirmation, fills that in, and returns the button that's left to press.
+fn Deed.begin(self, tab: BrowserTab) -> Text {
+  match self {
+    :count => fill_in(tab, "Enter a count", "How many are there?", "30", then: "Save the count")
+    :log => {
+      tab.type("Which item?", "M1")
+      tab.press_in("Which item?", "enter")
+      tab.type("How many?", "1")
+      "Log it"
+    }
+    :strike => fill_in(tab, css("[aria-label^='Strike out: Sale']"), then: "Strike it out")
+    :paste_sales => {
+      tab.type("Rows", till_text(["R1,10:00,M1,1"]))
+      fill_in(tab, "Preview", then: "Save")
+    }
+    :ask_recount => fill_in(tab, "Ask for a recount of Milk", then: "Ask for the recount")
+    :close => fill_in(tab, "Close the count", then: "Close it")
+    :reopen => "Reopen"
+    :replan => fill_in(tab, "Change the details", "Name", "Easter count", then: "Save")
+    :add_item => fill_in(tab, "Add an item", "Item name", "Oats", then: "Add")
+    :edit_item => fill_in(tab, "Edit Tea", "Item name", "Oats", then: "Save")
+    :paste_items => fill_in(tab, "Paste from a spreadsheet", "Rows", "Name\nOats", then: "Import")
+    :invite => {
+      tab.type("Their name", "bo")
+      tab.type("Their email", "bo@example.com")
+      "Invite"
+    }
+    :promote => "Make ann@example.com supervisor"
+    :disable => "Disable ann@example.com"
+  }
+}
+
+fn fill_in(tab: BrowserTab, opener: Str, field: Str = "", text: Str = "", then: Str) -> Text {
+  tab.click(opener)
+  if not field.is_empty() { tab.type(field, text) }
+  then
+}
+
+// Sue takes it back, or the admin does. This fails unless the deed was done, and done once.
+fn Deed.take_back(self, shop: Shop) {
+  (sue, admin) = (shop.sue, signed_in("admin"))
+  events = sue.send(Server.history.of_item(1, shop.milk)).events
+  oats = sue.send(Server.items.list(1)).filter(item => item.details.name == "Oats")
+  everyone = admin.send(Server.people.list())
+  ann = everyone.first_where(person => person.name == "ann") else panic("not listed")
+  match self {
+    :count | :log => {
+      expect events[2..].count(event => event.may_strike) == 1
+      _ = sue.send(Server.entries.strike(1, shop.milk, events.size - 1))
+    }
+    :strike => _ = sue.send(Server.restoring.restore(1, shop.milk, 1))
+    :paste_sales => sue.send(Server.pastes.undo(1, sue.send(Server.pastes.list(1)).size))
+    :ask_recount => {
+      expect milk_in(shop).status is :recount_asked
+      _ = shop.ann.send(counting(shop.milk, 40, "12:00")) catch too_late {
+        expect too_late.message.contains("count it again now")  // That's after the second request.
+        return
+      }
+    }
+    :close => {
+      expect not sue.send(Server.stocktakes.one(1)).is_open
+      sue.send(Server.stocktakes.reopen(1))
+    }
+    :reopen => sue.send(closing(unsettled: 2))
+    :replan => {
+      renamed = Plan { ..plan_for("08:00"), name: "Easter count" }
+      _ = sue.send(Server.stocktakes.replan(1, Edit.of(renamed, plan_for("08:00"))))
+    }
+    :add_item | :paste_items => sue.send(Server.items.remove(1, calls.Seen.of(oats[0])))
+    :edit_item => {
+      change = Edit.of(oats[0].details, Details { ..oats[0].details, name: "Tea" })
+      _ = sue.send(Server.items.update(1, shop.tea, change))
+    }
+    :invite => admin.send(Server.people.withdraw(everyone.filter(it => it.is_invited)[0].id))
+    :promote => {
+      expect ann.role is :supervisor
+      admin.send(Server.people.set_role(ann.id, :staff))
+    }
+    :disable => {
+      expect ann.is_disabled
+      admin.send(Server.people.set_disabled(ann.id, false))
+    }
+  }
+}
+
+test "whatever is begun afresh after a lost reply is done, or stopped once and says so" {
+  set_time_limit(5m)
+  play(() => {
+    (deed, shop) = (Deed.all[each(0..Deed.all.size)], shop_at_noon())
+    _ = shop.ann.send(moving(shop.milk, :sale, 2, "09:00"))
+    if deed is :ask_recount { _ = shop.ann.send(counting(shop.milk, 40, "12:00")) }
+    if deed is :reopen { shop.sue.send(closing(unsettled: 2)) }
+    address = deed.screen.replace("MILK", shop.milk)
+    tab = signed_in("admin").open_tab(address)
+    press_unanswered(tab, deed.begin(tab))
+    deed.take_back(shop)
+    wait(10s)
+    leave_what_failed(tab, deed)
+    tab.click(deed.begin(tab))
+    if says(tab, "press again") {
+      expect tab.count(css("[class*=toast]")) == 0
+      wait(1s)
+      tab.click(deed.begin(tab))
+    }
+
+    deed.take_back(shop)
+  })
+}
+
+// A reload would make the page forget its unanswered save.
+fn leave_what_failed(tab: BrowserTab, deed: Deed) {
+  for button in ["Cancel", "Done", "Back to the rows"] {
+    if tab.is_visible(button) { tab.click(button) }
+  }
+
+  if deed is :log | :invite {
+    tab.click("All counts")
+    tab.back()
+  }
 }
