@@ -19,6 +19,7 @@ Who may do what:
 The count:
 
 - Each movement between a count and the official moment is applied exactly once, and no other is applied.
+- What a screen calls saved was saved, once.
 - A typed movement that looks like one already logged is saved, or restored, only if its sender says that it's separate.
 - However pastes repeat or overlap, and whatever is restored, no till movement is applied twice.
 - A paste is saved whole, just as its preview showed, or not at all.
@@ -44,6 +45,7 @@ The count:
 - If any item has a book figure, a new day or time for the official moment isn't saved until the supervisor chooses to clear them all or keep them. Neither is chosen in advance. Clearing touches only that stock count's figures, and only if the new moment is saved.
 - That goes by the day and time on the form. So a new name, margin or time zone asks nothing, and the other showing of a repeated hour is a new time.
 - "Just now" is the minute in which the server gets the entry. If a save fails, and is sent again a minute or more after its first try, the form asks for the time. A reload forgets that first try.
+- A form or a confirmation that's opened afresh is a new action, even if it repeats one whose reply was lost. So is each press of a button that has neither. It may be stopped once, with a notice that says to press again. Trying again from the form that failed saves only once.
 - A time that the clocks skip is refused. For one that they show twice, the app asks which was meant.
 - To catch a mistyped date, the official moment has to be within 21 days of now when it's set, and moves by at most 21 days at a time. A time that's typed has to be within 21 days of the official moment.
 - Each stock count has its own items and its own log. A movement that was logged in an earlier one isn't carried over.

@@ -2,6 +2,7 @@
 // and refuses if they've changed since.
 import calls { Seen }
 import server/backend { Tx, User }
+import ../share/action_id { ActionId }
 import ./access
 import ./ledger { Reason }
 import ./results
@@ -16,6 +17,7 @@ export mutation accept(
   edit tx: Tx,
   id: Int,
   seen: Seen<List<Line>>,
+  _action_id: ActionId = "",
 ) {
   // Each line that they saw was still true, and the figure on it is the one that's accepted.
   claim if succeeds {
@@ -62,6 +64,7 @@ export mutation ask_for_recount(
   id: Int,
   seen: Seen<Line>,
   reason: Reason,
+  _action_id: ActionId = "",
 ) {
   claim if succeeds {
     seen.value.is_true_to(old db, id)

@@ -1,6 +1,7 @@
 // Recording counts and movements. Each mutation answers with where its item now stands.
 import calls
 import server/backend { Tx, User }
+import ../share/action_id { ActionId }
 import ../share/minutes
 import ../share/minutes { Minute }
 import ../share/stock
@@ -24,6 +25,7 @@ export mutation count(
   item_id: Text,
   quantity: Counted,
   at: ClockTime?,
+  _action_id: ActionId = "",
 ) -> Line {
   claim if succeeds {
     sender = stamp_of(old tx)
@@ -55,6 +57,7 @@ export mutation log(
   at: ClockTime?,
   reference: Reference = "",
   is_separate: Bool = false,
+  _action_id: ActionId = "",
 ) -> Line {
   claim if succeeds {
     earlier = access.ledger_of(old db, (id, item_id)).movements()
@@ -106,6 +109,7 @@ export mutation strike(
   id: Int,
   item_id: Text,
   position: Int,
+  _action_id: ActionId = "",
 ) -> Line {
   claim if succeeds {
     is_reply_for(result, old db, db, (id, item_id))

@@ -2,6 +2,7 @@
 import calls
 import csv
 import server/backend { Tx }
+import ../share/action_id { ActionId }
 import ./access
 import ./items
 import ./items { Details }
@@ -20,6 +21,7 @@ export mutation paste(
   edit tx: Tx,
   id: Int,
   text: Text,
+  _action_id: ActionId = "",
 ) -> Imported {
   _ = access.stocktake_to_change(db, id)
   var imported = Imported {}, done = Set<ItemKey>()
@@ -44,7 +46,13 @@ export mutation paste(
 }
 
 // The book figures are left behind, since they were for another moment.
-export mutation copy_previous(_: Supervisor, edit db: State, edit tx: Tx, id: Int) {
+export mutation copy_previous(
+  _: Supervisor,
+  edit db: State,
+  edit tx: Tx,
+  id: Int,
+  _action_id: ActionId = "",
+) {
   _ = access.stocktake_to_change(db, id)
   if db.items.count_under(id) > 0 { fail calls.invalid("This stock count already has items.") }
   source = newest_with_items(db, before: id)

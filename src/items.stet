@@ -4,6 +4,7 @@ import fields
 import unicode
 import server/backend { Tx, User }
 import server/private_rows { Private }
+import ../share/action_id { ActionId }
 import ./access
 import ./roles { Supervisor }
 import ./state { Book, Item, ItemKey, Label, Name, State }
@@ -17,7 +18,14 @@ export query list(supervisor: Supervisor, db: State, id: Int) -> List<ListedItem
   access.items(db, id).map(((key, _)) => listed(db, supervisor, key))
 }
 
-export mutation add(_: Supervisor, edit db: State, edit tx: Tx, id: Int, details: Details) -> Text {
+export mutation add(
+  _: Supervisor,
+  edit db: State,
+  edit tx: Tx,
+  id: Int,
+  details: Details,
+  _action_id: ActionId = "",
+) -> Text {
   _ = access.stocktake_to_change(db, id)
   item_id = tx.new_id()
   save(edit db, (id, item_id), details)
@@ -30,6 +38,7 @@ export mutation update(
   id: Int,
   item_id: Text,
   change: Edit<Details>,
+  _action_id: ActionId = "",
 ) -> Details {
   _ = access.stocktake_to_change(db, id)
   details = change.over(listed(db, supervisor, (id, item_id)).details)

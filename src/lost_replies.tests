@@ -198,11 +198,14 @@ test "whatever is begun afresh after a lost reply is done, or stopped once and s
     deed.take_back(shop)
     wait(10s)
     leave_what_failed(tab, deed)
-    tab.click(deed.begin(tab))
-    if says(tab, "press again") {
-      expect tab.count(css("[class*=toast]")) == 0
+    button = deed.begin(tab)
+    tab.click(button)
+
+    // A request for a recount is stopped because its result has changed on the screen.
+    if says(tab, if deed is :ask_recount { "try again" } else { "press again" }) {
+      expect tab.texts(css("[class*=toast]")).all(toast => toast.is_empty())
       wait(1s)
-      tab.click(deed.begin(tab))
+      tab.click(if tab.is_visible(button) { button } else { deed.begin(tab) })
     }
 
     deed.take_back(shop)
@@ -219,4 +222,37 @@ fn leave_what_failed(tab: BrowserTab, deed: Deed) {
     tab.click("All counts")
     tab.back()
   }
+}
+
+test "once “In and out” has saved something else, the same sale is a new one" {
+  set_time_limit(2m)
+  play(() => {
+    shop = shop_at_noon(moment: "18:00")
+    tab = shop.ann.open_tab("/movements")
+    press_unanswered(tab, Deed.log.begin(tab))
+    tab.type("How many?", "5")
+    tab.click("Just now")
+    tab.click("Log it")
+    expect says(tab, "Your earlier try was saved") and milk_in(shop).figure == 39
+    wait(1s)
+    tab.click("Log it")
+    wait(1s)
+    tab.click(Deed.log.begin(tab))
+    expect says(tab, "Logged. Milk: 33") and milk_in(shop).figure == 33
+  })
+}
+
+test "pressing again in the form that failed saves only once" {
+  set_time_limit(2m)
+  play(() => {
+    (deed, shop) = (each(Deed.count, Deed.log, Deed.paste_sales), shop_at_noon())
+    _ = shop.ann.send(moving(shop.milk, :sale, 2, "09:00"))
+    tab = shop.sue.open_tab(deed.screen.replace("MILK", shop.milk))
+    button = deed.begin(tab)
+    press_unanswered(tab, button)
+    if deed is not :paste_sales { tab.click("Just now") }
+    tab.click(button)
+    expect says(tab, "it's been saved only once")
+    deed.take_back(shop)
+  })
 }

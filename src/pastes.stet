@@ -4,6 +4,7 @@ import calls { Seen }
 import fields
 import server/backend { Now, Tx, User }
 import server/store
+import ../share/action_id { ActionId }
 import ../share/minutes
 import ../share/minutes { Minute }
 import ./access
@@ -34,6 +35,7 @@ export mutation save(
   id: Int,
   text: Text,
   seen: Seen<Preview>,
+  _action_id: ActionId = "",
 ) {
   // All of a plan is saved, and nothing else. It's the plan that the supervisor's preview told of.
   claim if succeeds {

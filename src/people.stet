@@ -7,6 +7,7 @@
 import server/backend { After, Tx }
 import server/members
 import server/password_reset
+import ../share/action_id { ActionId }
 import ./account
 import ./account { UserName }
 import ./account_mail
@@ -70,6 +71,7 @@ export mutation invite(
   name: UserName,
   email: Text,
   role: Role,
+  _action_id: ActionId = "",
 ) -> After<Invitation, ()> {
   account_mail.check_can_send()
   After(Invitation { name, email, role })
@@ -92,7 +94,14 @@ export mutation withdraw(caller: Supervisor, edit db: State, edit tx: Tx, id: Te
   db.names.remove(id)
 }
 
-export mutation set_role(caller: Supervisor, edit _db: State, edit tx: Tx, id: Text, role: Role) {
+export mutation set_role(
+  caller: Supervisor,
+  edit _db: State,
+  edit tx: Tx,
+  id: Text,
+  role: Role,
+  _action_id: ActionId = "",
+) {
   roles.check_is_admin(caller.role)
   members.set_role(edit tx, id, role.rank(), members.as_staff(caller), database)
 }
@@ -104,6 +113,7 @@ export mutation set_disabled(
   edit tx: Tx,
   id: Text,
   is_disabled: Bool,
+  _action_id: ActionId = "",
 ) {
   if is_disabled {
     members.disable(edit tx, id, members.as_staff(caller), database)

@@ -2,6 +2,7 @@
 import calls
 import zone { Zone }
 import server/backend { Tx, User }
+import ../share/action_id { ActionId }
 import ../share/stock
 import ../share/stock { Movement }
 import ./access
@@ -27,6 +28,7 @@ export mutation restore(
   item_id: Text,
   position: Int,
   is_separate: Bool = false,
+  _action_id: ActionId = "",
 ) -> Line {
   claim if succeeds {
     was = access.ledger_of(old db, (id, item_id))

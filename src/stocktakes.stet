@@ -4,6 +4,7 @@ import tzdata
 import server/backend { Now, Tx, User }
 import server/private_rows { Private }
 import server/store
+import ../share/action_id { ActionId }
 import ../share/book_choice { BookChoice, needs_book_choice }
 import ../share/minutes
 import ../share/minutes { Minute }
@@ -43,7 +44,13 @@ export query one(_user: User, db: State, id: Int) -> Heading {
 
 export query zones(_user: User) -> List<Text> { tzdata.names() }
 
-export mutation open(_: Supervisor, now: Now, edit db: State, plan: Plan) -> Int {
+export mutation open(
+  _: Supervisor,
+  now: Now,
+  edit db: State,
+  plan: Plan,
+  _action_id: ActionId = "",
+) -> Int {
   check_none_is_open(db)
   id = db.stocktakes.size() + 1
   db.stocktakes.insert(id, planned(plan, near: minutes.containing(now)))
@@ -62,6 +69,7 @@ export mutation replan(
   id: Int,
   change: Edit<Plan>,
   books: BookChoice? = none,
+  _action_id: ActionId = "",
 ) -> Plan {
   // No book figure is carried to another day or time unless they chose to keep it.
   claim if succeeds and books is not some(:keep) {
@@ -171,7 +179,14 @@ fn move_moments(edit ledgers: store.Table<ItemKey, Ledger>, id: Int, moment: Min
 // The ids of the items whose results are accepted, in order, and how many other items there are.
 pub data Progress { accepted: List<Text>, unsettled: Int }
 
-export mutation close(_: Supervisor, now: Now, edit db: State, id: Int, seen: Seen<Progress>) {
+export mutation close(
+  _: Supervisor,
+  now: Now,
+  edit db: State,
+  id: Int,
+  seen: Seen<Progress>,
+  _action_id: ActionId = "",
+) {
   // It closes with just the results that the supervisor knew to be accepted, so none has been sent
   // back without their seeing it.
   claim if succeeds {
@@ -218,7 +233,7 @@ fn accepted_ids(db: State, id: Int) -> List<Text> {
   accepted.map(key => key.1)
 }
 
-export mutation reopen(_: Supervisor, edit db: State, id: Int) {
+export mutation reopen(_: Supervisor, edit db: State, id: Int, _action_id: ActionId = "") {
   stocktake = access.stocktake(db, id)
   if stocktake.is_open { return }
   check_none_is_open(db)

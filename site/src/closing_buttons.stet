@@ -4,6 +4,7 @@ import router
 import widgets/dialog
 import ../../src/results { Sheet }
 import ../../src/stocktakes { Progress }
+import ./afresh { afresh }
 
 pub view CloseButton(sheet: Sheet) {
   live unsettled: Int = sheet.lines.count(line => line.status is not :accepted)
@@ -21,7 +22,7 @@ pub view CloseButton(sheet: Sheet) {
 
     detail = "{state} Nothing more can be entered unless you reopen it."
     if await dialog.confirm("Close this stock count?", detail, accept: "Close it") {
-      await Server.stocktakes.close(sheet.heading.id, seen)
+      await afresh(it => await Server.stocktakes.close(sheet.heading.id, seen, it))
       router.push("/counts/{sheet.heading.id}")
     }
   }
@@ -32,5 +33,5 @@ pub view CloseButton(sheet: Sheet) {
 }
 
 pub view ReopenButton(id: Int) {
-  <button on.click={await Server.stocktakes.reopen(id)}>"Reopen"</button>
+  <button on.click={await afresh(it => await Server.stocktakes.reopen(id, it))}>"Reopen"</button>
 }

@@ -1,9 +1,11 @@
 // A supervisor's two choices about a result.
 import calls
+import page
 import widgets/dialog
 import widgets/dialog { Dialog }
 import ../../src/decisions
 import ../../src/results { Line }
+import ./afresh { afresh }
 import ./layout { Field }
 import ./parts { closeness }
 import ./steadiness
@@ -12,6 +14,7 @@ pub view DecisionButtons(id: Int, line: Line, is_small: Bool = false) {
   live accepting = calls.deciding_on(List.filled(1, line))
   live refusing = calls.deciding_on(line)
   var is_asking = false
+  var action_id = page.uuid()
 
   fn accept() {
     steadiness.check_has_stayed(line)
@@ -22,7 +25,7 @@ pub view DecisionButtons(id: Int, line: Line, is_small: Bool = false) {
       }
     }
 
-    await Server.decisions.accept(id, @accepting.seen)
+    await afresh(it => await Server.decisions.accept(id, @accepting.seen, it))
   }
 
   if not line.status.waits_for_staff() {
@@ -30,7 +33,7 @@ pub view DecisionButtons(id: Int, line: Line, is_small: Bool = false) {
       class.small={is_small}
       class.ghost={is_small}
       aria-label="Ask for a recount of {line.name}"
-      on.click={@is_asking = true}
+      on.click={(@is_asking, @action_id) = (true, page.uuid())}
     >
       if is_small { "Recount" } else { "Ask for a recount" }
     </button>
@@ -49,7 +52,7 @@ pub view DecisionButtons(id: Int, line: Line, is_small: Bool = false) {
     <Dialog aria-label="Ask for a recount" class="recount" on.close={@is_asking = false}>
       <form
         on.submit={
-          await Server.decisions.ask_for_recount(id, @refusing.seen, form)
+          await Server.decisions.ask_for_recount(id, @refusing.seen, form, _action_id: @action_id)
           @is_asking = false
         }
       >

@@ -1,4 +1,5 @@
 // The forms for a count and for a movement.
+import page
 import widgets/dialog { Dialog }
 import widgets/toasts
 import ../../share/stock
@@ -11,6 +12,7 @@ import ./layout { Field }
 import ./parts { amount }
 
 pub view CountDialog(heading: Heading, line: Line, on.save, on.close) {
+  var action_id = page.uuid()
   live when = timing(heading.zone)
 
   <Dialog aria-label="Count" on.close={on.close()}>
@@ -21,7 +23,12 @@ pub view CountDialog(heading: Heading, line: Line, on.save, on.close) {
         @when.check_is_fresh(sent)
 
         // allow(unchecked-edit): This only adds an entry, and suggests today for its day.
-        saved = await Server.entries.count(heading.id, line.id, form) catch refusal {
+        saved = await Server.entries.count(
+          heading.id,
+          line.id,
+          form,
+          _action_id: @action_id,
+        ) catch refusal {
           @when.note_failure(sent)
           fail refusal
         }
@@ -68,6 +75,7 @@ pub view MovementDialog(heading: Heading, line: Line, on.close) {
 
 // `item` has to draw a field that's named item_id.
 pub view MovementForm(heading: Heading, item: view(), buttons: view(), on.save) {
+  var action_id = page.uuid()
   var looks_logged = false
   live when = timing(heading.zone)
 
@@ -77,7 +85,7 @@ pub view MovementForm(heading: Heading, item: view(), buttons: view(), on.save) 
       @when.check_is_fresh(sent)
 
       // allow(unchecked-edit): This only adds an entry, and suggests today for its day.
-      saved = await Server.entries.log(heading.id, form) catch refusal {
+      saved = await Server.entries.log(heading.id, form, _action_id: @action_id) catch refusal {
         @when.note_failure(sent)
         @looks_logged = refusal.code == stock.looks_logged
         fail refusal

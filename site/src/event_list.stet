@@ -5,7 +5,9 @@ import ../../share/stock { Movement }
 import ../../src/entries
 import ../../src/history { Event }
 import ../../src/restoring
+import ../../src/results { Line }
 import ../../src/stocktakes { Heading }
+import ./afresh { afresh }
 import ./entry_forms { announce }
 import ./parts { amount, movement_name }
 import ./times { in_count }
@@ -48,15 +50,22 @@ pub view StrikeOrRestore(heading: Heading, item_id: Text, item: Text, entry: Eve
       accept: "Strike it out",
       is_destructive: true,
     ) {
-      saved = await Server.entries.strike(heading.id, item_id, entry.position)
+      saved =
+        await afresh(it => await Server.entries.strike(heading.id, item_id, entry.position, it))
       announce("Struck out.", saved)
     }
+  }
+
+  fn send_restoring(is_separate: Bool) -> Line {
+    await afresh(
+      it => await Server.restoring.restore(heading.id, item_id, entry.position, is_separate, it)
+    )
   }
 
   fn restore() {
     detail = "{item}: {@what}. It will stand again, as if it had never been struck out."
     if not await dialog.confirm("Restore this movement?", detail, accept: "Restore it") { return }
-    saved = await Server.restoring.restore(heading.id, item_id, entry.position) catch refusal {
+    saved = await send_restoring(is_separate: false) catch refusal {
       if refusal.code != stock.looks_logged { fail refusal }
       if not await dialog.confirm(
         "Is it a separate one?",
@@ -66,7 +75,7 @@ pub view StrikeOrRestore(heading: Heading, item_id: Text, item: Text, entry: Eve
         return
       }
 
-      await Server.restoring.restore(heading.id, item_id, entry.position, is_separate: true)
+      await send_restoring(is_separate: true)
     }
 
     announce("Restored.", saved)

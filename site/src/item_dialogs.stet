@@ -1,6 +1,7 @@
 // The dialogs that change the list of items.
 import calls
 import editing { Draft }
+import page
 import widgets/dialog { Dialog }
 import widgets/toasts
 import ../../src/item_import
@@ -10,13 +11,14 @@ import ./layout { Field }
 // This stays open, since items are seldom added one at a time.
 pub view NewItemDialog(id: Int, on.close) {
   var draft = Draft<Details>.blank()
+  var action_id = page.uuid()
 
   <Dialog aria-label="New item" on.close={on.close()}>
     <form
       edits={edit @draft}
       key={id}
       on.submit={
-        _ = await Server.items.add(id, form)
+        _ = await Server.items.add(id, form, _action_id: @action_id)
         toasts.show("Added {@draft.name.text()}", kind: :success)
         form.reset()
         Window.focus("item-name")
@@ -34,6 +36,7 @@ pub view NewItemDialog(id: Int, on.close) {
 
 pub view EditItemDialog(id: Int, item: ListedItem, on.close) {
   var draft = Draft.of(item.details)
+  var action_id = page.uuid()
   live decision = calls.deciding_on(item)
 
   <Dialog aria-label="Edit item" on.close={on.close()}>
@@ -41,7 +44,7 @@ pub view EditItemDialog(id: Int, item: ListedItem, on.close) {
       edits={edit @draft}
       key={item.id}
       on.submit={
-        await Server.items.update(id, item.id, form)
+        await Server.items.update(id, item.id, form, _action_id: @action_id)
         on.close()
       }
     >
@@ -76,10 +79,12 @@ view ItemFields(edit details: Draft<Details>) {
 }
 
 pub view PasteDialog(id: Int, on.close) {
+  var action_id = page.uuid()
+
   <Dialog aria-label="Paste items" on.close={on.close()}>
     <form
       on.submit={
-        imported = await Server.item_import.paste(id, form)
+        imported = await Server.item_import.paste(id, form, _action_id: @action_id)
         toasts.show("{imported.added} added, {imported.updated} updated", kind: :success)
         on.close()
       }

@@ -1,5 +1,6 @@
 // Takes the till's export, and saves it once the supervisor has seen what it will do.
 import calls
+import page
 import widgets/toasts
 import ../../src/paste_plan { Preview, Question }
 import ../../src/pastes
@@ -12,6 +13,7 @@ pub view PasteForm(heading: Heading) {
   // This isn't a live query, which would send all the rows again whenever anyone made an entry.
   var preview: Preview? = none
   var has_changed = false
+  var action_id = page.uuid()
   live unanswered =
     @preview.map(it => it.questions.count(question => question.choice is none)) else 0
 
@@ -19,7 +21,7 @@ pub view PasteForm(heading: Heading) {
   fn show_preview() {
     sent = copy @text
     reply = await Server.pastes.preview(heading.id, sent)
-    if @text == sent { @preview = reply }
+    if @text == sent { (@preview, @action_id) = (reply, page.uuid()) }
   }
 
   action refresh() {
@@ -42,7 +44,12 @@ pub view PasteForm(heading: Heading) {
 
   fn save(seen: Preview) {
     // allow(unchecked-edit): The preview only changes in answer to something that they do.
-    await Server.pastes.save(heading.id, @text, calls.Seen.of(seen)) catch refusal {
+    await Server.pastes.save(
+      heading.id,
+      @text,
+      calls.Seen.of(seen),
+      _action_id: @action_id,
+    ) catch refusal {
       if refusal.code != "changed_elsewhere" { fail refusal }
       @has_changed = true
       answer(seen.questions)

@@ -1,12 +1,15 @@
 // The shop's accounts. For staff the query is refused, and they get the error page.
+import page
 import ../../src/account
 import ../../src/people { Person }
 import ../../src/roles { Role }
+import ./afresh { afresh }
 import ./layout { Field, Shell }
 
 view PeopleScreen() at "/people" in Shell {
   live everyone = await Server.people.list()
   live is_admin = await Server.account.is_admin()
+  var action_id = page.uuid()
 
   <title>"People"</title>
   <h1>"People"</h1>
@@ -17,7 +20,7 @@ view PeopleScreen() at "/people" in Shell {
   <form
     class="card short-form"
     on.submit={
-      await Server.people.invite(form)
+      await Server.people.invite(form, _action_id: @action_id)
       form.reset()
     }
   >
@@ -52,7 +55,7 @@ view PersonRow(person: Person, is_admin: Bool) {
         <button
           class="ghost small"
           aria-label="Make {person.email} {role.name}"
-          on.click={await Server.people.set_role(person.id, role)}
+          on.click={await afresh(it => await Server.people.set_role(person.id, role, it))}
         >
           "Make {role.name}"
         </button>
@@ -61,7 +64,11 @@ view PersonRow(person: Person, is_admin: Bool) {
       <button
         class="ghost small"
         aria-label="{verb} {person.email}"
-        on.click={await Server.people.set_disabled(person.id, not person.is_disabled)}
+        on.click={
+          await afresh(
+            it => await Server.people.set_disabled(person.id, not person.is_disabled, it)
+          )
+        }
       >
         {verb}
       </button>

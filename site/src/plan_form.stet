@@ -1,6 +1,7 @@
 // The forms in which a supervisor names a stock count and its official moment.
 import editing { Draft }
 import locale
+import page
 import text_search
 import widgets/combobox
 import widgets/dialog { Dialog }
@@ -11,6 +12,7 @@ import ./layout { Field }
 import ./times
 
 pub view OpeningForm(on.open: Int) {
+  var action_id = page.uuid()
   var today = times.today("")
   var draft = Draft<Plan>.blank().preset((edit plan) => {
     plan.zone.set(locale.zone_name() else "UTC")
@@ -22,7 +24,7 @@ pub view OpeningForm(on.open: Int) {
     edits={edit @draft}
     key={1}
     on.submit={
-      id = await Server.stocktakes.open(form)
+      id = await Server.stocktakes.open(form, _action_id: @action_id)
       await on.open(id)
     }
   >
@@ -34,6 +36,7 @@ pub view OpeningForm(on.open: Int) {
 
 pub view ReplanDialog(id: Int, plan: Plan, has_books: Bool, on.close) {
   var draft = Draft.of(plan)
+  var action_id = page.uuid()
 
   // The server may know of book figures that this screen hasn't heard about.
   var questioned: ClockTime? = none
@@ -46,7 +49,7 @@ pub view ReplanDialog(id: Int, plan: Plan, has_books: Bool, on.close) {
       edits={edit @draft}
       key={id}
       on.submit={
-        await Server.stocktakes.replan(id, form) catch refusal {
+        await Server.stocktakes.replan(id, form, _action_id: @action_id) catch refusal {
           if refusal.code == needs_book_choice { @questioned = @draft.moment.value() }
           fail refusal
         }

@@ -6,6 +6,7 @@ import widgets/tabs
 import ../../src/decisions
 import ../../src/results { Line, Sheet }
 import ../../src/stocktakes { Heading }
+import ./afresh { afresh }
 import ./decision_buttons { DecisionButtons }
 import ./parts { StatusBadge, amount, closeness, signed }
 import ./steadiness
@@ -143,7 +144,7 @@ view AcceptReady(id: Int, shown: List<Line>) {
     differing = @ready.count(line => line.difference is some(difference) and difference != 0)
     detail = "None is a close call or was sent back. Differences from the books: {differing}."
     if await dialog.confirm("Accept {@ready.size} results?", detail, accept: "Accept them") {
-      await Server.decisions.accept(id, seen)
+      await afresh(it => await Server.decisions.accept(id, seen, it))
     }
   }
 

@@ -3,6 +3,7 @@ import extra/data_table { DataTable, column }
 import ../../src/item_import
 import ../../src/items
 import ../../src/stocktakes
+import ./afresh { afresh }
 import ./item_dialogs { EditItemDialog, NewItemDialog, PasteDialog }
 import ./layout { Shell }
 import ./plan_form { ReplanDialog }
@@ -45,7 +46,7 @@ view SetupScreen(id: Int) at "/counts/{id}/setup" in Shell {
       if @heading.is_open {
         <div class="row">
           if id > 1 and @listed.is_empty() {
-            <button on.click={await Server.item_import.copy_previous(id)}>
+            <button on.click={await afresh(it => await Server.item_import.copy_previous(id, it))}>
               "Copy the last count's items"
             </button>
           }
