@@ -1,6 +1,5 @@
 // Scenes in which the server saves something, and the page never hears so.
 import calls { Edit }
-import test_server
 import test_tabs { BrowserTab, css, wait }
 import server/scenarios
 import ./account { signed_in }
@@ -11,18 +10,11 @@ import ./main { play }
 import ./pastes
 import ./people
 import ./restoring { shop_with_struck }
-import ./shop { Shop, closing, counting, moving, plan_for, says }
+import ./shop { Shop, closing, counting, moving, plan_for, press_unanswered, says }
 import ./stocktakes { Plan }
 import ./till_shop { milk_in, shop_at_noon, till_text }
 
 with scenarios, test_tabs
-
-fn press_unanswered(tab: BrowserTab, button: Str) {
-  tab.set_network(:lost_reply(test_server.every_time))
-  tab.click(button)
-  wait(70s)
-  tab.set_network(:ok)
-}
 
 fn sales_of_milk(shop: Shop) -> Int {
   shop.sue.send(Server.history.of_item(1, shop.milk)).movements.size

@@ -1,9 +1,11 @@
 // Scenes on “In and out”, once a movement has been questioned as a lookalike.
 import test_tabs { BrowserTab, css, wait }
 import server/scenarios
+import ./entries
 import ./history
 import ./main { play }
-import ./shop { Shop, moving, says, shown }
+import ./shop { Shop, moving, press_unanswered, says, shown }
+import ./shop_clock { at }
 import ./till_shop { milk_in, shop_at_noon }
 
 with scenarios, test_tabs
@@ -48,5 +50,79 @@ test "neither the tick nor the first try's time carries over to another item or 
     tab.click("Log it")
     expect milk_in(shop).figure == 48
     expect shown(tab, "tbody tr:first-child td")[1..4] == ["12:02 PM", "Sale", "−1"]
+  })
+}
+
+type Part = item | kind | quantity | reference | time | day | just_now
+
+// Whichever is changed, it still looks like one that's logged.
+fn Part.change(self, tab: BrowserTab) {
+  match self {
+    :item => choose_item(tab, "M1")
+    :kind => tab.click("Waste")
+    :quantity => tab.type("How many?", "8")
+    :reference => tab.type("Receipt or note no.", "D1")
+    :time => tab.type(css("[type=time]"), "11:40")
+    :day => tab.type("Day", "2027-02-28")
+    :just_now => tab.click("Just now")
+  }
+}
+
+fn logged(shop: Shop) -> Int {
+  [shop.tea, shop.milk].sum(id => shop.sue.send(Server.history.of_item(1, id)).movements.size)
+}
+
+test "a lookalike is saved only if that very one was questioned, and then ticked" {
+  set_time_limit(2m)
+  play(() => {
+    (part, shop) = (Part.all[each(0..Part.all.size)], shop_with_deliveries())
+    _ = shop.ann.send(moving(shop.tea, :waste, 9, "11:50"))
+    _ = shop.ann.send(moving(shop.tea, :delivery, 8, "11:50"))
+    _ = shop.ann.send(Server.entries.log(1, shop.tea, :delivery, 9, at("11:50", "2027-02-28")))
+    tab = with_tea_filled_in(shop)
+    tab.click("Earlier")
+    tab.type(css("[type=time]"), "11:50")
+    tab.click("Log it")
+    tab.click(separate)
+    part.change(tab)
+    expect not tab.is_visible(separate)
+    tab.click("Log it")
+    expect logged(shop) == 5 and not tab.is_checked(separate)
+    tab.click(separate)
+    wait(1s)
+    tab.click("Log it")
+    expect logged(shop) == 6
+  })
+}
+
+test "a questioned movement is asked for its time later, unless its item or kind has changed" {
+  set_time_limit(2m)
+  play(() => {
+    (part, shop) = (each(Part.item, Part.kind, Part.reference), shop_with_deliveries())
+    tab = with_tea_filled_in(shop)
+    tab.click("Log it")
+    wait(2m)
+    tab.type("How many?", "1")
+    part.change(tab)
+    tab.click("Log it")
+    is_new = part is :item | :kind
+    expect says(tab, "You first tried to save this at 12:00 PM.") == not is_new
+    expect logged(shop) == if is_new { 3 } else { 2 }
+  })
+}
+
+test "a separate one whose reply is lost keeps its tick, and is saved once" {
+  set_time_limit(2m)
+  play(() => {
+    shop = shop_with_deliveries()
+    tab = with_tea_filled_in(shop)
+    tab.click("Earlier")
+    tab.type(css("[type=time]"), "11:50")
+    tab.click("Log it")
+    tab.click(separate)
+    press_unanswered(tab, "Log it")
+    expect tab.is_checked(separate)
+    tab.click("Log it")
+    expect says(tab, "Logged.") and logged(shop) == 3
   })
 }

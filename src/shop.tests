@@ -1,6 +1,7 @@
 // What the scenes share. A scene starts just after 09:00 UTC on Monday, March 1, 2027.
 import calls { ExportCall, Seen }
-import test_tabs { BrowserTab, css }
+import test_server
+import test_tabs { BrowserTab, css, wait }
 import server/scenarios { TestClient }
 import ../share/stock { Counted, Kind, Moved }
 import ./decisions
@@ -58,4 +59,12 @@ pub fn shown(tab: BrowserTab, selector: Str) -> List<Text> {
 
 pub fn says(tab: BrowserTab, words: Str) -> Bool {
   shown(tab, "body").any(text => text.contains(words))
+}
+
+// The server gets the press, and the page gives up waiting for its reply.
+pub fn press_unanswered(tab: BrowserTab, button: Str) {
+  tab.set_network(:lost_reply(test_server.every_time))
+  tab.click(button)
+  wait(70s)
+  tab.set_network(:ok)
 }
