@@ -56,6 +56,7 @@ The count:
 - Any count that's timed later lifts a forced recount, since staff note honest counts on paper. So does striking out the movement, and the history shows who did that.
 - A recount that a supervisor asks for can't be timed before the minute in which they asked. If it's struck out, the request stands again.
 - A typed movement looks like another typed one that isn't struck out if their item, kind and reference match. Where either has no reference, their item, kind and quantity have to match, and so does their minute, except that deliveries may be up to 60 minutes apart. Who logged them, and in which order, makes no difference.
+- Any change to a movement that's been questioned as a lookalike takes away "It's a separate one", with its tick, until it's questioned again. With another item or kind it's a new entry, on its first try.
 - A search of the movement log is refused if it's over 2,000 bytes.
 - A late entry that leaves an accepted figure as it was leaves it accepted. If it's within the margin, the item is still listed under "Too close".
 - A new name or code leaves an accepted result accepted.

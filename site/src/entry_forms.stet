@@ -3,9 +3,10 @@ import page
 import widgets/dialog { Dialog }
 import widgets/toasts
 import ../../share/stock
-import ../../share/stock { Kind }
+import ../../share/stock { Kind, Moved, Reference }
 import ../../src/entries
 import ../../src/results { Line }
+import ../../src/shop_clock { ClockTime }
 import ../../src/stocktakes { Heading }
 import ./entry_time { WhenFields, timing }
 import ./layout { Field }
@@ -73,27 +74,59 @@ pub view MovementDialog(heading: Heading, line: Line, on.close) {
   </Dialog>
 }
 
+// What's in the form for a movement.
+data Typed { item_id: Text, kind: Kind, quantity: Moved, at: ClockTime?, reference: Reference }
+
 // `item` has to draw a field that's named item_id.
 pub view MovementForm(heading: Heading, item: view(), buttons: view(), on.save) {
   var action_id = page.uuid()
-  var looks_logged = false
+  var questioned: Typed? = none  // It looked like one that's already logged.
+  var is_asking = false          // That's still what the form has.
   live when = timing(heading.zone)
 
-  <form
-    on.submit={
-      sent = Clock.now()
-      @when.check_is_fresh(sent)
+  // Choosing “Just now” or “Earlier” changes the movement, but sends no event from a field.
+  task withdraw_the_question {
+    restart on @when.earlier_day
 
+    @is_asking = false
+  }
+
+  fn log(typed: Typed, is_ticked: Bool = false) {
+    Typed { item_id, kind, quantity, at, reference } = typed
+    if @questioned is some(earlier) and (earlier.item_id != item_id or earlier.kind != kind) {
+      @questioned = none
+      @when.start_over()
+    }
+
+    sent = Clock.now()
+    @when.check_is_fresh(sent)
+    saved = await Server.entries.log(
+      heading.id,
+      item_id,
+      kind,
+      quantity,
+      at,
+      reference,
+      is_separate: is_ticked and typed == @questioned,
+      _action_id: @action_id,
+    ) catch refusal {
+      @when.note_failure(sent)
+      if refusal.code == stock.looks_logged { (@questioned, @is_asking) = (typed, true) }
+      fail refusal
+    }
+
+    @when.start_over()
+    (@questioned, @is_asking) = (none, false)
+    announce("Logged.", saved)
+  }
+
+  <form
+    on.input={@is_asking = false}
+    on.change={@is_asking = false}
+    on.submit={
       // allow(unchecked-edit): This only adds an entry, and suggests today for its day.
-      saved = await Server.entries.log(heading.id, form, _action_id: @action_id) catch refusal {
-        @when.note_failure(sent)
-        @looks_logged = refusal.code == stock.looks_logged
-        fail refusal
-      }
-      @when.note_success()
-      @looks_logged = false
+      await log(form)
       form.reset()
-      announce("Logged.", saved)
       on.save()
     }
   >
@@ -116,8 +149,11 @@ pub view MovementForm(heading: Heading, item: view(), buttons: view(), on.save) 
       />
     </div>
     <WhenFields question="When did it happen?" zone={heading.zone} when={@when}/>
-    if @looks_logged {
-      <label><input type="checkbox" name="is_separate"/>"It's a separate one, so log it too"</label>
+    if @is_asking {
+      // Ticking this isn't a change to the movement.
+      <label on.input={event.stop_propagation()} on.change={event.stop_propagation()}>
+        <input type="checkbox" name="is_ticked"/>"It's a separate one, so log it too"
+      </label>
     }
     <footer>
       buttons()

@@ -15,7 +15,7 @@ pub helper timing(zone: Str) {
   pub fn choose_earlier() { @chosen_day = times.today(zone) }
 
   pub fn note_failure(sent: Moment) { @first_failure = @first_failure else sent }
-  pub fn note_success() { @first_failure = none }
+  pub fn start_over() { @first_failure = none }
 
   // The server gives "just now" the minute in which it arrives, which is wrong for an entry that
   // has been waiting. The time is asked for and not filled in, since they may have counted again.
