@@ -5,7 +5,7 @@ import ../share/stock
 import ./main { play }
 import ./shop { Shop, closing, counting, moving, plan_for, supervisor }
 import ./stocktakes { Plan }
-import ./till_shop { accept_milk, milk_in, paste, shop_at_noon, till_text }
+import ./till_shop { accept_milk, milk_in, paste, previewed, shop_at_noon, till_text }
 import ./pastes
 import ./history
 
@@ -234,5 +234,62 @@ test "of two supervisors who restore a movement at once, one is refused, and it 
     kill()
     start([])
     expect milk_in(shop).figure == 42
+  })
+}
+
+fn two_minutes() -> Text { till_text(["R1,09:00,M1,2", "R1,09:01,M1,4"]) }
+
+fn is_refused(shop: Shop, rows: [Str]) -> Bool {
+  _ = previewed(shop, till_text(rows)) catch refusal {
+    return refusal.message.contains("but an earlier paste has")
+  }
+
+  false
+}
+
+test "a receipt that runs on in a longer export is pasted, and either part is restored" {
+  play(() => {
+    shop = shop_at_noon()
+    _ = paste(shop, till_text(["R1,09:00,M1,2"]))
+    expect milk_in(shop).figure == 42
+    expect paste(shop, two_minutes()) == (1, 1) and milk_in(shop).figure == 46
+    kill()
+    start([])
+    for (position, without) in [(1, 44), (2, 42)] {
+      expect shop.sue.send(strike_at(shop, position)).figure == without
+      expect shop.sue.send(restore_at(shop, position)).figure == 46
+    }
+
+    expect is_refused(shop, ["R1,09:02,M1,1"])
+    expect is_refused(shop, ["R1,09:00,M1,2", "R1,09:02,M1,4"])
+  })
+}
+
+test "part of an undone receipt is restored and the rest pasted, unless the till has changed it" {
+  play(() => {
+    shop = shop_at_noon()
+    _ = paste(shop, two_minutes())
+    shop.sue.send(Server.pastes.undo(1, 1))
+    if each(true, false) {
+      expect shop.sue.send(restore_at(shop, 1)).figure == 42
+      expect paste(shop, two_minutes()) == (1, 1)
+    } else {
+      _ = paste(shop, till_text(["R1,09:01,M1,6"]))
+      expect shop.sue.send(restore_at(shop, 1)) fails e and e.message.contains("applied twice")
+    }
+
+    expect milk_in(shop).figure == 46
+  })
+}
+
+test "a receipt's number on the day before raises no question if one paste had both" {
+  play(() => {
+    shop = shop_at_noon()
+    yesterday = till_text(["R1,15:00,M1,1"], day: "2027-02-28")
+    _ = paste(shop, yesterday)
+    expect paste(shop, "{yesterday}\n2027-03-01,R1,09:00,M1,1") == (1, 1)
+    expect milk_in(shop).figure == 41
+    expect shop.sue.send(strike_at(shop, 2)).figure == 40
+    expect shop.sue.send(restore_at(shop, 2)).figure == 41
   })
 }
