@@ -63,7 +63,7 @@ type Model {
   book: Int? = 40,
   accepted: Int? = none,
   sent_back: Int? = none,
-  pastes: Int = 0,
+  pastes: List<List<Rung>> = [],  // All that each had, as new or already there.
   undone: List<Int> = [],
   last_rows: List<Rung> = [],
 }
@@ -106,13 +106,21 @@ fn Model.rows_for(self, rows: [TillRow], overlaps_last: Bool) -> List<Rung> {
 
 // Returns false if the paste is refused.
 fn Model.paste(edit self, rows: [Rung], choice: Choice?) -> Bool {
-  var fresh = List<Rung>()
-  for row in rows {
+  wholes = rows.map(row => {
     parts = rows.filter(other => other.shares_receipt(row) and other.minute == row.minute)
-    whole = Rung { ..row, amount: parts.sum(it => it.amount) }
+    Rung { ..row, amount: parts.sum(it => it.amount) }
+  })
+
+  var fresh = List<Rung>()
+  for whole in wholes {
     is_there = @notes.any(note => note is :till(rung, _) | :struck_singly(rung) and rung == whole)
     if is_there or fresh.has(whole) { continue }
-    if @notes.any(note => note is :till(rung, _) and rung.shares_receipt(whole)) { return false }
+    if @notes.any(
+      note => note is :till(rung, _) and rung.shares_receipt(whole) and not wholes.has(rung)
+    ) {
+      return false
+    }
+
     fresh.push(whole)
   }
 
@@ -123,8 +131,8 @@ fn Model.paste(edit self, rows: [Rung], choice: Choice?) -> Bool {
     }
   }
 
-  if not fresh.is_empty() { @pastes += 1 }
-  for rung in fresh { @notes.push(:till(rung, @pastes)) }
+  if not fresh.is_empty() { @pastes.push(wholes) }
+  for rung in fresh { @notes.push(:till(rung, @pastes.size)) }
   @last_rows = rows
   true
 }
@@ -154,8 +162,11 @@ fn Model.restore(edit self, position: Int, is_separate: Bool) -> Bool {
         return false
       }
 
-      if note is :till(other, _) and other.shares_receipt(rung) {
-        if other.minute == rung.minute or not @has_pasted(other, paste) { return false }
+      if note is :till(other, its_paste) and other.shares_receipt(rung) {
+        had_both = [paste, its_paste].any(
+          number => @pastes[number - 1].has(rung) and @pastes[number - 1].has(other)
+        )
+        if other.minute == rung.minute or not had_both { return false }
       }
     }
   }
@@ -163,16 +174,6 @@ fn Model.restore(edit self, position: Int, is_separate: Bool) -> Bool {
   @notes[position] = was
   _ = @struck.swap_remove(position)
   true
-}
-
-// That paste added a movement with this receipt and minute.
-fn Model.has_pasted(self, rung: Rung, number: Int) -> Bool {
-  (@notes + @struck.values()).any(
-    note => note is :till(own, paste)
-      and paste == number
-      and own.shares_receipt(rung)
-      and own.minute == rung.minute
-  )
 }
 
 // This walks the clock from the count to the moment, a minute at a time.
@@ -238,7 +239,7 @@ fn Model.apply(edit self, action: Action, is_screen_current: Bool) -> Bool {
       if not @paste(@rows_for(rows, overlaps_last), choice) { return false }
     }
     :undo(number) => {
-      if number > @pastes or @undone.has(number) { return false }
+      if number > @pastes.size or @undone.has(number) { return false }
       @undone.push(number)
       for position, note in copy @notes {
         if note is :till(_, paste) and paste == number { @strike(position, leaving: :other) }

@@ -80,6 +80,8 @@ pub fn Tally.new_to(self, entries: [Entry], shop_zone: Zone) -> List<Movement> {
     not is_there(pasted.movement, entries) and stands_on(key.by_day(shop_zone), entries, shop_zone)
   }
 
+  // Nobody is told to strike out a sale that their own export has.
+  claim if @has_all_that_stand(entries) { succeeds }
   claim if succeeds { @comes_to(result, entries) }
   claim if succeeds { repeat_nothing(result, entries) }
 

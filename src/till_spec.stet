@@ -50,6 +50,12 @@ pub spec fn Tally.comes_to(self, fresh: [Movement], entries: [Entry]) -> Bool {
     }
 }
 
+spec fn Tally.has_all_that_stand(self, entries: [Entry]) -> Bool {
+  every entry in entries {
+    if entry.standing_till() is some(earlier) { @quantity_at(key_of(earlier)) == earlier.quantity }
+  }
+}
+
 spec fn is_there(movement: Movement, entries: [Entry]) -> Bool {
   any entry in entries {
     entry.till_movement() is some(earlier)

@@ -1,0 +1,83 @@
+// Whatever is done with a truthful till's exports, the log can be made to agree with the till.
+// These tests know what was really sold, and none of the rules for comparing pastes.
+import server/scenarios
+import ../share/stock { Movement }
+import ./entries
+import ./history { Event }
+import ./main { play }
+import ./pastes
+import ./restoring
+import ./shop { Shop, open_shop }
+import ./till_shop { paste }
+
+with scenarios
+
+// With so few values, a receipt often runs over several minutes, or has its number used again.
+const times: [Str] = [
+  "2027-02-28,22:30", "2027-02-28,23:30", "2027-02-28,23:31", "2027-03-01,00:30",
+  "2027-03-01,07:00",
+]
+
+type OneOrTwo = Int where 1 <= it <= 2
+type Slot = Int where 0 <= it <= 4
+data Sale { receipt: OneOrTwo, quantity: OneOrTwo, slot: Slot }
+type Sales = List<Sale> where 2 <= it.size <= 5
+
+// Rows with one receipt and minute would be added up.
+fn distinct(sales: [Sale]) -> List<Sale> {
+  Map.of(sales, sale => ((sale.receipt, sale.slot), sale)).values()
+}
+
+fn export_of(sales: [Sale]) -> Text {
+  rows = sales.map(sale => "{times[sale.slot]},R{sale.receipt},M1,{sale.quantity}")
+  "Day,Time,Receipt,Code,Quantity\n{rows.join("\n")}"
+}
+
+fn events_of(shop: Shop) -> List<Event> {
+  shop.sue.send(Server.history.of_item(1, shop.milk)).events
+}
+
+fn standing(shop: Shop) -> List<Movement> {
+  shop.sue.send(Server.history.of_item(1, shop.milk)).movements
+}
+
+// Only its own copy may keep a sale from being restored.
+fn restore_if_missing(shop: Shop, event: Event) {
+  if event.fact is :moved(sale) and not standing(shop).has(sale) {
+    _ = shop.sue.send(Server.restoring.restore(1, shop.milk, event.position))
+  }
+}
+
+type Pick = Int where 0 <= it <= 5
+type Step = paste_again | paste_longer | undo(OneOrTwo) | strike(Pick) | restore(Pick)
+type Steps = List<Step> where it.size <= 10
+
+test "exports that only grow are never refused, and every sale in them can be made to stand" (
+  drawn: Sales,
+  steps: Steps,
+) {
+  set_time_limit(2m)
+  play(() => {
+    (shop, sales) = (open_shop(), distinct(drawn))
+    var exported = 1
+    _ = paste(shop, export_of(sales[..exported]))
+    for step in steps {
+      events = events_of(shop)
+      match step {
+        :paste_again | :paste_longer => {
+          if step is :paste_longer { exported = min(exported + 1, sales.size) }
+          _ = paste(shop, export_of(sales[..exported]))
+        }
+        :undo(number) => _ = shop.sue.post_call(Server.pastes.undo(1, number))
+        :strike(pick) =>
+          _ = shop.sue.post_call(Server.entries.strike(1, shop.milk, pick % events.size))
+        :restore(pick) => restore_if_missing(shop, events[pick % events.size])
+      }
+    }
+
+    _ = paste(shop, export_of(sales))
+    for event in events_of(shop) { restore_if_missing(shop, event) }
+    expect standing(shop).map(it => "{it.reference} {it.quantity}").sorted()
+      == sales.map(it => "R{it.receipt} {it.quantity}").sorted()
+  })
+}
