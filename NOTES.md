@@ -1,10 +1,7 @@
 # Notes
 
 ## Open questions about the brief
-The ticket lets any struck-out movement be restored, but two rules that always hold say otherwise for a movement that has been entered again since. Both were kept. Is that what's wanted?
-
-- A till movement isn't restored while another paste's version of it stands, as after an undo and a second paste. That one has to be struck out first. As with pasting, the same receipt on the same day counts as a version, even with another time or quantity.
-- A movement that looks like one that stands, as when it was typed again, is restored only once the supervisor says that it's separate.
+None. REVIEWS.md has the cases that reviews have left to the owner.
 
 ## Rules that always hold
 Who may do what:
@@ -83,7 +80,7 @@ Pasting the till's sales:
 - A paste of 20,000 rows has to work. The server refuses a request of over 20 MB, or one that needs too much memory, as half a million rows do.
 - Rows with the same item, kind, receipt and minute add up to one till movement, which has the same limits. As with references, capitals and spaces at the ends of a receipt make no difference.
 - A till movement that equals an earlier paste's in item, kind, receipt, minute and quantity is already there, and is left out, unless an undo struck that one out and it hasn't been restored since. One that was struck out singly stays already there, even if its paste is undone later.
-- Otherwise the paste is refused, showing both, if an earlier paste's movement stands with that item, kind, receipt and day on the shop's clock. Any other till movement is new.
+- Otherwise the paste is refused, showing both, if an earlier paste's movement stands with that item, kind, receipt and day on the shop's clock. But that one is no obstacle if this paste has it too, with the same minute and quantity. Any other till movement is new.
 - A typed movement looks like a till movement of the same item and kind if its reference is that receipt, on any day. With no reference, it does if they're at most 10 minutes apart, whatever their quantities. Struck-out ones don't count.
 - For each typed movement that looks like a new one, the supervisor chooses to strike it out or to keep it. Neither is chosen in advance. An answer for all covers just the ones that are being asked about. The till's is saved either way.
 - The preview has how many movements are new and already there, the skipped codes, and those choices. Once every choice is made, it names the accepted results that will be sent back, and the items that will newly need a recount. If any of that reads differently when they save, even by an item's name, nothing is saved, and they see it afresh with the choices that they'd made. Nothing else holds a paste up.
@@ -98,6 +95,7 @@ Restoring a movement:
 - Its time is the one that the history shows, even if the zone has changed or the moment is now over 21 days away.
 - A paste that was undone stays undone, even if its movements are restored.
 - Restoring is refused for staff, in a closed stock count, for a count, and for a movement that isn't struck out. A refusal says why, and changes nothing.
-- A till movement is also refused, showing the other, while one stands with its item, kind, receipt and day on the shop's clock. One at another minute is no obstacle if the restored movement's own paste had that minute too.
+- A till movement is also refused, showing the other, while one stands with its item, kind, receipt and day on the shop's clock. That one has to be struck out first.
 - The supervisor is asked whether it's separate, and shown the other, if it looks like a movement that stands. Typed ones are compared with each other and with the till's as they are when they're logged.
-- They're also asked if a till movement of the same item, kind, receipt and quantity stands on another day, under 24 hours away, unless the restored one's own paste had that too. A row that's pasted again under a corrected time zone can look like that.
+- They're also asked if a till movement of the same item, kind, receipt and quantity stands on another day, under 24 hours away. A row that's pasted again under a corrected time zone can look like that.
+- But a till movement at another minute neither refuses nor questions a restoring if the paste that added either of them had both, as new or already there, with those minutes and quantities. A paste from before the app kept that record counts as having only what it added.

@@ -34,6 +34,9 @@ pub data Entry {
 
 pub type Entries = List<Entry> where it.size <= rolling.most_movements
 
+// A till movement that a paste found already there, on a receipt that the paste added to.
+pub data Overlap { paste: Int, movement: Movement }
+
 pub type Outcome = uncounted | recount_asked | clash | figure(Int)
 
 // A result that's sent back remembers the figure that had been accepted.
@@ -45,6 +48,7 @@ pub type Ledger {
   pub readonly moment: Minute,
   pub readonly entries: Entries = [],
   pub readonly review: Review = :undecided,
+  pub readonly overlaps: List<Overlap> = [],
 }
   // An accepted result is the one that the entries give now, and is never below zero.
   claim if @review is :accepted(figure) {
@@ -61,6 +65,7 @@ pub type Ledger {
     }
   }
   claim every pub method except [move_moment] { @moment == old @moment }
+  claim every method except [add_paste] { @overlaps == old @overlaps }
   // Counts stay in order, so the one that was entered last is also the one that was made last.
   claim every pub method {
     if old @has_counts_in_order() { @has_counts_in_order() }
@@ -234,9 +239,14 @@ fn Ledger.revise(edit self, take entries: Entries, moment: Minute, stamp: Stamp)
 
   if @review is :accepted(was) and outcome_of(entries, moment) != :figure(was) {
     notice = Entry { fact: :sent_back(was), made: stamp }
-    self = Ledger { moment, entries: entries + [notice], review: :sent_back(was) }
+    self = Ledger {
+      moment,
+      entries: entries + [notice],
+      review: :sent_back(was),
+      overlaps: @overlaps,
+    }
   } else {
-    self = Ledger { moment, entries, review: @review }
+    self = Ledger { moment, entries, review: @review, overlaps: @overlaps }
   }
 }
 
@@ -256,9 +266,11 @@ pub fn Ledger.add_paste(
   movements: [Movement],
   doubles: Set<Int>,
   stamp: Stamp,
+  overlapping: [Movement] = [],
 ) {
   proved require till.repeat_nothing(movements, @entries)
   claim @has_added(old self, movements, paste, stamp)
+  claim @overlaps == old @overlaps + overlapping.map(movement => Overlap { paste, movement })
   claim every position, entry in old @entries {
     is_double = doubles.has(position) and entry.standing_typed() is not none
     @entries.get(position) == if is_double { Entry { ..entry, struck: stamp } } else { entry }
@@ -272,6 +284,7 @@ pub fn Ledger.add_paste(
 
   added = movements.map(movement => Entry { fact: :moved(movement), made: stamp, paste })
   @revise(entries + added, @moment, stamp)
+  @overlaps += overlapping.map(movement => Overlap { paste, movement })
 }
 
 pub fn Entry.stands_from(self, paste: Int) -> Bool {
@@ -322,7 +335,7 @@ pub fn Ledger.accept(edit self, stamp: Stamp) {
   }
 
   entries = @entries + [Entry { fact: :accepted(figure), made: stamp }]
-  self = Ledger { moment: @moment, entries, review: :accepted(figure) }
+  self = Ledger { moment: @moment, entries, review: :accepted(figure), overlaps: @overlaps }
 }
 
 pub fn Ledger.ask_for_recount(edit self, reason: Reason, stamp: Stamp) {
@@ -339,5 +352,5 @@ pub fn Ledger.ask_for_recount(edit self, reason: Reason, stamp: Stamp) {
   }
 
   entries = @entries + [Entry { fact: :recount_asked(reason), made: stamp }]
-  self = Ledger { moment: @moment, entries, review: :undecided }
+  self = Ledger { moment: @moment, entries, review: :undecided, overlaps: @overlaps }
 }

@@ -114,7 +114,7 @@ fn plan_part(
 
   doubles = Set.of(questions.filter(it => it.choice is some(:strike)).map(it => it.position))
   var after = copy before
-  after.add_paste(next_number(db, key.0), fresh, doubles, stamp)
+  after.add_paste(next_number(db, key.0), fresh, doubles, stamp, tally.overlapping(fresh))
   Part { key, name, fresh, already_there: tally.by_key.size - fresh.size, questions, before, after }
 }
 

@@ -54,7 +54,7 @@ export mutation restore(
     fail calls.invalid("That movement isn't struck out. Someone may have restored it already.")
   }
 
-  if till.version_of(entry, kept.entries, shop_zone) is some(other) {
+  if till.version_of(entry, kept, shop_zone) is some(other) {
     fail calls.invalid(
       "That would be applied twice, as another paste has {describe(other, shop_zone)}. If that one is wrong, strike it out first."
     )
@@ -89,7 +89,7 @@ fn lookalike_of(struck: Entry, kept: Ledger) -> Movement? {
   if struck.paste is none { return entries.lookalike_of(movement, kept) }
   typed = kept.entries.filter_map(entry => entry.standing_typed())
   if typed.first_where(other => till.resembles(other, movement)) is some(other) { return other }
-  till.shifted_copy_of(struck, kept.entries)
+  till.shifted_copy_of(struck, kept)
 }
 
 fn describe(movement: Movement, shop_zone: Zone) -> Text {

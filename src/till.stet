@@ -8,7 +8,7 @@ import zone { Zone }
 import ../share/minutes
 import ../share/minutes { Minute }
 import ../share/stock { Kind, Moved, Movement }
-import ./ledger { Entry }
+import ./ledger { Entry, Ledger }
 
 // Rows that have the same key are parts of one till movement.
 pub data Key { kind: Kind, receipt: Text, minute: Minute }
@@ -77,7 +77,8 @@ fn Key.by_day(self, shop_zone: Zone) -> DayKey {
 // Leaves out the movements that are already there.
 pub fn Tally.new_to(self, entries: [Entry], shop_zone: Zone) -> List<Movement> {
   claim fails == any key, pasted in @by_key {
-    not is_there(pasted.movement, entries) and stands_on(key.by_day(shop_zone), entries, shop_zone)
+    not is_there(pasted.movement, entries)
+      and @omits_one_on(key.by_day(shop_zone), entries, shop_zone)
   }
 
   // Nobody is told to strike out a sale that their own export has.
@@ -85,14 +86,14 @@ pub fn Tally.new_to(self, entries: [Entry], shop_zone: Zone) -> List<Movement> {
   claim if succeeds { @comes_to(result, entries) }
   claim if succeeds { repeat_nothing(result, entries) }
 
-  (there, standing) = (already_there(entries), standing_by_day(entries, shop_zone))
+  (there, omitted) = (already_there(entries), @omitted_by_day(entries, shop_zone))
   var fresh = List<Movement>()
   for key, pasted in @by_key {
     invariant every movement in fresh { not _rest.has(key_of(movement)) }
     invariant repeat_nothing(fresh, entries)
 
     if there.has((key, pasted.movement.quantity)) { continue }
-    if standing.get(key.by_day(shop_zone)) is some(earlier) { fail Conflict { pasted, earlier } }
+    if omitted.get(key.by_day(shop_zone)) is some(earlier) { fail Conflict { pasted, earlier } }
     fresh.push(pasted.movement)
   }
 
@@ -106,7 +107,7 @@ fn already_there(entries: [Entry]) -> Set<(Key, Int)> {
 
   var there = Set<(Key, Int)>()
   for entry in entries {
-    if entry.till_movement() is some(earlier) and not entry.is_undone {
+    if entry.till_movement() is some(earlier) and (entry.struck is none or not entry.is_undone) {
       there.add((key_of(earlier), earlier.quantity))
     }
   }
@@ -114,61 +115,94 @@ fn already_there(entries: [Entry]) -> Set<(Key, Int)> {
   there
 }
 
-fn standing_by_day(entries: [Entry], shop_zone: Zone) -> Map<DayKey, Movement> {
+// One that stands is no obstacle to a paste that has it too.
+fn Tally.has(self, movement: Movement) -> Bool {
+  @by_key.get(key_of(movement))?.movement.quantity == movement.quantity
+}
+
+fn Tally.omitted_by_day(self, entries: [Entry], shop_zone: Zone) -> Map<DayKey, Movement> {
   claim every day_key: DayKey {
-    result.has(day_key) == stands_on(day_key, entries, shop_zone)
+    result.has(day_key) == @omits_one_on(day_key, entries, shop_zone)
   }
 
-  var standing = Map<DayKey, Movement>()
+  var omitted = Map<DayKey, Movement>()
   for entry in entries {
-    if entry.standing_till() is some(earlier) {
-      standing[key_of(earlier).by_day(shop_zone)] = earlier
+    if entry.standing_till() is some(earlier) and not @has(earlier) {
+      omitted[key_of(earlier).by_day(shop_zone)] = earlier
     }
   }
 
-  standing
+  omitted
+}
+
+// Those that were already there, with the kind and receipt of a new one. Only these can matter to
+// a restoring, so the rest of what exports repeat isn't saved.
+pub fn Tally.overlapping(self, fresh: [Movement]) -> List<Movement> {
+  added = Set.of(fresh.map(key_of))
+  receipts = Set.of(fresh.map(key_of).map(key => (key.kind, key.receipt)))
+  var found = List<Movement>()
+  for key, pasted in @by_key {
+    if receipts.has((key.kind, key.receipt)) and not added.has(key) { found.push(pasted.movement) }
+  }
+
+  found
 }
 
 // ## Movements that were pasted again
 
 // A version of a till movement that's been pasted since it was struck out, or restored before it.
-pub fn version_of(struck: Entry, entries: [Entry], shop_zone: Zone) -> Movement? {
-  claim if result is none { repeats_nothing(struck, entries) }
+pub fn version_of(struck: Entry, kept: Ledger, shop_zone: Zone) -> Movement? {
+  claim if result is none { repeats_nothing(struck, kept.entries) }
   claim if result is some(other) {
     struck.till_movement() is some(movement)
       and key_of(other).by_day(shop_zone) == key_of(movement).by_day(shop_zone)
-      and entries.any(entry => entry.standing_till() == other)
+      and kept.entries.any(entry => entry.standing_till() == other)
   }
 
   day_key = key_of(try struck.till_movement()).by_day(shop_zone)
-  copy rivals_of(struck, entries).first_where(other => key_of(other).by_day(shop_zone) == day_key)
+  copy rivals_of(struck, kept).first_where(other => key_of(other).by_day(shop_zone) == day_key)
 }
 
 // A row that's pasted again under a corrected time zone can land on another day. But so can a
 // till's next receipt with that number, so this is only a guess.
-pub fn shifted_copy_of(struck: Entry, entries: [Entry]) -> Movement? {
+pub fn shifted_copy_of(struck: Entry, kept: Ledger) -> Movement? {
   movement = try struck.till_movement()
-  copy rivals_of(struck, entries).first_where(
+  copy rivals_of(struck, kept).first_where(
     other => other.quantity == movement.quantity
       and (other.minute - movement.minute).abs() < 24 * 60
   )
 }
 
 // The till movements that stand with its kind and receipt. A receipt can run over several minutes,
-// so this leaves out the other minutes that its own paste had.
-fn rivals_of(struck: Entry, entries: [Entry]) -> List<Movement> {
-  own = key_of(struck.till_movement() else return [])
-  var siblings = Set<Key>()
-  for entry in entries {
-    if entry.paste == struck.paste and entry.till_movement() is some(sibling) {
-      siblings.add(key_of(sibling))
+// so this leaves out another minute's if the paste that added either of them had both.
+fn rivals_of(struck: Entry, kept: Ledger) -> List<Movement> {
+  movement = struck.till_movement() else return []
+  (own, had) = (key_of(movement), contents_of_pastes(kept))
+  kept.entries.filter_map(entry => {
+    other = try entry.standing_till()
+    key = key_of(other)
+    came_together =
+      had.has((struck.paste, key, other.quantity)) or had.has((entry.paste, own, movement.quantity))
+    is_rival =
+      key == own or (key.kind == own.kind and key.receipt == own.receipt and not came_together)
+    if is_rival { other } else { none }
+  })
+}
+
+// A paste's number, with the key and the quantity of each movement that it's known to have had.
+fn contents_of_pastes(kept: Ledger) -> Set<(Int?, Key, Int)> {
+  var had = Set<(Int?, Key, Int)>()
+  for entry in kept.entries {
+    if entry.till_movement() is some(added) {
+      had.add((entry.paste, key_of(added), added.quantity))
     }
   }
 
-  entries.filter_map(entry => entry.standing_till()).filter(other => {
-    key = key_of(other)
-    key == own or (key.kind == own.kind and key.receipt == own.receipt and not siblings.has(key))
-  })
+  for overlap in kept.overlaps {
+    had.add((overlap.paste, key_of(overlap.movement), overlap.movement.quantity))
+  }
+
+  had
 }
 
 // ## Sales that were also typed

@@ -59,15 +59,18 @@ spec fn Tally.has_all_that_stand(self, entries: [Entry]) -> Bool {
 spec fn is_there(movement: Movement, entries: [Entry]) -> Bool {
   any entry in entries {
     entry.till_movement() is some(earlier)
-      and not entry.is_undone
+      and (entry.struck is none or not entry.is_undone)
       and key_of(earlier) == key_of(movement)
       and earlier.quantity == movement.quantity
   }
 }
 
-spec fn stands_on(day_key: DayKey, entries: [Entry], shop_zone: Zone) -> Bool {
+// A till movement stands with that kind, receipt and day, and the paste doesn't have it.
+spec fn Tally.omits_one_on(self, day_key: DayKey, entries: [Entry], shop_zone: Zone) -> Bool {
   any entry in entries {
-    entry.standing_till() is some(earlier) and key_of(earlier).by_day(shop_zone) == day_key
+    entry.standing_till() is some(earlier)
+      and key_of(earlier).by_day(shop_zone) == day_key
+      and @quantity_at(key_of(earlier)) != earlier.quantity
   }
 }
 
