@@ -293,3 +293,26 @@ test "a receipt's number on the day before raises no question if one paste had b
     expect shop.sue.send(restore_at(shop, 2)).figure == 41
   })
 }
+
+test "a restored sale isn't applied again by its own row, under a corrected zone" {
+  play(() => {
+    (shop, plan) = (shop_at_noon(), plan_for("08:00", "2027-02-28"))
+    _ = shop.ann.send(strike_at(shop, 0))
+    _ = shop.sue.send(Server.stocktakes.replan(1, Edit.of(plan_for("08:00"), plan), :keep))
+    row = till_text(["R1,23:30,M1,2"], day: "2027-02-28")
+    _ = paste(shop, row)
+    shop.sue.send(Server.pastes.undo(1, 1))
+    in_berlin = Plan { ..plan, zone: "Europe/Berlin" }
+    _ = shop.sue.send(Server.stocktakes.replan(1, Edit.of(plan, in_berlin)))
+    _ = shop.ann.send(counting(shop.milk, 40, "11:00"))
+    expect shop.sue.send(restore_at(shop, 1)).figure == 42
+    expect paste(shop, row) fails e
+      and e.message.contains("a sale of 2 at 23:30 on 2027-02-28")
+      and e.message.contains("a sale of 2 at 00:30 on 2027-03-01")
+    expect milk_in(shop).figure == 42
+
+    _ = shop.sue.send(strike_at(shop, 1))
+    expect paste(shop, row) == (1, 0) and milk_in(shop).figure == 42
+    expect restored_as_separate(shop, 1, from: "at 23:30 on 2027-02-28") == 44
+  })
+}
