@@ -1,5 +1,6 @@
 // Whatever is done with a truthful till's exports, the log can be made to agree with the till.
 // These tests know what was really sold, and none of the rules for comparing pastes.
+import calls { Edit }
 import server/scenarios
 import ../share/stock { Movement }
 import ./entries
@@ -8,7 +9,8 @@ import ./main { play }
 import ./pastes
 import ./restoring
 import ./shop { Shop, open_shop }
-import ./till_shop { paste }
+import ./stocktakes { Plan }
+import ./till_shop { paste, previewed, saving }
 
 with scenarios
 
@@ -79,5 +81,65 @@ test "exports that only grow are never refused, and every sale in them can be ma
     for event in events_of(shop) { restore_if_missing(shop, event) }
     expect standing(shop).map(it => "{it.reference} {it.quantity}").sorted()
       == sales.map(it => "R{it.receipt} {it.quantity}").sorted()
+  })
+}
+
+table Place | zone: Str {
+  utc       | "UTC"
+  berlin    | "Europe/Berlin"
+  sydney    | "Australia/Sydney"
+}
+
+// `from` and `count` choose some of the sales.
+type Muddle =
+  | paste(from: Pick, count: Pick)
+  | undo(OneOrTwo)
+  | strike(Pick)
+  | restore(Pick)
+  | correct_zone(Place)
+
+type Muddles = List<Muddle> where it.size <= 10
+
+// Any of these may be refused.
+fn attempt(shop: Shop, muddle: Muddle, sales: [Sale]) {
+  entered = max(1, events_of(shop).size)
+  _ = match muddle {
+    :paste(from, count) => {
+      start = from % sales.size
+      text = export_of(sales[start..min(start + count + 1, sales.size)])
+      seen = previewed(shop, text) catch _refusal { return }
+      shop.sue.post_call(saving(text, seen))
+    }
+    :undo(number) => shop.sue.post_call(Server.pastes.undo(1, number))
+    :strike(pick) => shop.sue.post_call(Server.entries.strike(1, shop.milk, pick % entered))
+    :restore(pick) => shop.sue.post_call(Server.restoring.restore(1, shop.milk, pick % entered))
+    :correct_zone(place) => {
+      plan = shop.sue.send(Server.stocktakes.current_plan(1))
+      shop.sue.post_call(Server.stocktakes.replan(1, Edit.of(plan, Plan {
+        ..plan,
+        zone: place.zone,
+      })))
+    }
+  }
+}
+
+// Chance would seldom correct the zone, which takes an undo first.
+test "no more sales stand than the till made, whatever is pasted or restored in whichever zone" (
+  drawn: Sales,
+  place: Place,
+  muddles: Muddles,
+) {
+  set_time_limit(2m)
+  play(() => {
+    (shop, sales) = (open_shop(), distinct(drawn))
+    corrected: List<Muddle> = [:paste(0, 5), :undo(1), :correct_zone(place)]
+    for muddle in corrected + muddles {
+      attempt(shop, muddle, sales)
+      applied = standing(shop).map(it => "{it.reference} {it.quantity}")
+      sold = sales.map(it => "R{it.receipt} {it.quantity}")
+      for sale in applied {
+        expect applied.count(it => it == sale) <= sold.count(it => it == sale)
+      }
+    }
   })
 }
