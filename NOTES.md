@@ -80,7 +80,8 @@ Pasting the till's sales:
 - A paste of 20,000 rows has to work. The server refuses a request of over 20 MB, or one that needs too much memory, as half a million rows do.
 - Rows with the same item, kind, receipt and minute add up to one till movement, which has the same limits. As with references, capitals and spaces at the ends of a receipt make no difference.
 - A till movement that equals an earlier paste's in item, kind, receipt, minute and quantity is already there, and is left out, unless an undo struck that one out and it hasn't been restored since. One that was struck out singly stays already there, even if its paste is undone later.
-- Otherwise the paste is refused, showing both, if an earlier paste's movement stands with that item, kind, receipt and day on the shop's clock. But that one is no obstacle if this paste has it too, with the same minute and quantity. Any other till movement is new.
+- Otherwise the paste is refused, showing both, if an earlier paste's movement stands with that item, kind, receipt and day on the shop's clock. But that one is no obstacle if this paste has it too, with the same minute and quantity.
+- It's also refused, showing both, if it would add a movement with the item, kind, receipt and quantity of a restored till movement that stands under 24 hours away, unless it has that one too. Any other till movement is new.
 - A typed movement looks like a till movement of the same item and kind if its reference is that receipt, on any day. With no reference, it does if they're at most 10 minutes apart, whatever their quantities. Struck-out ones don't count.
 - For each typed movement that looks like a new one, the supervisor chooses to strike it out or to keep it. Neither is chosen in advance. An answer for all covers just the ones that are being asked about. The till's is saved either way.
 - The preview has how many movements are new and already there, the skipped codes, and those choices. Once every choice is made, it names the accepted results that will be sent back, and the items that will newly need a recount. If any of that reads differently when they save, even by an item's name, nothing is saved, and they see it afresh with the choices that they'd made. Nothing else holds a paste up.

@@ -122,11 +122,17 @@ pub fn next_number(db: State, id: Int) -> Int { db.pastes.count_under(id) + 1 }
 
 fn refusal_for(conflict: Conflict, item: Str, shop_zone: Zone) -> calls.CallError {
   Conflict { pasted, earlier } = conflict
-  day = shop_clock.time_at(earlier.minute, shop_zone).date
+  day = shop_clock.time_at(pasted.movement.minute, shop_zone).date
+  earlier_day = shop_clock.time_at(earlier.minute, shop_zone).date
   (now_has, had) = (describe(pasted.movement, shop_zone), describe(earlier, shop_zone))
+  receipt = "For “{item}”, receipt {pasted.movement.reference}"
   at_line(
     pasted.line,
-    "For “{item}”, receipt {pasted.movement.reference} on {day} has {now_has}, but an earlier paste has {had}. If that one is wrong, strike it out first.",
+    if day == earlier_day {
+      "{receipt} on {day} has {now_has}, but an earlier paste has {had}. If that one is wrong, strike it out first."
+    } else {
+      "{receipt} has {now_has} on {day}, but {had} on {earlier_day} has been restored, and may be the same one under another time zone. Strike that one out first, and restore it afterwards if it's separate."
+    },
   )
 }
 

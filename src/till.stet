@@ -64,7 +64,7 @@ pub fn Tally.add(edit self, row: Pasted) -> Bool {
 
 // ## Overlapping exports
 
-// The till has changed its story about a receipt.
+// The till has changed its story about a receipt, or the earlier one may be the same row.
 pub data Conflict { pasted: Pasted, earlier: Movement }
 
 // Some tills begin their receipts' numbers again each day.
@@ -78,7 +78,8 @@ fn Key.by_day(self, shop_zone: Zone) -> DayKey {
 pub fn Tally.new_to(self, entries: [Entry], shop_zone: Zone) -> List<Movement> {
   claim fails == any key, pasted in @by_key {
     not is_there(pasted.movement, entries)
-      and @omits_one_on(key.by_day(shop_zone), entries, shop_zone)
+      and (@omits_one_on(key.by_day(shop_zone), entries, shop_zone)
+        or @omits_restored_copy_of(pasted.movement, entries))
   }
 
   // Nobody is told to strike out a sale that their own export has.
@@ -87,13 +88,16 @@ pub fn Tally.new_to(self, entries: [Entry], shop_zone: Zone) -> List<Movement> {
   claim if succeeds { repeat_nothing(result, entries) }
 
   (there, omitted) = (already_there(entries), @omitted_by_day(entries, shop_zone))
+  restored = @omitted_restorings(entries)
   var fresh = List<Movement>()
   for key, pasted in @by_key {
     invariant every movement in fresh { not _rest.has(key_of(movement)) }
+    invariant every movement in fresh { not is_there(movement, entries) }
     invariant repeat_nothing(fresh, entries)
 
     if there.has((key, pasted.movement.quantity)) { continue }
     if omitted.get(key.by_day(shop_zone)) is some(earlier) { fail Conflict { pasted, earlier } }
+    if copy_among(restored, pasted.movement) is some(earlier) { fail Conflict { pasted, earlier } }
     fresh.push(pasted.movement)
   }
 
@@ -135,6 +139,33 @@ fn Tally.omitted_by_day(self, entries: [Entry], shop_zone: Zone) -> Map<DayKey, 
   omitted
 }
 
+// The zone can't be corrected under a till movement that stands, so only one that's been restored
+// can read differently from its row.
+fn Tally.omitted_restorings(self, entries: [Entry]) -> List<(Key, Movement)> {
+  claim every movement: Movement {
+    (copy_among(result, movement) is not none) == @omits_restored_copy_of(movement, entries)
+  }
+
+  entries.filter_map(entry => {
+    earlier = try entry.standing_till()
+    if entry.restorings.is_empty() or @has(earlier) { none } else { (key_of(earlier), earlier) }
+  })
+}
+
+// A row that's pasted again under a corrected time zone can land on another day. But so can a
+// till's next receipt with that number, so this is only a guess.
+fn copy_among(others: [(Key, Movement)], movement: Movement) -> Movement? {
+  own = key_of(movement)
+  found = try others.first_where(
+    ((key, other)) => key.kind == own.kind
+      and key.receipt == own.receipt
+      and other.quantity == movement.quantity
+      and (key.minute - own.minute).abs() < 24 * 60
+  )
+
+  found.1
+}
+
 // Those that were already there, with the kind and receipt of a new one. Only these can matter to
 // a restoring, so the rest of what exports repeat isn't saved.
 pub fn Tally.overlapping(self, fresh: [Movement]) -> List<Movement> {
@@ -163,14 +194,9 @@ pub fn version_of(struck: Entry, kept: Ledger, shop_zone: Zone) -> Movement? {
   copy rivals_of(struck, kept).first_where(other => key_of(other).by_day(shop_zone) == day_key)
 }
 
-// A row that's pasted again under a corrected time zone can land on another day. But so can a
-// till's next receipt with that number, so this is only a guess.
 pub fn shifted_copy_of(struck: Entry, kept: Ledger) -> Movement? {
-  movement = try struck.till_movement()
-  copy rivals_of(struck, kept).first_where(
-    other => other.quantity == movement.quantity
-      and (other.minute - movement.minute).abs() < 24 * 60
-  )
+  rivals = rivals_of(struck, kept).map(other => (key_of(other), other))
+  copy_among(rivals, try struck.till_movement())
 }
 
 // The till movements that stand with its kind and receipt. A receipt can run over several minutes,

@@ -1,5 +1,5 @@
 import ../share/stock { Reference }
-import ./ledger { Stamp }
+import ./ledger { Restoring, Stamp }
 import ./shop_clock
 
 pub fn sold(receipt: Reference, quantity: Moved, minute: Minute) -> Movement {
@@ -69,6 +69,30 @@ test "a receipt that differs is refused while the first stands, on that day of t
   returned = Movement { ..sold("R1", 2, 400), kind: :refund }
   for other in [sold("R1", 2, 299), sold("R1", 2, 1740), sold("R2", 2, 400), returned] {
     expect verdict(other, earlier) == "new"
+  }
+}
+
+test "a restored one refuses its like on another day, under 24 hours away, unless both are pasted" {
+  never_struck = from_till(sold("R1", 2, 2000))
+  restored = Entry { ..never_struck, restorings: [Restoring { struck: by_sue, restored: by_sue }] }
+  for near in [sold("r1", 2, 561), sold("R1", 2, 3439)] {
+    expect verdict(near, restored) == "refused" and verdict(near, never_struck) == "new"
+    expect verdict(near, Entry { ..restored, struck: by_sue }) == "new"
+
+    var both = Tally()
+    for movement in [near, sold("R1", 2, 2000)] { expect both.add(Pasted { line: 2, movement }) }
+    expect both.new_to([restored], shop_clock.load("America/New_York")) == [near]
+  }
+
+  returned = Movement { ..sold("R1", 2, 561), kind: :refund }
+  for other in [
+    sold("R1", 2, 560),
+    sold("R1", 2, 3440),
+    sold("R1", 3, 561),
+    sold("R2", 2, 561),
+    returned,
+  ] {
+    expect verdict(other, restored) == "new"
   }
 }
 

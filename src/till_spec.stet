@@ -74,6 +74,20 @@ spec fn Tally.omits_one_on(self, day_key: DayKey, entries: [Entry], shop_zone: Z
   }
 }
 
+// A restored till movement stands under 24 hours from it, with its kind, receipt and quantity, and
+// the paste doesn't have that one.
+spec fn Tally.omits_restored_copy_of(self, movement: Movement, entries: [Entry]) -> Bool {
+  any entry in entries {
+    entry.standing_till() is some(earlier)
+      and entry.restorings.size > 0
+      and earlier.kind == movement.kind
+      and key_of(earlier).receipt == key_of(movement).receipt
+      and earlier.quantity == movement.quantity
+      and movement.minute - 1440 < earlier.minute < movement.minute + 1440
+      and @quantity_at(key_of(earlier)) != earlier.quantity
+  }
+}
+
 pub spec fn resembles_any(entry: Entry, fresh: [Movement]) -> Bool {
   entry.standing_typed() is some(typed) and any till in fresh { resembles(typed, till) }
 }
