@@ -160,3 +160,18 @@ with server(ADMIN):
     call("entries/strike", id=3, item_id=item_id, position=positions[-1] + 1)
     assert timed("restoring/restore", id=3, item_id=item_id, position=second_copy)["figure"] == 10 + TILL_ROWS
     assert is_refused_quickly("restoring/restore", id=3, item_id=item_id, position=first_copy)
+
+    # One receipt runs on for 20,000 minutes, of which an earlier paste had half. Each part can be restored.
+    def long_receipt(rows):
+        times = (minutes_ago(100 + n) for n in range(rows))
+        return "Receipt,Day,Time,Code,Quantity\n" + "".join(f"R1,{it['date']},{it['time']},5010000000001,1\n" for it in times)
+
+    item_id = lines[1]["id"]
+    first = len(call("history/of_item", id=3, item_id=item_id)["events"])
+    for rows in [TILL_ROWS // 2, TILL_ROWS]:
+        seen = timed("pastes/preview", id=3, text=long_receipt(rows))
+        assert seen["new"] == TILL_ROWS // 2
+        timed("pastes/save", id=3, text=long_receipt(rows), seen=seen)
+    for position in [first, first + TILL_ROWS - 1]:
+        call("entries/strike", id=3, item_id=item_id, position=position)
+        timed("restoring/restore", id=3, item_id=item_id, position=position)
