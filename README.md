@@ -10,9 +10,13 @@ Noticing that a movement has been typed twice is a guess. Unless both have a ref
 
 Noticing that a sale was both typed and pasted is a guess too. A typed one is questioned if its reference is the till's receipt, or if it has none and they're at most 10 minutes apart. So a sale is still applied twice if it was typed with some other reference, or with none and a time that's over 10 minutes out. And for an item that sells often, a separate sale is questioned too, so "Strike them all out" loses any such sale that the till never had. It's safest not to type what the till will have.
 
-Pastes are compared item by item, and by whole till movements. So undo a paste before you move one of its codes to another item, and let exports overlap rather than cutting one in the middle of a receipt.
+Pastes are compared item by item, and by whole till movements. So undo a paste before you move one of its codes to another item, and let exports overlap rather than cutting one in the middle of a receipt. An export that goes on with a receipt has to have its earlier rows too.
 
 Restoring makes the same guesses. If a movement was typed again in a way that they miss, strike out the copy before you restore the first. After correcting the time zone, paste the till's rows again, and don't restore the old ones.
+
+A restored sale keeps its old minute, so its row can read differently under the corrected zone. A paste is refused if it would add a movement with the item, kind, receipt and quantity of a restored one that stands under 24 hours away, unless it has that one too. If they really are two sales, strike out the restored one, paste, and then restore it and say that it's separate. Or paste an export that has both. If the two zones are 24 hours or more apart, it isn't noticed, and the sale is applied twice.
+
+If a save goes unanswered, pressing again in the same form saves it only once. If you change it first, as by giving it a time, you're stopped once and told of the earlier try. A form that's opened afresh is a new entry, so look in the history before you enter it again. The form on "In and out" stays the same one until it has saved something, or you leave the screen.
 
 ## Starting it
 
@@ -52,7 +56,7 @@ That needs Node 22.15 or later. Sign in at http://127.0.0.1:8081, open a stock c
 | A typed movement with no reference looks like a till movement exactly when their item and kind match, and they're at most 10 minutes apart | till.stet |
 | No two till movements ever stand with the same item, kind, receipt and minute | ledger.stet, till_spec.stet |
 | A paste leaves out exactly the movements that are already there. Those are the ones that equal an earlier paste's, unless an undo struck that out and it hasn't been restored | till.stet, paste_plan.stet |
-| A paste is refused if it would add a movement with the item, kind, receipt and day of a till movement that stands | till.stet |
+| Comparing a paste with earlier ones refuses it exactly when it would add a movement with the item, kind, receipt and day of a till movement that stands, or with the item, kind, receipt and quantity of a restored one that stands under 24 hours away. One that the paste has too is no obstacle | till.stet |
 | A paste is saved whole or not at all. Its preview had the number of movements that it adds, and named exactly the results that it sends back and the items that newly need a recount | pastes.stet, paste_plan_spec.stet |
 | A paste is saved only with a choice for each typed movement that looks like a new one. It strikes out exactly those that were chosen | pastes.stet, paste_plan_spec.stet |
 | An undo strikes out exactly the standing movements that its paste added, and changes no other entry | pastes.stet |
@@ -71,12 +75,12 @@ The compiler also checks that only `access.book` can read a book figure.
 
 **Where the proofs stop.** They take Stet's store and sign-in on trust, and say nothing of a call that panics. [REVIEWS.md](REVIEWS.md) has the bugs that have been found in these gaps.
 
-- **The screens are only tested.** The proofs are about what the server is sent and what it answers. So they don't show that Accept and Close send what the supervisor saw, that a "just now" entry which has been waiting asks for its time, and that what a screen calls saved was saved.
-- **It isn't proved that one real sale is entered only once.** Each entry is applied once, but the same sale can stand twice if it has two different times, references or items, as when a row is pasted again under a corrected time zone.
+- **The screens are only tested.** The proofs are about what the server is sent and what it answers. So they don't show that Accept and Close send what the supervisor saw, that "It's a separate one" is sent only for the movement that was questioned, that a "just now" entry which has been waiting asks for its time, and that what a screen calls saved was saved.
+- **It isn't proved that one real sale is entered only once.** Each entry is applied once, but the same sale can stand twice if it has two different times, references or items, as when a row is pasted again under a corrected time zone. src/true_till.tests tries that on generated sales.
 - **It isn't proved that good work is never refused.** That's only tested for a count, a movement, a paste, an undo, a restoring, accepting several results at once, closing and the download.
 - **Reading a paste is only tested.** Its proofs begin with the till movements that were read, so they wouldn't notice a row that was missed, misread or given to the wrong item.
 - **The shop's clock is only tested.** That's reading a typed or pasted time, finding which day it's on, changing the zone, and asking about book figures when the moment moves within a repeated hour.
-- **Comparing references and receipts is only tested.** So is refusing or questioning a restoring because another paste has that receipt at another minute.
+- **Comparing references and receipts is only tested.** So is refusing or questioning a restoring because another paste has that receipt at another minute, and finding which movements a paste had together.
 - **Some of what's shown is only tested.** That's people's names, when an entry was made, a recount's note, the movement log and the list of pastes. In the download, it's writing the file, and every column but the name, the code, the stock and the difference.
 - **Keeping book figures from staff is proved only for the requests above.** It's only tested that staff are refused a supervisor's screens, and that what a supervisor does gives no figure away. Nothing checks how long a reply takes, or what a supervisor types in a note.
 
@@ -89,7 +93,7 @@ The compiler also checks that only `access.book` can read a book figure.
 
 ## Reading the code
 
-Start with src/rolling.stet, which is the arithmetic, and src/ledger.stet, which is one item's entries and its result. src/state.stet has what's saved and the rules for changing it, and src/access.stet says who may see what. A paste of the till's sales is read by src/till_export.stet, compared by src/till.stet, planned by src/paste_plan.stet and saved by src/pastes.stet. src/restoring.stet brings back a movement that was struck out. The screens are in site/src/, and share/ has the types that both sides use. Each .tests file is beside what it tests.
+Start with src/rolling.stet, which is the arithmetic, and src/ledger.stet, which is one item's entries and its result. src/state.stet has what's saved and the rules for changing it, and src/access.stet says who may see what. A paste of the till's sales is read by src/till_export.stet, compared by src/till.stet, planned by src/paste_plan.stet and saved by src/pastes.stet. src/restoring.stet brings back a movement that was struck out. The screens are in site/src/, where steadiness.stet stops an Accept that has only just moved, and share/ has the types that both sides use. Each .tests file is beside what it tests.
 
 The page uses Stet's look, data table, dialogs, tabs, toasts, tooltips, combobox and icons. Two parts were left. The arithmetic is a plain table and not a data table, since sorting or paging a running total would make it wrong. Items and the till's sales are pasted and not sent with `uploads`, since cells copy straight from any spreadsheet and no file is kept.
 

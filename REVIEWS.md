@@ -1,5 +1,7 @@
 # Reviews
 
+Bugs 1, 2, 3, 6 and 10 have since been fixed, and so have the owner's cases 8 and 10.
+
 ## 2027-01-08, at e7c2fee
 
 **Tried,** on the built server, in scenes and in Chromium at a desktop's and a phone's width: restoring against overlapping pastes, undos and a corrected zone; odd CSV and cells; each gap that README.md names; strangers, staff and invitations; repeats, lost replies, eight callers at once, a kill and a restart, a second server on the same data, and a data file cut short; one item with 20,000 sales, and 5,000 items with 620,000. The gate wasn't run.
