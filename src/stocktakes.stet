@@ -172,6 +172,10 @@ fn move_moments(edit ledgers: store.Table<ItemKey, Ledger>, id: Int, moment: Min
       if ledgers.row(keys[i]) is some(kept) { kept.moment == moment }
     }
 
+    invariant every other: ItemKey {
+      keys[..done].has(other) or ledgers.row(other) == (old ledgers).row(other)
+    }
+
     _ = ledgers.update(key, kept => kept.move_moment(moment, stamp))
   }
 }
