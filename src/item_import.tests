@@ -31,6 +31,14 @@ test "of two columns with one heading, neither is taken" {
   expect read_rows("Name,Books,Books\nOats,1,2") fails e and e.message.contains("headings")
 }
 
+test "a column with a blank heading is ignored, but not one with another heading or with none" {
+  expect read_rows("Name,,Books\nOats,x,6") == [Details { name: "Oats", book: 6 }]
+  expect read_rows("Name,Price\nRye,2") fails e
+    and e.message.starts_with("Begin with a row of headings")
+  expect read_rows("Name,Books,\nRye,2,,") fails e
+    and e.message.contains("has more cells than there are headings")
+}
+
 table Piece          | in_cell: Str | as_read: Str {
   word               | " oats"      | " oats"
   comma              | ", 1 kg"     | ", 1 kg"

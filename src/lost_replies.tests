@@ -10,7 +10,10 @@ import ./main { play }
 import ./pastes
 import ./people
 import ./restoring { shop_with_struck }
-import ./shop { Shop, closing, counting, moving, plan_for, press_unanswered, says }
+import ./shop {
+  Shop, closing, counting, moving, open_shop, plan_for, press_unanswered, says, supervisor,
+}
+import ./item_import
 import ./stocktakes { Plan }
 import ./till_shop { milk_in, shop_at_noon, till_text }
 
@@ -70,6 +73,58 @@ test "a second restoring isn't called done until it's made" {
     tab.click(restore)
     tab.click("Restore it")
     expect says(tab, "Restored. Milk: 42") and milk_in(shop).figure == 42
+  })
+}
+
+test "a result that's sent back after an unanswered Accept can be accepted again" {
+  set_time_limit(2m)
+  play(() => {
+    shop = shop_at_noon()
+    tab = shop.sue.open_tab("/results")
+    press_unanswered(tab, "Accept Milk")
+    expect milk_in(shop).status is :accepted and milk_in(shop).figure == 40
+    expect shop.ann.send(moving(shop.milk, :sale, 2, "09:00")).status is :sent_back
+    wait(10s)
+    tab.click("Accept Milk")
+    expect milk_in(shop).status is :accepted and milk_in(shop).figure == 42
+  })
+}
+
+fn fill_in_plan(tab: BrowserTab) {
+  tab.type("Name", "Spring count")
+  tab.type("Time", "18:00")
+}
+
+test "a stock count with the same details as an unanswered one is opened, once that's closed" {
+  set_time_limit(2m)
+  play(() => {
+    sue = supervisor()
+    tab = sue.open_tab("/counts")
+    fill_in_plan(tab)
+    press_unanswered(tab, "Open the count")
+    expect sue.send(Server.stocktakes.list()).size == 1
+    sue.send(closing(unsettled: 0))
+    wait(10s)
+    fill_in_plan(tab)
+    tab.click("Open the count")
+    expect sue.send(Server.stocktakes.list()).size == 2 and tab.address() == "/counts/2/setup"
+  })
+}
+
+test "items that were copied with no answer, and then removed, are copied again" {
+  set_time_limit(2m)
+  play(() => {
+    (sue, button) = (open_shop().sue, "Copy the last count's items")
+    sue.send(closing(unsettled: 2))
+    _ = sue.send(Server.stocktakes.open(plan_for("08:00")))
+    tab = sue.open_tab("/counts/2/setup")
+    press_unanswered(tab, button)
+    copied = sue.send(Server.items.list(2))
+    expect copied.size == 2
+    for item in copied { sue.send(Server.items.remove(2, calls.Seen.of(item))) }
+    wait(10s)
+    tab.click(button)
+    expect sue.send(Server.items.list(2)).size == 2
   })
 }
 

@@ -290,3 +290,36 @@ test "a till movement holds the time zone until it's undone, even if it was past
     _ = shop.sue.send(to_berlin)
   })
 }
+
+test "a typed sale is asked about once, beside its own receipt, or else the nearest and earliest" {
+  play(() => {
+    shop = shop_at_noon()
+    _ = shop.ann.send(moving(shop.milk, :sale, 1, "09:10"))
+    two_rows = till_text(["R1,09:13,M1,1", "R2,09:07,M1,1"])
+    three_rows = till_text(["R1,09:13,M1,1", "R2,09:07,M1,1", "R3,09:12,M1,1"])
+    expect previewed(shop, two_rows).questions is [only] and only.till.reference == "R2"
+    expect previewed(shop, three_rows).questions is [only] and only.till.reference == "R3"
+
+    _ = shop.ann.send(Server.entries.strike(1, shop.milk, 1))
+    _ = shop.ann.send(Server.entries.log(1, shop.milk, :sale, 5, at("15:00", "2027-02-28"), "r1"))
+    expect previewed(shop, two_rows).questions is [only] and only.till.reference == "R1"
+  })
+}
+
+test "a paste that disagrees with an earlier one is told its line, and both movements" {
+  play(() => {
+    shop = shop_at_noon()
+    _ = paste(shop, till_text(["R1,09:00,M1,-1200"]))
+    expect paste(shop, till_text(["R2,09:00,M1,1", "r1,09:05,M1,-1300"])) fails e
+      and e.message
+        == "Line 3: For “Milk”, receipt r1 on 2027-03-01 has a return of 1,300 at 09:05, but an earlier paste has a return of 1,200 at 09:00. If that one is wrong, strike it out first. Nothing has been saved."
+  })
+}
+
+test "columns with a blank heading or another one are ignored" {
+  play(() => {
+    shop = shop_at_noon()
+    _ = paste(shop, "Receipt,,Day,Time,Code,Price,Quantity\nR1,x,2027-03-01,09:00,M1,1.20,2")
+    expect milk_in(shop).figure == 42
+  })
+}

@@ -316,3 +316,36 @@ test "a restored sale isn't applied again by its own row, under a corrected zone
     expect restored_as_separate(shop, 1, from: "at 23:30 on 2027-02-28") == 44
   })
 }
+
+test "a receipt's sale on the day before is asked about if it's equal, and under 24 hours away" {
+  play(() => {
+    (shop, yesterday) = (shop_at_noon(), each("R1,09:01,M1,2", "R1,09:00,M1,2", "R1,09:01,M1,3"))
+    _ = paste(shop, till_text([yesterday], day: "2027-02-28"))
+    _ = paste(shop, till_text(["R1,09:00,M1,2"]))
+    expect milk_in(shop).figure == 42
+    expect shop.sue.send(strike_at(shop, 2)).figure == 40
+    if yesterday == "R1,09:01,M1,2" {
+      expect restored_as_separate(shop, 2, from: "a sale of 2 at 09:01 on 2027-02-28 (R1)") == 42
+    } else {
+      expect shop.sue.send(restore_at(shop, 2)).figure == 42
+    }
+  })
+}
+
+test "a restoring shows a typed movement's equal, if one stands, and otherwise the till's near it" {
+  play(() => {
+    shop = shop_with_struck(:sale, 2, "09:12")
+    _ = paste(shop, till_text(["R1,09:10,M1,2"]))
+    again = Server.entries.log(1, shop.milk, :sale, 2, shop_clock.at("09:12"), is_separate: true)
+    expect shop.ann.send(again).figure == 44
+    expect shop.sue.send(restore_at(shop, 1)) fails e
+      and e.code == "looks_logged"
+      and e.message.ends_with(": a sale of 2 at 09:12 on 2027-03-01.")
+
+    _ = shop.ann.send(strike_at(shop, 3))
+    expect shop.sue.send(restore_at(shop, 1)) fails e
+      and e.code == "looks_logged"
+      and e.message.ends_with(": a sale of 2 at 09:10 on 2027-03-01 (R1).")
+    expect milk_in(shop).figure == 42
+  })
+}
