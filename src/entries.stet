@@ -7,14 +7,13 @@ import ../share/minutes { Minute }
 import ../share/stock
 import ../share/stock { Count, Counted, Kind, Moved, Movement, Reference }
 import ./access
-import ./ledger { Ledger, Stamp }
+import ./lookalikes
 import ./results
 import ./results { Line }
 import ./shop_clock
 import ./shop_clock { ClockTime }
 import ./state { ItemKey, State, Stocktake, stamp_of }
 import ./stocktakes { is_within_reach, reach_in_days }
-import ./till
 
 // With no `at`, it was counted just now.
 export mutation count(
@@ -74,7 +73,7 @@ export mutation log(
         not other.looks_like(saved)
       }
       and every entry in access.ledger_of(old db, (id, item_id)).entries {
-        if entry.standing_till() is some(other) { not till.resembles(saved, other) }
+        if entry.standing_till() is some(other) { not lookalikes.resembles(saved, other) }
       }
   }
 
@@ -82,7 +81,7 @@ export mutation log(
   minute = minute_of(at, access.stocktake_to_change(db, id), now: stamp.minute)
   movement = Movement { kind, quantity, minute, reference }
   var kept = access.ledger_of(db, (id, item_id))
-  if not is_separate and lookalike_of(movement, kept) is not none {
+  if not is_separate and lookalikes.of_typed(movement, kept) is not none {
     fail calls.invalid("That looks like one that's already logged, so it hasn't been saved.")
       .with_code(stock.looks_logged)
   }
@@ -90,15 +89,6 @@ export mutation log(
   kept.add_movement(movement, stamp)
   db.ledgers.put((id, item_id), kept)
   results.line(db, user, (id, item_id))
-}
-
-pub fn lookalike_of(typed: Movement, kept: Ledger) -> Movement? {
-  if kept.movements().first_where(other => other.looks_like(typed)) is some(other) { return other }
-  found = try kept.entries.first_where(
-    entry => entry.standing_till() is some(other) and till.resembles(typed, other)
-  )
-
-  found.standing_till()
 }
 
 // An entry never moves or is rewritten, so its position says all that its sender saw.

@@ -1,9 +1,8 @@
-import tasks
 import test_tabs { wait }
 import server/scenarios { kill, start }
 import ./account { joined }
 import ./main { play }
-import ./shop { accepting, counting, line_of, moving, open_shop }
+import ./shop { counting, line_of, moving, open_shop }
 import ./shop_clock { at }
 
 with scenarios
@@ -55,95 +54,6 @@ test "a typed time may be 21 days from the official moment, and not a minute mor
       and e.message.contains("over 21 days")
     expect shop.ann.send(Server.entries.count(1, shop.milk, 1, at("08:00", "2027-02-08"))).figure
       == 1
-  })
-}
-
-test "with no reference, only a sale of the same quantity and minute looks like a repeat" {
-  play(() => {
-    shop = open_shop()
-    _ = shop.ann.send(Server.entries.log(1, shop.milk, :sale, 3, at("08:10"), "R-1"))
-    again = moving(shop.milk, :sale, 3, "08:10")
-    expect shop.ann.send(again) fails e and e.code == "looks_logged"
-    _ = shop.ann.send(moving(shop.milk, :sale, 3, "08:11"))
-    _ = shop.ann.send(moving(shop.milk, :sale, 4, "08:10"))
-
-    // One that's struck out no longer stands in the way.
-    _ = shop.ann.send(Server.entries.strike(1, shop.milk, 0))
-    _ = shop.ann.send(again)
-  })
-}
-
-test "a delivery that two people log is caught by its reference" {
-  play(() => {
-    shop = open_shop()
-    _ = shop.ann.send(Server.entries.log(1, shop.milk, :delivery, 12, at("08:10"), "DN-7"))
-    again = Server.entries.log(1, shop.milk, :delivery, 12, at("08:14"), " dn-7")
-    expect shop.sue.send(again) fails e and e.code == "looks_logged"
-    _ = shop.sue.send(Server.entries.log(1, shop.milk, :delivery, 12, at("08:10"), "DN-8"))
-    _ = shop.sue.send(Server.entries.log(1, shop.milk, :waste, 12, at("08:10"), "DN-7"))
-    _ = shop.sue.send(Server.entries.log(1, shop.tea, :delivery, 12, at("08:10"), "DN-7"))
-  })
-}
-
-test "a delivery that two people note a minute apart is applied once, unless it's separate" {
-  play(() => {
-    shop = open_shop()
-    scenarios.wait(3h)
-    _ = shop.ann.send(moving(shop.milk, :delivery, 24, "09:00"))
-    _ = shop.ann.send(counting(shop.milk, 64, "11:00"))
-    shop.sue.send(accepting(line_of(shop.sue, shop.milk)))
-    expect shop.sue.send(moving(shop.milk, :delivery, 24, "09:01")) fails e
-      and e.code == "looks_logged"
-    once = line_of(shop.sue, shop.milk)
-    expect once.status is :accepted and once.figure == 40
-
-    separate = Server.entries.log(1, shop.milk, :delivery, 24, at("09:01"), is_separate: true)
-    twice = shop.sue.send(separate)
-    expect twice.status is :sent_back and twice.figure == 16
-  })
-}
-
-test "a delivery is questioned within 60 minutes of an equal one that isn't struck out" {
-  play(() => {
-    shop = open_shop()
-    scenarios.wait(3h)
-    _ = shop.ann.send(moving(shop.milk, :delivery, 24, "09:00"))
-    for clock in ["08:00", "10:00"] {
-      expect shop.ann.send(moving(shop.milk, :delivery, 24, clock)) fails e
-        and e.code == "looks_logged"
-    }
-
-    match each(0..3) {
-      0 => _ = shop.ann.send(moving(shop.milk, :delivery, 24, each("07:59", "10:01")))
-      1 => _ = shop.ann.send(moving(shop.milk, :delivery, 23, "09:01"))
-      else => {
-        _ = shop.ann.send(Server.entries.strike(1, shop.milk, 0))
-        _ = shop.ann.send(moving(shop.milk, :delivery, 24, "09:01"))
-      }
-    }
-  })
-}
-
-test "it takes two references to tell deliveries apart, and only a minute for sales" {
-  play(() => {
-    shop = open_shop()
-    scenarios.wait(3h)
-    _ = shop.ann.send(Server.entries.log(1, shop.milk, :delivery, 24, at("09:00"), "DN1"))
-    expect shop.ann.send(moving(shop.milk, :delivery, 24, "09:30")) fails e
-      and e.code == "looks_logged"
-    _ = shop.ann.send(Server.entries.log(1, shop.milk, :delivery, 24, at("09:30"), "DN2"))
-    for clock in ["09:10", "09:11"] { _ = shop.ann.send(moving(shop.milk, :sale, 1, clock)) }
-  })
-}
-
-test "of two people who log one delivery at once, one is questioned" {
-  play(() => {
-    shop = open_shop()
-    both = [shop.ann, shop.sue]
-    replies =
-      tasks.map_index(2, i => both[i].post_call(moving(shop.milk, :delivery, 24, "08:1{i}")))
-    expect replies.count(reply => reply.status() == 200) == 1
-    expect replies.count(reply => reply.contains("looks_logged")) == 1
   })
 }
 

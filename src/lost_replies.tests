@@ -13,7 +13,6 @@ import ./restoring { shop_with_struck }
 import ./shop {
   Shop, closing, counting, moving, open_shop, plan_for, press_unanswered, says, supervisor,
 }
-import ./item_import
 import ./stocktakes { Plan }
 import ./till_shop { milk_in, shop_at_noon, till_text }
 

@@ -9,6 +9,7 @@ import ../share/stock { Movement }
 import ./access
 import ./history_rules
 import ./ledger { Ledger, Stamp }
+import ./lookalikes
 import ./shop_clock
 import ./state { ItemKey, State }
 import ./till
@@ -103,7 +104,7 @@ fn plan_part(
     fail refusal_for(conflict, name, shop_zone)
   }
 
-  questions = till.lookalikes(before.entries, fresh).map(found => Question {
+  questions = lookalikes.of_paste(fresh, before.entries).map(found => Question {
     item_id: key.1,
     item: name,
     position: found.position,

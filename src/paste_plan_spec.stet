@@ -27,7 +27,7 @@ spec fn Part.follows_its_choices(self) -> Bool {
   every position, entry in @before.entries {
     is_asked = @questions.any(it => it.position == position)
     is_struck = @questions.any(it => it.position == position and it.choice is some(:strike))
-    is_asked == till.resembles_any(entry, @fresh)
+    is_asked == lookalikes.resembles_any(entry, @fresh)
       and @after.entries.get(position) is some(kept)
       and if is_struck { kept.struck is not none } else { kept == entry }
   }

@@ -1,11 +1,9 @@
 import tasks
 import server/scenarios { kill, start }
-import ../share/stock { Kind }
 import ./history
 import ./main { play }
 import ./paste_plan { Choice, Effects, Named }
 import ./shop { accepting, closing, counting, line_of, moving, plan_for, supervisor }
-import ./shop_clock { at }
 import ./stocktakes { Plan }
 import ./till_shop { accept_milk, milk_in, paste, previewed, saving, shop_at_noon, till_text }
 import ./entries
@@ -107,46 +105,6 @@ test "movements that cancel out send nothing back, and one in the count's minute
     // Tea isn't named again.
     expect previewed(shop, till_text(["R4,11:00,T1,1"])).effects
       == Effects { sent_back: [], to_recount: [] }
-  })
-}
-
-test "the same typed movements are asked about, whether they come before the paste or after it" {
-  play(() => {
-    shop = shop_at_noon()
-    (kind, quantity, clock, reference, is_asked) = each(
-      (Kind.sale, 1, "09:00", "", true),
-      (Kind.sale, 1, "09:20", "", true),
-      (Kind.sale, 1, "10:30", "r1", true),
-      (Kind.sale, 2, "08:59", "", false),
-      (Kind.sale, 2, "09:21", "", false),
-      (Kind.sale, 2, "09:10", "R9", false),
-      (Kind.waste, 2, "09:10", "", false),
-    )
-    typing = Server.entries.log(1, shop.milk, kind, quantity, at(clock), reference)
-    text = till_text(["R1,09:10,M1,2"])
-    _ = shop.ann.send(typing)
-    expect previewed(shop, text).questions.size == if is_asked { 1 } else { 0 }
-
-    // One that's struck out isn't asked about.
-    _ = shop.ann.send(Server.entries.strike(1, shop.milk, 1))
-    _ = paste(shop, text)
-    if is_asked {
-      expect shop.ann.send(typing) fails e and e.code == "looks_logged"
-    }
-
-    _ = shop.ann.send(
-      Server.entries.log(1, shop.milk, kind, quantity, at(clock), reference, is_separate: is_asked)
-    )
-  })
-}
-
-test "a till movement that's struck out doesn't hold up a typed one" {
-  play(() => {
-    shop = shop_at_noon()
-    _ = paste(shop, till_text(["R1,09:10,M1,2"]))
-    expect shop.ann.send(Server.entries.strike(1, shop.milk, 1)) fails e and e.kind is :forbidden
-    _ = shop.sue.send(Server.entries.strike(1, shop.milk, 1))
-    expect shop.ann.send(moving(shop.milk, :sale, 1, "09:11")).figure == 41
   })
 }
 
@@ -288,21 +246,6 @@ test "a till movement holds the time zone until it's undone, even if it was past
     expect shop.sue.send(to_berlin) fails e and e.message.contains("undo its paste")
     shop.sue.send(Server.pastes.undo(1, 1))
     _ = shop.sue.send(to_berlin)
-  })
-}
-
-test "a typed sale is asked about once, beside its own receipt, or else the nearest and earliest" {
-  play(() => {
-    shop = shop_at_noon()
-    _ = shop.ann.send(moving(shop.milk, :sale, 1, "09:10"))
-    two_rows = till_text(["R1,09:13,M1,1", "R2,09:07,M1,1"])
-    three_rows = till_text(["R1,09:13,M1,1", "R2,09:07,M1,1", "R3,09:12,M1,1"])
-    expect previewed(shop, two_rows).questions is [only] and only.till.reference == "R2"
-    expect previewed(shop, three_rows).questions is [only] and only.till.reference == "R3"
-
-    _ = shop.ann.send(Server.entries.strike(1, shop.milk, 1))
-    _ = shop.ann.send(Server.entries.log(1, shop.milk, :sale, 5, at("15:00", "2027-02-28"), "r1"))
-    expect previewed(shop, two_rows).questions is [only] and only.till.reference == "R1"
   })
 }
 

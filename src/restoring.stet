@@ -6,9 +6,9 @@ import ../share/action_id { ActionId }
 import ../share/stock
 import ../share/stock { Movement }
 import ./access
-import ./entries
 import ./entries { is_reply_for }
 import ./ledger { Entry, Ledger }
+import ./lookalikes
 import ./paste_plan
 import ./results
 import ./results { Line }
@@ -76,9 +76,9 @@ spec fn looks_like_none(restored: Entry, others: [Entry]) -> Bool {
     if entry.struck is none and entry.fact is :moved(other) {
       if restored.paste is none {
         not other.looks_like(movement)
-          and (entry.paste is none or not till.resembles(movement, other))
+          and (entry.paste is none or not lookalikes.resembles(movement, other))
       } else {
-        entry.paste is not none or not till.resembles(other, movement)
+        entry.paste is not none or not lookalikes.resembles(other, movement)
       }
     }
   }
@@ -86,9 +86,8 @@ spec fn looks_like_none(restored: Entry, others: [Entry]) -> Bool {
 
 fn lookalike_of(struck: Entry, kept: Ledger) -> Movement? {
   :moved(movement) = struck.fact else return none
-  if struck.paste is none { return entries.lookalike_of(movement, kept) }
-  typed = kept.entries.filter_map(entry => entry.standing_typed())
-  if typed.first_where(other => till.resembles(other, movement)) is some(other) { return other }
+  if struck.paste is none { return lookalikes.of_typed(movement, kept) }
+  if lookalikes.of_till(movement, kept) is some(other) { return other }
   till.shifted_copy_of(struck, kept)
 }
 

@@ -19,7 +19,7 @@ pub fn key_of(movement: Movement) -> Key {
 
 // Two receipts have the same key if they'd match as references, so one can be looked up among
 // thousands.
-fn receipt_key(receipt: Str) -> Text {
+pub fn receipt_key(receipt: Str) -> Text {
   var key = ""
   for letter in receipt.trim().chars {
     small = unicode.lower_char(unicode.upper_char(letter))
@@ -229,72 +229,4 @@ fn contents_of_pastes(kept: Ledger) -> Set<(Int?, Key, Int)> {
   }
 
   had
-}
-
-// ## Sales that were also typed
-
-// How many minutes out a time that's noted by hand may be.
-const leeway = 10
-
-pub fn resembles(typed: Movement, till: Movement) -> Bool {
-  claim if typed.reference.is_blank() {
-    result == (typed.kind == till.kind and till.minute - 10 <= typed.minute <= till.minute + 10)
-  }
-
-  if typed.kind != till.kind { return false }
-  if typed.reference.is_blank() {
-    (typed.minute - till.minute).abs() <= leeway
-  } else {
-    receipt_key(typed.reference) == receipt_key(till.reference)
-  }
-}
-
-// The typed movement at `position` in its ledger, and a till movement that it resembles.
-pub data Lookalike { position: Int, typed: Movement, till: Movement }
-
-pub fn lookalikes(entries: [Entry], fresh: [Movement]) -> List<Lookalike> {
-  claim every position, entry in entries {
-    if resembles_any(entry, fresh) { result.any(it => it.position == position) }
-  }
-
-  claim every it in result {
-    entries.get(it.position) is some(entry)
-      and entry.standing_typed() == it.typed
-      and fresh.has(it.till)
-      and resembles(it.typed, it.till)
-  }
-
-  finder = Finder(fresh)
-  var found = List<Lookalike>()
-  for position, entry in entries {
-    typed = entry.standing_typed() else continue
-    till = finder.resembled_by(typed) else continue
-    found.push(Lookalike { position, typed, till })
-  }
-
-  found
-}
-
-// A best seller has too many movements to compare each typed one with each of the till's.
-type Finder { by_receipt: Map<(Kind, Text), Movement>, by_minute: Map<(Kind, Int), Movement> }
-
-fn Finder.new(movements: [Movement]) -> Finder {
-  Finder {
-    by_receipt: Map.of(movements, it => ((it.kind, receipt_key(it.reference)), it)),
-    by_minute: Map.of(movements, it => ((it.kind, Int(it.minute)), it)),
-  }
-}
-
-// With no reference to go by, this finds the nearest.
-fn Finder.resembled_by(self, typed: Movement) -> Movement? {
-  if not typed.reference.is_blank() {
-    return copy @by_receipt.get((typed.kind, receipt_key(typed.reference)))
-  }
-
-  for gap in 0..=leeway {
-    if @by_minute.get((typed.kind, typed.minute - gap)) is some(earlier) { return earlier }
-    if @by_minute.get((typed.kind, typed.minute + gap)) is some(later) { return later }
-  }
-
-  none
 }

@@ -37,10 +37,10 @@ test "receipts are compared as references are" {
   }
 }
 
-const by_sue = Stamp { user_id: "sue", minute: 5000 }
+pub const by_sue = Stamp { user_id: "sue", minute: 5000 }
 
-fn typed(movement: Movement) -> Entry { Entry { fact: :moved(movement), made: by_sue } }
-fn from_till(movement: Movement) -> Entry { Entry { ..typed(movement), paste: 1 } }
+pub fn typed(movement: Movement) -> Entry { Entry { fact: :moved(movement), made: by_sue } }
+pub fn from_till(movement: Movement) -> Entry { Entry { ..typed(movement), paste: 1 } }
 
 // New York's first midnight of 1970 was at minute 300.
 fn verdict(movement: Movement, earlier: Entry) -> Text {
@@ -94,33 +94,4 @@ test "a restored one refuses its like on another day, under 24 hours away, unles
   ] {
     expect verdict(other, restored) == "new"
   }
-}
-
-type Early = Int where 0 <= it <= 30
-type Receipt = Int where 0 <= it <= 4
-data Sample { kind: Kind, minute: Early, receipt: Receipt, is_struck: Bool, is_typed: Bool }
-
-fn Sample.movement(self) -> Movement {
-  receipts: List<Reference> = ["", " ", "R1", "r1 ", "R2"]
-  Movement { ..sold(receipts[@receipt], 1, @minute), kind: @kind }
-}
-
-test "looking typed movements up finds what comparing every pair would" (
-  logged: List<Sample>,
-  pasted: List<Sample>,
-) {
-  fresh = pasted.map(sample => sample.movement())
-  var entries = List<Entry>(), expected = List<Int>()
-  for position, sample in logged {
-    movement = sample.movement()
-    entry = if sample.is_typed { typed(movement) } else { from_till(movement) }
-    entries.push(if sample.is_struck { Entry { ..entry, struck: by_sue } } else { entry })
-    if sample.is_typed and not sample.is_struck and fresh.any(it => resembles(movement, it)) {
-      expected.push(position)
-    }
-  }
-
-  found = lookalikes(entries, fresh)
-  expect found.map(it => it.position) == expected
-  expect found.all(it => fresh.has(it.till) and resembles(it.typed, it.till))
 }

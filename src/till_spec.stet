@@ -87,7 +87,3 @@ spec fn Tally.omits_restored_copy_of(self, movement: Movement, entries: [Entry])
       and @quantity_at(key_of(earlier)) != earlier.quantity
   }
 }
-
-pub spec fn resembles_any(entry: Entry, fresh: [Movement]) -> Bool {
-  entry.standing_typed() is some(typed) and any till in fresh { resembles(typed, till) }
-}
