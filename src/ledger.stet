@@ -308,7 +308,7 @@ pub fn Entry.can_be_restored(self) -> Bool { @struck is not none and @fact is :m
 pub fn Ledger.restore(edit self, position: Int, stamp: Stamp) {
   proved require @entries.get(position) is some(entry)
     and entry.can_be_restored()
-    and till.repeats_nothing(entry, @entries)
+    and till.restores_no_duplicate(entry, @entries)
   claim @has_restored(old self, position, stamp)
 
   var entries = copy @entries

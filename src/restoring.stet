@@ -16,6 +16,7 @@ import ./roles { Supervisor }
 import ./shop_clock
 import ./state { State, stamp_of }
 import ./till
+import ./till { Fingerprint, fingerprint_of, key_of }
 
 // Someone may have entered the movement again since it was struck out. So one that looks like
 // another is refused until the supervisor says that it `is_separate`. Its time was checked when it
@@ -54,15 +55,14 @@ export mutation restore(
     fail calls.invalid("That movement isn't struck out. Someone may have restored it already.")
   }
 
-  if till.version_of(entry, kept, shop_zone) is some(other) {
-    fail calls.invalid(
+  match obstacle_to(entry, kept, shop_zone, is_separate) {
+    some(:other_version(other)) => fail calls.invalid(
       "That would be applied twice, as another paste has {describe(other, shop_zone)}. If that one is wrong, strike it out first."
     )
-  }
-
-  if not is_separate and lookalike_of(entry, kept) is some(other) {
-    fail calls.invalid("That looks like one that's already logged: {describe(other, shop_zone)}.")
-      .with_code(stock.looks_logged)
+    some(:lookalike(other)) => fail calls.invalid(
+      "That looks like one that's already logged: {describe(other, shop_zone)}."
+    ).with_code(stock.looks_logged)
+    none => {}
   }
 
   kept.restore(position, stamp_of(tx))
@@ -84,11 +84,71 @@ spec fn looks_like_none(restored: Entry, others: [Entry]) -> Bool {
   }
 }
 
-fn lookalike_of(struck: Entry, kept: Ledger) -> Movement? {
+// ## Whether it has been entered again
+
+// A movement that stands in the way. Another version of a till movement has to be struck out
+// first, but a lookalike only needs the supervisor to say that it's separate.
+type Obstacle = other_version(Movement) | lookalike(Movement)
+
+fn obstacle_to(struck: Entry, kept: Ledger, shop_zone: Zone, is_separate: Bool) -> Obstacle? {
+  claim if result is not some(:other_version(_)) {
+    till.restores_no_duplicate(struck, kept.entries)
+  }
+
+  claim if result is some(:other_version(other)) {
+    struck.till_movement() is some(movement)
+      and key_of(other).by_day(shop_zone) == key_of(movement).by_day(shop_zone)
+      and kept.entries.any(entry => entry.standing_till() == other)
+  }
+
   :moved(movement) = struck.fact else return none
-  if struck.paste is none { return lookalikes.of_typed(movement, kept) }
-  if lookalikes.of_till(movement, kept) is some(other) { return other }
-  till.shifted_copy_of(struck, kept)
+  if struck.paste is none {
+    return if is_separate { none } else { :lookalike(try lookalikes.of_typed(movement, kept)) }
+  }
+
+  // A till movement is refused if its receipt stands on the same day.
+  own = fingerprint_of(movement)
+  (own_day, rivals) = (own.key.by_day(shop_zone), rivals_of(own, struck.paste, kept))
+  if rivals.first_where(other => key_of(other).by_day(shop_zone) == own_day) is some(other) {
+    return :other_version(other)
+  }
+
+  // It's questioned if it may have been typed, or pasted again under a corrected zone.
+  if is_separate { return none }
+  if lookalikes.of_till(movement, kept) is some(typed) { return :lookalike(typed) }
+  :lookalike(try rivals.first_where(other => fingerprint_of(other).may_be_same_row(own)))
+}
+
+// The till movements that stand with the same kind and receipt as `own`. A receipt can run over
+// several minutes, so another minute's is no rival if the paste that added either of them had both.
+fn rivals_of(own: Fingerprint, own_paste: Int?, kept: Ledger) -> List<Movement> {
+  known = paste_contents(kept)
+  kept.entries.filter_map(entry => {
+    movement = try entry.standing_till()
+    other = fingerprint_of(movement)
+    if other.key.kind != own.key.kind or other.key.receipt != own.key.receipt { return none }
+    came_together = known.has(InPaste { paste: own_paste, fingerprint: other })
+      or known.has(InPaste { paste: entry.paste, fingerprint: own })
+    if other.key.minute == own.key.minute or not came_together { movement } else { none }
+  })
+}
+
+// A movement that a paste had, whether it added that or found it already there.
+data InPaste { paste: Int?, fingerprint: Fingerprint }
+
+fn paste_contents(kept: Ledger) -> Set<InPaste> {
+  var known = Set<InPaste>()
+  for entry in kept.entries {
+    if entry.till_movement() is some(added) {
+      known.add(InPaste { paste: entry.paste, fingerprint: fingerprint_of(added) })
+    }
+  }
+
+  for overlap in kept.overlaps {
+    known.add(InPaste { paste: overlap.paste, fingerprint: fingerprint_of(overlap.movement) })
+  }
+
+  known
 }
 
 fn describe(movement: Movement, shop_zone: Zone) -> Text {

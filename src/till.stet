@@ -8,7 +8,7 @@ import zone { Zone }
 import ../share/minutes
 import ../share/minutes { Minute }
 import ../share/stock { Kind, Moved, Movement }
-import ./ledger { Entry, Ledger }
+import ./ledger { Entry }
 
 // Rows that have the same key are parts of one till movement.
 pub data Key { kind: Kind, receipt: Text, minute: Minute }
@@ -28,6 +28,29 @@ pub fn receipt_key(receipt: Str) -> Text {
   }
 
   key
+}
+
+// Some tills begin their receipts' numbers again each day.
+pub data DayKey { kind: Kind, receipt: Text, day: time.Date }
+
+pub fn Key.by_day(self, shop_zone: Zone) -> DayKey {
+  DayKey { kind: @kind, receipt: @receipt, day: shop_zone.to_local(minutes.start_of(@minute)).date }
+}
+
+// Two till movements are equal if they have the same fingerprint.
+pub data Fingerprint { key: Key, quantity: Int }
+
+pub fn fingerprint_of(movement: Movement) -> Fingerprint {
+  Fingerprint { key: key_of(movement), quantity: movement.quantity }
+}
+
+// A row that's pasted again under a corrected time zone has another minute, and can land on another
+// day. But so can a till's next receipt with that number, so this is only a guess.
+pub fn Fingerprint.may_be_same_row(self, other: Fingerprint) -> Bool {
+  @key.kind == other.key.kind
+    and @key.receipt == other.key.receipt
+    and @quantity == other.quantity
+    and (@key.minute - other.key.minute).abs() < 24 * 60
 }
 
 // `line` is that of the first of its rows.
@@ -66,13 +89,6 @@ pub fn Tally.add(edit self, row: Pasted) -> Bool {
 
 // The till has changed its story about a receipt, or the earlier one may be the same row.
 pub data Conflict { pasted: Pasted, earlier: Movement }
-
-// Some tills begin their receipts' numbers again each day.
-data DayKey { kind: Kind, receipt: Text, day: time.Date }
-
-fn Key.by_day(self, shop_zone: Zone) -> DayKey {
-  DayKey { kind: @kind, receipt: @receipt, day: shop_zone.to_local(minutes.start_of(@minute)).date }
-}
 
 // Leaves out the movements that are already there.
 pub fn Tally.new_to(self, entries: [Entry], shop_zone: Zone) -> List<Movement> {
@@ -177,56 +193,4 @@ pub fn Tally.overlapping(self, fresh: [Movement]) -> List<Movement> {
   }
 
   found
-}
-
-// ## Movements that were pasted again
-
-// A version of a till movement that's been pasted since it was struck out, or restored before it.
-pub fn version_of(struck: Entry, kept: Ledger, shop_zone: Zone) -> Movement? {
-  claim if result is none { repeats_nothing(struck, kept.entries) }
-  claim if result is some(other) {
-    struck.till_movement() is some(movement)
-      and key_of(other).by_day(shop_zone) == key_of(movement).by_day(shop_zone)
-      and kept.entries.any(entry => entry.standing_till() == other)
-  }
-
-  day_key = key_of(try struck.till_movement()).by_day(shop_zone)
-  copy rivals_of(struck, kept).first_where(other => key_of(other).by_day(shop_zone) == day_key)
-}
-
-pub fn shifted_copy_of(struck: Entry, kept: Ledger) -> Movement? {
-  rivals = rivals_of(struck, kept).map(other => (key_of(other), other))
-  copy_among(rivals, try struck.till_movement())
-}
-
-// The till movements that stand with its kind and receipt. A receipt can run over several minutes,
-// so this leaves out another minute's if the paste that added either of them had both.
-fn rivals_of(struck: Entry, kept: Ledger) -> List<Movement> {
-  movement = struck.till_movement() else return []
-  (own, had) = (key_of(movement), contents_of_pastes(kept))
-  kept.entries.filter_map(entry => {
-    other = try entry.standing_till()
-    key = key_of(other)
-    came_together =
-      had.has((struck.paste, key, other.quantity)) or had.has((entry.paste, own, movement.quantity))
-    is_rival =
-      key == own or (key.kind == own.kind and key.receipt == own.receipt and not came_together)
-    if is_rival { other } else { none }
-  })
-}
-
-// A paste's number, with the key and the quantity of each movement that it's known to have had.
-fn contents_of_pastes(kept: Ledger) -> Set<(Int?, Key, Int)> {
-  var had = Set<(Int?, Key, Int)>()
-  for entry in kept.entries {
-    if entry.till_movement() is some(added) {
-      had.add((entry.paste, key_of(added), added.quantity))
-    }
-  }
-
-  for overlap in kept.overlaps {
-    had.add((overlap.paste, key_of(overlap.movement), overlap.movement.quantity))
-  }
-
-  had
 }

@@ -31,7 +31,7 @@ pub spec fn repeat_nothing(movements: [Movement], entries: [Entry]) -> Bool {
 }
 
 // If it's from the till, nothing with its kind, receipt and minute stands.
-pub spec fn repeats_nothing(struck: Entry, entries: [Entry]) -> Bool {
+pub spec fn restores_no_duplicate(struck: Entry, entries: [Entry]) -> Bool {
   movement = struck.till_movement() else return true
   every entry in entries { not stands_for(entry, movement) }
 }
