@@ -268,7 +268,7 @@ pub fn Ledger.add_paste(
   stamp: Stamp,
   overlapping: [Movement] = [],
 ) {
-  proved require till.repeat_nothing(movements, @entries)
+  proved require till.adds_no_duplicate(movements, @entries)
   claim @has_added(old self, movements, paste, stamp)
   claim @overlaps == old @overlaps + overlapping.map(movement => Overlap { paste, movement })
   claim every position, entry in old @entries {

@@ -10,10 +10,12 @@ import ./access
 import ./history_rules
 import ./ledger { Ledger, Stamp }
 import ./lookalikes
+import ./paste_comparison
+import ./paste_comparison { Conflict }
 import ./shop_clock
 import ./state { ItemKey, State }
 import ./till
-import ./till { Conflict, Tally }
+import ./till { Tally }
 import ./till_export { Skipped, at_line, read_export }
 
 // What becomes of a typed movement that looks like one of the till's.
@@ -100,7 +102,7 @@ fn plan_part(
   }
 
   (name, before) = (access.item(db, key).name, access.ledger_of(db, key))
-  fresh = tally.new_to(before.entries, shop_zone) catch conflict {
+  fresh = paste_comparison.new_movements(tally, before.entries, shop_zone) catch conflict {
     fail refusal_for(conflict, name, shop_zone)
   }
 
@@ -115,7 +117,8 @@ fn plan_part(
 
   doubles = Set.of(questions.filter(it => it.choice is some(:strike)).map(it => it.position))
   var after = copy before
-  after.add_paste(next_number(db, key.0), fresh, doubles, stamp, tally.overlapping(fresh))
+  overlapping = paste_comparison.overlapping(tally, fresh)
+  after.add_paste(next_number(db, key.0), fresh, doubles, stamp, overlapping)
   Part { key, name, fresh, already_there: tally.by_key.size - fresh.size, questions, before, after }
 }
 

@@ -8,7 +8,7 @@ pub spec fn has_each_item_once(parts: [Part]) -> Bool {
 }
 
 spec fn Part.is_from(self, tally: Tally) -> Bool {
-  tally.comes_to(@fresh, @before.entries) and @fresh.size + @already_there == tally.by_key.size
+  paste_comparison.are_just_the_new(@fresh, tally, @before.entries) and @fresh.size + @already_there == tally.by_key.size
 }
 
 // It begins with what's saved, adds each new movement, and applies none twice.

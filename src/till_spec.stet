@@ -1,7 +1,7 @@
 // The rules about till movements, worded from the entries themselves. Only claims use this.
 part of till
 
-spec fn Tally.quantity_at(self, key: Key) -> Int {
+pub spec fn Tally.quantity_at(self, key: Key) -> Int {
   if @by_key.get(key) is some(pasted) { pasted.movement.quantity } else { 0 }
 }
 
@@ -21,7 +21,7 @@ pub spec fn has_none_twice(entries: [Entry]) -> Bool {
 }
 
 // The movements repeat neither each other nor a till movement that stands.
-pub spec fn repeat_nothing(movements: [Movement], entries: [Entry]) -> Bool {
+pub spec fn adds_no_duplicate(movements: [Movement], entries: [Entry]) -> Bool {
   (every later in 0..movements.size {
     every earlier in 0..later { key_of(movements[earlier]) != key_of(movements[later]) }
   })
@@ -38,52 +38,4 @@ pub spec fn restores_no_duplicate(struck: Entry, entries: [Entry]) -> Bool {
 
 spec fn stands_for(entry: Entry, movement: Movement) -> Bool {
   entry.standing_till() is some(earlier) and key_of(earlier) == key_of(movement)
-}
-
-// `fresh` has just those of its movements that aren't already there.
-pub spec fn Tally.comes_to(self, fresh: [Movement], entries: [Entry]) -> Bool {
-  (every _, pasted in @by_key {
-    is_there(pasted.movement, entries) or fresh.has(pasted.movement)
-  })
-    and every movement in fresh {
-      @by_key.get(key_of(movement))?.movement == movement and not is_there(movement, entries)
-    }
-}
-
-spec fn Tally.has_all_that_stand(self, entries: [Entry]) -> Bool {
-  every entry in entries {
-    if entry.standing_till() is some(earlier) { @quantity_at(key_of(earlier)) == earlier.quantity }
-  }
-}
-
-spec fn is_there(movement: Movement, entries: [Entry]) -> Bool {
-  any entry in entries {
-    entry.till_movement() is some(earlier)
-      and (entry.struck is none or not entry.is_undone)
-      and key_of(earlier) == key_of(movement)
-      and earlier.quantity == movement.quantity
-  }
-}
-
-// A till movement stands with that kind, receipt and day, and the paste doesn't have it.
-spec fn Tally.omits_one_on(self, day_key: DayKey, entries: [Entry], shop_zone: Zone) -> Bool {
-  any entry in entries {
-    entry.standing_till() is some(earlier)
-      and key_of(earlier).by_day(shop_zone) == day_key
-      and @quantity_at(key_of(earlier)) != earlier.quantity
-  }
-}
-
-// A restored till movement stands under 24 hours from it, with its kind, receipt and quantity, and
-// the paste doesn't have that one.
-spec fn Tally.omits_restored_copy_of(self, movement: Movement, entries: [Entry]) -> Bool {
-  any entry in entries {
-    entry.standing_till() is some(earlier)
-      and entry.restorings.size > 0
-      and earlier.kind == movement.kind
-      and key_of(earlier).receipt == key_of(movement).receipt
-      and earlier.quantity == movement.quantity
-      and movement.minute - 1440 < earlier.minute < movement.minute + 1440
-      and @quantity_at(key_of(earlier)) != earlier.quantity
-  }
 }
