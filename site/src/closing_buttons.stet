@@ -4,7 +4,7 @@ import router
 import widgets/dialog
 import ../../src/results { Sheet }
 import ../../src/stocktakes { Progress }
-import ./afresh { afresh }
+import ./action_ids { afresh }
 
 pub view CloseButton(sheet: Sheet) {
   live unsettled: Int = sheet.lines.count(line => line.status is not :accepted)

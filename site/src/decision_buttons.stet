@@ -1,11 +1,10 @@
 // A supervisor's two choices about a result.
 import calls
-import page
 import widgets/dialog
 import widgets/dialog { Dialog }
 import ../../src/decisions
 import ../../src/results { Line }
-import ./afresh { afresh }
+import ./action_ids { afresh, form_action }
 import ./layout { Field }
 import ./parts { closeness }
 import ./steadiness
@@ -14,7 +13,7 @@ pub view DecisionButtons(id: Int, line: Line, is_small: Bool = false) {
   live accepting = calls.deciding_on(List.filled(1, line))
   live refusing = calls.deciding_on(line)
   var is_asking = false
-  var action_id = page.uuid()
+  live recount_form = form_action()
 
   fn accept() {
     steadiness.check_has_stayed(line)
@@ -28,12 +27,17 @@ pub view DecisionButtons(id: Int, line: Line, is_small: Bool = false) {
     await afresh(it => await Server.decisions.accept(id, @accepting.seen, it))
   }
 
+  fn open_recount_form() {
+    @is_asking = true
+    @recount_form.start_another()
+  }
+
   if not line.status.waits_for_staff() {
     <button
       class.small={is_small}
       class.ghost={is_small}
       aria-label="Ask for a recount of {line.name}"
-      on.click={(@is_asking, @action_id) = (true, page.uuid())}
+      on.click={open_recount_form()}
     >
       if is_small { "Recount" } else { "Ask for a recount" }
     </button>
@@ -52,7 +56,7 @@ pub view DecisionButtons(id: Int, line: Line, is_small: Bool = false) {
     <Dialog aria-label="Ask for a recount" class="recount" on.close={@is_asking = false}>
       <form
         on.submit={
-          await Server.decisions.ask_for_recount(id, @refusing.seen, form, _action_id: @action_id)
+          await Server.decisions.ask_for_recount(id, @refusing.seen, form, _action_id: @recount_form.id)
           @is_asking = false
         }
       >

@@ -1,5 +1,4 @@
 // The forms for a count and for a movement.
-import page
 import widgets/dialog { Dialog }
 import widgets/toasts
 import ../../share/stock
@@ -8,12 +7,13 @@ import ../../src/entries
 import ../../src/results { Line }
 import ../../src/shop_clock { ClockTime }
 import ../../src/stocktakes { Heading }
+import ./action_ids { form_action }
 import ./entry_time { WhenFields, timing }
 import ./layout { Field }
 import ./parts { amount }
 
 pub view CountDialog(heading: Heading, line: Line, on.save, on.close) {
-  var action_id = page.uuid()
+  live this_form = form_action()
   live when = timing(heading.zone)
 
   <Dialog aria-label="Count" on.close={on.close()}>
@@ -28,7 +28,7 @@ pub view CountDialog(heading: Heading, line: Line, on.save, on.close) {
           heading.id,
           line.id,
           form,
-          _action_id: @action_id,
+          _action_id: @this_form.id,
         ) catch refusal {
           @when.note_failure(sent)
           fail refusal
@@ -79,7 +79,7 @@ data Typed { item_id: Text, kind: Kind, quantity: Moved, at: ClockTime?, referen
 
 // `item` has to draw a field that's named item_id.
 pub view MovementForm(heading: Heading, item: view(), buttons: view(), on.save) {
-  var action_id = page.uuid()
+  live this_form = form_action()
   var questioned: Typed? = none  // It looked like one that's already logged.
   var is_asking = false          // That's still what the form has.
   live when = timing(heading.zone)
@@ -108,7 +108,7 @@ pub view MovementForm(heading: Heading, item: view(), buttons: view(), on.save) 
       at,
       reference,
       is_separate: is_ticked and typed == @questioned,
-      _action_id: @action_id,
+      _action_id: @this_form.id,
     ) catch refusal {
       @when.note_failure(sent)
       if refusal.code == stock.looks_logged { (@questioned, @is_asking) = (typed, true) }

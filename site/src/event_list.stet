@@ -7,7 +7,7 @@ import ../../src/history { Event }
 import ../../src/restoring
 import ../../src/results { Line }
 import ../../src/stocktakes { Heading }
-import ./afresh { afresh }
+import ./action_ids { afresh }
 import ./entry_forms { announce }
 import ./parts { amount, movement_name }
 import ./times { in_count }

@@ -1,24 +1,24 @@
 // The dialogs that change the list of items.
 import calls
 import editing { Draft }
-import page
 import widgets/dialog { Dialog }
 import widgets/toasts
 import ../../src/item_import
 import ../../src/items { Details, ListedItem }
+import ./action_ids { form_action }
 import ./layout { Field }
 
 // This stays open, since items are seldom added one at a time.
 pub view NewItemDialog(id: Int, on.close) {
   var draft = Draft<Details>.blank()
-  var action_id = page.uuid()
+  live this_form = form_action()
 
   <Dialog aria-label="New item" on.close={on.close()}>
     <form
       edits={edit @draft}
       key={id}
       on.submit={
-        _ = await Server.items.add(id, form, _action_id: @action_id)
+        _ = await Server.items.add(id, form, _action_id: @this_form.id)
         toasts.show("Added {@draft.name.text()}", kind: :success)
         form.reset()
         Window.focus("item-name")
@@ -36,7 +36,7 @@ pub view NewItemDialog(id: Int, on.close) {
 
 pub view EditItemDialog(id: Int, item: ListedItem, on.close) {
   var draft = Draft.of(item.details)
-  var action_id = page.uuid()
+  live this_form = form_action()
   live decision = calls.deciding_on(item)
 
   <Dialog aria-label="Edit item" on.close={on.close()}>
@@ -44,7 +44,7 @@ pub view EditItemDialog(id: Int, item: ListedItem, on.close) {
       edits={edit @draft}
       key={item.id}
       on.submit={
-        await Server.items.update(id, item.id, form, _action_id: @action_id)
+        await Server.items.update(id, item.id, form, _action_id: @this_form.id)
         on.close()
       }
     >
@@ -79,12 +79,12 @@ view ItemFields(edit details: Draft<Details>) {
 }
 
 pub view PasteDialog(id: Int, on.close) {
-  var action_id = page.uuid()
+  live this_form = form_action()
 
   <Dialog aria-label="Paste items" on.close={on.close()}>
     <form
       on.submit={
-        imported = await Server.item_import.paste(id, form, _action_id: @action_id)
+        imported = await Server.item_import.paste(id, form, _action_id: @this_form.id)
         toasts.show("{imported.added} added, {imported.updated} updated", kind: :success)
         on.close()
       }

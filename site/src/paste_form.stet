@@ -1,10 +1,10 @@
 // Takes the till's export, and saves it once the supervisor has seen what it will do.
 import calls
-import page
 import widgets/toasts
 import ../../src/paste_plan { Preview, Question }
 import ../../src/pastes
 import ../../src/stocktakes { Heading }
+import ./action_ids { form_action }
 import ./paste_preview { EffectsList, Questions, Totals }
 
 pub view PasteForm(heading: Heading) {
@@ -13,7 +13,7 @@ pub view PasteForm(heading: Heading) {
   // This isn't a live query, which would send all the rows again whenever anyone made an entry.
   var preview: Preview? = none
   var has_changed = false
-  var action_id = page.uuid()
+  live saving_form = form_action()
   live unanswered =
     @preview.map(it => it.questions.count(question => question.choice is none)) else 0
 
@@ -21,7 +21,9 @@ pub view PasteForm(heading: Heading) {
   fn show_preview() {
     sent = copy @text
     reply = await Server.pastes.preview(heading.id, sent)
-    if @text == sent { (@preview, @action_id) = (reply, page.uuid()) }
+    if @text != sent { return }
+    @preview = reply
+    @saving_form.start_another()
   }
 
   action refresh() {
@@ -48,7 +50,7 @@ pub view PasteForm(heading: Heading) {
       heading.id,
       @text,
       calls.Seen.of(seen),
-      _action_id: @action_id,
+      _action_id: @saving_form.id,
     ) catch refusal {
       if refusal.code != "changed_elsewhere" { fail refusal }
       @has_changed = true

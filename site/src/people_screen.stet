@@ -3,13 +3,13 @@ import page
 import ../../src/account
 import ../../src/people { Person }
 import ../../src/roles { Role }
-import ./afresh { afresh }
+import ./action_ids { afresh, form_action }
 import ./layout { Field, Shell }
 
 view PeopleScreen() at "/people" in Shell {
   live everyone = await Server.people.list()
   live is_admin = await Server.account.is_admin()
-  var action_id = page.uuid()
+  live inviting_form = form_action()
 
   <title>"People"</title>
   <h1>"People"</h1>
@@ -20,7 +20,7 @@ view PeopleScreen() at "/people" in Shell {
   <form
     class="card short-form"
     on.submit={
-      await Server.people.invite(form, _action_id: @action_id)
+      await Server.people.invite(form, _action_id: @inviting_form.id)
       form.reset()
     }
   >

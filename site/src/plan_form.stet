@@ -1,18 +1,18 @@
 // The forms in which a supervisor names a stock count and its official moment.
 import editing { Draft }
 import locale
-import page
 import text_search
 import widgets/combobox
 import widgets/dialog { Dialog }
 import ../../share/book_choice { needs_book_choice }
 import ../../src/shop_clock { ClockTime }
 import ../../src/stocktakes { Plan }
+import ./action_ids { form_action }
 import ./layout { Field }
 import ./times
 
 pub view OpeningForm(on.open: Int) {
-  var action_id = page.uuid()
+  live this_form = form_action()
   var today = times.today("")
   var draft = Draft<Plan>.blank().preset((edit plan) => {
     plan.zone.set(locale.zone_name() else "UTC")
@@ -24,7 +24,7 @@ pub view OpeningForm(on.open: Int) {
     edits={edit @draft}
     key={1}
     on.submit={
-      id = await Server.stocktakes.open(form, _action_id: @action_id)
+      id = await Server.stocktakes.open(form, _action_id: @this_form.id)
       await on.open(id)
     }
   >
@@ -36,7 +36,7 @@ pub view OpeningForm(on.open: Int) {
 
 pub view ReplanDialog(id: Int, plan: Plan, has_books: Bool, on.close) {
   var draft = Draft.of(plan)
-  var action_id = page.uuid()
+  live this_form = form_action()
 
   // The server may know of book figures that this screen hasn't heard about.
   var questioned: ClockTime? = none
@@ -49,7 +49,7 @@ pub view ReplanDialog(id: Int, plan: Plan, has_books: Bool, on.close) {
       edits={edit @draft}
       key={id}
       on.submit={
-        await Server.stocktakes.replan(id, form, _action_id: @action_id) catch refusal {
+        await Server.stocktakes.replan(id, form, _action_id: @this_form.id) catch refusal {
           if refusal.code == needs_book_choice { @questioned = @draft.moment.value() }
           fail refusal
         }

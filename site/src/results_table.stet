@@ -6,7 +6,7 @@ import widgets/tabs
 import ../../src/decisions
 import ../../src/results { Line, Sheet }
 import ../../src/stocktakes { Heading }
-import ./afresh { afresh }
+import ./action_ids { afresh }
 import ./decision_buttons { DecisionButtons }
 import ./parts { StatusBadge, amount, closeness, signed }
 import ./steadiness

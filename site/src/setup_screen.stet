@@ -3,7 +3,7 @@ import extra/data_table { DataTable, column }
 import ../../src/item_import
 import ../../src/items
 import ../../src/stocktakes
-import ./afresh { afresh }
+import ./action_ids { afresh }
 import ./item_dialogs { EditItemDialog, NewItemDialog, PasteDialog }
 import ./layout { Shell }
 import ./plan_form { ReplanDialog }
