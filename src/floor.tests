@@ -192,6 +192,20 @@ test "someone who is asked for the time can count again, and say “just now”"
   })
 }
 
+test "a count that has waited is asked for its time, even if its quantity is now mistyped" {
+  set_time_limit(2m)
+  play(() => {
+    (tab, save) = filled_in(:count, open_shop())
+    tab.set_network(:offline)
+    tab.click(save)
+    wait(70s)
+    tab.set_network(:ok)
+    tab.type("How many are there?", "two")
+    tab.click(save)
+    expect says(tab, "You first tried to save this at 9:00 AM.")
+  })
+}
+
 type EntryForm = count | movement | till
 
 // Returns a tab with an entry for milk that's ready to save, and its button's label.

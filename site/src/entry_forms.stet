@@ -2,7 +2,7 @@
 import widgets/dialog { Dialog }
 import widgets/toasts
 import ../../share/stock
-import ../../share/stock { Kind, Moved, Reference }
+import ../../share/stock { Counted, Kind, Moved, Reference }
 import ../../src/entries
 import ../../src/results { Line }
 import ../../src/shop_clock { ClockTime }
@@ -16,24 +16,21 @@ pub view CountDialog(heading: Heading, line: Line, on.save, on.close) {
   live this_form = form_action()
   live when = timing(heading.zone)
 
+  fn count(quantity: Counted, at: ClockTime?) {
+    saved = await @when.send(
+      () => await Server.entries.count(heading.id, line.id, quantity, at, @this_form.id)
+    )
+    announce("Count saved.", saved)
+  }
+
   <Dialog aria-label="Count" on.close={on.close()}>
     <form
       key={line.id}
       on.submit={
-        sent = Clock.now()
-        @when.check_is_fresh(sent)
+        @when.check_is_fresh()  // The time is asked for even if a field doesn't fit.
 
         // allow(unchecked-edit): This only adds an entry, and suggests today for its day.
-        saved = await Server.entries.count(
-          heading.id,
-          line.id,
-          form,
-          _action_id: @this_form.id,
-        ) catch refusal {
-          @when.note_failure(sent)
-          fail refusal
-        }
-        announce("Count saved.", saved)
+        await count(form)
         on.save()
       }
     >
@@ -98,9 +95,7 @@ pub view MovementForm(heading: Heading, item: view(), buttons: view(), on.save) 
       @when.start_over()
     }
 
-    sent = Clock.now()
-    @when.check_is_fresh(sent)
-    saved = await Server.entries.log(
+    saved = await @when.send(() => await Server.entries.log(
       heading.id,
       item_id,
       kind,
@@ -109,13 +104,11 @@ pub view MovementForm(heading: Heading, item: view(), buttons: view(), on.save) 
       reference,
       is_separate: is_ticked and typed == @questioned,
       _action_id: @this_form.id,
-    ) catch refusal {
-      @when.note_failure(sent)
+    )) catch refusal {
       if refusal.code == stock.looks_logged { (@questioned, @is_asking) = (typed, true) }
       fail refusal
     }
 
-    @when.start_over()
     (@questioned, @is_asking) = (none, false)
     announce("Logged.", saved)
   }

@@ -1,5 +1,5 @@
 // The part of a form that says when a count was made, or when something moved.
-import calls
+import calls { CallError }
 import time
 import ../../share/minutes
 import ./layout { Field }
@@ -14,13 +14,26 @@ pub helper timing(zone: Str) {
   pub fn choose_now() { (@chosen_day, @first_failure) = (none, none) }
   pub fn choose_earlier() { @chosen_day = times.today(zone) }
 
-  pub fn note_failure(sent: Moment) { @first_failure = @first_failure else sent }
+  // The form now has another entry, which is on its first try.
   pub fn start_over() { @first_failure = none }
+
+  // Makes one try at saving the entry, unless its time has to be asked for first.
+  pub fn send<T: Owned>(save: fn() -> T fails CallError) -> T {
+    sent = Clock.now()
+    check_is_fresh()
+    saved = await save() catch refusal {
+      @first_failure = @first_failure else sent
+      fail refusal
+    }
+
+    start_over()
+    saved
+  }
 
   // The server gives "just now" the minute in which it arrives, which is wrong for an entry that
   // has been waiting. The time is asked for and not filled in, since they may have counted again.
-  pub fn check_is_fresh(sent: Moment) {
-    if @chosen_day is none and @first_failure is some(first) and sent - first >= 1m {
+  pub fn check_is_fresh() {
+    if @chosen_day is none and @first_failure is some(first) and Clock.now() - first >= 1m {
       @chosen_day = times.date_at(first, zone)
       clock = times.clock(minutes.containing(first), zone)
       fail calls.invalid(
