@@ -48,6 +48,9 @@ fieldset[name=code] { display: contents }
 .long-labels > * { flex: 1; min-width: min-content }
 .long-labels label { grid-template-columns: 1fr; gap: 0.375rem; white-space: nowrap }
 
+/* A heading among wrapped fields is spaced as one directly in its form is. */
+form > .stack > h2 { margin-block-end: -0.5rem }
+
 input[role=combobox] { width: 100% }
 label[for] { margin-block-end: 0.375rem }
 footer > .aside { margin-inline-end: auto }

@@ -95,6 +95,23 @@ test "a lookalike is saved only if that very one was questioned, and then ticked
   })
 }
 
+test "a change takes the box away even if it's taken back, and what changes nothing doesn't" {
+  play(() => {
+    tab = with_tea_filled_in(shop_with_deliveries())
+    tab.click("Log it")
+    tab.click(separate)
+    tab.click("Just now")
+    expect tab.is_checked(separate)
+    if each(true, false) {
+      for quantity in ["8", "9"] { tab.type("How many?", quantity) }
+    } else {
+      for choice in ["Earlier", "Just now"] { tab.click(choice) }
+    }
+
+    expect not tab.is_visible(separate)
+  })
+}
+
 test "a questioned movement is asked for its time later, unless its item or kind has changed" {
   set_time_limit(2m)
   play(() => {

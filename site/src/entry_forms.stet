@@ -2,7 +2,7 @@
 import widgets/dialog { Dialog }
 import widgets/toasts
 import ../../share/stock
-import ../../share/stock { Counted, Kind, Moved, Reference }
+import ../../share/stock { Counted, Kind }
 import ../../src/entries
 import ../../src/results { Line }
 import ../../src/shop_clock { ClockTime }
@@ -10,6 +10,7 @@ import ../../src/stocktakes { Heading }
 import ./action_ids { form_action }
 import ./entry_time { WhenFields, timing }
 import ./layout { Field }
+import ./lookalike_question { QuestionedFields, Typed, lookalike_question }
 import ./parts { amount }
 
 pub view CountDialog(heading: Heading, line: Line, on.save, on.close) {
@@ -71,27 +72,18 @@ pub view MovementDialog(heading: Heading, line: Line, on.close) {
   </Dialog>
 }
 
-// What's in the form for a movement.
-data Typed { item_id: Text, kind: Kind, quantity: Moved, at: ClockTime?, reference: Reference }
-
 // `item` has to draw a field that's named item_id.
 pub view MovementForm(heading: Heading, item: view(), buttons: view(), on.save) {
   live this_form = form_action()
-  var questioned: Typed? = none  // It looked like one that's already logged.
-  var is_asking = false          // That's still what the form has.
   live when = timing(heading.zone)
-
-  // Choosing “Just now” or “Earlier” changes the movement, but sends no event from a field.
-  task withdraw_the_question {
-    restart on @when.earlier_day
-
-    @is_asking = false
-  }
+  live question = lookalike_question(@when.earlier_day)
 
   fn log(typed: Typed, is_ticked: Bool = false) {
     Typed { item_id, kind, quantity, at, reference } = typed
-    if @questioned is some(earlier) and (earlier.item_id != item_id or earlier.kind != kind) {
-      @questioned = none
+
+    // With another item or kind, they've dropped the one that was questioned.
+    if @question.subject is some(earlier) and (earlier.item_id != item_id or earlier.kind != kind) {
+      @question.forget()
       @when.start_over()
     }
 
@@ -102,20 +94,18 @@ pub view MovementForm(heading: Heading, item: view(), buttons: view(), on.save) 
       quantity,
       at,
       reference,
-      is_separate: is_ticked and typed == @questioned,
+      is_separate: is_ticked and typed == @question.subject,
       _action_id: @this_form.id,
     )) catch refusal {
-      if refusal.code == stock.looks_logged { (@questioned, @is_asking) = (typed, true) }
+      if refusal.code == stock.looks_logged { @question.ask(typed) }
       fail refusal
     }
 
-    (@questioned, @is_asking) = (none, false)
+    @question.forget()
     announce("Logged.", saved)
   }
 
   <form
-    on.input={@is_asking = false}
-    on.change={@is_asking = false}
     on.submit={
       // allow(unchecked-edit): This only adds an entry, and suggests today for its day.
       await log(form)
@@ -123,36 +113,31 @@ pub view MovementForm(heading: Heading, item: view(), buttons: view(), on.save) 
       on.save()
     }
   >
-    item()
-    <fieldset class="choices">
-      <legend>"What happened?"</legend>
-      for kind in Kind.all {
-        <label>
-          <input type="radio" name="kind" value={kind.name} checked={kind is :sale}/>{kind.label}
-        </label>
-      }
-    </fieldset>
-    <div class="field-row">
-      <Field label="How many?" name="quantity" inputmode="numeric" autocomplete="off" required/>
-      <Field
-        label="Receipt or note no."
-        name="reference"
-        autocomplete="off"
-        placeholder="Optional"
-      />
-    </div>
-    <WhenFields question="When did it happen?" zone={heading.zone} when={@when}/>
-    if @is_asking {
-      // Ticking this isn't a change to the movement.
-      <label on.input={event.stop_propagation()} on.change={event.stop_propagation()}>
-        <input type="checkbox" name="is_ticked"/>"It's a separate one, so log it too"
-      </label>
-    }
+    <QuestionedFields question={@question}>
+      item()
+      <MovementFields/>
+      <WhenFields question="When did it happen?" zone={heading.zone} when={@when}/>
+    </QuestionedFields>
     <footer>
       buttons()
       <button class="primary">"Log it"</button>
     </footer>
   </form>
+}
+
+view MovementFields() {
+  <fieldset class="choices">
+    <legend>"What happened?"</legend>
+    for kind in Kind.all {
+      <label>
+        <input type="radio" name="kind" value={kind.name} checked={kind is :sale}/>{kind.label}
+      </label>
+    }
+  </fieldset>
+  <div class="field-row">
+    <Field label="How many?" name="quantity" inputmode="numeric" autocomplete="off" required/>
+    <Field label="Receipt or note no." name="reference" autocomplete="off" placeholder="Optional"/>
+  </div>
 }
 
 // Tells whoever made an entry what has come of it.
