@@ -8,7 +8,8 @@ pub spec fn has_each_item_once(parts: [Part]) -> Bool {
 }
 
 spec fn Part.is_from(self, tally: Tally) -> Bool {
-  paste_comparison.are_just_the_new(@fresh, tally, @before.entries) and @fresh.size + @already_there == tally.by_key.size
+  paste_comparison.are_just_the_new(@fresh, tally, @before.entries)
+    and @fresh.size + @already_there == tally.by_key.size
 }
 
 // It begins with what's saved, adds each new movement, and applies none twice.

@@ -56,7 +56,12 @@ pub view DecisionButtons(id: Int, line: Line, is_small: Bool = false) {
     <Dialog aria-label="Ask for a recount" class="recount" on.close={@is_asking = false}>
       <form
         on.submit={
-          await Server.decisions.ask_for_recount(id, @refusing.seen, form, _action_id: @recount_form.id)
+          await Server.decisions.ask_for_recount(
+            id,
+            @refusing.seen,
+            form,
+            _action_id: @recount_form.id,
+          )
           @is_asking = false
         }
       >

@@ -87,16 +87,18 @@ pub view MovementForm(heading: Heading, item: view(), buttons: view(), on.save) 
       @when.start_over()
     }
 
-    saved = await @when.send(() => await Server.entries.log(
-      heading.id,
-      item_id,
-      kind,
-      quantity,
-      at,
-      reference,
-      is_separate: is_ticked and typed == @question.subject,
-      _action_id: @this_form.id,
-    )) catch refusal {
+    saved = await @when.send(
+      () => await Server.entries.log(
+        heading.id,
+        item_id,
+        kind,
+        quantity,
+        at,
+        reference,
+        is_separate: is_ticked and typed == @question.subject,
+        _action_id: @this_form.id,
+      )
+    ) catch refusal {
       if refusal.code == stock.looks_logged { @question.ask(typed) }
       fail refusal
     }

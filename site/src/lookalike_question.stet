@@ -14,6 +14,7 @@ type Question = unasked | asking(Typed) | withdrawn(Typed)
 pub helper lookalike_question(earlier_day: time.Date?) {
   var question = Question.unasked
   pub live is_asking = @question is :asking(_)
+
   pub live subject: Typed? = match @question {
     :unasked => none
     :asking(typed) | :withdrawn(typed) => typed
@@ -36,9 +37,7 @@ pub helper lookalike_question(earlier_day: time.Date?) {
 
 // The children are the movement's fields. The box is named is_ticked, and its tick goes with it.
 pub view QuestionedFields(question: lookalike_question, children: view()) {
-  <div class="stack" on.input={question.withdraw()} on.change={question.withdraw()}>
-    children()
-  </div>
+  <div class="stack" on.input={question.withdraw()} on.change={question.withdraw()}>children()</div>
   if question.is_asking {
     <label><input type="checkbox" name="is_ticked"/>"It's a separate one, so log it too"</label>
   }

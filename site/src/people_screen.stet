@@ -1,5 +1,4 @@
 // The shop's accounts. For staff the query is refused, and they get the error page.
-import page
 import ../../src/account
 import ../../src/people { Person }
 import ../../src/roles { Role }
