@@ -7,7 +7,8 @@ import ../share/book_choice { BookChoice }
 import ./item_import
 import ./items { Details }
 import ./main { play }
-import ./shop { Shop, closing, counting, line_of, moving, open_shop, plan_for, says, supervisor }
+import ./on_screen { says }
+import ./shop { Shop, closing, counting, line_of, moving, open_shop, plan_for, supervisor }
 import ./shop_clock { ClockTime, Showing, at }
 import ./state { Book }
 import ./stocktakes { Plan }

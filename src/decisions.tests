@@ -2,7 +2,8 @@ import tasks
 import test_tabs { becomes_true, wait }
 import server/scenarios { kill, start }
 import ./main { play }
-import ./shop { Shop, accepting, counting, line_of, moving, open_shop, says, shown }
+import ./on_screen { milk_screen, says, shown }
+import ./shop { Shop, accepting, counting, line_of, moving, open_shop }
 
 with scenarios
 
@@ -15,7 +16,7 @@ fn with_milk_counted() -> Shop {
 test "a late entry sends an accepted result back, and the history says so" with test_tabs {
   play(() => {
     shop = with_milk_counted()
-    tab = shop.sue.open_tab("/counts/1/items/{shop.milk}")
+    tab = shop.sue.open_tab(milk_screen(shop))
     tab.click("Accept Milk")
     expect shop.ann.send(moving(shop.milk, :sale, 5, "08:45")).status is :accepted
     expect shop.ann.send(moving(shop.milk, :sale, 3, "08:10")).status is :sent_back
@@ -51,7 +52,7 @@ test "a result that's accepted before a restart is still sent back after it" {
 test "an Accept that a late entry overtakes is refused" with test_tabs {
   play(() => {
     shop = with_milk_counted()
-    tab = shop.sue.open_tab("/counts/1/items/{shop.milk}")
+    tab = shop.sue.open_tab(milk_screen(shop))
     tab.set_network(:late_request(2s))
     tab.click("Accept Milk")
     _ = shop.ann.send(moving(shop.milk, :sale, 3, "08:10"))
@@ -91,7 +92,7 @@ test "a close call is only accepted after a warning" with test_tabs {
   play(() => {
     shop = with_milk_counted()
     _ = shop.ann.send(moving(shop.milk, :delivery, 6, "08:25"))
-    tab = shop.sue.open_tab("/counts/1/items/{shop.milk}")
+    tab = shop.sue.open_tab(milk_screen(shop))
     tab.click("Accept Milk")
     expect shown(tab, "dialog")[0].contains("Delivery of 6 just 5 min before the count.")
     expect line_of(shop.sue, shop.milk).status is :close_call
@@ -104,7 +105,7 @@ test "a result that changes behind the warning isn't accepted" with test_tabs {
   play(() => {
     shop = with_milk_counted()
     _ = shop.ann.send(moving(shop.milk, :delivery, 6, "08:25"))
-    tab = shop.sue.open_tab("/counts/1/items/{shop.milk}")
+    tab = shop.sue.open_tab(milk_screen(shop))
     tab.click("Accept Milk")
     _ = shop.ann.send(moving(shop.milk, :sale, 3, "08:10"))
     wait(10s)
@@ -116,7 +117,7 @@ test "a result that changes behind the warning isn't accepted" with test_tabs {
 test "a request for a recount reaches the shop floor with its note" with test_tabs {
   play(() => {
     shop = with_milk_counted()
-    (floor, tab) = (shop.ann.open_tab("/"), shop.sue.open_tab("/counts/1/items/{shop.milk}"))
+    (floor, tab) = (shop.ann.open_tab("/"), shop.sue.open_tab(milk_screen(shop)))
     tab.click("Ask for a recount of Milk")
     tab.type("Note for staff", "Check the stockroom")
     tab.click("Ask for the recount")
@@ -131,7 +132,7 @@ test "the server refuses each decision that the page doesn't offer" with test_ta
   play(() => {
     shop = with_milk_counted()
     milk = line_of(shop.ann, shop.milk)
-    expect not shop.ann.open_tab("/counts/1/items/{shop.milk}").is_visible("Accept Milk")
+    expect not shop.ann.open_tab(milk_screen(shop)).is_visible("Accept Milk")
     for call in [accepting(milk), Server.decisions.ask_for_recount(1, Seen.of(milk), "")] {
       expect shop.ann.send(call) fails e and e.kind is :forbidden
     }

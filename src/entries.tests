@@ -2,7 +2,7 @@ import test_tabs { wait }
 import server/scenarios { kill, start }
 import ./account { joined }
 import ./main { play }
-import ./shop { counting, line_of, moving, open_shop }
+import ./shop { counting, line_of, moving, open_shop, strike_at }
 import ./shop_clock { at }
 
 with scenarios
@@ -62,11 +62,11 @@ test "staff strike out their own entries, and a supervisor anyone's" {
     shop = open_shop()
     _ = shop.ann.send(counting(shop.milk, 40, "08:50"))
     _ = shop.ann.send(moving(shop.milk, :sale, 3, "08:10"))
-    strike_sale = Server.entries.strike(1, shop.milk, 1)
+    strike_sale = strike_at(shop, 1)
     expect joined("bo").send(strike_sale) fails e and e.kind is :forbidden
     expect shop.ann.send(strike_sale).figure == 40
     expect shop.ann.send(strike_sale) fails e and e.message.contains("already been struck out")
-    expect shop.sue.send(Server.entries.strike(1, shop.milk, 0)).status is :uncounted
+    expect shop.sue.send(strike_at(shop, 0)).status is :uncounted
   })
 }
 

@@ -3,10 +3,10 @@ import test_server
 import test_tabs { BrowserTab, css, wait }
 import server/scenarios
 import ./account { joined }
-import ./history
 import ./items { Details }
 import ./main { play }
-import ./shop { Shop, counting, line_of, moving, open_shop, plan_for, says, shown, supervisor }
+import ./on_screen { EntryForm, filled_in, says, shown }
+import ./shop { Shop, counting, line_of, milk_history, moving, open_shop, plan_for, supervisor }
 import ./stocktakes { Plan }
 
 with scenarios, test_tabs
@@ -111,7 +111,7 @@ test "no form takes “just now” for an entry that first failed a minute or mo
   set_time_limit(5m)
   play(() => {
     shop = open_shop()
-    (tab, save) = filled_in(each(:count, :movement, :till), shop)
+    (tab, save) = filled_in(each(:count_dialog, :movement_dialog, :in_and_out), shop)
     delay = each(40s, 70s)
     if each(true, false) {
       tab.set_network(:offline)
@@ -144,7 +144,7 @@ test "a sale whose reply never came isn't logged again when it's given its time"
   set_time_limit(2m)
   play(() => {
     shop = open_shop()
-    (tab, save) = filled_in(:movement, shop)
+    (tab, save) = filled_in(:movement_dialog, shop)
     tab.set_network(:lost_reply(test_server.every_time))
     tab.click(save)
     wait(70s)
@@ -165,13 +165,12 @@ test "once a failed entry has been saved, the next can be “just now” again" 
   play(() => {
     shop = open_shop()
     _ = shop.sue.send(moving(shop.milk, :sale, 2, "09:00"))
-    (tab, save) = filled_in(:till, shop)
+    (tab, save) = filled_in(:in_and_out, shop)
     tab.click(save)
     tab.click("It's a separate one, so log it too")
     tab.click(save)
     wait(70s)
-    fill_in_till(tab)
-    tab.click(save)
+    tab.click(EntryForm.in_and_out.fill_in(tab, quantity: 2))
     expect entered_minutes(shop) == [60, 60, 61]
   })
 }
@@ -180,7 +179,7 @@ test "someone who is asked for the time can count again, and say “just now”"
   set_time_limit(2m)
   play(() => {
     shop = open_shop()
-    (tab, save) = filled_in(:count, shop)
+    (tab, save) = filled_in(:count_dialog, shop)
     tab.set_network(:offline)
     tab.click(save)
     wait(70s)
@@ -195,7 +194,7 @@ test "someone who is asked for the time can count again, and say “just now”"
 test "a count that has waited is asked for its time, even if its quantity is now mistyped" {
   set_time_limit(2m)
   play(() => {
-    (tab, save) = filled_in(:count, open_shop())
+    (tab, save) = filled_in(:count_dialog, open_shop())
     tab.set_network(:offline)
     tab.click(save)
     wait(70s)
@@ -206,35 +205,9 @@ test "a count that has waited is asked for its time, even if its quantity is now
   })
 }
 
-type EntryForm = count | movement | till
-
-// Returns a tab with an entry for milk that's ready to save, and its button's label.
-fn filled_in(which: EntryForm, shop: Shop) -> (BrowserTab, Text) {
-  tab = shop.ann.open_tab(if which is :till { "/movements" } else { "/counts/1/items/{shop.milk}" })
-  match which {
-    :count => {
-      tab.click("Enter a count")
-      tab.type("How many are there?", "2")
-    }
-    :movement => {
-      tab.click("Sale or delivery")
-      tab.type("How many?", "2")
-    }
-    :till => fill_in_till(tab)
-  }
-
-  (tab, if which is :count { "Save the count" } else { "Log it" })
-}
-
-fn fill_in_till(tab: BrowserTab) {
-  tab.type("Which item?", "M1")
-  tab.press_in("Which item?", "enter")
-  tab.type("How many?", "2")
-}
-
 // When each entry for milk is timed, in minutes after the official moment.
 fn entered_minutes(shop: Shop) -> List<Int> {
-  working = shop.sue.send(Server.history.of_item(1, shop.milk))
+  working = milk_history(shop)
   working.events.map(event => match event.fact {
     :counted(count) => count.minute - working.heading.moment
     :moved(movement) => movement.minute - working.heading.moment

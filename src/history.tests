@@ -2,7 +2,8 @@ import test_tabs { css }
 import server/scenarios
 import ./account { joined }
 import ./main { play }
-import ./shop { Shop, counting, moving, open_shop, says, shown }
+import ./on_screen { milk_screen, says, shown }
+import ./shop { Shop, counting, moving, open_shop }
 import ./shop_clock { at }
 import ./entries
 
@@ -21,7 +22,7 @@ test "the arithmetic of a late count is shown step by step" {
     shop = open_shop("07:30")
     trade_milk(shop)
     _ = shop.ann.send(counting(shop.milk, 47, "08:40"))
-    tab = shop.sue.open_tab("/counts/1/items/{shop.milk}")
+    tab = shop.sue.open_tab(milk_screen(shop))
     expect tab.is_visible("Rolled back 1 h 10 min")
     expect shown(tab, ".sum td:first-child") == ["8:40 AM", "8:20 AM", "7:45 AM", "7:30 AM"]
     expect shown(tab, ".sum td:nth-child(2)") == [
@@ -40,7 +41,7 @@ test "a count from the day before is rolled forward, and staff see no book figur
     shop = open_shop("08:30")
     trade_milk(shop)
     _ = shop.ann.send(Server.entries.count(1, shop.milk, 30, at("20:00", "2027-02-28")))
-    tab = shop.ann.open_tab("/counts/1/items/{shop.milk}")
+    tab = shop.ann.open_tab(milk_screen(shop))
     expect tab.is_visible("Rolled forward 12 h 30 min")
     expect shown(tab, ".sum td:first-child")[0] == "8:00 PM, Feb 28"
     expect shown(tab, ".sum td.number") == ["30", "−1", "29", "−3", "26", "+12", "38", "38"]
@@ -54,7 +55,7 @@ test "a clash shows no result, until the mistaken sale is struck out" {
     _ = shop.sue.send(counting(shop.milk, 40, "08:30"))
     _ = shop.sue.send(moving(shop.milk, :sale, 1, "08:32"))
     _ = shop.ann.send(moving(shop.milk, :sale, 2, "08:30"))
-    address = "/counts/1/items/{shop.milk}"
+    address = milk_screen(shop)
     expect joined("bo").open_tab(address).count(css(".events button")) == 0
 
     tab = shop.ann.open_tab(address)
@@ -73,7 +74,7 @@ test "the timeline puts each thing in its place, and fills in what's applied" {
     shop = open_shop("07:20")
     trade_milk(shop)
     _ = shop.ann.send(counting(shop.milk, 47, "08:40"))
-    tab = shop.ann.open_tab("/counts/1/items/{shop.milk}")
+    tab = shop.ann.open_tab(milk_screen(shop))
     expect shown(tab, ".mark") == ["−1", "−3", "+12", "−20"]
     expect shown(tab, ".mark.applied") == ["−3", "+12"] and shown(tab, ".mark.up") == ["+12"]
 

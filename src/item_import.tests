@@ -2,7 +2,8 @@ import calls { Seen }
 import test_tabs
 import server/scenarios { TestClient }
 import ./main { play }
-import ./shop { closing, open_shop, plan_for, says, shown, supervisor }
+import ./on_screen { says, shown }
+import ./shop { closing, open_shop, plan_for, supervisor }
 import ./stocktakes { Progress }
 
 test "columns can come in any order, between tabs or commas" {

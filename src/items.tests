@@ -1,7 +1,8 @@
 import test_tabs
 import server/scenarios
 import ./main { play }
-import ./shop { counting, open_shop, shown }
+import ./on_screen { shown }
+import ./shop { counting, open_shop }
 
 with scenarios
 

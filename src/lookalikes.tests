@@ -3,10 +3,10 @@ import server/scenarios
 import ../share/stock { Reference }
 import ./entries
 import ./main { play }
-import ./shop { accepting, counting, line_of, moving, open_shop }
+import ./shop { accepting, counting, line_of, moving, open_shop, shop_at_noon, strike_at }
 import ./shop_clock { at }
 import ./till { by_sue, from_till, sold, typed }
-import ./till_shop { paste, previewed, shop_at_noon, till_text }
+import ./till_shop { paste, previewed, till_text }
 
 with scenarios
 
@@ -22,7 +22,7 @@ test "with no reference, only a sale of the same quantity and minute looks like 
     _ = shop.ann.send(moving(shop.milk, :sale, 4, "08:10"))
 
     // One that's struck out no longer stands in the way.
-    _ = shop.ann.send(Server.entries.strike(1, shop.milk, 0))
+    _ = shop.ann.send(strike_at(shop, 0))
     _ = shop.ann.send(again)
   })
 }
@@ -71,7 +71,7 @@ test "a delivery is questioned within 60 minutes of an equal one that isn't stru
       0 => _ = shop.ann.send(moving(shop.milk, :delivery, 24, each("07:59", "10:01")))
       1 => _ = shop.ann.send(moving(shop.milk, :delivery, 23, "09:01"))
       else => {
-        _ = shop.ann.send(Server.entries.strike(1, shop.milk, 0))
+        _ = shop.ann.send(strike_at(shop, 0))
         _ = shop.ann.send(moving(shop.milk, :delivery, 24, "09:01"))
       }
     }
@@ -121,7 +121,7 @@ test "the same typed movements are asked about, whether they come before the pas
     expect previewed(shop, text).questions.size == if is_asked { 1 } else { 0 }
 
     // One that's struck out isn't asked about.
-    _ = shop.ann.send(Server.entries.strike(1, shop.milk, 1))
+    _ = shop.ann.send(strike_at(shop, 1))
     _ = paste(shop, text)
     if is_asked {
       expect shop.ann.send(typing) fails e and e.code == "looks_logged"
@@ -137,8 +137,8 @@ test "a till movement that's struck out doesn't hold up a typed one" {
   play(() => {
     shop = shop_at_noon()
     _ = paste(shop, till_text(["R1,09:10,M1,2"]))
-    expect shop.ann.send(Server.entries.strike(1, shop.milk, 1)) fails e and e.kind is :forbidden
-    _ = shop.sue.send(Server.entries.strike(1, shop.milk, 1))
+    expect shop.ann.send(strike_at(shop, 1)) fails e and e.kind is :forbidden
+    _ = shop.sue.send(strike_at(shop, 1))
     expect shop.ann.send(moving(shop.milk, :sale, 1, "09:11")).figure == 41
   })
 }
@@ -152,7 +152,7 @@ test "a typed sale is asked about once, beside its own receipt, or else the near
     expect previewed(shop, two_rows).questions is [only] and only.till.reference == "R2"
     expect previewed(shop, three_rows).questions is [only] and only.till.reference == "R3"
 
-    _ = shop.ann.send(Server.entries.strike(1, shop.milk, 1))
+    _ = shop.ann.send(strike_at(shop, 1))
     _ = shop.ann.send(Server.entries.log(1, shop.milk, :sale, 5, at("15:00", "2027-02-28"), "r1"))
     expect previewed(shop, two_rows).questions is [only] and only.till.reference == "R1"
   })

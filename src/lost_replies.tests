@@ -3,44 +3,32 @@ import calls { Edit }
 import test_tabs { BrowserTab, css, wait }
 import server/scenarios
 import ./account { signed_in }
-import ./entries
-import ./history
 import ./items { Details }
 import ./main { play }
+import ./on_screen { EntryForm, milk_screen, press_unanswered, says }
 import ./pastes
 import ./people
-import ./restoring { shop_with_struck }
 import ./shop {
-  Shop, closing, counting, moving, open_shop, plan_for, press_unanswered, says, supervisor,
+  Shop, closing, counting, milk_history, milk_in, moving, open_shop, plan_for, restore_at,
+  shop_at_noon, shop_with_struck, strike_at, supervisor,
 }
 import ./stocktakes { Plan }
-import ./till_shop { milk_in, shop_at_noon, till_text }
+import ./till_shop { till_text }
 
 with scenarios, test_tabs
-
-fn sales_of_milk(shop: Shop) -> Int {
-  shop.sue.send(Server.history.of_item(1, shop.milk)).movements.size
-}
-
-fn fill_in_sale(tab: BrowserTab) {
-  tab.click("Sale or delivery")
-  tab.type("How many?", "1")
-}
 
 test "a sale from a fresh form is saved, and one that's sent again from the failed form isn't" {
   set_time_limit(2m)
   play(() => {
     shop = shop_at_noon(moment: "18:00")
-    tab = shop.ann.open_tab("/counts/1/items/{shop.milk}")
-    fill_in_sale(tab)
-    press_unanswered(tab, "Log it")
+    tab = shop.ann.open_tab(milk_screen(shop))
+    press_unanswered(tab, EntryForm.movement_dialog.fill_in(tab, quantity: 1))
     expect milk_in(shop).figure == 39
     if each(true, false) {
       tab.click("Cancel")
       wait(20m)
-      fill_in_sale(tab)
-      tab.click("Log it")
-      expect sales_of_milk(shop) == 2 and says(tab, "Logged. Milk: 38")
+      tab.click(EntryForm.movement_dialog.fill_in(tab, quantity: 1))
+      expect milk_history(shop).movements.size == 2 and says(tab, "Logged. Milk: 38")
     } else {
       tab.click("Log it")
       tab.type("Time", "12:00")
@@ -49,7 +37,7 @@ test "a sale from a fresh form is saved, and one that's sent again from the fail
         tab.click("Log it")
       }
 
-      expect sales_of_milk(shop) == 1 and milk_in(shop).figure == 39
+      expect milk_history(shop).movements.size == 1 and milk_in(shop).figure == 39
     }
   })
 }
@@ -58,11 +46,11 @@ test "a second restoring isn't called done until it's made" {
   set_time_limit(2m)
   play(() => {
     shop = shop_with_struck(:sale, 2, "09:00")
-    tab = shop.sue.open_tab(each("/counts/1/items/{shop.milk}", "/movements"))
+    tab = shop.sue.open_tab(each(milk_screen(shop), "/movements"))
     restore = css("button[aria-label^=Restore]")
     tab.click(restore)
     press_unanswered(tab, "Restore it")
-    expect shop.ann.send(Server.entries.strike(1, shop.milk, 1)).figure == 40
+    expect shop.ann.send(strike_at(shop, 1)).figure == 40
     wait(10s)
     tab.click(restore)
     tab.click("Restore it")
@@ -149,13 +137,8 @@ table Deed    | screen: Str {
 // Opens its form or its confirmation, fills that in, and returns the button that's left to press.
 fn Deed.begin(self, tab: BrowserTab) -> Text {
   match self {
-    :count => fill_in(tab, "Enter a count", "How many are there?", "30", then: "Save the count")
-    :log => {
-      tab.type("Which item?", "M1")
-      tab.press_in("Which item?", "enter")
-      tab.type("How many?", "1")
-      "Log it"
-    }
+    :count => EntryForm.count_dialog.fill_in(tab, quantity: 30)
+    :log => EntryForm.in_and_out.fill_in(tab, quantity: 1)
     :strike => fill_in(tab, css("[aria-label^='Strike out: Sale']"), then: "Strike it out")
     :paste_sales => {
       tab.type("Rows", till_text(["R1,10:00,M1,1"]))
@@ -187,16 +170,16 @@ fn fill_in(tab: BrowserTab, opener: Str, field: Str = "", text: Str = "", then: 
 // Sue takes it back, or the admin does. This fails unless the deed was done, and done once.
 fn Deed.take_back(self, shop: Shop) {
   (sue, admin) = (shop.sue, signed_in("admin"))
-  events = sue.send(Server.history.of_item(1, shop.milk)).events
+  events = milk_history(shop).events
   oats = sue.send(Server.items.list(1)).filter(item => item.details.name == "Oats")
   everyone = admin.send(Server.people.list())
   ann = everyone.first_where(person => person.name == "ann") else panic("not listed")
   match self {
     :count | :log => {
       expect events[2..].count(event => event.may_strike) == 1
-      _ = sue.send(Server.entries.strike(1, shop.milk, events.size - 1))
+      _ = sue.send(strike_at(shop, events.size - 1))
     }
-    :strike => _ = sue.send(Server.restoring.restore(1, shop.milk, 1))
+    :strike => _ = sue.send(restore_at(shop, 1))
     :paste_sales => sue.send(Server.pastes.undo(1, sue.send(Server.pastes.list(1)).size))
     :ask_recount => {
       expect milk_in(shop).status is :recount_asked

@@ -2,14 +2,14 @@ import test_tabs { BrowserTab, css }
 import server/scenarios
 import ./items { Details }
 import ./main { play }
-import ./shop { counting, line_of, moving, open_shop, says, shown }
+import ./on_screen { choose_item, says, shown }
 import ./item_import
+import ./shop { counting, line_of, moving, open_shop }
 
 with scenarios, test_tabs
 
 fn log_milk(tab: BrowserTab, quantity: Str, clock: Str) {
-  tab.type("Which item?", "M1")
-  tab.press_in("Which item?", "enter")
+  choose_item(tab, "M1")
   tab.type("How many?", quantity)
   tab.type(css("[type=time]"), clock)
   tab.click("Log it")
@@ -75,8 +75,7 @@ test "typing an item's whole name logs that item, and not another that contains 
     rows = List.filled_by(50, n => row.replace("#", "{n}")).join("\n")
     _ = shop.sue.send(Server.item_import.paste(1, "Name,Code,Area\n{rows}"))
     tab = shop.ann.open_tab("/movements")
-    tab.type("Which item?", each("Milk", "milk"))
-    tab.press_in("Which item?", "enter")
+    choose_item(tab, each("Milk", "milk"))
     tab.type("How many?", "2")
     tab.click("Log it")
     expect shown(tab, "td .item-link") == ["Milk"]

@@ -5,9 +5,9 @@ import ./account { signed_in }
 import ./entries
 import ./items { Details }
 import ./main { play }
+import ./on_screen { says, shown }
 import ./results
-import ./shop { Shop, accepting, counting, line_of, moving, says, shown }
-import ./till_shop { milk_in, shop_at_noon }
+import ./shop { Shop, accepting, counting, line_of, milk_in, moving, shop_at_noon }
 
 with scenarios, test_tabs
 

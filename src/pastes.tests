@@ -3,12 +3,14 @@ import server/scenarios { kill, start }
 import ./history
 import ./main { play }
 import ./paste_plan { Choice, Effects, Named }
-import ./shop { accepting, closing, counting, line_of, moving, plan_for, supervisor }
+import ./shop {
+  accept_milk, accepting, closing, counting, line_of, milk_history, milk_in, moving, plan_for,
+  shop_at_noon, strike_at, supervisor,
+}
 import ./stocktakes { Plan }
-import ./till_shop { accept_milk, milk_in, paste, previewed, saving, shop_at_noon, till_text }
-import ./entries
 import ./stocktakes
 import ./item_import
+import ./till_shop { paste, previewed, saving, till_text }
 
 with scenarios
 
@@ -55,7 +57,7 @@ test "exports that repeat or overlap add only what's new, and one that disagrees
     expect previewed(shop, till_text(["R2,08:01,M1,1"])) fails e
       and e.message.contains("a sale of 1 at 08:01, but an earlier paste has a sale of 1 at 08:00")
 
-    expect shop.sue.send(Server.entries.strike(1, shop.milk, 2)).figure == 43
+    expect shop.sue.send(strike_at(shop, 2)).figure == 43
     expect paste(shop, morning) == (0, 5) and milk_in(shop).figure == 43
     expect paste(shop, corrected) == (1, 0) and milk_in(shop).figure == 46
     expect paste(shop, morning) == (0, 5) and milk_in(shop).figure == 46
@@ -74,7 +76,7 @@ test "a sale that was also typed is struck out or kept, as the supervisor choose
     seen = previewed(shop, text, choice)
     expect seen.new == 1
     shop.sue.send(saving(text, seen))
-    working = shop.sue.send(Server.history.of_item(1, shop.milk))
+    working = milk_history(shop)
     named = seen.effects.map(effects => effects.sent_back.map(it => it.name).join(","))
     expect working.events.any(event => event.fact is :sent_back(_)) == (choice is :keep)
     match choice {
@@ -205,7 +207,7 @@ test "an undo strikes out just what its paste added, which can then be pasted ag
     for text in [till_text(["R1,09:00,M1,2"]), second, second] { _ = paste(shop, text) }
     accept_milk(shop)
     supervisor("sam").send(Server.pastes.undo(1, 2))
-    working = shop.sue.send(Server.history.of_item(1, shop.milk))
+    working = milk_history(shop)
     expect working.line.figure == 42 and working.line.was_accepted_as == 45
     expect working.events.map(event => event.struck_by else "") == ["", "", "sam", "", ""]
 
@@ -238,7 +240,7 @@ test "each stock count has its own pastes" {
 test "a till movement holds the time zone until it's undone, even if it was pasted at once" {
   play(() => {
     shop = shop_at_noon()
-    _ = shop.ann.send(Server.entries.strike(1, shop.milk, 0))
+    _ = shop.ann.send(strike_at(shop, 0))
     _ = paste(shop, till_text([each("R1,09:00,M1,2", "R1,12:00,M1,2")]))
     plan = plan_for("08:00")
     to_berlin =

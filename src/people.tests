@@ -4,10 +4,11 @@ import server/scenarios { TestClient, anonymous, checkpoint }
 import ./account { mailed_code, signed_in }
 import ./entries
 import ./main { play }
+import ./on_screen { milk_screen, says }
 import ./people
 import ./reset
 import ./roles { Role }
-import ./shop { counting, line_of, open_shop, says }
+import ./shop { counting, line_of, open_shop, strike_at }
 
 // Returns someone whom the admin has invited, and their account's id.
 pub fn invited(name: Str, role: Role = :staff) -> (TestClient, Text) {
@@ -132,12 +133,12 @@ test "someone who is disabled can't touch their own entries, or see new ones"
   play(() => {
     (shop, (bo, bo_id)) = (open_shop(), invited("bo"))
     _ = bo.send(counting(shop.milk, 40, "08:30"))
-    tab = bo.open_tab("/counts/1/items/{shop.milk}")
+    tab = bo.open_tab(milk_screen(shop))
     shop.sue.send(Server.people.set_disabled(bo_id, true))
     _ = shop.ann.send(Server.entries.log(1, shop.milk, :delivery, 6, none, "Note seven"))
     test_tabs.wait(5s)
     expect tab.received_text().contains("Milk") and not tab.received_text().contains("Note seven")
-    expect bo.send(Server.entries.strike(1, shop.milk, 0)) fails e and e.kind is :signed_out
+    expect bo.send(strike_at(shop, 0)) fails e and e.kind is :signed_out
     expect line_of(shop.sue, shop.milk).counter == "bo"
   })
 }

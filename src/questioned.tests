@@ -1,12 +1,13 @@
 // Scenes on “In and out”, once a movement has been questioned as a lookalike.
 import test_tabs { BrowserTab, css, wait }
+import extra/data_table { Query }
 import server/scenarios
 import ./entries
-import ./history
 import ./main { play }
-import ./shop { Shop, moving, press_unanswered, says, shown }
+import ./movement_log
+import ./on_screen { choose_item, press_unanswered, says, shown }
+import ./shop { Shop, milk_in, moving, shop_at_noon }
 import ./shop_clock { at }
-import ./till_shop { milk_in, shop_at_noon }
 
 with scenarios, test_tabs
 
@@ -17,11 +18,6 @@ fn shop_with_deliveries() -> Shop {
   shop = shop_at_noon(moment: "18:00")
   for item_id in [shop.tea, shop.milk] { _ = shop.ann.send(moving(item_id, :delivery, 9, "11:50")) }
   shop
-}
-
-fn choose_item(tab: BrowserTab, code: Str) {
-  tab.type("Which item?", code)
-  tab.press_in("Which item?", "enter")
 }
 
 fn with_tea_filled_in(shop: Shop) -> BrowserTab {
@@ -68,9 +64,7 @@ fn Part.change(self, tab: BrowserTab) {
   }
 }
 
-fn logged(shop: Shop) -> Int {
-  [shop.tea, shop.milk].sum(id => shop.sue.send(Server.history.of_item(1, id)).movements.size)
-}
+fn movements_logged(shop: Shop) -> Int { shop.sue.send(Server.movement_log.page(Query {})).total }
 
 test "a lookalike is saved only if that very one was questioned, and then ticked" {
   set_time_limit(2m)
@@ -87,11 +81,11 @@ test "a lookalike is saved only if that very one was questioned, and then ticked
     part.change(tab)
     expect not tab.is_visible(separate)
     tab.click("Log it")
-    expect logged(shop) == 5 and not tab.is_checked(separate)
+    expect movements_logged(shop) == 5 and not tab.is_checked(separate)
     tab.click(separate)
     wait(1s)
     tab.click("Log it")
-    expect logged(shop) == 6
+    expect movements_logged(shop) == 6
   })
 }
 
@@ -124,7 +118,7 @@ test "a questioned movement is asked for its time later, unless its item or kind
     tab.click("Log it")
     is_new = part is :item | :kind
     expect says(tab, "You first tried to save this at 12:00 PM.") == not is_new
-    expect logged(shop) == if is_new { 3 } else { 2 }
+    expect movements_logged(shop) == if is_new { 3 } else { 2 }
   })
 }
 
@@ -140,6 +134,6 @@ test "a separate one whose reply is lost keeps its tick, and is saved once" {
     press_unanswered(tab, "Log it")
     expect tab.is_checked(separate)
     tab.click("Log it")
-    expect says(tab, "Logged.") and logged(shop) == 3
+    expect says(tab, "Logged.") and movements_logged(shop) == 3
   })
 }

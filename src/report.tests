@@ -3,9 +3,8 @@ import test_tabs
 import server/scenarios
 import ./items { Details }
 import ./main { play }
-import ./shop {
-  accepting, closing, counting, line_of, moving, open_shop, plan_for, says, supervisor,
-}
+import ./on_screen { says }
+import ./shop { accepting, closing, counting, line_of, moving, open_shop, plan_for, supervisor }
 import ./stocktakes { Plan }
 
 test "the download has a stock figure only where one was accepted" with scenarios, test_tabs {

@@ -1,32 +1,16 @@
 import calls { Edit, ExportCall }
 import tasks
 import server/scenarios { kill, start }
-import ../share/stock
 import ./main { play }
-import ./shop { Shop, closing, counting, moving, plan_for, supervisor }
+import ./shop {
+  Shop, accept_milk, closing, counting, milk_history, milk_in, moving, plan_for, restore_at,
+  shop_at_noon, shop_with_struck, strike_at, supervisor,
+}
 import ./stocktakes { Plan }
-import ./till_shop { accept_milk, milk_in, paste, previewed, shop_at_noon, till_text }
 import ./pastes
-import ./history
+import ./till_shop { paste, previewed, till_text }
 
 with scenarios
-
-// Milk's count is at position 0.
-fn strike_at(shop: Shop, position: Int) -> ExportCall<Line> {
-  Server.entries.strike(1, shop.milk, position)
-}
-
-fn restore_at(shop: Shop, position: Int) -> ExportCall<Line> {
-  Server.restoring.restore(1, shop.milk, position)
-}
-
-// Ann logs milk's first movement, and strikes it out.
-pub fn shop_with_struck(kind: stock.Kind, quantity: stock.Moved, clock: Str) -> Shop {
-  shop = shop_at_noon()
-  _ = shop.ann.send(moving(shop.milk, kind, quantity, clock))
-  expect shop.ann.send(strike_at(shop, 1)).figure == 40
-  shop
-}
 
 test "restoring sends an accepted result back if it alters it, and a second strike leaves it so" {
   play(() => {
@@ -193,10 +177,9 @@ test "a movement keeps the time that the history shows, after a new zone or a di
     moved =
       each(Plan { ..plan_for("08:00"), zone: "Europe/Berlin" }, plan_for("08:00", "2027-03-22"))
     _ = shop.sue.send(Server.stocktakes.replan(1, Edit.of(plan_for("08:00"), moved), :keep))
-    shown = shop.sue.send(Server.history.of_item(1, shop.milk)).events[1].fact
+    shown = milk_history(shop).events[1].fact
     _ = shop.sue.send(restore_at(shop, 1))
-    expect shop.sue.send(Server.history.of_item(1, shop.milk)).movements is [only]
-      and shown == :moved(only)
+    expect milk_history(shop).movements is [only] and shown == :moved(only)
   })
 }
 
@@ -206,7 +189,7 @@ test "restoring is refused for staff, in a closed stock count, and for all but a
     _ = shop.ann.send(counting(shop.milk, 9, "11:30"))
     _ = shop.ann.send(strike_at(shop, 2))
     _ = shop.ann.send(moving(shop.milk, :waste, 1, "07:00"))
-    before = shop.sue.send(Server.history.of_item(1, shop.milk))
+    before = milk_history(shop)
 
     expect shop.ann.send(restore_at(shop, 1)) fails e
       and e.kind is :forbidden
@@ -220,7 +203,7 @@ test "restoring is refused for staff, in a closed stock count, and for all but a
     shop.sue.send(closing(unsettled: 2))
     expect shop.sue.send(restore_at(shop, 1)) fails e and e.message.contains("has been closed")
     shop.sue.send(Server.stocktakes.reopen(1))
-    expect shop.sue.send(Server.history.of_item(1, shop.milk)) == before
+    expect milk_history(shop) == before
   })
 }
 

@@ -1,15 +1,14 @@
 import test_tabs { BrowserTab, css }
 import server/scenarios
 import ./main { play }
-import ./restoring { shop_with_struck }
-import ./shop { Shop, closing, moving, says, shown, supervisor }
+import ./on_screen { milk_screen, says, shown }
+import ./shop { closing, milk_in, moving, shop_at_noon, shop_with_struck, strike_at, supervisor }
 import ./shop_clock { at }
-import ./till_shop { milk_in, paste, shop_at_noon, till_text }
 import ./entries
+import ./till_shop { paste, till_text }
 
 with scenarios, test_tabs
 
-fn history_of_milk(shop: Shop) -> Text { "/counts/1/items/{shop.milk}" }
 fn restore_button() -> Text { css("button[aria-label^=Restore]") }
 
 fn restore_in(tab: BrowserTab) {
@@ -21,9 +20,9 @@ test "a delivery is struck out and restored twice, and the history says who did 
   play(() => {
     shop = shop_at_noon()
     _ = shop.ann.send(Server.entries.log(1, shop.milk, :delivery, 6, at("09:00"), "D1"))
-    strike = Server.entries.strike(1, shop.milk, 1)
+    strike = strike_at(shop, 1)
     expect shop.ann.send(strike).figure == 40
-    tab = shop.sue.open_tab(history_of_milk(shop))
+    tab = shop.sue.open_tab(milk_screen(shop))
     tab.click(restore_button())
     expect says(tab, "Milk: Delivery of 6 at 9:00 AM (D1). It will stand again")
     tab.click("Cancel")
@@ -38,7 +37,7 @@ test "a delivery is struck out and restored twice, and the history says who did 
     expect shown(tab, "td:not(:first-child)") == ["9:00 AM", "Delivery D1", "+6", "Strike out"]
 
     expect shop.ann.send(strike).figure == 40
-    other_tab = supervisor("sam").open_tab(history_of_milk(shop))
+    other_tab = supervisor("sam").open_tab(milk_screen(shop))
     once = "ann, entered at 12:00 PM. Struck out by ann. Restored by sue. Struck out by ann"
     expect shown(other_tab, ".events small")[0] == once
     restore_in(other_tab)
@@ -51,7 +50,7 @@ test "a till movement is restored from the log, and is still marked as the till'
   play(() => {
     shop = shop_at_noon()
     _ = paste(shop, till_text(["R1,09:00,M1,2", "R2,10:00,M1,3"]))
-    _ = shop.sue.send(Server.entries.strike(1, shop.milk, 2))
+    _ = shop.sue.send(strike_at(shop, 2))
     tab = supervisor("sam").open_tab("/movements")
     expect shown(tab, "td:last-child :is(.badge, button)")
       == ["Struck out", "Restore", "Strike out"]
@@ -65,13 +64,13 @@ test "a till movement is restored from the log, and is still marked as the till'
 test "there's no Restore button for staff, for a count, or in a closed stock count" {
   play(() => {
     shop = shop_with_struck(:sale, 2, "09:00")
-    _ = shop.ann.send(Server.entries.strike(1, shop.milk, 0))
-    for address in ["/movements", history_of_milk(shop)] {
+    _ = shop.ann.send(strike_at(shop, 0))
+    for address in ["/movements", milk_screen(shop)] {
       staff_tab = shop.ann.open_tab(address)
       expect says(staff_tab, "Struck out") and staff_tab.count(restore_button()) == 0
     }
 
-    tab = shop.sue.open_tab(history_of_milk(shop))
+    tab = shop.sue.open_tab(milk_screen(shop))
     expect shown(tab, ".struck").size == 2 and tab.name_of(restore_button()).contains("Sale of 2")
     shop.sue.send(closing(unsettled: 2))
     tab.reload()
@@ -82,7 +81,7 @@ test "there's no Restore button for staff, for a count, or in a closed stock cou
 test "the second of two supervisors to confirm is told why it's refused" {
   play(() => {
     shop = shop_with_struck(:sale, 2, "09:00")
-    address = each("/movements", history_of_milk(shop))
+    address = each("/movements", milk_screen(shop))
     (first, second) = (shop.sue.open_tab(address), supervisor("sam").open_tab(address))
     second.click(restore_button())
     restore_in(first)

@@ -4,11 +4,11 @@ import server/scenarios { anonymous }
 import server/two_worlds
 import ./items { Details, ListedItem }
 import ./main { play }
-import ./shop { Shop, accepting, counting, line_of, moving, open_shop, says, shown }
+import ./on_screen { says, shown }
 import ./decisions
 import ./history
 import ./item_import
-import ./entries
+import ./shop { Shop, accepting, counting, line_of, moving, open_shop, strike_at }
 import ./till_shop { previewed, saving, till_text }
 
 with scenarios
@@ -78,7 +78,7 @@ test "the totals show a result that was sent back, whatever has become of it" wi
         moving(shop.milk, :sale, 1, "08:10"),
         moving(shop.milk, :sale, 1, "08:30"),
         counting(shop.milk, 39, "08:40"),
-        Server.entries.strike(1, shop.milk, 0),
+        strike_at(shop, 0),
       )
     )
 

@@ -11,7 +11,7 @@ import ./paste_plan { Choice }
 import ./results { Line }
 import ./shop { Shop, accepting, counting, line_of, open_shop, plan_for }
 import ./shop_clock { at }
-import ./till_shop { previewed, saving, till_text }
+import ./till_shop { paste, previewed, saving, till_text }
 
 // With so few values, times often tie, movements cancel out, and results go below zero.
 type Age = Int where 0 <= it <= 8

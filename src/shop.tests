@@ -1,13 +1,15 @@
-// What the scenes share. A scene starts just after 09:00 UTC on Monday, March 1, 2027.
+// The shop that the scenes share, and their calls to the server. on_screen.tests has what they do
+// in a tab. A scene starts just after 09:00 UTC on Monday, March 1, 2027.
 import calls { ExportCall, Seen }
-import test_server
-import test_tabs { BrowserTab, css, wait }
 import server/scenarios { TestClient }
 import ../share/stock { Counted, Kind, Moved }
 import ./decisions
 import ./entries
+import ./history { Working }
+import ./item_import
 import ./items { Details }
 import ./people { invited }
+import ./restoring
 import ./results { Line }
 import ./shop_clock { at }
 import ./stocktakes { Plan, Progress }
@@ -17,6 +19,8 @@ pub fn supervisor(name: Str = "sue") -> TestClient { invited(name, :supervisor).
 pub fn plan_for(clock: Str, day: Str = "2027-03-01") -> Plan {
   Plan { name: "Spring count", moment: at(clock, day), zone: "UTC" }
 }
+
+// ## Shops to start from
 
 // Sue supervises, and Ann is one of her staff. `milk` and `tea` are the ids of the two items.
 pub data Shop { sue: TestClient, ann: TestClient, milk: Text, tea: Text }
@@ -31,6 +35,25 @@ pub fn open_shop(moment: Str = "08:00") -> Shop {
   Shop { sue, ann: invited("ann").0, milk, tea }
 }
 
+// It's 12:00. Milk is M1, and was counted as 40 at 11:00. Tea is T1.
+pub fn shop_at_noon(moment: Str = "08:00") -> Shop {
+  shop = open_shop(moment)
+  _ = shop.sue.send(Server.item_import.paste(1, "Name,Code\nTea,T1"))
+  scenarios.wait(3h)
+  _ = shop.ann.send(counting(shop.milk, 40, "11:00"))
+  shop
+}
+
+// Ann logs milk's first movement, and strikes it out.
+pub fn shop_with_struck(kind: Kind, quantity: Moved, clock: Str) -> Shop {
+  shop = shop_at_noon()
+  _ = shop.ann.send(moving(shop.milk, kind, quantity, clock))
+  expect shop.ann.send(strike_at(shop, 1)).figure == 40
+  shop
+}
+
+// ## Things to do
+
 pub fn counting(item_id: Str, quantity: Counted, clock: Str) -> ExportCall<Line> {
   Server.entries.count(1, item_id, quantity, at(clock))
 }
@@ -39,32 +62,31 @@ pub fn moving(item_id: Str, kind: Kind, quantity: Moved, clock: Str) -> ExportCa
   Server.entries.log(1, item_id, kind, quantity, at(clock))
 }
 
+// These two are for milk's entries. At noon, its count is at position 0.
+pub fn strike_at(shop: Shop, position: Int) -> ExportCall<Line> {
+  Server.entries.strike(1, shop.milk, position)
+}
+
+pub fn restore_at(shop: Shop, position: Int) -> ExportCall<Line> {
+  Server.restoring.restore(1, shop.milk, position)
+}
+
 pub fn accepting(line: Line) -> ExportCall<()> {
   Server.decisions.accept(1, Seen.of(List.filled(1, line)))
 }
 
+pub fn accept_milk(shop: Shop) { shop.sue.send(accepting(milk_in(shop))) }
+
 pub fn closing(unsettled: Int, accepted: List<Text> = []) -> ExportCall<()> {
   Server.stocktakes.close(1, Seen.of(Progress { accepted, unsettled }))
 }
+
+// ## Reading back
 
 pub fn line_of(viewer: TestClient, item_id: Str) -> Line {
   lines = viewer.send(Server.results.sheet(1)).lines
   lines.first_where(line => line.id == item_id) else panic("not listed")
 }
 
-// The text of each element that matches, with ordinary spaces in its times.
-pub fn shown(tab: BrowserTab, selector: Str) -> List<Text> {
-  tab.texts(css(selector)).map(text => text.replace("\u{202f}", " "))
-}
-
-pub fn says(tab: BrowserTab, words: Str) -> Bool {
-  shown(tab, "body").any(text => text.contains(words))
-}
-
-// The server gets the press, and the page gives up waiting for its reply.
-pub fn press_unanswered(tab: BrowserTab, button: Str) {
-  tab.set_network(:lost_reply(test_server.every_time))
-  tab.click(button)
-  wait(70s)
-  tab.set_network(:ok)
-}
+pub fn milk_in(shop: Shop) -> Line { line_of(shop.sue, shop.milk) }
+pub fn milk_history(shop: Shop) -> Working { shop.sue.send(Server.history.of_item(1, shop.milk)) }

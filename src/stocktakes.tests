@@ -4,8 +4,9 @@ import server/scenarios
 import ./account { join_by_form, joined }
 import ./items { Details }
 import ./main { play }
+import ./on_screen { milk_screen, says, shown }
 import ./shop {
-  accepting, closing, counting, line_of, moving, open_shop, plan_for, says, shown, supervisor,
+  accepting, closing, counting, line_of, moving, open_shop, plan_for, strike_at, supervisor,
 }
 import ./shop_clock { at }
 import ./entries
@@ -154,7 +155,7 @@ test "a closed count refuses every change until it's reopened" with test_tabs {
     replies = [
       shop.sue.post_call(counting(shop.milk, 1, "08:40")),
       shop.sue.post_call(moving(shop.milk, :sale, 1, "08:10")),
-      shop.sue.post_call(Server.entries.strike(1, shop.milk, 0)),
+      shop.sue.post_call(strike_at(shop, 0)),
       shop.sue.post_call(accepting(milk)),
       shop.sue.post_call(Server.decisions.ask_for_recount(1, Seen.of(milk), "")),
       shop.sue.post_call(Server.items.add(1, Details { name: "Oats" })),
@@ -166,7 +167,7 @@ test "a closed count refuses every change until it's reopened" with test_tabs {
       expect reply.contains("has been closed. A supervisor can reopen it.")
     }
 
-    expect shown(shop.sue.open_tab("/counts/1/items/{shop.milk}"), "main button").is_empty()
+    expect shown(shop.sue.open_tab(milk_screen(shop)), "main button").is_empty()
 
     tab.click("Reopen")
     expect shop.ann.send(moving(shop.milk, :sale, 1, "08:10")).figure == 41

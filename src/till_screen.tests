@@ -1,8 +1,9 @@
 import test_tabs { BrowserTab }
 import server/scenarios
 import ./main { play }
-import ./shop { Shop, closing, counting, moving, says, shown, supervisor }
-import ./till_shop { accept_milk, milk_in, paste, shop_at_noon, till_text }
+import ./on_screen { milk_screen, says, shown }
+import ./shop { Shop, accept_milk, closing, counting, milk_in, moving, shop_at_noon, supervisor }
+import ./till_shop { paste, till_text }
 
 with scenarios, test_tabs
 
@@ -136,7 +137,7 @@ test "the log and the history say which movements are from the till" {
     _ = paste(shop, till_text(["R1,10:57,M1,2"]))
     tab = shop.ann.open_tab("/movements")
     expect shown(tab, "td:first-child small") == ["From the till, by sue", "Logged by sue"]
-    tab.visit("/counts/1/items/{shop.milk}")
+    tab.visit(milk_screen(shop))
     expect shown(tab, ".events small") == [
       "From the till. sue, entered at 12:00 PM",
       "sue, entered at 12:00 PM",

@@ -1,20 +1,8 @@
-// What the scenes about the till share.
+// What the scenes share for pasting the till's sales.
 import calls { ExportCall, Seen }
-import server/scenarios
-import ./item_import
 import ./paste_plan { Choice, Preview, Question }
 import ./pastes
-import ./results { Line }
-import ./shop { Shop, accepting, counting, line_of, open_shop }
-
-// It's 12:00. Milk is M1, and was counted as 40 at 11:00. Tea is T1.
-pub fn shop_at_noon(moment: Str = "08:00") -> Shop {
-  shop = open_shop(moment)
-  _ = shop.sue.send(Server.item_import.paste(1, "Name,Code\nTea,T1"))
-  scenarios.wait(3h)
-  _ = shop.ann.send(counting(shop.milk, 40, "11:00"))
-  shop
-}
+import ./shop { Shop }
 
 // Each row is a receipt, a time, a code and a quantity.
 pub fn till_text(rows: [Str], day: Str = "2027-03-01") -> Text {
@@ -39,6 +27,3 @@ pub fn paste(shop: Shop, text: Str, for_all: Choice? = none) -> (Int, Int) {
   shop.sue.send(saving(text, seen))
   (seen.new, seen.already_there)
 }
-
-pub fn milk_in(shop: Shop) -> Line { line_of(shop.sue, shop.milk) }
-pub fn accept_milk(shop: Shop) { shop.sue.send(accepting(milk_in(shop))) }

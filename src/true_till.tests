@@ -2,13 +2,10 @@
 // These tests know what was really sold, and none of the rules for comparing pastes.
 import calls { Edit }
 import server/scenarios
-import ../share/stock { Movement }
-import ./entries
 import ./history { Event }
 import ./main { play }
 import ./pastes
-import ./restoring
-import ./shop { Shop, open_shop }
+import ./shop { Shop, milk_history, open_shop, restore_at, strike_at }
 import ./stocktakes { Plan }
 import ./till_shop { paste, previewed, saving }
 
@@ -35,18 +32,10 @@ fn export_of(sales: [Sale]) -> Text {
   "Day,Time,Receipt,Code,Quantity\n{rows.join("\n")}"
 }
 
-fn events_of(shop: Shop) -> List<Event> {
-  shop.sue.send(Server.history.of_item(1, shop.milk)).events
-}
-
-fn standing(shop: Shop) -> List<Movement> {
-  shop.sue.send(Server.history.of_item(1, shop.milk)).movements
-}
-
 // Only its own copy may keep a sale from being restored.
 fn restore_if_missing(shop: Shop, event: Event) {
-  if event.fact is :moved(sale) and not standing(shop).has(sale) {
-    _ = shop.sue.send(Server.restoring.restore(1, shop.milk, event.position))
+  if event.fact is :moved(sale) and not milk_history(shop).movements.has(sale) {
+    _ = shop.sue.send(restore_at(shop, event.position))
   }
 }
 
@@ -64,22 +53,21 @@ test "exports that only grow are never refused, and every sale in them can be ma
     var exported = 1
     _ = paste(shop, export_of(sales[..exported]))
     for step in steps {
-      events = events_of(shop)
+      events = milk_history(shop).events
       match step {
         :paste_again | :paste_longer => {
           if step is :paste_longer { exported = min(exported + 1, sales.size) }
           _ = paste(shop, export_of(sales[..exported]))
         }
         :undo(number) => _ = shop.sue.post_call(Server.pastes.undo(1, number))
-        :strike(pick) =>
-          _ = shop.sue.post_call(Server.entries.strike(1, shop.milk, pick % events.size))
+        :strike(pick) => _ = shop.sue.post_call(strike_at(shop, pick % events.size))
         :restore(pick) => restore_if_missing(shop, events[pick % events.size])
       }
     }
 
     _ = paste(shop, export_of(sales))
-    for event in events_of(shop) { restore_if_missing(shop, event) }
-    expect standing(shop).map(it => "{it.reference} {it.quantity}").sorted()
+    for event in milk_history(shop).events { restore_if_missing(shop, event) }
+    expect milk_history(shop).movements.map(it => "{it.reference} {it.quantity}").sorted()
       == sales.map(it => "R{it.receipt} {it.quantity}").sorted()
   })
 }
@@ -102,7 +90,7 @@ type Muddles = List<Muddle> where it.size <= 10
 
 // Any of these may be refused.
 fn attempt(shop: Shop, muddle: Muddle, sales: [Sale]) {
-  entered = max(1, events_of(shop).size)
+  entered = max(1, milk_history(shop).events.size)
   _ = match muddle {
     :paste(from, count) => {
       start = from % sales.size
@@ -111,8 +99,8 @@ fn attempt(shop: Shop, muddle: Muddle, sales: [Sale]) {
       shop.sue.post_call(saving(text, seen))
     }
     :undo(number) => shop.sue.post_call(Server.pastes.undo(1, number))
-    :strike(pick) => shop.sue.post_call(Server.entries.strike(1, shop.milk, pick % entered))
-    :restore(pick) => shop.sue.post_call(Server.restoring.restore(1, shop.milk, pick % entered))
+    :strike(pick) => shop.sue.post_call(strike_at(shop, pick % entered))
+    :restore(pick) => shop.sue.post_call(restore_at(shop, pick % entered))
     :correct_zone(place) => {
       plan = shop.sue.send(Server.stocktakes.current_plan(1))
       shop.sue.post_call(Server.stocktakes.replan(1, Edit.of(plan, Plan {
@@ -135,7 +123,7 @@ test "no more sales stand than the till made, whatever is pasted or restored in 
     corrected: List<Muddle> = [:paste(0, 5), :undo(1), :correct_zone(place)]
     for muddle in corrected + muddles {
       attempt(shop, muddle, sales)
-      applied = standing(shop).map(it => "{it.reference} {it.quantity}")
+      applied = milk_history(shop).movements.map(it => "{it.reference} {it.quantity}")
       sold = sales.map(it => "R{it.receipt} {it.quantity}")
       for sale in applied {
         expect applied.count(it => it == sale) <= sold.count(it => it == sale)
