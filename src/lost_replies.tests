@@ -5,17 +5,50 @@ import server/scenarios
 import ./account { signed_in }
 import ./items { Details }
 import ./main { play }
-import ./on_screen { EntryForm, milk_screen, press_unanswered, says }
+import ./on_screen { EntryForm, filled_in, milk_screen, press_unanswered, says }
 import ./pastes
 import ./people
 import ./shop {
-  Shop, closing, counting, milk_history, milk_in, moving, open_shop, plan_for, restore_at,
-  shop_at_noon, shop_with_struck, strike_at, supervisor,
+  Shop, closing, counting, entered_minutes, milk_history, milk_in, moving, open_shop, plan_for,
+  restore_at, shop_at_noon, shop_with_struck, strike_at, supervisor,
 }
 import ./stocktakes { Plan }
 import ./till_shop { till_text }
 
 with scenarios, test_tabs
+
+// ## Entries
+
+test "a sale is logged once, whatever the network does" {
+  play(() => {
+    shop = open_shop("12:00")
+    tab = shop.ann.open_tab("/")
+    tab.click("Log a movement of Milk")
+    tab.type("How many?", "2")
+    tab.set_network(each(:lost_request(1), :lost_reply(1), :repeat(5s)))
+    tab.click("Log it")
+    wait(45s)
+    expect not tab.is_visible("Log it")
+    expect shop.ann.send(counting(shop.milk, 40, "08:00")).figure == 38
+  })
+}
+
+test "a sale whose reply never came isn't logged again when it's given its time" {
+  set_time_limit(2m)
+  play(() => {
+    shop = open_shop()
+    (tab, save) = filled_in(:movement_dialog, shop)
+    press_unanswered(tab, save)
+    tab.click(save)
+    tab.type("Time", "09:00")
+    for _ in 0..2 {
+      wait(1s)
+      tab.click(save)
+    }
+
+    expect entered_minutes(shop) == [60]
+  })
+}
 
 test "a sale from a fresh form is saved, and one that's sent again from the failed form isn't" {
   set_time_limit(2m)
@@ -41,6 +74,26 @@ test "a sale from a fresh form is saved, and one that's sent again from the fail
     }
   })
 }
+
+test "once “In and out” has saved something else, the same sale is a new one" {
+  set_time_limit(2m)
+  play(() => {
+    shop = shop_at_noon(moment: "18:00")
+    tab = shop.ann.open_tab("/movements")
+    press_unanswered(tab, EntryForm.in_and_out.fill_in(tab, quantity: 1))
+    tab.type("How many?", "5")
+    tab.click("Just now")
+    tab.click("Log it")
+    expect says(tab, "Your earlier try was saved") and milk_in(shop).figure == 39
+    wait(1s)
+    tab.click("Log it")
+    wait(1s)
+    tab.click(EntryForm.in_and_out.fill_in(tab, quantity: 1))
+    expect says(tab, "Logged. Milk: 33") and milk_in(shop).figure == 33
+  })
+}
+
+// ## A supervisor's work
 
 test "a second restoring isn't called done until it's made" {
   set_time_limit(2m)
@@ -114,6 +167,8 @@ test "items that were copied with no answer, and then removed, are copied again"
     expect sue.send(Server.items.list(2)).size == 2
   })
 }
+
+// ## Whatever can be done again
 
 // What someone can do, have taken back, and then do again in just the same way. The screen's
 // address has MILK for that item's id.
@@ -251,24 +306,6 @@ fn leave_what_failed(tab: BrowserTab, deed: Deed) {
     tab.click("All counts")
     tab.back()
   }
-}
-
-test "once “In and out” has saved something else, the same sale is a new one" {
-  set_time_limit(2m)
-  play(() => {
-    shop = shop_at_noon(moment: "18:00")
-    tab = shop.ann.open_tab("/movements")
-    press_unanswered(tab, Deed.log.begin(tab))
-    tab.type("How many?", "5")
-    tab.click("Just now")
-    tab.click("Log it")
-    expect says(tab, "Your earlier try was saved") and milk_in(shop).figure == 39
-    wait(1s)
-    tab.click("Log it")
-    wait(1s)
-    tab.click(Deed.log.begin(tab))
-    expect says(tab, "Logged. Milk: 33") and milk_in(shop).figure == 33
-  })
 }
 
 test "pressing again in the form that failed saves only once" {

@@ -2,9 +2,9 @@ import test_tabs { BrowserTab, css }
 import server/scenarios
 import ./items { Details }
 import ./main { play }
-import ./on_screen { choose_item, says, shown }
 import ./item_import
-import ./shop { counting, line_of, moving, open_shop }
+import ./on_screen { choose_item, shown }
+import ./shop { moving, open_shop }
 
 with scenarios, test_tabs
 
@@ -39,22 +39,6 @@ test "a page of notes is typed up, and listed in the order that things happened"
     expect shown(tab, "td:nth-child(4)") == ["−1"]
     tab.visit("/movements?filter=kind:sale")
     expect shown(tab, "td:nth-child(4)") == ["−2", "−3"]
-  })
-}
-
-test "a sale that looks like a colleague's is only logged once it's said to be separate" {
-  play(() => {
-    shop = open_shop()
-    _ = shop.sue.send(counting(shop.milk, 40, "08:30"))
-    _ = shop.sue.send(moving(shop.milk, :sale, 3, "08:10"))
-    tab = shop.ann.open_tab("/movements")
-    tab.click("Earlier")
-    log_milk(tab, "3", "08:10")
-    expect says(tab, "looks like one that's already logged")
-      and line_of(shop.sue, shop.milk).figure == 43
-    tab.click("It's a separate one, so log it too")
-    tab.click("Log it")
-    expect line_of(shop.sue, shop.milk).figure == 46 and not says(tab, "a separate one")
   })
 }
 

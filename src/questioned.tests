@@ -5,13 +5,31 @@ import server/scenarios
 import ./entries
 import ./main { play }
 import ./movement_log
-import ./on_screen { choose_item, press_unanswered, says, shown }
-import ./shop { Shop, milk_in, moving, shop_at_noon }
+import ./on_screen { EntryForm, choose_item, press_unanswered, says, shown }
+import ./shop { Shop, counting, line_of, milk_in, moving, open_shop, shop_at_noon }
 import ./shop_clock { at }
 
 with scenarios, test_tabs
 
 const separate = "It's a separate one, so log it too"
+
+test "a sale that looks like a colleague's is only logged once it's said to be separate" {
+  play(() => {
+    shop = open_shop()
+    _ = shop.sue.send(counting(shop.milk, 40, "08:30"))
+    _ = shop.sue.send(moving(shop.milk, :sale, 3, "08:10"))
+    tab = shop.ann.open_tab("/movements")
+    tab.click("Earlier")
+    log_it = EntryForm.in_and_out.fill_in(tab, quantity: 3)
+    tab.type(css("[type=time]"), "08:10")
+    tab.click(log_it)
+    expect says(tab, "looks like one that's already logged")
+      and line_of(shop.sue, shop.milk).figure == 43
+    tab.click(separate)
+    tab.click(log_it)
+    expect line_of(shop.sue, shop.milk).figure == 46 and not says(tab, "a separate one")
+  })
+}
 
 // Tea and milk each had a delivery of 9 at 11:50.
 fn shop_with_deliveries() -> Shop {

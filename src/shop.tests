@@ -90,3 +90,13 @@ pub fn line_of(viewer: TestClient, item_id: Str) -> Line {
 
 pub fn milk_in(shop: Shop) -> Line { line_of(shop.sue, shop.milk) }
 pub fn milk_history(shop: Shop) -> Working { shop.sue.send(Server.history.of_item(1, shop.milk)) }
+
+// When each entry for milk is timed, in minutes after the official moment.
+pub fn entered_minutes(shop: Shop) -> List<Int> {
+  working = milk_history(shop)
+  working.events.map(event => match event.fact {
+    :counted(count) => count.minute - working.heading.moment
+    :moved(movement) => movement.minute - working.heading.moment
+    else => panic("not an entry")
+  })
+}
