@@ -3,11 +3,11 @@ import calls { Edit }
 import test_tabs { BrowserTab, css, wait }
 import server/scenarios
 import ./account { signed_in }
-import ./items { Details }
+import ./items { Details, ListedItem }
 import ./main { play }
 import ./on_screen { EntryForm, filled_in, milk_screen, press_unanswered, says }
 import ./pastes
-import ./people
+import ./people { Person }
 import ./shop {
   Shop, closing, counting, entered_minutes, milk_history, milk_in, moving, open_shop, plan_for,
   restore_at, shop_at_noon, shop_with_struck, strike_at, supervisor,
@@ -222,51 +222,59 @@ fn fill_in(tab: BrowserTab, opener: Str, field: Str = "", text: Str = "", then: 
   then
 }
 
-// Sue takes it back, or the admin does. This fails unless the deed was done, and done once.
+// Whether the server has the deed, just once, and it hasn't been taken back.
+fn Deed.is_done_once(self, shop: Shop) -> Bool {
+  (sue, events) = (shop.sue, milk_history(shop).events)
+  match self {
+    :count | :log =>
+      events[2..].filter(it => it.may_strike) is [only] and only.position == events.size - 1
+    :strike => events[1].struck_by is not none
+    :paste_sales => {
+      listed = sue.send(Server.pastes.list(1))
+      listed.filter(it => it.undone_by is none) is [only] and only.number == listed.size
+    }
+    :ask_recount => milk_in(shop).status is :recount_asked
+    :close => not sue.send(Server.stocktakes.one(1)).is_open
+    :reopen => sue.send(Server.stocktakes.one(1)).is_open
+    :replan => sue.send(Server.stocktakes.current_plan(1)) == renamed_plan()
+    :add_item | :paste_items => oats_in(shop) is [_]
+    :edit_item => oats_in(shop) is [only] and only.id == shop.tea
+    :invite => listed_as("bo") is [only] and only.is_invited
+    :promote => listed_as("ann")[0].role is :supervisor
+    :disable => listed_as("ann")[0].is_disabled
+  }
+}
+
+// Someone else does this, away from the tab.
 fn Deed.take_back(self, shop: Shop) {
   (sue, admin) = (shop.sue, signed_in("admin"))
-  events = milk_history(shop).events
-  oats = sue.send(Server.items.list(1)).filter(item => item.details.name == "Oats")
-  everyone = admin.send(Server.people.list())
-  ann = everyone.first_where(person => person.name == "ann") else panic("not listed")
   match self {
-    :count | :log => {
-      expect events[2..].count(event => event.may_strike) == 1
-      _ = sue.send(strike_at(shop, events.size - 1))
-    }
+    :count | :log => _ = sue.send(strike_at(shop, milk_history(shop).events.size - 1))
     :strike => _ = sue.send(restore_at(shop, 1))
     :paste_sales => sue.send(Server.pastes.undo(1, sue.send(Server.pastes.list(1)).size))
-    :ask_recount => {
-      expect milk_in(shop).status is :recount_asked
-      _ = shop.ann.send(counting(shop.milk, 40, "12:00")) catch too_late {
-        expect too_late.message.contains("count it again now")  // That's after the second request.
-        return
-      }
-    }
-    :close => {
-      expect not sue.send(Server.stocktakes.one(1)).is_open
-      sue.send(Server.stocktakes.reopen(1))
-    }
+    :ask_recount => _ = shop.ann.send(counting(shop.milk, 40, "12:00"))
+    :close => sue.send(Server.stocktakes.reopen(1))
     :reopen => sue.send(closing(unsettled: 2))
-    :replan => {
-      renamed = Plan { ..plan_for("08:00"), name: "Easter count" }
-      _ = sue.send(Server.stocktakes.replan(1, Edit.of(renamed, plan_for("08:00"))))
-    }
-    :add_item | :paste_items => sue.send(Server.items.remove(1, calls.Seen.of(oats[0])))
+    :replan => _ = sue.send(Server.stocktakes.replan(1, Edit.of(renamed_plan(), plan_for("08:00"))))
+    :add_item | :paste_items => sue.send(Server.items.remove(1, calls.Seen.of(oats_in(shop)[0])))
     :edit_item => {
-      change = Edit.of(oats[0].details, Details { ..oats[0].details, name: "Tea" })
-      _ = sue.send(Server.items.update(1, shop.tea, change))
+      oats = copy oats_in(shop)[0].details
+      _ = sue.send(Server.items.update(1, shop.tea, Edit.of(oats, Details { ..oats, name: "Tea" })))
     }
-    :invite => admin.send(Server.people.withdraw(everyone.filter(it => it.is_invited)[0].id))
-    :promote => {
-      expect ann.role is :supervisor
-      admin.send(Server.people.set_role(ann.id, :staff))
-    }
-    :disable => {
-      expect ann.is_disabled
-      admin.send(Server.people.set_disabled(ann.id, false))
-    }
+    :invite => admin.send(Server.people.withdraw(listed_as("bo")[0].id))
+    :promote => admin.send(Server.people.set_role(listed_as("ann")[0].id, :staff))
+    :disable => admin.send(Server.people.set_disabled(listed_as("ann")[0].id, false))
   }
+}
+
+fn renamed_plan() -> Plan { Plan { ..plan_for("08:00"), name: "Easter count" } }
+
+fn oats_in(shop: Shop) -> List<ListedItem> {
+  shop.sue.send(Server.items.list(1)).filter(item => item.details.name == "Oats")
+}
+
+fn listed_as(name: Str) -> List<Person> {
+  signed_in("admin").send(Server.people.list()).filter(person => person.name == name)
 }
 
 test "whatever is begun afresh after a lost reply is done, or stopped once and says so" {
@@ -279,7 +287,9 @@ test "whatever is begun afresh after a lost reply is done, or stopped once and s
     address = deed.screen.replace("MILK", shop.milk)
     tab = signed_in("admin").open_tab(address)
     press_unanswered(tab, deed.begin(tab))
+    expect deed.is_done_once(shop)
     deed.take_back(shop)
+    expect not deed.is_done_once(shop)
     wait(10s)
     leave_what_failed(tab, deed)
     button = deed.begin(tab)
@@ -292,7 +302,7 @@ test "whatever is begun afresh after a lost reply is done, or stopped once and s
       tab.click(if tab.is_visible(button) { button } else { deed.begin(tab) })
     }
 
-    deed.take_back(shop)
+    expect deed.is_done_once(shop)
   })
 }
 
@@ -319,6 +329,6 @@ test "pressing again in the form that failed saves only once" {
     if deed is not :paste_sales { tab.click("Just now") }
     tab.click(button)
     expect says(tab, "it's been saved only once")
-    deed.take_back(shop)
+    expect deed.is_done_once(shop)
   })
 }
