@@ -32,7 +32,6 @@ h1 .badge { letter-spacing: normal }
 .sign-in-again[open] { display: grid; gap: 1rem }
 .sign-in-again > .row { order: -1 }
 .sign-in-again::backdrop { background: var(--background) }
-fieldset[name=code] { display: contents }
 
 /* Forms */
 .short-form { max-width: 36rem }

@@ -15,8 +15,8 @@ import ./roles
 import ./roles { Role, Supervisor }
 import ./state { database, State }
 
-// If the role went to whoever joined first, a stranger could take over a new server. If no admin
-// can sign in, a new ADMIN_EMAIL adds another, who can then disable the old ones.
+// A new server has nobody to invite the first admin, so its settings name them. If no admin can
+// sign in, a new ADMIN_EMAIL adds another, who can then disable the old ones.
 pub fn add_first_admin() {
   members.add_admin_from_env_with(
     "ADMIN_EMAIL",

@@ -1,7 +1,7 @@
 import tasks
 import test_tabs
 import server/scenarios
-import ./account { join_by_form, joined }
+import ./account { joined, sign_in_by_form }
 import ./items { Details }
 import ./main { play }
 import ./on_screen { milk_screen, says, shown }
@@ -27,7 +27,8 @@ test "a supervisor opens a count, and a phone in another zone shows the shop's t
     phone = test_tabs.open_blank_tab("phone")
     phone.set_time_zone("Asia/Tokyo")
     phone.visit("/counts")
-    join_by_form(phone, "ann")
+    _ = joined("ann")
+    sign_in_by_form(phone, "ann", "a-password")
     expect shown(phone, ".list small") == ["Stock as at 6:00 PM on Mar 1, 2027"]
   })
 }
