@@ -17,6 +17,7 @@ import ./state { ItemKey, State }
 import ./till
 import ./till { Tally }
 import ./till_export { Skipped, at_line, read_export }
+import ./wording { describe }
 
 // What becomes of a typed movement that looks like one of the till's.
 pub type Choice = strike | keep
@@ -126,8 +127,8 @@ pub fn next_number(db: State, id: Int) -> Int { db.pastes.count_under(id) + 1 }
 
 fn refusal_for(conflict: Conflict, item: Str, shop_zone: Zone) -> calls.CallError {
   Conflict { pasted, earlier } = conflict
-  day = shop_clock.time_at(pasted.movement.minute, shop_zone).date
-  earlier_day = shop_clock.time_at(earlier.minute, shop_zone).date
+  day = shop_clock.day_at(pasted.movement.minute, shop_zone)
+  earlier_day = shop_clock.day_at(earlier.minute, shop_zone)
   (now_has, had) = (describe(pasted.movement, shop_zone), describe(earlier, shop_zone))
   receipt = "For “{item}”, receipt {pasted.movement.reference}"
   at_line(
@@ -138,12 +139,6 @@ fn refusal_for(conflict: Conflict, item: Str, shop_zone: Zone) -> calls.CallErro
       "{receipt} has {now_has} on {day}, but {had} on {earlier_day} has been restored, and may be the same one under another time zone. Strike that one out first, and restore it afterwards if it's separate."
     },
   )
-}
-
-pub fn describe(movement: Movement, shop_zone: Zone) -> Text {
-  with_seconds = "{shop_clock.time_at(movement.minute, shop_zone).time}"
-  (clock, _) = with_seconds.cut_last(':')
-  "a {movement.kind.label.lower_ascii()} of {movement.quantity.with_commas()} at {clock}"
 }
 
 pub fn PastePlan.preview(self) -> Preview {

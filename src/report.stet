@@ -9,6 +9,7 @@ import ./results
 import ./results { Line }
 import ./roles { Supervisor }
 import ./shop_clock
+import ./shop_clock { day_and_clock_text }
 import ./state { State }
 import ./stocktakes
 
@@ -69,9 +70,9 @@ fn cells(line: Line, moment: Minute, shop_zone: Zone) -> List<Text> {
     line.area,
     line.status.label,
     number(line.count.map(count => Int(count.quantity))),
-    line.count.map(count => local_time(count.minute, shop_zone)) else "",
+    line.count.map(count => day_and_clock_text(count.minute, shop_zone)) else "",
     line.counter,
-    local_time(moment, shop_zone),
+    day_and_clock_text(moment, shop_zone),
     if is_accepted { number(line.figure) } else { "" },
     number(line.book),
     if is_accepted { number(line.difference) } else { "" },
@@ -95,7 +96,3 @@ spec fn reads_as(cell: Text?, quantity: Int?) -> Bool {
 }
 
 fn number(quantity: Int?) -> Text { quantity.map(it => "{it}") else "" }
-
-fn local_time(minute: Minute, shop_zone: Zone) -> Text {
-  shop_zone.format("%F %H:%M", minutes.start_of(minute))
-}

@@ -9,7 +9,6 @@ import ./access
 import ./entries { is_reply_for }
 import ./ledger { Entry, Ledger }
 import ./lookalikes
-import ./paste_plan
 import ./results
 import ./results { Line }
 import ./roles { Supervisor }
@@ -17,6 +16,7 @@ import ./shop_clock
 import ./state { State, stamp_of }
 import ./till
 import ./till { Fingerprint, fingerprint_of, key_of }
+import ./wording { describe_in_full }
 
 // Someone may have entered the movement again since it was struck out. So one that looks like
 // another is refused until the supervisor says that it `is_separate`. Its time was checked when it
@@ -57,10 +57,10 @@ export mutation restore(
 
   match obstacle_to(entry, kept, shop_zone, is_separate) {
     some(:other_version(other)) => fail calls.invalid(
-      "That would be applied twice, as another paste has {describe(other, shop_zone)}. If that one is wrong, strike it out first."
+      "That would be applied twice, as another paste has {describe_in_full(other, shop_zone)}. If that one is wrong, strike it out first."
     )
     some(:lookalike(other)) => fail calls.invalid(
-      "That looks like one that's already logged: {describe(other, shop_zone)}."
+      "That looks like one that's already logged: {describe_in_full(other, shop_zone)}."
     ).with_code(stock.looks_logged)
     none => {}
   }
@@ -149,10 +149,4 @@ fn paste_contents(kept: Ledger) -> Set<InPaste> {
   }
 
   known
-}
-
-fn describe(movement: Movement, shop_zone: Zone) -> Text {
-  day = shop_clock.time_at(movement.minute, shop_zone).date
-  reference = if movement.reference.is_blank() { "" } else { " ({movement.reference})" }
-  "{paste_plan.describe(movement, shop_zone)} on {day}{reference}"
 }

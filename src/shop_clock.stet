@@ -48,3 +48,19 @@ pub fn time_at(minute: Minute, shop_zone: Zone) -> ClockTime {
 
   ClockTime { date: local.date, time: local.time, showing }
 }
+
+// ## Writing a minute down
+
+pub fn day_at(minute: Minute, shop_zone: Zone) -> time.Date {
+  shop_zone.to_local(minutes.start_of(minute)).date
+}
+
+// This is like 17:05.
+pub fn clock_text(minute: Minute, shop_zone: Zone) -> Text {
+  shop_zone.format("%H:%M", minutes.start_of(minute))
+}
+
+// This is like 2027-03-01 17:05.
+pub fn day_and_clock_text(minute: Minute, shop_zone: Zone) -> Text {
+  shop_zone.format("%F %H:%M", minutes.start_of(minute))
+}

@@ -29,3 +29,9 @@ test "every minute of the night when the clocks go back reads back as itself" {
     expect time_at(minute, london).minute_in(london) == minute
   }
 }
+
+test "a minute is written as the shop's clock showed it, with no seconds" {
+  (minute, kolkata) = (at("19:35").minute_in(load("UTC")), load("Asia/Kolkata"))
+  expect clock_text(minute, kolkata) == "01:05" and "{day_at(minute, kolkata)}" == "2027-03-02"
+  expect day_and_clock_text(minute, kolkata) == "2027-03-02 01:05"
+}

@@ -5,10 +5,10 @@ import text_search
 import time
 import unicode
 import zone { Zone }
-import ../share/minutes
 import ../share/minutes { Minute }
 import ../share/stock { Kind, Moved, Movement }
 import ./ledger { Entry }
+import ./shop_clock
 
 // Rows that have the same key are parts of one till movement.
 pub data Key { kind: Kind, receipt: Text, minute: Minute }
@@ -34,7 +34,7 @@ pub fn receipt_key(receipt: Str) -> Text {
 pub data DayKey { kind: Kind, receipt: Text, day: time.Date }
 
 pub fn Key.by_day(self, shop_zone: Zone) -> DayKey {
-  DayKey { kind: @kind, receipt: @receipt, day: shop_zone.to_local(minutes.start_of(@minute)).date }
+  DayKey { kind: @kind, receipt: @receipt, day: shop_clock.day_at(@minute, shop_zone) }
 }
 
 // Two till movements are equal if they have the same fingerprint.
