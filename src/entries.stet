@@ -13,7 +13,7 @@ import ./results { Line }
 import ./shop_clock
 import ./shop_clock { ClockTime }
 import ./state { ItemKey, State, Stocktake, stamp_of }
-import ./stocktakes { is_within_reach, reach_in_days }
+import ./time_limits
 
 // With no `at`, it was counted just now.
 export mutation count(
@@ -137,16 +137,6 @@ fn minute_of(at: ClockTime?, stocktake: Stocktake, now: Minute) -> Minute {
 
   typed = at else return now
   minute = typed.minute_in(shop_clock.load(stocktake.zone))
-  check_typed_time(minute, stocktake, now)
+  time_limits.check_entry_time(minute, stocktake.moment, now)
   minute
-}
-
-pub fn check_typed_time(minute: Minute, stocktake: Stocktake, now: Minute) {
-  if minute > now {
-    fail calls.invalid("That time hasn't come yet. Check the day and the time.")
-  }
-
-  if not is_within_reach(minute, stocktake.moment) {
-    fail calls.invalid("That's over {reach_in_days} days from the official moment. Check the day.")
-  }
 }

@@ -11,7 +11,7 @@ import ./roles { Supervisor }
 import ./shop_clock
 import ./shop_clock { day_and_clock_text }
 import ./state { State }
-import ./stocktakes
+import ./time_limits
 
 const headings: List<Text> = [
   "Name", "Code", "Area", "Status", "Counted", "Counted at", "Counted by", "Official moment",
@@ -49,7 +49,7 @@ export query as_csv(supervisor: Supervisor, now: Now, db: State, id: Int) -> Tex
 
   sheet = results.sheet_of(db, User.of_staff(supervisor), id)
   if sheet.lines.any(line => line.status is :accepted) {
-    stocktakes.check_has_come(sheet.heading.moment, now)
+    time_limits.check_has_come(sheet.heading.moment, now)
   }
 
   shop_zone = shop_clock.load(sheet.heading.zone)

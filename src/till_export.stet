@@ -7,7 +7,6 @@ import zone { Zone }
 import ../share/minutes { Minute }
 import ../share/stock { Kind, Moved, Movement, Reference }
 import ./access
-import ./entries
 import ./items
 import ./pasted_rows
 import ./pasted_rows { Row, cell_at }
@@ -15,6 +14,7 @@ import ./shop_clock
 import ./shop_clock { ClockTime }
 import ./state { ItemKey, State }
 import ./till { Pasted, Tally }
+import ./time_limits
 
 // Each code that no item has, and how many rows have no code at all.
 pub data Skipped { codes: List<Text> = [], uncoded: Int = 0 }
@@ -51,7 +51,7 @@ pub fn read_export(db: State, id: Int, text: Str, now: Minute) -> TillExport {
       {
         check_is_aligned(row, width: headings.size)
         movement = read_movement(cells, shop_zone)
-        entries.check_typed_time(movement.minute, stocktake, now)
+        time_limits.check_entry_time(movement.minute, stocktake.moment, now)
         if not tallies.get_or_insert(key, Tally()).add(Pasted { line: row.line, movement }) {
           fail calls.invalid("This item's rows for that receipt and minute add up to over 999,999.")
         }
