@@ -7,7 +7,7 @@ import ./access
 import ./items
 import ./items { Details }
 import ./pasted_rows
-import ./pasted_rows { cell_at }
+import ./pasted_rows { Columns }
 import ./roles { Supervisor }
 import ./state { Book, ItemKey, Label, Name, State }
 
@@ -93,29 +93,23 @@ fn filled_in(row: Details, from: Details) -> Details {
   }
 }
 
-const columns: [Str] = ["name", "code", "area", "books"]
+const column_names: [Str] = ["name", "code", "area", "books"]
 
 fn read_rows(text: Str) -> List<Details> {
   rows = pasted_rows.split(text, is_csv: pasted_rows.looks_like_csv(text))
-  headings = pasted_rows.headings(rows)
-  if not headings.has("name")
-      or not headings.all(heading => heading.is_empty() or columns.has(heading))
-      or columns.any(column => headings.count(heading => heading == column) > 1) {
-    fail calls.invalid(
+  columns = pasted_rows.find_columns(rows, column_names, required: ["name"], others: :refused)
+    else fail calls.invalid(
       "Begin with a row of headings: Name, and any of Code, Area and Books, each once."
     )
-  }
 
-  positions = columns.map(column => headings.find(column))
   rows[1..]
     .filter(row => not row.cells.all(cell => cell.is_blank()))
-    .map(row => read_row(row.cells, positions, width: headings.size))
+    .map(row => read_row(row.cells, columns))
 }
 
-// `positions` says where each of `columns` is.
-fn read_row(cells: [Text], positions: [Int?], width: Int) -> Details {
-  [name, code, area, books] = positions.map(position => cell_at(position, cells)) else never
-  if cells.size > width {
+fn read_row(cells: [Text], columns: Columns) -> Details {
+  [name, code, area, books] = columns.pick(cells) else never
+  if cells.size > columns.width {
     fail bad_row(cells, "has more cells than there are headings")
   }
 

@@ -1,4 +1,4 @@
-// Splits what's pasted into rows of cells.
+// Splits what's pasted into rows of cells, and finds the columns by their headings.
 import calls
 import csv
 import unicode
@@ -30,13 +30,31 @@ fn rows_of(text: Str, separator: csv.Separator) -> List<Row> {
   rows
 }
 
-// These are in lower case.
-pub fn headings(rows: [Row]) -> List<Text> {
-  first = rows.first() else return []
-  first.cells.map(cell => unicode.name_key(cell))
+// Where the wanted columns are. `width` counts every heading, even a blank one.
+pub type Columns { positions: List<Int?>, pub readonly width: Int }
+
+// What becomes of a column that isn't wanted. One with a blank heading is always ignored.
+pub type Others = ignored | refused
+
+// The names are in lower case. This is none unless the first row has each that's required, and has
+// none of them twice.
+pub fn find_columns(rows: [Row], names: [Str], required: [Str], others: Others) -> Columns? {
+  headings = (try rows.first()).cells.map(cell => unicode.name_key(cell))
+  if not required.all(name => headings.has(name)) { return none }
+  if names.any(name => headings.count(heading => heading == name) > 1) { return none }
+  if others is :refused and not headings.all(heading => heading.is_empty() or names.has(heading)) {
+    return none
+  }
+
+  Columns { positions: names.map(name => headings.find(name)), width: headings.size }
 }
 
-pub fn cell_at(position: Int?, cells: [Text]) -> Text {
+// One cell for each of the names, in their order. It's blank if the row doesn't have it.
+pub fn Columns.pick(self, cells: [Text]) -> List<Text> {
+  @positions.map(position => cell_at(position, cells))
+}
+
+fn cell_at(position: Int?, cells: [Text]) -> Text {
   index = position else return ""
   unicode.trim(cells.get(index) else "").lines().join(" ")
 }

@@ -9,7 +9,7 @@ import ../share/stock { Kind, Moved, Movement, Reference }
 import ./access
 import ./items
 import ./pasted_rows
-import ./pasted_rows { Row, cell_at }
+import ./pasted_rows { Columns, Row }
 import ./shop_clock
 import ./shop_clock { ClockTime }
 import ./state { ItemKey, State }
@@ -21,7 +21,7 @@ pub data Skipped { codes: List<Text> = [], uncoded: Int = 0 }
 
 pub data TillExport { tallies: Map<ItemKey, Tally>, skipped: Skipped }
 
-const columns: [Str] = ["receipt", "day", "time", "code", "quantity"]
+const column_names: [Str] = ["receipt", "day", "time", "code", "quantity"]
 
 // A row's cells under those headings.
 data Cells { receipt: Text, day: Text, clock: Text, code: Text, quantity: Text }
@@ -34,22 +34,19 @@ pub fn read_export(db: State, id: Int, text: Str, now: Minute) -> TillExport {
   stocktake = access.stocktake(db, id)
   shop_zone = shop_clock.load(stocktake.zone)
   rows = split(text)
-  headings = pasted_rows.headings(rows)
-  if columns.any(column => headings.count(heading => heading == column) != 1) {
-    fail calls.invalid(
+  columns = pasted_rows.find_columns(rows, column_names, required: column_names, others: :ignored)
+    else fail calls.invalid(
       "Begin with a row of headings: Receipt, Day, Time, Code and Quantity, each once."
     )
-  }
 
-  positions = columns.map(column => headings.find(column))
   var tallies = Map<ItemKey, Tally>(), unlisted = Map<Text, Text>(), uncoded = 0
   for row in rows[1..] {
     invariant every key, tally in tallies { key.0 == id and tally.is_over_by(now) }
 
-    cells = cells_of(row, positions)
+    cells = cells_of(row, columns)
     if items.with_code(db, id, cells.code) is some(key) {
       {
-        check_is_aligned(row, width: headings.size)
+        check_is_aligned(row, columns.width)
         movement = read_movement(cells, shop_zone)
         time_limits.check_entry_time(movement.minute, stocktake.moment, now)
         if not tallies.get_or_insert(key, Tally()).add(Pasted { line: row.line, movement }) {
@@ -75,7 +72,7 @@ pub fn at_line(line: Int, reason: Str) -> calls.CallError {
 fn split(text: Str) -> List<Row> {
   // A column that's ignored may have a comma in its heading, as in "Price, with tax".
   between_tabs = pasted_rows.heading_line(text).split('\t').list().map(it => unicode.name_key(it))
-  are_cells = columns.all(column => between_tabs.has(column))
+  are_cells = column_names.all(name => between_tabs.has(name))
   rows = pasted_rows.split(text, is_csv: not are_cells and pasted_rows.looks_like_csv(text))
 
   // A quotation mark that opens in one row and closes in another hides the sales in between, so it
@@ -88,10 +85,8 @@ fn split(text: Str) -> List<Row> {
   rows
 }
 
-// `positions` says where each of `columns` is.
-fn cells_of(row: Row, positions: [Int?]) -> Cells {
-  [receipt, day, clock, code, quantity] =
-    positions.map(position => cell_at(position, row.cells)) else never
+fn cells_of(row: Row, columns: Columns) -> Cells {
+  [receipt, day, clock, code, quantity] = columns.pick(row.cells) else never
   Cells { receipt, day, clock, code: csv.unescape_formula(code), quantity }
 }
 
