@@ -78,7 +78,7 @@ view ItemFields(edit details: Draft<Details>) {
   />
 }
 
-pub view PasteDialog(id: Int, on.close) {
+pub view ItemImportDialog(id: Int, on.close) {
   live this_form = form_action()
 
   <Dialog aria-label="Paste items" on.close={on.close()}>

@@ -1,6 +1,11 @@
-.till { display: grid; grid-template-columns: minmax(0, 1fr); gap: 2rem; align-items: start }
+.form-and-log {
+  display: grid;
+  grid-template-columns: minmax(0, 1fr);
+  gap: 2rem;
+  align-items: start;
+}
 .entry-actions { display: grid; justify-items: end }
 
 @media (min-width: 64rem) {
-  .till { grid-template-columns: 23rem minmax(0, 1fr) }
+  .form-and-log { grid-template-columns: 23rem minmax(0, 1fr) }
 }

@@ -1,4 +1,4 @@
-// The screen for the till and the back door, where sales and deliveries are logged.
+// “In and out”, where movements are typed and listed.
 import extra/data_table { DataTable, FilterOption, Query, column }
 import widgets/combobox
 import ../../share/stock { Kind }
@@ -59,7 +59,7 @@ view MovementsScreen(
         <a class="button" href="/counts/{sheet.heading.id}/till">"Paste the till's sales"</a>
       }
     </header>
-    <div class="till">
+    <div class="form-and-log">
       <div class="card">
         <MovementForm key={sheet.heading.id} heading={sheet.heading} on.save={Window.focus("item")}>
           view item() { <ItemPicker lines={sheet.lines}/> }

@@ -4,7 +4,7 @@ import ../../src/item_import
 import ../../src/items
 import ../../src/stocktakes
 import ./action_ids { afresh }
-import ./item_dialogs { EditItemDialog, NewItemDialog, PasteDialog }
+import ./item_dialogs { EditItemDialog, NewItemDialog, ItemImportDialog }
 import ./layout { Shell }
 import ./plan_form { ReplanDialog }
 import ./times
@@ -24,7 +24,7 @@ view SetupScreen(id: Int) at "/counts/{id}/setup" in Shell {
     data_table.table(@listed, item => item.id, @columns, default_sort: "details.area,details.name")
   var is_replanning = false
   var is_adding = false
-  var is_pasting = false
+  var is_importing = false
   var edited_id: Text? = none
 
   <title>"Set up {@heading.name}"</title>
@@ -50,7 +50,7 @@ view SetupScreen(id: Int) at "/counts/{id}/setup" in Shell {
               "Copy the last count's items"
             </button>
           }
-          <button on.click={@is_pasting = true}>"Paste from a spreadsheet"</button>
+          <button on.click={@is_importing = true}>"Paste from a spreadsheet"</button>
           <button class="primary" on.click={@is_adding = true}>"Add an item"</button>
         </div>
       }
@@ -79,7 +79,9 @@ view SetupScreen(id: Int) at "/counts/{id}/setup" in Shell {
       on.close={@is_replanning = false}
     />
   }
-  if @is_pasting { <PasteDialog id={id} on.close={@is_pasting = false}/> }
+  if @is_importing {
+    <ItemImportDialog id={id} on.close={@is_importing = false}/>
+  }
   if @is_adding { <NewItemDialog id={id} on.close={@is_adding = false}/> }
   if @listed.first_where(item => item.id == @edited_id) is some(item) {
     <EditItemDialog id={id} item={item} on.close={@edited_id = none}/>

@@ -2,8 +2,8 @@
 import ../../src/pastes
 import ../../src/stocktakes
 import ./layout { Shell }
-import ./paste_form { PasteForm }
-import ./paste_list { PasteList }
+import ./till_paste_form { TillPasteForm }
+import ./till_paste_list { TillPasteList }
 import ./times
 
 view TillScreen(id: Int) at "/counts/{id}/till" in Shell {
@@ -17,9 +17,9 @@ view TillScreen(id: Int) at "/counts/{id}/till" in Shell {
       <p>"{@heading.name}, as at {times.official_moment(@heading)}"</p>
     </hgroup>
   </header>
-  if @heading.is_open { <PasteForm heading={@heading}/> }
+  if @heading.is_open { <TillPasteForm heading={@heading}/> }
   <section>
     <h2>"Pastes"</h2>
-    <PasteList heading={@heading} listed={@listed}/>
+    <TillPasteList heading={@heading} listed={@listed}/>
   </section>
 }

@@ -8,7 +8,7 @@ import ../../src/stocktakes { Heading }
 import ./parts { amount }
 import ./times { in_count }
 
-pub view PasteList(heading: Heading, listed: List<ListedPaste>) {
+pub view TillPasteList(heading: Heading, listed: List<ListedPaste>) {
   live columns = [
     column("author", "Pasted by", sortable: false),
     column("entered", "When", sortable: false),

@@ -5,9 +5,9 @@ import ../../src/paste_plan { Preview, Question }
 import ../../src/pastes
 import ../../src/stocktakes { Heading }
 import ./action_ids { form_action }
-import ./paste_preview { EffectsList, Questions, Totals }
+import ./till_paste_preview { EffectsList, Questions, Totals }
 
-pub view PasteForm(heading: Heading) {
+pub view TillPasteForm(heading: Heading) {
   var text = ""
 
   // This isn't a live query, which would send all the rows again whenever anyone made an entry.
