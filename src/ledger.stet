@@ -34,7 +34,9 @@ pub data Entry {
 
 pub type Entries = List<Entry> where it.size <= rolling.most_movements
 
-// A till movement that a paste found already there, on a receipt that the paste added to.
+// A till movement that a paste found already there, on a receipt that the paste added to. The
+// entries only say what each paste added, and restoring needs to know all that it had: two minutes
+// of a receipt that came in one paste are two sales, and not two versions of one.
 pub data Overlap { paste: Int, movement: Movement }
 
 pub type Outcome = uncounted | recount_asked | clash | figure(Int)
@@ -239,14 +241,9 @@ fn Ledger.revise(edit self, take entries: Entries, moment: Minute, stamp: Stamp)
 
   if @review is :accepted(was) and outcome_of(entries, moment) != :figure(was) {
     notice = Entry { fact: :sent_back(was), made: stamp }
-    self = Ledger {
-      moment,
-      entries: entries + [notice],
-      review: :sent_back(was),
-      overlaps: @overlaps,
-    }
+    self = Ledger { ..self, moment, entries: entries + [notice], review: :sent_back(was) }
   } else {
-    self = Ledger { moment, entries, review: @review, overlaps: @overlaps }
+    self = Ledger { ..self, moment, entries }
   }
 }
 
@@ -258,15 +255,16 @@ pub fn Ledger.move_moment(edit self, moment: Minute, stamp: Stamp) {
   @revise(@entries, moment, stamp)
 }
 
-// `doubles` has the positions of the typed movements to strike out. It's all one revision, so parts
-// that cancel out send nothing back.
+// `movements` are the paste's new ones, and each of `overlapping` is kept as an Overlap. `doubles`
+// has the positions of the typed movements to strike out. It's all one revision, so parts that
+// cancel out send nothing back.
 pub fn Ledger.add_paste(
   edit self,
   paste: Int,
   movements: [Movement],
+  overlapping: [Movement],
   doubles: Set<Int>,
   stamp: Stamp,
-  overlapping: [Movement] = [],
 ) {
   proved require till.adds_no_duplicate(movements, @entries)
   claim @has_added(old self, movements, paste, stamp)
@@ -335,7 +333,7 @@ pub fn Ledger.accept(edit self, stamp: Stamp) {
   }
 
   entries = @entries + [Entry { fact: :accepted(figure), made: stamp }]
-  self = Ledger { moment: @moment, entries, review: :accepted(figure), overlaps: @overlaps }
+  self = Ledger { ..self, entries, review: :accepted(figure) }
 }
 
 pub fn Ledger.ask_for_recount(edit self, reason: Reason, stamp: Stamp) {
@@ -352,5 +350,5 @@ pub fn Ledger.ask_for_recount(edit self, reason: Reason, stamp: Stamp) {
   }
 
   entries = @entries + [Entry { fact: :recount_asked(reason), made: stamp }]
-  self = Ledger { moment: @moment, entries, review: :undecided, overlaps: @overlaps }
+  self = Ledger { ..self, entries, review: :undecided }
 }

@@ -92,8 +92,14 @@ test "a result of zero can be accepted, and one below it can't" {
 
 test "a paste or an undo sends a result back only if, as a whole, it alters it" {
   var ledger = accepted_as_43()
-  ledger.add_paste(1, [sale(2, 130), delivery(2, 131)], Set<Int>(), ann_at())
-  ledger.add_paste(2, [sale(1, 119), sale(2, 121)], doubles: Set.of([1]), ann_at())
+  ledger.add_paste(
+    1,
+    [sale(2, 130), delivery(2, 131)],
+    overlapping: [],
+    doubles: Set<Int>(),
+    ann_at(),
+  )
+  ledger.add_paste(2, [sale(1, 119), sale(2, 121)], overlapping: [], doubles: Set.of([1]), ann_at())
   ledger.undo_paste(1, ann_at())
   expect ledger.review == :accepted(43) and ledger.movements() == [sale(1, 119), sale(2, 121)]
   ledger.undo_paste(2, ann_at())
@@ -102,9 +108,19 @@ test "a paste or an undo sends a result back only if, as a whole, it alters it" 
 
 test "an undo passes over a movement that was struck out singly" {
   var ledger = Ledger(100)
-  ledger.add_paste(1, [sale(1, 110), sale(2, 120)], Set<Int>(), ann_at())
+  ledger.add_paste(1, [sale(1, 110), sale(2, 120)], overlapping: [], doubles: Set<Int>(), ann_at())
   ledger.strike(0, ann_at(301))
   ledger.undo_paste(1, ann_at(302))
   expect ledger.entries.map(entry => entry.struck?.minute) == [301, 302]
   expect ledger.entries.map(entry => entry.is_undone) == [false, true]
+}
+
+test "a paste's overlaps outlast each decision, and a result that's sent back" {
+  var ledger = accepted_as_43()
+  ledger.add_paste(1, [sale(1, 110)], overlapping: [sale(2, 109)], doubles: Set<Int>(), ann_at())
+  ledger.accept(ann_at())
+  ledger.undo_paste(1, ann_at())
+  ledger.ask_for_recount("", ann_at())
+  ledger.move_moment(101, ann_at())
+  expect ledger.overlaps == [Overlap { paste: 1, movement: sale(2, 109) }]
 }

@@ -119,7 +119,7 @@ fn plan_part(
   doubles = Set.of(questions.filter(it => it.choice is some(:strike)).map(it => it.position))
   var after = copy before
   overlapping = paste_comparison.overlapping(tally, fresh)
-  after.add_paste(next_number(db, key.0), fresh, doubles, stamp, overlapping)
+  after.add_paste(next_number(db, key.0), fresh, overlapping, doubles, stamp)
   Part { key, name, fresh, already_there: tally.by_key.size - fresh.size, questions, before, after }
 }
 

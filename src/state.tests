@@ -98,7 +98,7 @@ test "an entry isn't erased or rewritten, or struck out by other staff" {
 test "only a supervisor adds or undoes a till movement" {
   user_id = each("sue", "ann")
   var pasted = counted_by("ann", 40), shop = open_shop()
-  pasted.add_paste(1, [sale(1, 120)], Set<Int>(), now_by(user_id))
+  pasted.add_paste(1, [sale(1, 120)], overlapping: [], doubles: Set<Int>(), now_by(user_id))
   expect (broken_by(user_id, shop, db => db.ledgers.put(milk, pasted)) is none)
     == (user_id == "sue")
   shop.ledgers.put(milk, pasted)
