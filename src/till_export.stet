@@ -13,6 +13,7 @@ import ./pasted_rows { Columns, Row }
 import ./shop_clock
 import ./shop_clock { ClockTime }
 import ./state { ItemKey, State }
+import ./till
 import ./till { Pasted, Tally }
 import ./time_limits
 
@@ -49,6 +50,7 @@ pub fn read_export(db: State, id: Int, text: Str, now: Minute) -> TillExport {
         check_is_aligned(row, columns.width)
         movement = read_movement(cells, shop_zone)
         time_limits.check_entry_time(movement.minute, stocktake.moment, now)
+        prove key.0 == id and till.key_of(movement).minute <= now
         if not tallies.get_or_insert(key, Tally()).add(Pasted { line: row.line, movement }) {
           fail calls.invalid("This item's rows for that receipt and minute add up to over 999,999.")
         }

@@ -20,6 +20,8 @@ pub fn check_official_moment(moment: Minute, near: Minute) {
 
 // For the time of a count or a movement, whether it was typed or pasted.
 pub fn check_entry_time(minute: Minute, moment: Minute, now: Minute) {
+  claim if succeeds { minute <= now }
+
   if minute > now {
     fail calls.invalid("That time hasn't come yet. Check the day and the time.")
   }
